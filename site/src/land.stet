@@ -1,0 +1,33 @@
+// What's on each tile of a landscape.
+import ./grid { Tile }
+
+pub table Ground | symbol: Str | bears_track: Bool {
+  grass          | "."         | true
+  bridge         | "="         | true
+  station        | "*"         | true
+  water          | "~"         | false
+  tree           | "T"         | false
+  house          | "H"         | false
+  outside        | ""          | false
+}
+
+pub type Land { pub readonly tiles: Map<Tile, Ground> }
+
+// A chart has a line for each row of tiles, with spaces between their symbols.
+pub fn Land.new(chart: Str) -> Land {
+  var tiles = Map<Tile, Ground>()
+  for row, line in chart.lines() {
+    for column, symbol in line.words().list() {
+      ground = Ground.all.first_where(it => it.symbol == symbol) else panic("an unknown symbol")
+      tiles[Tile.at(column, row)] = ground
+    }
+  }
+
+  Land { tiles }
+}
+
+pub fn Land.at(self, tile: Tile) -> Ground { @tiles.get(tile) else :outside }
+
+pub fn Land.tiles_of(self, ground: Ground) -> List<Tile> {
+  @tiles.keys().filter(tile => @at(tile) == ground)
+}

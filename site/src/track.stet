@@ -1,0 +1,50 @@
+// Pieces of track, and how they lie on the ground. Each piece crosses one tile.
+import ./grid { Heading, Tile, turned }
+
+// A curve bends left or right as the driver sees it, by a sixth of a turn.
+pub table Shape | turn: Int | label: Str {
+  straight      | 0         | "straight"
+  left          | -1        | "left curve"
+  right         | 1         | "right curve"
+}
+
+pub table mirrored(shape: Shape) -> Shape {
+  :straight => :straight
+  :left     => :right
+  :right    => :left
+}
+
+pub data Piece { number: Int, shape: Shape }
+
+pub fn Piece.flipped(self) -> Piece { Piece { number: @number, shape: mirrored(@shape) } }
+
+// An end of a piece: the tile that wheels roll into there, and the way that they're going.
+pub data Joint { tile: Tile, heading: Heading }
+
+pub data Laid { piece: Piece, entry: Joint }
+
+pub fn Laid.tile(self) -> Tile { @entry.tile }
+
+pub fn Laid.exit(self) -> Joint {
+  heading = turned(@entry.heading, @piece.shape.turn)
+  Joint { tile: @tile().neighbor(heading), heading }
+}
+
+// The same rails on the same ground, as seen by a driver who comes from the other end.
+pub fn Laid.reversed(self) -> Laid {
+  claim result.exit().tile == @tile().neighbor(turned(@entry.heading, 3))
+
+  entry = Joint { tile: @tile(), heading: turned(@exit().heading, 3) }
+  Laid { piece: @piece.flipped(), entry }
+}
+
+pub type Side = left | right
+
+// The tiles that touch one side of a piece, from back to front. A curve has one on its inside and
+// three on its outside.
+pub fn Laid.beside(self, side: Side) -> List<Tile> {
+  outward = if side == :right { 1 } else { -1 }
+  [2, 1, 0]
+    .filter(sixths => sixths > @piece.shape.turn * outward)
+    .map(sixths => @tile().neighbor(turned(@entry.heading, sixths * outward)))
+}
