@@ -1,0 +1,99 @@
+const field = Land("""
+  . . . . . . . . . .
+   . . . . . . . . . .
+  . . . . . . . . ~ .
+   . . . T . . . . . .
+  """)
+
+const rear = Joint { tile: Tile.at(0, 2), heading: 0 }
+const straights: List<Shape> = List.filled(7, Shape.straight)
+
+fn numbers(railway: Railway) -> List<Int> { railway.line.map(laid => laid.piece.number) }
+
+fn carry_forward(edit railway: Railway) {
+  railway.lift()
+  railway.swing(:left, field)
+  railway.lay(field)
+  railway.swing(:left, field)
+}
+
+test "the rearmost piece is carried to the railhead, but never into water" {
+  var railway = Railway(rear, straights, 3)
+  carry_forward(edit railway)
+  expect numbers(railway) == [2, 3, 4, 5, 6, 7, 1]
+  expect railway.under_wheels().tile() == Tile.at(3, 2)
+  expect carry_forward(edit railway) fails Snag.bad_ground(:water, _)
+  expect railway.hook?.number == 2
+}
+
+test "the crane refuses the piece under the wheels" {
+  var railway = Railway(rear, straights, 1)
+  carry_forward(edit railway)
+  expect railway.lift() fails Snag.under_wheels
+}
+
+test "the crane lifts only behind, lays only ahead and holds one piece" {
+  var railway = Railway(rear, straights, 3)
+  expect railway.flip() fails Snag.hook_empty
+  expect railway.swap() fails Snag.nothing_to_swap
+  railway.lift()
+  expect railway.lift() fails Snag.hook_full
+  expect railway.lay(field) fails Snag.facing_behind
+  railway.swing(:left, field)
+  railway.lay(field)
+  expect railway.lay(field) fails Snag.hook_empty
+  expect railway.lift() fails Snag.facing_ahead
+}
+
+test "a tree blocks a swing over its own side, while the engine is beside it" {
+  var railway = Railway(rear, straights, 2)
+  railway.swing(:right, field)
+  for _ in 0..2 {
+    railway.drive()
+    expect railway.swing(:right, field) fails Snag.tree_in_the_way(_)
+    railway.swing(:left, field)
+  }
+
+  railway.drive()
+  railway.swing(:right, field)
+}
+
+test "a swap trades the hook's piece for the deck's, and a flip mirrors it" {
+  var railway = Railway(rear, straights[..6] + [Shape.left], 3, seventh: :aboard)
+  railway.lift()
+  railway.swap()
+  railway.flip()
+  expect railway.hook == Piece { number: 7, shape: :right }
+  expect railway.deck == Piece { number: 1, shape: :straight }
+}
+
+test "the engine stops at the end of the line" {
+  var railway = Railway(rear, straights, 5)
+  railway.drive()
+  expect railway.drive() fails Snag.end_of_line(_)
+}
+
+test "the engine rolls onto a stray piece only if an end matches in position and heading" {
+  (row, heading) = (each(1, 2), each(0..6))
+  var railway =
+    Railway(rear, straights, 5, seventh: :lying(Joint { tile: Tile.at(7, row), heading }))
+  carry_forward(edit railway)
+  railway.drive()
+  if row != 2 {
+    expect railway.drive() fails Snag.end_of_line(_)
+  } else if heading is 0 | 3 {
+    railway.drive()
+    expect railway.under_wheels().piece.number == 7 and railway.stray is none
+  } else {
+    expect railway.drive() fails Snag.ends_differ(_)
+    expect carry_forward(edit railway) fails Snag.ends_differ(_)
+  }
+}
+
+test "a piece is never laid on another" {
+  ring = Joint { tile: Tile.at(6, 2), heading: 0 }
+  var railway = Railway(ring, List.filled(7, Shape.left), 3, seventh: :aboard)
+  railway.swap()
+  railway.swing(:left, field)
+  expect railway.lay(field) fails Snag.track_in_the_way(_)
+}
