@@ -10,3 +10,20 @@ pub fn loop_of(text: Str) -> List<Card> {
     every_card().first_where(card => card.label() == label) else panic("there's no such card")
   })
 }
+
+// The shortest known loop for each level.
+pub table solution(level_id: Str) -> Str {
+  "meadow"    => "Lift, Swing left, Lay, Swing left, Drive"
+  "hedgerow"  => "Lift, Swing right, Lay, Swing right, Drive"
+  "ponds"     => "Lift, Flip, Swing left, Lay, Swing left, Drive"
+  "spare"     => "Lift, Swap, Swing left, Lay, Swing left, Drive"
+  "horseshoe" => "Lift, Flip if left curve, Swing left, Lay, Swing left, Drive"
+  "marsh"     => "Lift, Flip if dead end, Swing left, Lay, Swing left, Drive"
+  "orchard"   => "Lift, Swing left unless tree on left, Swing right if tree on left, Lay, Swing left unless tree on left, Swing right if tree on left, Drive"
+  "fog"       => "Lift, Swing left, Lay, Swing left, Drive, Lift, Flip, Swing left, Lay, Swing left, Drive"
+  "causeway"  => "Lift, Swap if right curve, Lift unless straight, Swing left, Lay, Swing left, Drive"
+  "trestle"   => "Lift, Flip, Flip if dead end, Swing left, Lay, Swing left, Drive"
+  "woods"     => "Drive unless rail behind, Drive if tree on left, Drive if tree on left, Drive if tree on left, Lift, Swing left, Lay, Swing left"
+  "home"      => "Lift, Flip if dead end, Swap if dead end, Swing left unless tree on left, Swing right if tree on left, Lay, Swing left unless tree on left, Swing right if tree on left, Drive"
+  else        => ""
+}

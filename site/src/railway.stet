@@ -85,6 +85,10 @@ fn joined(rear: Joint, shapes: [Shape]) -> List<Laid> {
 
 pub fn Railway.under_wheels(self) -> Laid { @line[@engine_at] }
 
+pub fn Railway.on_ground(self) -> List<Laid> {
+  if @stray is some(stray) { @line + [stray] } else { @line }
+}
+
 // Where the next piece will be laid.
 pub fn Railway.railhead(self) -> Joint { @line[@line.size - 1].exit() }
 

@@ -1,0 +1,28 @@
+// A puzzle: a landscape, a railway in it, and the cards that may be used to cross it.
+import ./cards { Action, Card, Sign }
+import ./land { Land }
+import ./railway { Railway }
+
+// Every landscape is this size.
+pub const columns = 21
+pub const rows = 15
+
+pub data Level {
+  // The player's work is saved under this, so it mustn't change.
+  key id: Text,
+  title: Text,
+  station: Text,
+  brief: Text,
+  hint: Text,
+  // The number of cards in the shortest loop that's known to cross it.
+  par: Int,
+  actions: List<Action> = Action.all,
+  signs: List<Sign> = Sign.all,
+  // The loop that the player is given to improve on.
+  first_actions: List<Action> = [:lift, :swing_left, :lay, :swing_left, :drive],
+  is_foggy: Bool = false,
+  start: Railway,
+  land: Land,
+}
+
+pub fn Level.first_cards(self) -> List<Card> { @first_actions.map(action => Card { action }) }
