@@ -1,0 +1,16 @@
+import ./track { Joint, Piece, Shape }
+
+test "pieces that the rules join are drawn end to end, with no kink" {
+  piece = Piece { number: 1, shape: each(Shape.straight, Shape.left, Shape.right) }
+  laid = Laid { piece, entry: Joint { tile: Tile.at(4, 3), heading: each(0..6) } }
+  end = along(laid, 1.0)
+  next = along(Laid { piece, entry: laid.exit() }, 0.0)
+  expect (end.at - next.at).length() < 0.001
+  expect end.degrees.floor_mod(360.0) == next.degrees
+}
+
+test "a reversed piece is drawn in the same place" {
+  piece = Piece { number: 1, shape: each(Shape.straight, Shape.left, Shape.right) }
+  laid = Laid { piece, entry: Joint { tile: Tile.at(4, 3), heading: each(0..6) } }
+  expect (along(laid, 0.25).at - along(laid.reversed(), 0.75).at).length() < 0.001
+}
