@@ -1,0 +1,45 @@
+import ./atlas { levels }
+import ./helpers { loop_of, solution }
+import ./journey { travel }
+
+fn landmarks(scene: Scene) -> List<Point> {
+  pieces = scene.sprites.sorted_by(sprite => sprite.piece.number).map(sprite => sprite.pose.at)
+  pieces + [scene.engine.at, scene.hook]
+}
+
+fn look_alike(one: Scene, other: Scene) -> Bool {
+  others = landmarks(other)
+  for i, point in landmarks(one) {
+    if (point - others[i]).length() > 0.1 { return false }
+  }
+
+  true
+}
+
+test "all seven pieces are drawn at every moment, and nothing jumps" {
+  level = levels[each(0..levels.size)]
+  crossing = travel(level.start, loop_of(solution(level.id)), level.land)
+  for i, step in crossing.steps {
+    before = crossing.railway_after(i)
+    scenes = [0.0, 0.49999, 0.5, 1.0].map(time => scene_at(crossing, i, time))
+    for scene in scenes {
+      expect scene.sprites.map(sprite => sprite.piece.number).sorted() == [1, 2, 3, 4, 5, 6, 7]
+    }
+
+    expect look_alike(at_rest(before), scenes[0])
+    expect look_alike(scenes[1], scenes[2])
+    expect look_alike(scenes[3], at_rest(step.after))
+  }
+}
+
+test "the boom passes over the side that the card names, going either way" {
+  (action, side) = each((Action.swing_left, -90.0), (Action.swing_right, 90.0))
+  var railway = copy levels[0].start
+  for _ in 0..2 {
+    before = copy railway
+    action.perform(edit railway, levels[0].land)
+    scene = acting(action, before, railway, 0.5)
+    abeam = scene.engine.at + polar(resting_reach, scene.engine.degrees + side)
+    expect (scene.hook - abeam).length() < 0.001
+  }
+}
