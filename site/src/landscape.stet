@@ -1,0 +1,40 @@
+// The map, with everything on it, from the ground up.
+import extra/zoomable { Zoom, Zoomable }
+import ./cards { is_dead_end }
+import ./game
+import ./plane { map_corner, map_size, middle }
+import ./scenery
+import ./stock
+
+pub view Landscape() {
+  var zoom = Zoom.new()
+
+  // Someone who has zoomed in wants to watch the engine, so the view goes along with it.
+  task follow_engine {
+    restart on game.scene.engine
+
+    at = game.scene.engine.at - map_corner
+    @zoom = Zoom.new(scale: @zoom.scale, x: at.x / map_size.x, y: at.y / map_size.y)
+  }
+
+  <Zoomable class="landscape" label="The landscape" zoom={edit @zoom} most={4.0}>
+    <svg viewBox={scenery.view_box} role="img" aria-label="A map of {game.level.title}">
+      <scenery.Terrain land={game.level.land}/>
+      if game.railway.next_laid() is some(next) {
+        <stock.Footprint
+          shape={next.piece.shape}
+          pose={middle(next)}
+          is_bad={is_dead_end(game.railway, game.level.land)}
+        />
+      }
+      <stock.Pieces scene={game.scene} place={:ground}/>
+      <stock.Engine pose={game.scene.engine}/>
+      <stock.Pieces scene={game.scene} place={:deck}/>
+      <scenery.Trees land={game.level.land}/>
+      <stock.Pieces scene={game.scene} place={:hook}/>
+      <stock.Crane scene={game.scene}/>
+      if game.mode == :running { <stock.Smoke pose={game.scene.engine}/> }
+      <scenery.StationSign land={game.level.land} name={game.level.station}/>
+    </svg>
+  </Zoomable>
+}
