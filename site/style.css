@@ -9,6 +9,7 @@
   --panel: #20332c;
   --seam: #385146;
   --cream: #f8f0db;
+  --faded: #b3c2b4;
   --ink: #2a231b;
   --brass: #e9b949;
   --alarm: #d93a2b;

@@ -1,11 +1,20 @@
 import widgets/tooltips { Tooltips }
 import ./controls { Controls }
+import ./editor { Editor }
 import ./landscape { Landscape }
 
 view Page() {
-  <main class="dark">
-    <Landscape/>
-    <Controls/>
+  <div class="page dark">
+    <header>
+      <h1>"Only " <em>"Seven"</em> " Rails"</h1>
+    </header>
+    <main>
+      <div class="stage">
+        <Landscape/>
+        <Controls/>
+      </div>
+      <div class="desk"><Editor/></div>
+    </main>
     <Tooltips/>
-  </main>
+  </div>
 }

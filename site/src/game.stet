@@ -1,12 +1,18 @@
 // The state of the puzzle that's on the screen.
+import extra/sortable
+import extra/undo { History }
 import ./atlas { levels }
+import ./cards { Action, Card, Condition }
 import ./journey { travel }
 import ./motion
 import ./playback { Mode, Playback, Speed }
+import ./program { Program }
 
 pub live level = levels[0]
-pub live cards = @level.first_cards()
-pub live trip = travel(@level.start, @cards, @level.land)
+pub var written = Program(levels[0].first_cards())
+pub var history = History<Program>.new()
+pub live loop_cards = @written.cards()
+pub live trip = travel(@level.start, @loop_cards, @level.land)
 
 var shown = Playback {}
 pub var speed = Speed.steady
@@ -52,3 +58,39 @@ pub fn wind_to(step_count: Int) {
 }
 
 pub fn set_speed(chosen: Speed) { @speed = chosen }
+
+pub fn add_card(action: Action) { rewrite(it => it.add(Card { action })) }
+
+pub fn remove_card(id: Int) { rewrite(it => it.remove(id)) }
+
+pub fn move_card(move: sortable.Move<Int>) {
+  rewrite(it => move.apply(edit it.lines, line => line.id))
+}
+
+pub fn set_condition(id: Int, condition: Condition) {
+  rewrite(it => it.set_condition(id, condition))
+}
+
+pub fn clear_cards() { rewrite(it => it.lines.clear()) }
+
+fn rewrite(change: fn(edit Program)) {
+  var changed = copy @written
+  change(edit changed)
+  if changed == @written { return }
+  abandon_trip()
+  @history.record(@written)
+  @written = changed
+}
+
+pub fn undo_edit() {
+  abandon_trip()
+  @history.undo(edit @written)
+}
+
+pub fn redo_edit() {
+  abandon_trip()
+  @history.redo(edit @written)
+}
+
+// A different loop makes a different journey, so the engine goes back to the start.
+fn abandon_trip() { @shown = Playback {} }

@@ -2,7 +2,7 @@
 import extra/zoomable { Zoom, Zoomable }
 import ./cards { is_dead_end }
 import ./game
-import ./plane { map_corner, map_size, middle }
+import ./plane { Point, map_corner, map_size, middle }
 import ./scenery
 import ./stock
 
@@ -13,8 +13,7 @@ pub view Landscape() {
   task follow_engine {
     restart on game.scene.engine
 
-    at = game.scene.engine.at - map_corner
-    @zoom = Zoom.new(scale: @zoom.scale, x: at.x / map_size.x, y: at.y / map_size.y)
+    @zoom = centered_on(game.scene.engine.at, @zoom.scale)
   }
 
   <Zoomable class="landscape" label="The landscape" zoom={edit @zoom} most={4.0}>
@@ -37,4 +36,12 @@ pub view Landscape() {
       <scenery.StationSign land={game.level.land} name={game.level.station}/>
     </svg>
   </Zoomable>
+}
+
+// The view stops short of the point where it would show what's beyond the map.
+fn centered_on(point: Point, scale: F64) -> Zoom {
+  margin = 0.5 / scale
+  x = ((point.x - map_corner.x) / map_size.x).clamp(margin, 1.0 - margin)
+  y = ((point.y - map_corner.y) / map_size.y).clamp(margin, 1.0 - margin)
+  Zoom.new(scale: scale, x: x, y: y)
 }

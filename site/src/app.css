@@ -1,0 +1,41 @@
+/* The map is as large as it can be while the controls below it still fit in the window. */
+.page {
+  --desk-width: 400px;
+  --map-width: max(560px, (100dvh - 232px) * 1.595);
+
+  max-width: calc(var(--map-width) + var(--desk-width) + 48px);
+  margin-inline: auto;
+  padding: 0 16px 12px;
+  background: none;
+  color: var(--cream);
+}
+
+header { display: flex; align-items: center; gap: 4px 16px; min-height: 58px }
+h1 { margin: 0; font-size: 1.65rem; white-space: nowrap }
+h1 em { color: var(--brass) }
+
+main {
+  display: grid;
+  grid-template: "stage brief" auto "stage desk" 1fr / minmax(0, 1fr) var(--desk-width);
+  column-gap: 16px;
+  min-height: calc(100dvh - 70px);
+}
+
+.stage { display: flex; flex-direction: column; grid-area: stage; gap: 10px }
+
+.desk {
+  display: flex;
+  flex-direction: column;
+  grid-area: desk;
+  min-height: 320px;
+  padding: 8px 14px 14px;
+  border-radius: 12px;
+  background: var(--panel);
+  contain: size;
+}
+
+@media (max-width: 940px) {
+  .page { max-width: none; padding-inline: 10px }
+  main { grid-template: "brief" auto "stage" auto "desk" 1fr / minmax(0, 1fr) }
+  .desk { margin-top: 10px; padding-inline: 10px; contain: none }
+}

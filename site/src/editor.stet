@@ -1,0 +1,144 @@
+// The loop of cards, and the tray that they're taken from.
+import icons { Icon }
+import extra/sortable { Sortable }
+import ./cards { Action, Condition, conditions }
+import ./controls { IconButton }
+import ./game
+import ./program { Line, max_cards }
+
+pub table icon_for(action: Action) -> icons.Drawing {
+  :lift        => icons.arrow_up_from_line
+  :swing_left  => icons.corner_up_left
+  :swing_right => icons.corner_up_right
+  :flip        => icons.flip_vertical_2
+  :swap        => icons.arrow_left_right
+  :lay         => icons.arrow_down_to_line
+  :drive       => icons.train_front
+}
+
+pub view Editor() {
+  <section class="editor" aria-label="Editor" tabindex="-1">
+    <header>
+      <h3>"Your loop"</h3>
+      <p class="tally">
+        "{game.loop_cards.size.with_noun("card", "cards")} · par {game.level.par}"
+      </p>
+      <IconButton
+        label="Undo"
+        icon={icons.undo_2}
+        disabled={not game.history.can_undo()}
+        on.click={game.undo_edit()}
+      />
+      <IconButton
+        label="Redo"
+        icon={icons.redo_2}
+        disabled={not game.history.can_redo()}
+        on.click={game.redo_edit()}
+      />
+      <IconButton
+        label="Clear the loop"
+        icon={icons.trash_2}
+        disabled={game.loop_cards.is_empty()}
+        on.click={game.clear_cards()}
+      />
+    </header>
+    <div class="rack" id="rack">
+      if game.loop_cards.is_empty() {
+        <p class="blank">"The loop is empty. Pick a card below to start it."</p>
+      } else {
+        <div class="loop">
+          <Sortable
+            items={game.written.lines}
+            id={line => line.id}
+            name={line => line.card.label()}
+            label="Cards in the loop"
+            on.move={game.move_card(value)}
+          >
+            view row(line) { <CardInLoop line={line}/> }
+          </Sortable>
+        </div>
+      }
+    </div>
+    <Tray/>
+  </section>
+}
+
+view CardInLoop(line: Line) {
+  live position = game.written.position_of(line.id)
+  live is_current = game.current_step?.card == @position
+
+  number = (@position else return) + 1
+
+  <div
+    class="ticket does-{line.card.action.name}"
+    class.skipped={@is_current and game.current_step?.is_skipped == true}
+    aria-current={if @is_current { "step" } else { "false" }}
+  >
+    <span class="position">"{number}"</span>
+    <Icon name={icon_for(line.card.action)}/>
+    <b>{line.card.action.label}</b>
+    if not game.level.signs.is_empty() {
+      <ConditionPicker
+        label="When to play card {number}"
+        chosen={line.card.condition}
+        on.pick={game.set_condition(line.id, value)}
+      />
+    }
+    <button
+      class="plain discard"
+      aria-label="Remove card {number}"
+      on.click={game.remove_card(line.id)}
+    >
+      <Icon name={icons.x}/>
+    </button>
+  </div>
+}
+
+view ConditionPicker(label: Str, chosen: Condition, on.pick: Condition) {
+  live choices = conditions(game.level.signs)
+
+  <select
+    aria-label={label}
+    class.set={chosen != :always}
+    value={chosen.label()}
+    on.change={on.pick(@choices.first_where(choice => choice.label() == value) else return)}
+  >
+    for choice in @choices key choice.label() {
+      <option value={choice.label()}>{choice.label()}</option>
+    }
+  </select>
+}
+
+view Tray() {
+  action add(kind: Action) {
+    overlap if running
+
+    game.add_card(kind)
+
+    // The new card is at the bottom, which may be out of sight in a long loop.
+    await next_draw()
+    Window.scroll("rack", 0, 100_000)
+  }
+
+  <p class="advice">
+    if game.written.is_full() {
+      "A loop holds {max_cards} cards at most."
+    } else {
+      "Pick a card to add it, then drag it into place."
+    }
+  </p>
+  <div class="tray">
+    for kind in game.level.actions {
+      <button
+        class="plain does-{kind.name}"
+        aria-label="Add {kind.label}"
+        data-tip={kind.help}
+        disabled={game.written.is_full()}
+        on.click={add(kind)}
+      >
+        <Icon name={icon_for(kind)}/>
+        <span>{kind.label}</span>
+      </button>
+    }
+  </div>
+}
