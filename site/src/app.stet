@@ -2,6 +2,7 @@ import widgets/tooltips { Tooltips }
 import ./controls { Controls }
 import ./editor { Editor }
 import ./landscape { Landscape }
+import ./report { Report }
 
 view Page() {
   <div class="page dark">
@@ -12,6 +13,7 @@ view Page() {
       <div class="stage">
         <Landscape/>
         <Controls/>
+        <Report/>
       </div>
       <div class="desk"><Editor/></div>
     </main>

@@ -76,6 +76,7 @@ h3 { margin: 0; font-size: 1.15rem }
 .ticket[aria-current="step"] { background: var(--tint); box-shadow: 0 0 0 2px white }
 .ticket.skipped { background: #b9b8aa; box-shadow: none }
 .ticket.skipped b { text-decoration: line-through }
+.ticket.culprit { background: #ffcabf; box-shadow: 0 0 0 3px var(--alarm) }
 
 select {
   width: auto;

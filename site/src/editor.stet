@@ -72,6 +72,7 @@ view CardInLoop(line: Line) {
   <div
     class="ticket does-{line.card.action.name}"
     class.skipped={@is_current and game.current_step?.is_skipped == true}
+    class.culprit={game.record.stop?.position == @position}
     aria-current={if @is_current { "step" } else { "false" }}
   >
     <span class="position">"{number}"</span>

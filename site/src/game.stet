@@ -7,6 +7,7 @@ import ./journey { travel }
 import ./motion
 import ./playback { Mode, Playback, Speed }
 import ./program { Program }
+import ./trail { Trail }
 
 pub live level = levels[0]
 pub var written = Program(levels[0].first_cards())
@@ -24,6 +25,10 @@ pub live current_step = @trip.steps.get(@steps_begun - 1)
 pub live is_over = @steps_done > 0 and @steps_done == @trip.steps.size
 pub live railway = @trip.railway_after(@steps_done)
 pub live scene = motion.scene_at(@trip, @shown.steps_done, @shown.fraction)
+pub live record = Trail(@trip, @loop_cards, @steps_done)
+
+// The trail of the loop that was tried before this one stays on the map, to be compared with.
+pub var old_record: Trail? = none
 
 task animate {
   run while @mode != :paused
@@ -93,4 +98,7 @@ pub fn redo_edit() {
 }
 
 // A different loop makes a different journey, so the engine goes back to the start.
-fn abandon_trip() { @shown = Playback {} }
+fn abandon_trip() {
+  if @steps_done > 0 { @old_record = @record }
+  @shown = Playback {}
+}

@@ -2,6 +2,7 @@
 import extra/zoomable { Zoom, Zoomable }
 import ./cards { is_dead_end }
 import ./game
+import ./marks
 import ./plane { Point, map_corner, map_size, middle }
 import ./scenery
 import ./stock
@@ -19,6 +20,8 @@ pub view Landscape() {
   <Zoomable class="landscape" label="The landscape" zoom={edit @zoom} most={4.0}>
     <svg viewBox={scenery.view_box} role="img" aria-label="A map of {game.level.title}">
       <scenery.Terrain land={game.level.land}/>
+      if game.old_record is some(trail) { <marks.DottedRoute trail={trail} is_old/> }
+      <marks.DottedRoute trail={game.record}/>
       if game.railway.next_laid() is some(next) {
         <stock.Footprint
           shape={next.piece.shape}
@@ -34,6 +37,10 @@ pub view Landscape() {
       <stock.Crane scene={game.scene}/>
       if game.mode == :running { <stock.Smoke pose={game.scene.engine}/> }
       <scenery.StationSign land={game.level.land} name={game.level.station}/>
+      if game.steps_begun == 0 and game.old_record is some(trail) {
+        <marks.StopTag trail={trail} is_old/>
+      }
+      <marks.StopTag trail={game.record}/>
     </svg>
   </Zoomable>
 }

@@ -1,0 +1,13 @@
+.route { stroke: #8d2420; stroke-width: 7; stroke-linecap: round }
+.route.old { stroke: #fffdf4; opacity: 0.85 }
+
+.stop { --mark: #c22b1e; animation: appear 0.25s ease-out }
+.stop.old { --mark: #4c5547; opacity: 0.8 }
+.obstacle { fill: var(--mark); fill-opacity: 0.3; stroke: var(--mark); stroke-width: 4; stroke-linejoin: round }
+.string { stroke: var(--mark); stroke-width: 3 }
+rect, circle { fill: var(--mark); stroke: #fffdf4; stroke-width: 2.5 }
+text { fill: #fffdf4; font: 700 18px var(--font-sans); text-anchor: middle }
+
+@keyframes appear {
+  from { opacity: 0 }
+}

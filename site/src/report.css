@@ -1,0 +1,21 @@
+.report { display: flex; flex-wrap: wrap; gap: 10px }
+.news, .roster { min-height: 104px; border-radius: 12px; background: var(--panel) }
+.news { display: grid; flex: 99 1 280px; align-content: center; padding: 8px 16px }
+.news.failed { background: #5a211b }
+h3 { margin: 0; font-size: 1.2rem }
+p { margin: 2px 0 0; opacity: 0.88 }
+
+.roster {
+  display: grid;
+  flex: 1 1 356px;
+  grid-template-columns: repeat(7, minmax(0, 1fr));
+  gap: 2px;
+  margin: 0;
+  padding: 7px;
+  list-style: none;
+}
+
+li { display: grid; grid-template-rows: 20px 1fr 18px; place-items: center; margin: 0; border-radius: 7px }
+li.apart { background: var(--seam) }
+li svg { width: 40px }
+li small { color: var(--brass); font-size: 0.72rem }

@@ -1,0 +1,70 @@
+import test_tabs { css, open_tab, wait }
+
+with test_tabs
+
+const news = css(".news h3, .news p")
+
+test "a stranded engine names its card on the map, in the loop and in words" {
+  tab = open_tab("/")
+  tab.click("Run")
+  wait(1s)
+  expect tab.texts(news) == ["Lap 1, card 3", "Lay"] and tab.count(css(".stop")) == 0
+  wait(2s)
+  expect tab.texts(news) == [
+    "Stranded on lap 2, card 1",
+    "The crane is pointing ahead. It has to swing back before it can lift.",
+  ]
+  expect tab.texts(css(".stop text")) == ["Card 1: Lift"]
+  expect tab.texts(css(".culprit b")) == ["Lift"]
+}
+
+test "a loop that never drives stops at the piece under the wheels" {
+  tab = open_tab("/")
+  tab.click("Add Swing left")
+  tab.click("10×")
+  tab.click("Run")
+  wait(1s)
+  expect tab.texts(news)
+    == ["Stranded on lap 4, card 1", "The last piece is under the wheels. Drive off it first."]
+  expect tab.texts(css(".roster b")) == ["4", "5", "6", "7", "1", "2", "3"]
+  expect tab.texts(css(".roster li"))[0] == "4 engine"
+}
+
+test "the roster lists the pieces in the order that they come free" {
+  tab = open_tab("/")
+  tab.type("Journey", "1")
+  expect tab.texts(css(".roster li")) == ["2 next", "3", "4 engine", "5", "6", "7", "1 hook"]
+  expect tab.attribute(css(".roster li:nth-child(2) svg"), "aria-label") == "left curve"
+  expect tab.attribute(css(".roster li:nth-child(4) svg"), "aria-label") == "right curve"
+}
+
+test "the trail follows the engine, and stays with its tag while the loop is mended" {
+  tab = open_tab("/")
+  tab.click("Clear the loop")
+  tab.click("Add Drive")
+  tab.click("Run")
+  wait(2s)
+
+  // It drives over three pieces, with four dots to each, from column 3 of row 9 to column 6 of
+  // row 8.
+  route = tab.attribute(css(".route"), "d") else panic("there's no trail")
+  expect route.starts_with("M 210.0 467.7 h 0") and route.ends_with("M 360.0 415.7 h 0")
+  expect route.bytes.count(byte => byte == 'M') == 13
+  expect tab.attribute(css(".obstacle"), "d")?.starts_with("M 450.0 433.0") == true
+
+  tab.click("Add Lift")
+  tab.click("Remove card 1")
+  expect tab.attribute(css(".route.old"), "d") == route
+  expect tab.texts(css(".stop.old text")) == ["Card 1: Drive"]
+  expect tab.attribute(css(".route:not(.old)"), "d") == "M 210.0 467.7 h 0"
+  expect tab.count(css(".culprit")) == 0
+}
+
+test "a loop that only swings is told that it's getting nowhere" {
+  tab = open_tab("/")
+  tab.click("Clear the loop")
+  tab.click("Add Swing right")
+  tab.click("Run")
+  wait(1s)
+  expect tab.is_visible("Getting nowhere") and tab.is_visible("Run")
+}
