@@ -14,7 +14,8 @@ header { display: flex; align-items: center; gap: 4px 16px; min-height: 58px }
 h1 { margin: 0; font-size: 1.65rem; white-space: nowrap }
 h1 em { color: var(--brass) }
 
-main {
+.puzzle {
+  padding: 0;
   display: grid;
   grid-template: "stage brief" auto "stage desk" 1fr / minmax(0, 1fr) var(--desk-width);
   column-gap: 16px;
@@ -36,6 +37,7 @@ main {
 
 @media (max-width: 940px) {
   .page { max-width: none; padding-inline: 10px }
-  main { grid-template: "brief" auto "stage" auto "desk" 1fr / minmax(0, 1fr) }
+  header { flex-wrap: wrap; padding-top: 8px }
+  .puzzle { grid-template: "brief" auto "stage" auto "desk" 1fr / minmax(0, 1fr) }
   .desk { margin-top: 10px; padding-inline: 10px; contain: none }
 }

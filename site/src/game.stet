@@ -1,16 +1,25 @@
 // The state of the puzzle that's on the screen.
+import storage
 import extra/sortable
 import extra/undo { History }
 import ./atlas { levels }
 import ./cards { Action, Card, Condition }
 import ./journey { travel }
+import ./logbook { Logbook }
 import ./motion
 import ./playback { Mode, Playback, Speed }
 import ./program { Program }
 import ./trail { Trail }
 
-pub live level = levels[0]
-pub var written = Program(levels[0].first_cards())
+live saved = storage.slot("logbook", Logbook {})
+pub live book = @saved.value
+
+// These are read from the logbook only when a level opens, so that another tab can't change the
+// puzzle or the loop in the middle of a run.
+pub var level_index: Int = levels.find_where(it => it.id == @book.open) else 0
+pub var written = Program(@book.loop_for(levels[@level_index]))
+
+pub live level = levels[@level_index]
 pub var history = History<Program>.new()
 pub live loop_cards = @written.cards()
 pub live trip = travel(@level.start, @loop_cards, @level.land)
@@ -23,6 +32,7 @@ pub live steps_done = @shown.steps_done
 pub live steps_begun = @shown.steps_begun()
 pub live current_step = @trip.steps.get(@steps_begun - 1)
 pub live is_over = @steps_done > 0 and @steps_done == @trip.steps.size
+pub live has_arrived = @is_over and @trip.ending == :arrived
 pub live railway = @trip.railway_after(@steps_done)
 pub live scene = motion.scene_at(@trip, @shown.steps_done, @shown.fraction)
 pub live record = Trail(@trip, @loop_cards, @steps_done)
@@ -42,6 +52,23 @@ task animate {
     last_frame = now
     @shown.advance(seconds * @speed.factor, @trip.steps)
   }
+}
+
+task note_arrival {
+  run while @has_arrived
+
+  (level_id, card_count) = (@level.id, @loop_cards.size)
+  @saved.change(it => it.note_crossing(level_id, card_count))
+}
+
+pub fn open_level(index: Int) {
+  if index == @level_index { return }
+  @shown = Playback {}
+  @old_record = none
+  @history.clear()
+  @level_index = index
+  @written = Program(@book.loop_for(levels[index]))
+  @saved.change(it => it.open = levels[index].id)
 }
 
 pub fn run_or_pause() {
@@ -85,20 +112,28 @@ fn rewrite(change: fn(edit Program)) {
   abandon_trip()
   @history.record(@written)
   @written = changed
+  save_loop()
 }
 
 pub fn undo_edit() {
   abandon_trip()
   @history.undo(edit @written)
+  save_loop()
 }
 
 pub fn redo_edit() {
   abandon_trip()
   @history.redo(edit @written)
+  save_loop()
 }
 
 // A different loop makes a different journey, so the engine goes back to the start.
 fn abandon_trip() {
   if @steps_done > 0 { @old_record = @record }
   @shown = Playback {}
+}
+
+fn save_loop() {
+  (level_id, kept) = (@level.id, @loop_cards)
+  @saved.change(it => it.keep_loop(level_id, kept))
 }

@@ -1,4 +1,7 @@
+import json
+import test_tabs { BrowserTab, open_tab, wait }
 import ./cards { Action, Card, Sign, conditions }
+import ./logbook { Logbook }
 
 pub fn every_card() -> List<Card> {
   Action.all.flat_map(action => conditions(Sign.all).map(condition => Card { action, condition }))
@@ -26,4 +29,25 @@ pub table solution(level_id: Str) -> Str {
   "woods"     => "Drive unless rail behind, Drive if tree on left, Drive if tree on left, Drive if tree on left, Lift, Swing left, Lay, Swing left"
   "home"      => "Lift, Flip if dead end, Swap if dead end, Swing left unless tree on left, Swing right if tree on left, Lay, Swing left unless tree on left, Swing right if tree on left, Drive"
   else        => ""
+}
+
+// Opens the page as someone would find it who had left this loop on this level.
+pub fn open_with(level_id: Str, cards: Str) -> BrowserTab {
+  var book = Logbook { open: level_id }
+  book.keep_loop(level_id, loop_of(cards))
+  open_logbook(book)
+}
+
+pub fn open_logbook(book: Logbook) -> BrowserTab {
+  tab = open_tab("/")
+  tab.store(:local, "logbook", json.encode(book))
+  tab.reload()
+  tab
+}
+
+pub fn run_to_the_end(tab: BrowserTab) {
+  tab.set_frame_rate(10)
+  tab.click("10×")
+  tab.click("Run")
+  wait(15s)
 }

@@ -20,6 +20,7 @@ pub view Landscape() {
   <Zoomable class="landscape" label="The landscape" zoom={edit @zoom} most={4.0}>
     <svg viewBox={scenery.view_box} role="img" aria-label="A map of {game.level.title}">
       <scenery.Terrain land={game.level.land}/>
+      if game.level.is_foggy { <scenery.Fog/> }
       if game.old_record is some(trail) { <marks.DottedRoute trail={trail} is_old/> }
       <marks.DottedRoute trail={game.record}/>
       if game.railway.next_laid() is some(next) {
@@ -41,6 +42,7 @@ pub view Landscape() {
         <marks.StopTag trail={trail} is_old/>
       }
       <marks.StopTag trail={game.record}/>
+      if game.has_arrived { <marks.Confetti at={game.scene.engine.at}/> }
     </svg>
   </Zoomable>
 }

@@ -1,5 +1,5 @@
 // A puzzle: a landscape, a railway in it, and the cards that may be used to cross it.
-import ./cards { Action, Card, Sign }
+import ./cards { Action, Card, Sign, conditions }
 import ./land { Land }
 import ./railway { Railway }
 
@@ -26,3 +26,11 @@ pub data Level {
 }
 
 pub fn Level.first_cards(self) -> List<Card> { @first_actions.map(action => Card { action }) }
+
+pub fn Level.offered_cards(self) -> List<Card> {
+  @actions.flat_map(action => conditions(@signs).map(condition => Card { action, condition }))
+}
+
+pub fn Level.stars_for(self, card_count: Int) -> Int {
+  if card_count <= @par { 3 } else if card_count <= @par + 2 { 2 } else { 1 }
+}

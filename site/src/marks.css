@@ -11,3 +11,10 @@ text { fill: #fffdf4; font: 700 18px var(--font-sans); text-anchor: middle }
 @keyframes appear {
   from { opacity: 0 }
 }
+
+.scrap { opacity: 0; animation: burst 1.6s ease-out }
+
+@keyframes burst {
+  from, 70% { opacity: 1 }
+  to { opacity: 0; translate: 190px 0; rotate: 500deg }
+}

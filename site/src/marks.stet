@@ -50,3 +50,16 @@ pub view StopTag(trail: Trail, is_old: Bool = false) {
     </g>
   </g>
 }
+
+pub view Confetti(at: Point) {
+  for scrap in 0..36 {
+    <g transform="translate({at.svg()}) rotate({scrap * 137}) scale({0.6 + F64(scrap % 5) * 0.15})">
+      <path
+        class="scrap"
+        d="M 0 -4 h 14 v 8 h -14 Z"
+        fill="hsl({scrap * 47} 85% 62%)"
+        style.animation-delay="{scrap % 4 * 120}ms"
+      />
+    </g>
+  }
+}

@@ -1,6 +1,9 @@
 .report { display: flex; flex-wrap: wrap; gap: 10px }
 .news, .roster { min-height: 104px; border-radius: 12px; background: var(--panel) }
-.news { display: grid; flex: 99 1 280px; align-content: center; padding: 8px 16px }
+.news { display: flex; flex: 99 1 280px; align-items: center; padding: 8px 16px }
+.news.won { gap: 10px; justify-content: space-between; box-shadow: inset 0 0 0 2px var(--brass) }
+.onward { flex: none; border: 0; background: var(--cream); color: var(--ink); font-weight: 700 }
+strong { color: var(--brass); text-align: right }
 .news.failed { background: #5a211b }
 h3 { margin: 0; font-size: 1.2rem }
 p { margin: 2px 0 0; opacity: 0.88 }

@@ -1,5 +1,7 @@
 // Says what's happening, and where each of the seven pieces is.
+import ./atlas { levels }
 import ./game
+import ./guide { Stars }
 import ./stock { Rails }
 import ./track { Piece }
 import ./trail { explain }
@@ -8,12 +10,13 @@ pub view Report() {
   live has_failed = game.is_over and game.trip.ending != :arrived
 
   <div class="report">
-    <div class="news" class.failed={@has_failed}>
+    <div class="news" class.failed={@has_failed} class.won={game.has_arrived}>
       // Only the ending is announced, since a screen reader couldn't keep up with each step.
       <div role="status">
-        if game.is_over { <Verdict/> }
+        if game.has_arrived { <Welcome/> } else if game.is_over { <Setback/> }
       </div>
-      if not game.is_over { <Commentary/> }
+      if not game.is_over { <div><Commentary/></div> }
+      if game.has_arrived { <Onward/> }
     </div>
     <Roster/>
   </div>
@@ -37,19 +40,40 @@ view Commentary() {
   }
 }
 
-view Verdict() {
-  step = game.current_step else return
-
-  <h3>
-    match game.trip.ending {
-      :arrived => "Arrived at {game.level.station}"
-      :stranded(_) => "Stranded on lap {step.lap}"
-      :going_in_circles => "Getting nowhere"
-      :out_of_coal => "Out of coal"
-    }
-    if game.record.stop is some(stop) { ", card {stop.position + 1}" }
-  </h3>
+view Setback() {
+  if game.record.stop is some(stop) {
+    <h3>"Stranded on lap {stop.lap}, card {stop.position + 1}"</h3>
+  } else {
+    <h3>"Getting nowhere"</h3>
+  }
   <p>{explain(game.trip.ending)}</p>
+}
+
+view Welcome() {
+  live count = game.loop_cards.size
+
+  <h3>"Arrived at {game.level.station} " <Stars count={game.level.stars_for(@count)}/></h3>
+  <p>
+    "{game.record.route.size - 1} tiles on seven rails, with {@count} cards. "
+    if @count < game.level.par {
+      "That beats the best that we knew of!"
+    } else if @count == game.level.par {
+      "That’s par."
+    } else {
+      "It can be done with {game.level.par}."
+    }
+  </p>
+}
+
+// Leads to the next landscape that hasn't been crossed, going round to any that were passed over.
+view Onward() {
+  live others = List.filled_by(levels.size - 1, i => (game.level_index + 1 + i) % levels.size)
+
+  if @others.first_where(index => game.book.stars(levels[index]) == 0) is some(index) {
+    <button class="onward" on.click={game.open_level(index)}>"Next landscape"</button>
+  } else {
+    <strong>"You’ve crossed them all!"</strong>
+  }
 }
 
 // The line comes first, in the order in which its pieces will come free.

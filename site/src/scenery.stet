@@ -156,3 +156,15 @@ pub view StationSign(land: Land, name: Str) {
     </g>
   }
 }
+
+pub view Fog() {
+  <defs>
+    <radialGradient id="mist">
+      <stop offset="0" stop-color="#f2f6f7" stop-opacity="0.75"/>
+      <stop offset="1" stop-color="#f2f6f7" stop-opacity="0"/>
+    </radialGradient>
+  </defs>
+  for bank in 0..14 {
+    <ellipse fill="url(#mist)" cx={bank * 470 % 1300} cy={bank * 57} rx="460" ry="120"/>
+  }
+}

@@ -6,7 +6,7 @@ import ./railway { Snag }
 import ./track { Laid }
 
 // The card that the engine stopped on.
-pub data Stop { position: Int, card: Card, obstacle: Tile? }
+pub data Stop { lap: Int, position: Int, card: Card, obstacle: Tile? }
 
 pub data Trail { route: List<Laid>, stop: Stop? }
 
@@ -17,8 +17,9 @@ pub fn Trail.new(journey: Journey, cards: [Card], steps_done: Int) -> Trail {
 
 fn stop_of(journey: Journey, cards: [Card]) -> Stop? {
   :stranded(snag) = journey.ending else return none
-  position = try journey.steps.last()?.card
-  Stop { position, card: cards[position], obstacle: obstacle(snag) }
+  step = try journey.steps.last()
+  position = try step.card
+  Stop { lap: step.lap, position, card: cards[position], obstacle: obstacle(snag) }
 }
 
 fn obstacle(snag: Snag) -> Tile? {

@@ -1,0 +1,115 @@
+import test_tabs { css, open_tab, wait }
+import ./atlas { levels }
+import ./helpers { open_logbook, open_with, run_to_the_end, solution }
+import ./logbook { Logbook }
+
+with test_tabs
+
+const names = css(".ticket b")
+const open_levels_stars = css("[aria-selected=true] .stars")
+
+test "a newcomer finishes the first loop, crosses the meadow and goes on" {
+  tab = open_tab("/")
+  tab.click("Add Swing left")
+  tab.click("Add Drive")
+  expect tab.attribute(open_levels_stars, "aria-label") == "0 of 3 stars"
+  always(
+    () => tab.count(css(".piece")) == 7 and tab.count(css(".roster li")) == 7,
+    () => run_to_the_end(tab),
+  )
+  expect tab.is_visible("17 tiles on seven rails, with 5 cards. That’s par.")
+  expect tab.attribute(css(".engine"), "transform")?.starts_with("translate(1080.0 207.8)") == true
+  expect tab.attribute(open_levels_stars, "aria-label") == "3 of 3 stars"
+
+  tab.click("Next landscape")
+  expect tab.texts(css("h2")) == ["The Hedgerow"] and tab.is_disabled("Undo")
+  expect tab.attribute(open_levels_stars, "aria-label") == "0 of 3 stars"
+  run_to_the_end(tab)
+  expect tab.is_visible("A tree blocks the crane on that side.")
+  expect tab.attribute(open_levels_stars, "aria-label") == "0 of 3 stars"
+}
+
+test "every landscape can be played through to its station" {
+  level = levels[each(0..levels.size)]
+  tab = open_with(level.id, solution(level.id))
+  run_to_the_end(tab)
+  expect tab.has_text(css(".news h3"), "Arrived at {level.station}")
+}
+
+test "a longer loop earns fewer stars, but doesn't spoil the record" {
+  (swings, stars) = each((2, "2 of 3 stars"), (4, "1 of 3 stars"))
+  tab = open_with("meadow", solution("meadow"))
+  run_to_the_end(tab)
+  for _ in 0..swings { tab.click("Add Swing right") }
+  run_to_the_end(tab)
+  expect tab.is_visible("17 tiles on seven rails, with {5 + swings} cards. It can be done with 5.")
+  expect tab.attribute(css(".news .stars"), "aria-label") == stars
+  tab.reload()
+  expect tab.attribute(open_levels_stars, "aria-label") == "3 of 3 stars"
+}
+
+test "a condition is picked on its card, is kept, and skips the card when it doesn't hold" {
+  tab = open_with("horseshoe", "Lift, Flip, Swing left, Lay, Swing left, Drive")
+  tab.type("When to play card 2", "if left curve")
+  tab.reload()
+  expect tab.value("When to play card 2") == "if left curve"
+  tab.type("Journey", "2")
+  expect tab.is_visible("Skipped: Flip if left curve") and tab.texts(css(".skipped b")) == ["Flip"]
+  tab.type("Journey", "8")
+  expect tab.count(css(".skipped")) == 0
+  expect tab.attribute(css(".roster .apart svg"), "aria-label") == "right curve"
+}
+
+test "each level keeps its own loop, and leaving one stops its run" {
+  tab = open_tab("/")
+  tab.click("Add Drive")
+  tab.click("Add Lift")
+  tab.click("Undo")
+  tab.click("Hint")
+  expect tab.is_visible(levels[0].hint)
+  tab.click("Run")
+  wait(1s)
+  tab.click(css(".halt", text: "4"))
+  wait(1s)
+  expect tab.is_visible("Ready to leave") and tab.count(css(".clue")) == 0
+  expect tab.texts(css(".roster .apart")) == ["7 aboard"] and tab.texts(css(".on-deck")) == ["7"]
+  tab.reload()
+  expect tab.texts(css("h2")) == ["The Spare"] and tab.count(names) == 5
+  tab.click(css("[role=tab]:first-child"))
+  expect tab.texts(names) == ["Lift", "Swing left", "Lay", "Drive"]
+}
+
+test "the last landscape leads back to one that was passed over, if there is one" {
+  skipped = each("marsh", "")
+  var book = Logbook { open: "home" }
+  for level in levels.filter(it => it.id != skipped) { book.note_crossing(level.id, 14) }
+  book.keep_loop("home", helpers.loop_of(solution("home")))
+  tab = open_logbook(book)
+  run_to_the_end(tab)
+  expect tab.is_visible("You’ve crossed them all!") == skipped.is_empty()
+  if skipped.is_empty() { return }
+  tab.click("Next landscape")
+  expect tab.texts(css("h2")) == ["Reed Marsh"]
+}
+
+test "a saved card that the level doesn't offer is dropped, and a broken save is ignored" {
+  tab = open_with("fog", "Lift, Flip if dead end, Drive")
+  expect tab.texts(names) == ["Lift", "Drive"] and tab.count(css("select")) == 0
+  tab.store(:local, "logbook", "not a logbook")
+  tab.reload()
+  expect tab.texts(css("h2")) == ["Open Meadow"]
+}
+
+test "a second tab neither disturbs a run nor loses its result" {
+  first = open_with("meadow", solution("meadow"))
+  second = open_tab("/")
+  first.set_frame_rate(10)
+  first.click("10×")
+  first.click("Run")
+  second.click("Clear the loop")
+  wait(10s)
+  second.click("Add Drive")
+  expect first.is_visible("Next landscape")
+  first.reload()
+  expect first.attribute(open_levels_stars, "aria-label") == "3 of 3 stars"
+}

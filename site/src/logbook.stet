@@ -1,0 +1,39 @@
+// What's kept in the browser between visits.
+import json { Json }
+import ./cards { Card }
+import ./level { Level }
+
+pub data Logbook {
+  // The id of the level that was last open.
+  open: Text = "",
+  // The labels of the cards in each level's loop.
+  loops: Map<Text, List<Text>> = Map(),
+  // The fewest cards that each level has been crossed with.
+  best: Map<Text, Int> = Map(),
+}
+
+pub Logbook is Json
+
+// A saved card that the level doesn't offer is left out.
+pub fn Logbook.loop_for(self, level: Level) -> List<Card> {
+  labels = @loops.get(level.id) else return level.first_cards()
+  offered = level.offered_cards()
+  labels.filter_map(label => offered.first_where(card => card.label() == label))
+}
+
+pub fn Logbook.keep_loop(edit self, level_id: Str, cards: [Card]) {
+  @loops[level_id] = cards.map(card => card.label())
+}
+
+pub fn Logbook.note_crossing(edit self, level_id: Str, card_count: Int) {
+  claim @best.get(level_id) is some(best) and best <= card_count
+
+  // No record is ever lost or made worse.
+  claim every id, before in old @best { @best.get(id) is some(now) and now <= before }
+
+  @best[level_id] = min(card_count, @best.get(level_id) else card_count)
+}
+
+pub fn Logbook.stars(self, level: Level) -> Int {
+  level.stars_for(@best.get(level.id) else return 0)
+}
