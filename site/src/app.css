@@ -10,9 +10,10 @@
   color: var(--cream);
 }
 
-header { display: flex; align-items: center; gap: 4px 16px; min-height: 58px }
+header { display: flex; align-items: center; justify-content: space-between; gap: 4px 16px; min-height: 58px }
 h1 { margin: 0; font-size: 1.65rem; white-space: nowrap }
 h1 em { color: var(--brass) }
+.tools { display: flex }
 
 .puzzle {
   padding: 0;

@@ -1,17 +1,34 @@
+import icons
+import widgets/shortcuts
 import widgets/tabs
 import widgets/tooltips { Tooltips }
-import ./controls { Controls }
+import ./controls { Controls, IconButton }
 import ./editor { Editor }
 import ./game
 import ./guide { Brief, LevelPicker }
+import ./keys
 import ./landscape { Landscape }
+import ./manual { Crib, Manual }
 import ./report { Report }
 
 view Page() {
-  <div class="page dark">
+  var listener = shortcuts.Listener()
+  var shows_manual = false
+
+  <div
+    class="page dark"
+    on.keydown={if @listener.press(event, keys.commands) is some(shortcut) { keys.obey(shortcut) }}
+  >
     <header>
       <h1>"Only " <em>"Seven"</em> " Rails"</h1>
       <LevelPicker/>
+      <div class="tools">
+        <IconButton
+          label="How to play"
+          icon={icons.circle_question_mark}
+          on.click={@shows_manual = true}
+        />
+      </div>
     </header>
     <main>
       <tabs.Panel id="levels" class="puzzle">
@@ -21,9 +38,10 @@ view Page() {
           <Controls/>
           <Report/>
         </div>
-        <div class="desk"><Editor/></div>
+        <div class="desk"><Editor/><Crib/></div>
       </tabs.Panel>
     </main>
+    if @shows_manual { <Manual on.close={@shows_manual = false}/> }
     <Tooltips/>
   </div>
 }

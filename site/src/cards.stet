@@ -46,7 +46,7 @@ pub fn Card.label(self) -> Text {
   if @condition == :always { @action.label } else { "{@action.label} {@condition.label()}" }
 }
 
-fn Sign.is_seen(self, railway: Railway, land: Land) -> Bool {
+pub fn Sign.is_seen(self, railway: Railway, land: Land) -> Bool {
   match self {
     :straight => railway.hook?.shape == :straight
     :left_curve => railway.hook?.shape == :left

@@ -4,7 +4,7 @@
 .does-swap { --tint: #74cba4 }
 .does-drive { --tint: #ee8a74 }
 
-.editor { display: flex; flex: 1; flex-direction: column; gap: 6px; min-height: 0; outline: 0 }
+.editor { display: flex; flex-direction: column; gap: 6px; min-height: 0; outline: 0 }
 header { display: flex; align-items: center }
 h3 { margin: 0; font-size: 1.15rem }
 .tally { flex: 1; margin: 0 10px }

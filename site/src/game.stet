@@ -116,12 +116,14 @@ fn rewrite(change: fn(edit Program)) {
 }
 
 pub fn undo_edit() {
+  if not @history.can_undo() { return }
   abandon_trip()
   @history.undo(edit @written)
   save_loop()
 }
 
 pub fn redo_edit() {
+  if not @history.can_redo() { return }
   abandon_trip()
   @history.redo(edit @written)
   save_loop()

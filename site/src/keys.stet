@@ -1,0 +1,25 @@
+// The keyboard's shortcuts.
+import widgets/shortcuts { Command }
+import ./game
+
+pub type Shortcut = run | step | step_back | rewind | undo | redo
+
+pub const commands: List<Command<Shortcut>> = [
+  Command { id: :run, label: "Run or pause", keys: "r" },
+  Command { id: :step, label: "Step", keys: "s" },
+  Command { id: :step_back, label: "Step back", keys: "a" },
+  Command { id: :rewind, label: "Rewind", keys: "w" },
+  Command { id: :undo, label: "Undo", keys: "mod+z" },
+  Command { id: :redo, label: "Redo", keys: "mod+shift+z" },
+]
+
+pub fn obey(shortcut: Shortcut) {
+  match shortcut {
+    :run => game.run_or_pause()
+    :step => game.step()
+    :step_back => game.step_back()
+    :rewind => game.wind_to(0)
+    :undo => game.undo_edit()
+    :redo => game.redo_edit()
+  }
+}

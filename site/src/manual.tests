@@ -1,0 +1,56 @@
+import test_tabs { css, open_tab, wait }
+import ./helpers { open_with }
+
+with test_tabs
+
+test "the manual opens, holds back the keys, and closes" {
+  tab = open_tab("/")
+  tab.click("How to play")
+  expect tab.is_visible(Sign.dead_end.help)
+  tab.press("r")
+  tab.press("escape")
+  expect not tab.is_visible(Sign.dead_end.help) and tab.is_visible("Run")
+}
+
+test "the keys do what the manual says" {
+  tab = open_tab("/")
+  tab.press("s")
+  tab.press("s")
+  wait(1s)
+  expect tab.value("Journey") == "2"
+  tab.press("a")
+  expect tab.value("Journey") == "1"
+  tab.press("r")
+  wait(3s)
+  expect tab.value("Journey") == "4"
+  tab.press("w")
+  expect tab.value("Journey") == "0"
+  tab.click("Add Drive")
+  tab.press("ctrl+z")
+  expect tab.is_visible("3 cards · par 5")
+  tab.press("ctrl+shift+z")
+  expect tab.is_visible("4 cards · par 5")
+}
+
+test "a key does nothing when its button would be disabled" {
+  tab = open_tab("/")
+  tab.type("Journey", "4")
+  for key in ["ctrl+z", "ctrl+shift+z", "s"] { tab.press(key) }
+  wait(1s)
+  expect tab.value("Journey") == "4"
+  tab.click("Clear the loop")
+  for key in ["r", "s", "a"] { tab.press(key) }
+  wait(1s)
+  expect tab.is_visible("Ready to leave")
+}
+
+test "the lamps show what the crew sees" {
+  tab = open_with("orchard", "Lift, Swap, Lift, Drive, Drive")
+  expect tab.texts(css(".lit")) == ["rail behind"]
+
+  // The engine has come to the tree in column 6 of row 6, and the curve points at the one beside
+  // it.
+  tab.type("Journey", "5")
+  expect tab.texts(css(".lit")) == ["left curve", "dead end", "tree on left", "rail behind"]
+  expect tab.count(css(".footprint.bad")) == 1
+}
