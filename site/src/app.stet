@@ -10,6 +10,7 @@ import ./keys
 import ./landscape { Landscape }
 import ./manual { Crib, Manual }
 import ./report { Report }
+import ./sound
 
 view Page() {
   var listener = shortcuts.Listener()
@@ -23,6 +24,11 @@ view Page() {
       <h1>"Only " <em>"Seven"</em> " Rails"</h1>
       <LevelPicker/>
       <div class="tools">
+        <IconButton
+          label={if sound.is_on { "Turn the sound off" } else { "Turn the sound on" }}
+          icon={if sound.is_on { icons.volume_2 } else { icons.volume_x }}
+          on.click={sound.toggle()}
+        />
         <IconButton
           label="How to play"
           icon={icons.circle_question_mark}
