@@ -7,24 +7,19 @@ dl { display: grid; grid-template-columns: max-content 1fr; gap: 6px 14px; margi
 dt { display: flex; align-items: center; align-self: start; gap: 6px; color: var(--cream); font-weight: 700 }
 dd { margin: 0; color: var(--faded) }
 
-.crib { position: relative; flex: 1 1 0; overflow: hidden; container-type: size }
-.crib dl { font-size: 0.8rem }
-.crib .actions { margin-top: 18px }
-i { width: 10px; height: 10px; border-radius: 50%; background: var(--seam) }
-.lamps dt { color: var(--faded) }
-.lamps .lit { color: var(--brass) }
+/* A part of the crib that has no room wraps into a second column, out of sight, and so is never cut in half. */
+.crib { display: flex; flex: 1 1 0; flex-flow: column wrap; overflow: hidden }
+.crib::before { content: ""; height: 1px }
+.crib::before, .crib > * { width: 100% }
+.crib .actions, .lamps { font-size: 0.8rem }
+.crib .actions { margin-top: 14px; padding-top: 14px; border-top: 1px solid var(--seam) }
+
+.lamps { display: flex; flex-wrap: wrap; gap: 4px 14px; margin: 0; padding: 0; color: var(--faded) }
+.lamps li { display: flex; align-items: center; gap: 6px; margin: 0 }
+.lamps i { width: 10px; height: 10px; border-radius: 50%; background: var(--seam) }
+.lit { color: var(--brass) }
 .lit i { background: var(--brass); box-shadow: 0 0 8px var(--brass) }
 
-/* With less room the crib says less, so that it's never cut off. */
-@container (max-height: 290px) {
-  .lamps { display: flex; flex-wrap: wrap }
-  .lamps dd, .crib .actions { position: absolute; clip-path: inset(50%) }
-}
-
-@container (max-height: 84px) {
-  .crib h3, .crib .lamps { position: absolute; clip-path: inset(50%) }
-}
-
 @media (max-width: 940px) {
-  .crib { flex: none; container-type: normal }
+  .crib { flex: none }
 }

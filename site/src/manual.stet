@@ -42,23 +42,25 @@ view Actions(actions: [Action]) {
   </dl>
 }
 
-// Fills whatever room the loop leaves. Where there are conditions, a lamp shows which ones hold.
+// Fills whatever room the loop leaves.
 pub view Crib() {
   <aside class="crib" aria-label="Reminders">
-    if game.level.signs.is_empty() {
-      <Actions actions={game.level.actions}/>
-    } else {
-      <h3>"What the crew sees now"</h3>
-      <dl class="lamps">
-        for sign in game.level.signs {
-          is_seen = sign.is_seen(game.railway, game.level.land)
-          <dt class.lit={is_seen}>
-            <i role="img" aria-label={if is_seen { "Seen" } else { "Not seen" }}></i>
-            {sign.label}
-          </dt>
-          <dd>{sign.help}</dd>
-        }
-      </dl>
-    }
+    if not game.level.signs.is_empty() { <Lamps/> }
+    <Actions actions={game.level.actions}/>
   </aside>
+}
+
+view Lamps() {
+  <section>
+    <h3>"What the crew sees now"</h3>
+    <ul class="lamps">
+      for sign in game.level.signs {
+        is_seen = sign.is_seen(game.railway, game.level.land)
+        <li class.lit={is_seen} data-tip={sign.help}>
+          <i role="img" aria-label={if is_seen { "Seen" } else { "Not seen" }}></i>
+          {sign.label}
+        </li>
+      }
+    </ul>
+  </section>
 }
