@@ -130,6 +130,7 @@ const spare = Level {
   id: "spare",
   title: "The Spare",
   station: "Fishplate",
+  has_low_sign: true,
   brief: "The seventh piece is riding aboard. A Swap trades it for whatever is on the hook.",
   hint: "Swap after every lift, and each piece waits one turn aboard before it’s laid.",
   par: 6,
@@ -153,8 +154,8 @@ const spare = Level {
      . . . . ~ ~ ~ ~ . . ~ ~ ~ ~ . . . . . . .
     . . . . . ~ ~ ~ . . . . . . . . . . . . T
      T . . . . . . . . . . . . . . . . . T T T
-    . . . . . . . T . . . . . H * . . . . . .
-     T . . . . T T T . . . . . H H . . . T T T
+    . . . . . . . T . . . . . H * H H . . . .
+     T . . . . T T T . . . . . . . . . . T T T
     . . . . . . T T T . . . . . . . . . . . .
     """),
 }
@@ -163,6 +164,7 @@ const horseshoe = Level {
   id: "horseshoe",
   title: "Horseshoe Lake",
   station: "Farrier’s End",
+  has_low_sign: true,
   brief: "One curve has to take you right round the lake. A card can now have a condition: "
     + "change its “always”.",
   hint: "The curve has to be flipped once, and then left alone. Flip it only while it bends "
@@ -187,8 +189,8 @@ const horseshoe = Level {
      . . . . . . . . ~ ~ ~ ~ ~ ~ ~ . . . . . .
     . . . . . . . . ~ ~ ~ ~ ~ ~ . . . . . . .
      . . . . . . . ~ ~ ~ ~ ~ ~ . . . . . . . .
-    . T T . . . . . . ~ ~ ~ . . . . H * . . .
-     T . T T . . . . . . . . . . . . H H . . .
+    . T T . . . . . . ~ ~ ~ . . . . H * H H .
+     T . T T . . . . . . . . . . . . . . . . .
     T T . . . . . . . . . . . . . . . . . . .
     """),
 }
@@ -395,6 +397,7 @@ const home = Level {
   id: "home",
   title: "The Long Way Home",
   station: "Journey’s End",
+  has_low_sign: true,
   brief: "Ponds, trees and a piece aboard. This one takes nearly everything that you’ve "
     + "learned.",
   hint: "At a dead end, try a flip. If it’s still a dead end, try the piece aboard. Swing "
@@ -415,8 +418,8 @@ const home = Level {
      . . . . T ~ . ~ ~ ~ . . . . . . ~ ~ . . .
     . . . . . ~ . . ~ ~ ~ T T . . . . . . . .
      . . . . . . . . . . . . . . . . . . . . .
-    . . . . ~ ~ . . T . T . T . . . . H * . .
-     T T . . ~ ~ . . T . . . T T . . . . H H .
+    . . . . ~ ~ . . T . T . T . . . . H * H H
+     T T . . ~ ~ . . T . . . T T . . . . . . .
     T T . . ~ ~ . . T T . T . T T . . . . . .
      T T . . ~ ~ . . . . . . . . . . . . . . .
     . . . . . ~ . . . . . . . . . . . ~ ~ . .

@@ -37,7 +37,7 @@ pub view Landscape() {
       <stock.Pieces scene={game.scene} place={:hook}/>
       <stock.Crane scene={game.scene}/>
       if game.mode == :running { <stock.Smoke pose={game.scene.engine}/> }
-      <scenery.StationSign land={game.level.land} name={game.level.station}/>
+      <scenery.StationSign level={game.level}/>
       if game.steps_begun == 0 and game.old_record is some(trail) {
         <marks.StopTag trail={trail} is_old/>
       }

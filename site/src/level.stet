@@ -21,6 +21,8 @@ pub data Level {
   // The loop that the player is given to improve on.
   first_actions: List<Action> = [:lift, :swing_left, :lay, :swing_left, :drive],
   is_foggy: Bool = false,
+  // The station's sign hangs below it where the line comes in from above.
+  has_low_sign: Bool = false,
   start: Railway,
   land: Land,
 }

@@ -1,6 +1,7 @@
 // The parts of the picture that stand still.
 import ./grid { Tile }
 import ./land { Land }
+import ./level { Level }
 import ./plane { Point, center, hexagon, map_corner, map_size, polar, scatter }
 import ./shoreline
 
@@ -145,14 +146,15 @@ fn crown(tile: Tile, middle: Point, radius: F64) -> Text {
   "M " + notches.map(notch => notch.svg()).join(" A {lobe} {lobe} 0 0 1 ")
 }
 
-pub view StationSign(land: Land, name: Str) {
-  live width = 26.0 + 10.0 * F64(name.char_count())
+pub view StationSign(level: Level) {
+  live width = 26.0 + 10.0 * F64(level.station.char_count())
+  live down = if level.has_low_sign { 1.0 } else { -1.0 }
 
-  for tile in land.tiles_of(:station) key tile {
-    <g class="sign" transform="translate({center(tile).svg()})">
-      <path d="M -7 -44 L 0 -35 L 7 -44 Z"/>
-      <rect x={-@width / 2.0} y="-73" width={@width} height="29" rx="14.5"/>
-      <text y="-52.5">{name}</text>
+  for tile in level.land.tiles_of(:station) key tile {
+    <g class="sign" transform="translate({(center(tile) + Point { y: 58.0 * @down }).svg()})">
+      <path d="M -7 -14 L 0 -23 L 7 -14 Z" transform="scale({@down})"/>
+      <rect x={-@width / 2.0} y="-14.5" width={@width} height="29" rx="14.5"/>
+      <text y="6">{level.station}</text>
     </g>
   }
 }
