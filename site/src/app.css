@@ -36,9 +36,12 @@ h1 em { color: var(--brass) }
   contain: size;
 }
 
+/* In one column, the map and the controls are the puzzle's own children, so they can stick to the
+   window while the loop scrolls between them. */
 @media (max-width: 940px) {
-  .page { max-width: none; padding-inline: 10px }
+  .page { max-width: none; padding: 0 10px }
   header { flex-wrap: wrap; padding-top: 8px }
-  .puzzle { grid-template: "brief" auto "stage" auto "desk" 1fr / minmax(0, 1fr) }
-  .desk { margin-top: 10px; padding-inline: 10px; contain: none }
+  .puzzle { display: flex; flex-direction: column }
+  .stage { display: contents }
+  .desk { min-height: 0; padding-inline: 10px; contain: none }
 }

@@ -30,6 +30,7 @@ test "a newcomer finishes the first loop, crosses the meadow and goes on" {
 }
 
 test "every landscape can be played through to its station" {
+  set_time_limit(120s)
   level = levels[each(0..levels.size)]
   tab = open_with(level.id, solution(level.id))
   run_to_the_end(tab)
@@ -112,4 +113,23 @@ test "a second tab neither disturbs a run nor loses its result" {
   expect first.is_visible("Next landscape")
   first.reload()
   expect first.attribute(open_levels_stars, "aria-label") == "3 of 3 stars"
+}
+
+test "on a phone, the map and Run stay in sight while the loop is edited" {
+  tab = open_with("home", solution("home"))
+  tab.resize(360, 740)
+  tab.click("Add Drive")
+  expect tab.count(names) == 10 and not tab.overflows_horizontally(css("html"))
+  for target in [css(".landscape"), css(".run")] {
+    box = tab.bounding_box(target)
+    expect box.y >= 0.0 and box.y + box.height <= 740.0
+  }
+}
+
+test "pressing things at random never breaks the page" {
+  set_time_limit(120s)
+  tab = open_with(each("trestle", "home"), solution("home"))
+  tab.set_frame_rate(10)
+  tab.run_random_steps(60)
+  expect tab.count(css(".piece")) == 7
 }

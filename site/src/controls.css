@@ -14,6 +14,10 @@
 input { flex: 1; width: auto; min-width: 0; max-width: none; accent-color: var(--brass) }
 .speeds [aria-pressed="true"] { background: var(--seam); color: var(--brass) }
 
+@media (max-width: 940px) {
+  .controls { position: sticky; z-index: 4; bottom: 0; order: 1; padding-block: 8px; background: var(--shed) }
+}
+
 @media (max-width: 600px) {
   .controls { justify-content: space-between; column-gap: 2px }
   .run { width: 6rem }

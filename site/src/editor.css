@@ -94,7 +94,7 @@ select {
   field-sizing: content;
 }
 
-select.set { border: 0; background-color: var(--ink); color: var(--cream) }
+select.set { padding-inline: 10px; border: 0; background: var(--ink); color: var(--cream) }
 option { background: var(--cream); color: var(--ink) }
 .discard { display: grid; flex: none; place-items: center; width: 28px; height: 100%; opacity: 0.6 }
 .discard:hover { opacity: 1 }
@@ -126,3 +126,9 @@ option { background: var(--cream); color: var(--ink) }
 .tray span { width: min-content }
 .tray :global(svg) { width: 20px; height: 20px }
 .tray button:hover:enabled { translate: 0 -3px }
+
+/* On a phone, the longest condition needs the icon's room. */
+@media (max-width: 440px) {
+  .ticket:has(select) { gap: 5px }
+  .ticket:has(select) > :global(svg) { display: none }
+}

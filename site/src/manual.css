@@ -4,7 +4,7 @@ h2 { font-size: 1.5rem }
 h3 { margin: 14px 0 6px; font-size: 1.15rem }
 
 dl { display: grid; grid-template-columns: max-content 1fr; gap: 6px 14px; margin: 0; line-height: 1.3 }
-dt { display: flex; align-items: center; align-self: start; gap: 6px; color: var(--cream); font-weight: 700 }
+dt { display: flex; align-items: center; align-self: start; gap: 6px; color: var(--cream); font: inherit; font-weight: 700 }
 dd { margin: 0; color: var(--faded) }
 
 /* A part of the crib that has no room wraps into a second column, out of sight, and so is never cut in half. */

@@ -22,3 +22,12 @@ li { display: grid; grid-template-rows: 20px 1fr 18px; place-items: center; marg
 li.apart { background: var(--seam) }
 li svg { width: 40px }
 li small { color: var(--brass); font-size: 0.72rem }
+
+@media (min-width: 1120px) {
+  .report { flex: 1; max-height: 160px }
+}
+
+@media (max-width: 940px) {
+  .report { margin-block: 10px }
+  .news { min-height: 88px }
+}
