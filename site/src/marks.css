@@ -1,5 +1,6 @@
 .route { stroke: #8d2420; stroke-width: 7; stroke-linecap: round }
-.route.old { stroke: #fffdf4; opacity: 0.85 }
+.route.old, .onward { stroke: #4c5547; opacity: 0.55 }
+.onward { fill: none; stroke-width: 2.5; stroke-dasharray: 8 5 }
 
 .stop { --mark: #c22b1e; animation: appear 0.25s ease-out }
 .stop.old { --mark: #4c5547; opacity: 0.8 }

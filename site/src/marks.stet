@@ -4,18 +4,20 @@ import ./plane { Point, along, center, hexagon, map_corner, map_size, middle }
 import ./track { Laid }
 import ./trail { Trail }
 
-// The trail runs from the middle of the route's first piece to the middle of its last.
-fn dots(route: [Laid]) -> List<Point> {
-  points = route.flat_map(laid => [0.0, 0.25, 0.5, 0.75].map(fraction => along(laid, fraction).at))
-  points[2..points.size - 1]
+// Four points to a piece, from the middle of the first to the exit of the last.
+fn waypoints(pieces: [Laid]) -> List<Text> {
+  points = pieces.flat_map(laid => [0.25, 0.5, 0.75, 1.0].map(part => along(laid, part).at))
+  points[1..].map(point => point.svg())
 }
 
+// The dots end in the middle of the last piece, where the engine stands.
 pub view DottedRoute(trail: Trail, is_old: Bool = false) {
-  <path
-    class="route"
-    class.old={is_old}
-    d={dots(trail.route).map(dot => "M {dot.svg()} h 0").join(" ")}
-  />
+  dots = waypoints(trail.route)
+
+  <path class="route" class.old={is_old} d="M {dots[..dots.size - 2].join(" h 0 M ")} h 0"/>
+  if is_old {
+    <path class="onward" d="M {waypoints(trail.onward).join(" L ")}"/>
+  }
 }
 
 // The tag goes on the side of the engine that's away from the trouble, and stays on the map.

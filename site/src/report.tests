@@ -55,6 +55,7 @@ test "the trail follows the engine, and stays with its tag while the loop is men
   tab.click("Add Lift")
   tab.click("Remove card 1")
   expect tab.attribute(css(".route.old"), "d") == route
+  expect tab.attribute(css("path.onward"), "d") == "M 360.0 415.7 L 375.0 415.7 L 390.0 415.7"
   expect tab.texts(css(".stop.old text")) == ["Card 1: Drive"]
   expect tab.attribute(css(".route:not(.old)"), "d") == "M 210.0 467.7 h 0"
   expect tab.count(css(".culprit")) == 0

@@ -8,11 +8,17 @@ import ./track { Laid }
 // The card that the engine stopped on.
 pub data Stop { lap: Int, position: Int, card: Card, obstacle: Tile? }
 
-pub data Trail { route: List<Laid>, stop: Stop? }
+pub data Trail {
+  route: List<Laid>,
+  // The track that ran on from the end of the route, starting under the wheels.
+  onward: List<Laid>,
+  stop: Stop?,
+}
 
 pub fn Trail.new(journey: Journey, cards: [Card], steps_done: Int) -> Trail {
   stop = if steps_done == journey.steps.size { stop_of(journey, cards) } else { none }
-  Trail { route: journey.route(steps_done), stop }
+  last = journey.railway_after(steps_done)
+  Trail { route: journey.route(steps_done), onward: last.line[last.engine_at..], stop }
 }
 
 fn stop_of(journey: Journey, cards: [Card]) -> Stop? {
