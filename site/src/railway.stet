@@ -158,6 +158,13 @@ pub fn Railway.lay(edit self, land: Land) {
   }
 
   claim @line[..old @line.size] == old @line
+
+  // No piece is ever buried under another.
+  claim if succeeds {
+    every other in old @line { other.entry.tile != target }
+  }
+
+  claim if succeeds { (old @stray)?.entry.tile != target }
   claim if fails { identical(self, old self) }
 
   laid = @next_laid() else fail Snag.hook_empty

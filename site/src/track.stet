@@ -8,7 +8,7 @@ pub table Shape | turn: Int | label: Str {
   right         | 1         | "right curve"
 }
 
-pub table mirrored(shape: Shape) -> Shape {
+table mirrored(shape: Shape) -> Shape {
   :straight => :straight
   :left     => :right
   :right    => :left
@@ -16,7 +16,12 @@ pub table mirrored(shape: Shape) -> Shape {
 
 pub data Piece { number: Int, shape: Shape }
 
-pub fn Piece.flipped(self) -> Piece { Piece { number: @number, shape: mirrored(@shape) } }
+pub fn Piece.flipped(self) -> Piece {
+  // It's still the same piece, so a flip never straightens a curve or bends a straight.
+  claim result.number == @number and result.shape.turn == -@shape.turn
+
+  Piece { number: @number, shape: mirrored(@shape) }
+}
 
 // An end of a piece: the tile that wheels roll into there, and the way that they're going.
 pub data Joint { tile: Tile, heading: Heading }
