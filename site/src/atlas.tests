@@ -40,3 +40,7 @@ test "every level has a whole map, one station and seven pieces on firm ground o
   expect Set.of(tiles).size == if puzzle.start.deck is none { 7 } else { 6 }
   expect tiles.all(tile => puzzle.land.at(tile).bears_track)
 }
+
+test "par earns three stars, and up to two cards more earns two" {
+  expect [4, 5, 6, 7, 8].map(count => meadow.stars_for(count)) == [3, 3, 2, 2, 1]
+}

@@ -1,4 +1,5 @@
 import test_tabs { css, open_tab, wait }
+import ./helpers { open_with, run_to_the_end }
 
 with test_tabs
 
@@ -59,6 +60,9 @@ test "the trail follows the engine, and stays with its tag while the loop is men
   expect tab.texts(css(".stop.old text")) == ["Card 1: Drive"]
   expect tab.attribute(css(".route:not(.old)"), "d") == "M 210.0 467.7 h 0"
   expect tab.count(css(".culprit")) == 0
+
+  tab.click(css(".halt", text: "4"))
+  expect tab.count(css(".old")) == 0
 }
 
 test "a loop that only swings is told that it's getting nowhere" {
@@ -68,4 +72,28 @@ test "a loop that only swings is told that it's getting nowhere" {
   tab.click("Run")
   wait(1s)
   expect tab.is_visible("Getting nowhere") and tab.is_visible("Run")
+}
+
+test "each way of being stranded has its own words" {
+  (level_id, cards, words) = each(
+    ("meadow", "Lift, Lift", "There’s already a piece on the hook."),
+    ("ponds", "Flip", "There’s nothing on the hook."),
+    ("marsh", "Swap", "There’s nothing on the hook, and nothing aboard."),
+    (
+      "meadow",
+      "Lift, Lay",
+      "The crane is pointing behind. It has to swing ahead before it can lay.",
+    ),
+    ("meadow", "Drive", "There’s no track ahead to drive onto."),
+    ("causeway", "Lift, Swing right, Lay, Swing right, Drive", "The line has run into water."),
+  )
+  tab = open_with(level_id, cards)
+  run_to_the_end(tab)
+  expect tab.texts(css(".news p")) == [words]
+}
+
+test "the piece on the bridge is drawn there, and is listed as loose" {
+  tab = open_with("trestle", "Drive")
+  expect tab.texts(css(".roster li")) == ["1 next", "2", "3", "4 engine", "5", "6", "7 loose"]
+  expect tab.attribute(css(".on-ground", text: "7"), "transform") == "translate(780.0 415.7)"
 }
