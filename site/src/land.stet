@@ -11,6 +11,11 @@ pub table Ground | symbol: Str | bears_track: Bool {
   outside        | ""          | false
 }
 
+// Claims ask this, and not the table's column, so that a slip in the table can't change them too.
+pub spec fn Ground.is_firm(self) -> Bool { self is not :water | :tree | :house | :outside }
+
+claim every ground: Ground { ground.bears_track == ground.is_firm() }
+
 pub type Land { pub readonly tiles: Map<Tile, Ground> }
 
 // A chart has a line for each row of tiles, with spaces between their symbols.

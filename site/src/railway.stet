@@ -151,7 +151,7 @@ pub fn Railway.lay(edit self, land: Land) {
   claim succeeds
     == old (@hook is not none
       and @crane == :ahead
-      and land.at(target).bears_track
+      and land.at(target).is_firm()
       and not @has_track_on(target))
   claim if succeeds {
     @hook is none and @line.get(old @line.size) == old @next_laid()

@@ -97,3 +97,24 @@ test "a piece is never laid on another" {
   railway.swing(:left, field)
   expect railway.lay(field) fails Snag.track_in_the_way(_)
 }
+
+test "track goes on grass, a bridge or a station, and on nothing else" {
+  (symbol, refused) = each(
+    (".", none),
+    ("=", none),
+    ("*", none),
+    ("~", some(Ground.water)),
+    ("T", some(Ground.tree)),
+    ("H", some(Ground.house)),
+    ("", some(Ground.outside)),
+  )
+  strip = Land(". . . . . . {symbol}")
+  var railway = Railway(Joint { tile: Tile.at(0, 0), heading: 0 }, straights, 3, seventh: :aboard)
+  railway.swap()
+  railway.swing(:left, strip)
+  if refused is some(ground) {
+    expect railway.lay(strip) fails Snag.bad_ground(ground, Tile.at(6, 0))
+  } else {
+    expect railway.lay(strip) succeeds
+  }
+}
