@@ -108,6 +108,7 @@ pub fn Railway.lift(edit self) {
   claim @under_wheels() == old @under_wheels()
   claim succeeds == old (@hook is none and @crane == :behind and @engine_at > 0)
   claim if succeeds { @hook == old @line[0].piece and @line == old @line[1..] }
+  claim identical(self, Railway { ..old self, line: @line, engine_at: @engine_at, hook: @hook })
   claim if fails { identical(self, old self) }
 
   if @hook is not none { fail Snag.hook_full }
@@ -158,6 +159,8 @@ pub fn Railway.lay(edit self, land: Land) {
   }
 
   claim @line[..old @line.size] == old @line
+  claim if succeeds { @joins_stray_if_met(old self) }
+  claim identical(self, Railway { ..old self, line: @line, stray: @stray, hook: @hook })
 
   // No piece is ever buried under another.
   claim if succeeds {
@@ -175,6 +178,18 @@ pub fn Railway.lay(edit self, land: Land) {
   @line.push(laid)
   @hook = none
   @join_stray()
+}
+
+// Once a piece is laid, the line takes in the stray exactly if it leads to one of the stray's ends.
+// Either way, the stray's rails stay where they were.
+pub spec fn Railway.joins_stray_if_met(self, before: Railway) -> Bool {
+  laid_at = before.line.size
+  laid = @line.get(laid_at) else return false
+  if before.stray is some(stray) and stray.has_end_at(laid.exit()) {
+    @stray is none and @line.size == laid_at + 2 and @line[laid_at + 1].lies_like(stray)
+  } else {
+    @stray == before.stray and @line.size == laid_at + 1
+  }
 }
 
 // The stray piece becomes part of the line when either of its ends matches the railhead.

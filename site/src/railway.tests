@@ -90,6 +90,16 @@ test "the engine rolls onto a stray piece only if an end matches in position and
   }
 }
 
+test "a stray curve that's met at its far end bends the other way, so its rails don't move" {
+  // These are the same rails, from the west of their tile to its northeast, seen from either end.
+  (shape, heading) = each((Shape.left, 0), (Shape.right, 2))
+  lying = Seventh.lying(Joint { tile: Tile.at(7, 2), heading })
+  var railway = Railway(rear, straights[..6] + [shape], 5, seventh: lying)
+  carry_forward(edit railway)
+  expect railway.line.last()?.piece == Piece { number: 7, shape: :left }
+  expect railway.railhead() == Joint { tile: Tile.at(7, 1), heading: 5 }
+}
+
 test "a piece is never laid on another" {
   ring = Joint { tile: Tile.at(6, 2), heading: 0 }
   var railway = Railway(ring, List.filled(7, Shape.left), 3, seventh: :aboard)

@@ -35,9 +35,22 @@ pub fn Laid.exit(self) -> Joint {
   Joint { tile: @tile().neighbor(heading), heading }
 }
 
+// Whether wheels that come to this joint would roll onto the piece, at either of its ends.
+pub spec fn Laid.has_end_at(self, joint: Joint) -> Bool {
+  joint.tile == @entry.tile
+    and (joint.heading == @entry.heading or turned(joint.heading, 3) == @exit().heading)
+}
+
+// It's the same piece with the same two ends, though it may be seen from the other one.
+pub spec fn Laid.lies_like(self, other: Laid) -> Bool {
+  @piece.number == other.piece.number
+    and every joint: Joint { @has_end_at(joint) == other.has_end_at(joint) }
+}
+
 // The same rails on the same ground, as seen by a driver who comes from the other end.
 pub fn Laid.reversed(self) -> Laid {
   claim result.exit().tile == @tile().neighbor(turned(@entry.heading, 3))
+  claim result.lies_like(self) and result.entry != @entry
 
   entry = Joint { tile: @tile(), heading: turned(@exit().heading, 3) }
   Laid { piece: @piece.flipped(), entry }
