@@ -1,6 +1,7 @@
 // The cards that a loop is written in, and what each one does to the railway.
 import ./land { Land }
 import ./railway { Railway }
+import ./rulebook
 
 pub table Action | label: Str    | help: Str {
   lift           | "Lift"        | "Take up the rearmost piece. The crane must point behind."
@@ -81,6 +82,12 @@ pub fn Action.perform(self, edit railway: Railway, land: Land) {
   }
 
   claim if fails { identical(railway, old railway) }
+  claim succeeds == rulebook.allows(self, old railway, land)
+  claim if succeeds { rulebook.leads(self, old railway, railway) }
+
+  // Whatever the rulebook allows, no card may do these harms.
+  claim rulebook.has_same_pieces(old railway, railway)
+  claim if rulebook.is_well_laid(old railway, land) { rulebook.is_well_laid(railway, land) }
 
   match self {
     :lift => railway.lift()

@@ -1,0 +1,93 @@
+// What each card may do, as the manual tells it. Only claims use these. They're written apart from
+// the railway's own methods, so that one slip can't change both.
+import ./cards { Action }
+import ./grid { Tile }
+import ./land { Land }
+import ./railway { Facing, Railway }
+import ./track { Laid, Piece, Side }
+
+pub spec fn allows(action: Action, railway: Railway, land: Land) -> Bool {
+  match action {
+    :lift => railway.hook is none and railway.crane == :behind and railway.engine_at > 0
+    :swing_left => not has_tree(railway, :left, land)
+    :swing_right => not has_tree(railway, :right, land)
+    :flip => railway.hook is not none
+    :swap => railway.hook is not none or railway.deck is not none
+    :lay => {
+      target = railway.line[railway.line.size - 1].exit().tile
+      railway.hook is not none
+        and railway.crane == :ahead
+        and land.at(target).is_firm()
+        and not has_track(railway, target)
+    }
+    :drive => railway.engine_at < railway.line.size - 1
+  }
+}
+
+pub spec fn has_tree(railway: Railway, side: Side, land: Land) -> Bool {
+  railway.line[railway.engine_at].beside(side).any(tile => land.at(tile) == :tree)
+}
+
+spec fn has_track(railway: Railway, tile: Tile) -> Bool {
+  railway.stray?.entry.tile == tile or any laid in railway.line { laid.entry.tile == tile }
+}
+
+// All that there is to a Railway, in a form that this file can build.
+spec data Layout {
+  line: [Laid],
+  engine_at: Int,
+  stray: Laid?,
+  hook: Piece?,
+  deck: Piece?,
+  crane: Facing,
+}
+
+spec fn layout(railway: Railway) -> Layout {
+  Railway { line, engine_at, stray, hook, deck, crane } = railway
+  Layout { line, engine_at, stray, hook, deck, crane }
+}
+
+// The action has made its own change, and no other.
+pub spec fn leads(action: Action, from: Railway, to: Railway) -> Bool {
+  (was, now) = (layout(from), layout(to))
+  match action {
+    :lift => now == Layout {
+      ..was,
+      line: was.line[1..],
+      engine_at: was.engine_at - 1,
+      hook: was.line[0].piece,
+    }
+    :swing_left | :swing_right => now.crane != was.crane
+      and now == Layout { ..was, crane: now.crane }
+    :flip => now == Layout { ..was, hook: was.hook.map(piece => piece.flipped()) }
+    :swap => now == Layout { ..was, hook: was.deck, deck: was.hook }
+    :lay => now == Layout { ..was, line: now.line, stray: now.stray, hook: none }
+      and to.joins_stray_if_met(from)
+      and now.line[..was.line.size] == was.line
+      and now.line[was.line.size].piece == was.hook
+    :drive => now == Layout { ..was, engine_at: was.engine_at + 1 }
+  }
+}
+
+// Each straight is still a straight, and so each curve is still a curve.
+pub spec fn has_same_pieces(one: Railway, other: Railway) -> Bool {
+  every number in 1..=7 { has_straight(one, number) == has_straight(other, number) }
+}
+
+spec fn has_straight(railway: Railway, number: Int) -> Bool {
+  straight = Piece { number, shape: :straight }
+  railway.hook == straight
+    or railway.deck == straight
+    or railway.stray?.piece == straight
+    or railway.line.count(laid => laid.piece == straight) > 0
+}
+
+// No piece lies in a pond, through a tree or a house, off the map or across another piece.
+pub spec fn is_well_laid(railway: Railway, land: Land) -> Bool {
+  (if railway.stray is some(stray) { land.at(stray.entry.tile).is_firm() })
+    and every i, laid in railway.line {
+      land.at(laid.entry.tile).is_firm()
+        and railway.stray?.entry.tile != laid.entry.tile
+        and every earlier in 0..i { railway.line[earlier].entry.tile != laid.entry.tile }
+    }
+}
