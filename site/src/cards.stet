@@ -1,6 +1,6 @@
 // The cards that a loop is written in, and what each one does to the railway.
 import ./land { Land }
-import ./railway { Railway }
+import ./railway { Railway, Snag }
 import ./rulebook
 
 pub table Action | label: Str    | help: Str {
@@ -48,6 +48,8 @@ pub fn Card.label(self) -> Text {
 }
 
 pub fn Sign.is_seen(self, railway: Railway, land: Land) -> Bool {
+  claim result == rulebook.shows(self, railway, land)
+
   match self {
     :straight => railway.hook?.shape == :straight
     :left_curve => railway.hook?.shape == :left
@@ -65,6 +67,8 @@ pub fn is_dead_end(railway: Railway, land: Land) -> Bool {
 }
 
 pub fn Condition.holds(self, railway: Railway, land: Land) -> Bool {
+  claim result == rulebook.is_met(self, railway, land)
+
   match self {
     :always => true
     :when(sign) => sign.is_seen(railway, land)
@@ -84,6 +88,7 @@ pub fn Action.perform(self, edit railway: Railway, land: Land) {
   claim if fails { identical(railway, old railway) }
   claim succeeds == rulebook.allows(self, old railway, land)
   claim if succeeds { rulebook.leads(self, old railway, railway) }
+  claim if fails Snag(snag) { rulebook.is_reason(snag, self, railway, land) }
 
   // Whatever the rulebook allows, no card may do these harms.
   claim rulebook.has_same_pieces(old railway, railway)

@@ -50,6 +50,8 @@ pub type Railway {
   claim 0 <= @engine_at < @line.size
   // The line has no gap and no kink.
   claim every i in 1..@line.size { @line[i].entry == @line[i - 1].exit() }
+  // A piece whose end matches the head of the line is never left loose.
+  claim if @stray is some(stray) { not stray.has_end_at(@line[@line.size - 1].exit()) }
 
 spec fn tally(is_there: Bool) -> Int {
   if is_there { 1 } else { 0 }
@@ -65,11 +67,15 @@ pub fn Railway.new(
   require shapes.size == piece_count and 0 <= engine_at < piece_count - 1
 
   last = Piece { number: piece_count, shape: shapes[piece_count - 1] }
-  line = joined(rear, if seventh == :in_line { shapes } else { shapes[..piece_count - 1] })
+  var line = joined(rear, if seventh == :in_line { shapes } else { shapes[..piece_count - 1] })
   match seventh {
     :in_line => Railway { line, engine_at }
     :aboard => Railway { line, engine_at, deck: last }
-    :lying(entry) => Railway { line, engine_at, stray: Laid { piece: last, entry } }
+    :lying(entry) => {
+      var stray = some(Laid { piece: last, entry })
+      join_stray(edit line, edit stray)
+      Railway { line, engine_at, stray }
+    }
   }
 }
 
@@ -96,6 +102,10 @@ pub fn Railway.railhead(self) -> Joint { @line[@line.size - 1].exit() }
 pub fn Railway.next_laid(self) -> Laid? { Laid { piece: try @hook, entry: @railhead() } }
 
 pub fn Railway.tree_beside(self, side: Side, land: Land) -> Tile? {
+  claim if result is some(tile) {
+    land.at(tile) == :tree and @under_wheels().beside(side).has(tile)
+  }
+
   @under_wheels().beside(side).first_where(tile => land.at(tile) == :tree)
 }
 
@@ -177,7 +187,7 @@ pub fn Railway.lay(edit self, land: Land) {
   if @has_track_on(laid.tile()) { fail @snag_at_railhead() }
   @line.push(laid)
   @hook = none
-  @join_stray()
+  join_stray(edit @line, edit @stray)
 }
 
 // Once a piece is laid, the line takes in the stray exactly if it leads to one of the stray's ends.
@@ -193,12 +203,13 @@ pub spec fn Railway.joins_stray_if_met(self, before: Railway) -> Bool {
 }
 
 // The stray piece becomes part of the line when either of its ends matches the railhead.
-fn Railway.join_stray(edit self) {
-  stray = @stray else return
-  met = if stray.entry == @railhead() { stray } else { stray.reversed() }
-  if met.entry == @railhead() {
-    @line.push(met)
-    @stray = none
+fn join_stray(edit line: List<Laid>, edit loose: Laid?) {
+  stray = loose else return
+  railhead = line[line.size - 1].exit()
+  met = if stray.entry == railhead { stray } else { stray.reversed() }
+  if met.entry == railhead {
+    line.push(met)
+    loose = none
   }
 }
 

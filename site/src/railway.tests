@@ -100,6 +100,12 @@ test "a stray curve that's met at its far end bends the other way, so its rails 
   expect railway.railhead() == Joint { tile: Tile.at(7, 1), heading: 5 }
 }
 
+test "a stray piece that meets the line from the start is part of it" {
+  lying = Seventh.lying(Joint { tile: Tile.at(6, 2), heading: each(0, 3) })
+  var railway = Railway(rear, straights, 5, seventh: lying)
+  expect railway.drive() succeeds
+}
+
 test "a piece is never laid on another" {
   ring = Joint { tile: Tile.at(6, 2), heading: 0 }
   var railway = Railway(ring, List.filled(7, Shape.left), 3, seventh: :aboard)

@@ -1,10 +1,10 @@
 // What each card may do, as the manual tells it. Only claims use these. They're written apart from
 // the railway's own methods, so that one slip can't change both.
-import ./cards { Action }
+import ./cards { Action, Condition, Sign }
 import ./grid { Tile }
 import ./land { Land }
-import ./railway { Facing, Railway }
-import ./track { Laid, Piece, Side }
+import ./railway { Facing, Railway, Snag }
+import ./track { Joint, Laid, Piece, Side }
 
 pub spec fn allows(action: Action, railway: Railway, land: Land) -> Bool {
   match action {
@@ -14,7 +14,7 @@ pub spec fn allows(action: Action, railway: Railway, land: Land) -> Bool {
     :flip => railway.hook is not none
     :swap => railway.hook is not none or railway.deck is not none
     :lay => {
-      target = railway.line[railway.line.size - 1].exit().tile
+      target = head(railway).tile
       railway.hook is not none
         and railway.crane == :ahead
         and land.at(target).is_firm()
@@ -24,8 +24,63 @@ pub spec fn allows(action: Action, railway: Railway, land: Land) -> Bool {
   }
 }
 
-pub spec fn has_tree(railway: Railway, side: Side, land: Land) -> Bool {
-  railway.line[railway.engine_at].beside(side).any(tile => land.at(tile) == :tree)
+// The snag is a true reason for refusing the action, and any tile that it names is the one at
+// fault.
+pub spec fn is_reason(snag: Snag, action: Action, railway: Railway, land: Land) -> Bool {
+  target = head(railway).tile
+  match snag {
+    :hook_full => action == :lift and railway.hook is not none
+    :hook_empty => action is :flip | :lay and railway.hook is none
+    :nothing_to_swap => action == :swap and railway.hook is none and railway.deck is none
+    :facing_ahead => action == :lift and railway.crane == :ahead
+    :facing_behind => action == :lay and railway.crane == :behind
+    :under_wheels => action == :lift and railway.engine_at == 0
+    :tree_in_the_way(tile) => land.at(tile) == :tree
+      and ((action == :swing_left and alongside(railway, :left).has(tile))
+        or (action == :swing_right and alongside(railway, :right).has(tile)))
+    :bad_ground(ground, tile) =>
+      action == :lay and tile == target and land.at(tile) == ground and not ground.is_firm()
+    :track_in_the_way(tile) => action is :lay | :drive
+      and tile == target
+      and railway.line.any(laid => laid.entry.tile == tile)
+    :end_of_line(tile) => action == :drive and tile == target and not has_track(railway, tile)
+    :ends_differ(tile) => action is :lay | :drive
+      and tile == target
+      and railway.stray is some(stray)
+      and stray.entry.tile == tile
+      and not stray.has_end_at(head(railway))
+  }
+}
+
+pub spec fn is_met(condition: Condition, railway: Railway, land: Land) -> Bool {
+  match condition {
+    :always => true
+    :when(sign) => shows(sign, railway, land)
+    :unless(sign) => not shows(sign, railway, land)
+  }
+}
+
+pub spec fn shows(sign: Sign, railway: Railway, land: Land) -> Bool {
+  match sign {
+    :straight => railway.hook is some(piece) and piece.shape.turn == 0
+    :left_curve => railway.hook is some(piece) and piece.shape.turn < 0
+    :right_curve => railway.hook is some(piece) and piece.shape.turn > 0
+    :dead_end => railway.hook is some(piece)
+      and not land.at(Laid { piece, entry: head(railway) }.exit().tile).is_firm()
+    :tree_left => not allows(:swing_left, railway, land)
+    :tree_right => not allows(:swing_right, railway, land)
+    :rail_behind => not railway.line[..railway.engine_at].is_empty()
+  }
+}
+
+spec fn head(railway: Railway) -> Joint { railway.line[railway.line.size - 1].exit() }
+
+spec fn alongside(railway: Railway, side: Side) -> [Tile] {
+  railway.line[railway.engine_at].beside(side)
+}
+
+spec fn has_tree(railway: Railway, side: Side, land: Land) -> Bool {
+  alongside(railway, side).any(tile => land.at(tile) == :tree)
 }
 
 spec fn has_track(railway: Railway, tile: Tile) -> Bool {

@@ -38,7 +38,7 @@ pub fn Laid.exit(self) -> Joint {
 // Whether wheels that come to this joint would roll onto the piece, at either of its ends.
 pub spec fn Laid.has_end_at(self, joint: Joint) -> Bool {
   joint.tile == @entry.tile
-    and (joint.heading == @entry.heading or turned(joint.heading, 3) == @exit().heading)
+    and (joint.heading == @entry.heading or (joint.heading + 3) % 6 == @exit().heading)
 }
 
 // It's the same piece with the same two ends, though it may be seen from the other one.
