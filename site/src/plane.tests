@@ -1,4 +1,4 @@
-import ./track { Joint, Piece, Shape }
+import ./track { Joint, Piece, Shape, Side }
 
 test "pieces that the rules join are drawn end to end, with no kink" {
   piece = Piece { number: 1, shape: each(Shape.straight, Shape.left, Shape.right) }
@@ -13,4 +13,16 @@ test "a reversed piece is drawn in the same place" {
   piece = Piece { number: 1, shape: each(Shape.straight, Shape.left, Shape.right) }
   laid = Laid { piece, entry: Joint { tile: Tile.at(4, 3), heading: each(0..6) } }
   expect (along(laid, 0.25).at - along(laid.reversed(), 0.75).at).length() < 0.001
+}
+
+test "the tiles beside a piece are drawn on that side of it, whichever way it faces" {
+  piece = Piece { number: 1, shape: each(Shape.straight, Shape.left, Shape.right) }
+  laid = Laid { piece, entry: Joint { tile: Tile.at(4, 3), heading: each(0..6) } }
+  engine = middle(laid)
+  for side in [Side.left, Side.right] {
+    for tile in laid.beside(side) {
+      bearing = ((center(tile) - engine.at).degrees() - engine.degrees).floor_mod(360.0)
+      expect (bearing < 180.0) == (side == :right)
+    }
+  }
 }

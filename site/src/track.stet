@@ -31,6 +31,9 @@ pub data Laid { piece: Piece, entry: Joint }
 pub fn Laid.tile(self) -> Tile { @entry.tile }
 
 pub fn Laid.exit(self) -> Joint {
+  claim result.tile.neighbor(turned(result.heading, 3)) == @entry.tile
+  claim (result.heading - @entry.heading).floor_mod(6) == match @piece.shape { :straight => 0; :right => 1; :left => 5 }
+
   heading = turned(@entry.heading, @piece.shape.turn)
   Joint { tile: @tile().neighbor(heading), heading }
 }
@@ -61,6 +64,14 @@ pub type Side = left | right
 // The tiles that touch one side of a piece, from back to front. A curve has one on its inside and
 // three on its outside.
 pub fn Laid.beside(self, side: Side) -> List<Tile> {
+  // Going clockwise, the right side runs from the way out to the way in, and the left runs back.
+  spec from = if side == :right { @exit().heading } else { @entry.heading + 3 }
+  spec to = if side == :right { @entry.heading + 3 } else { @exit().heading }
+  claim every heading: Heading {
+    result.has(@tile().neighbor(heading)) == (0 < (heading - from).floor_mod(6) < (to - from).floor_mod(6))
+  }
+  claim result.size == (to - from).floor_mod(6) - 1
+
   outward = if side == :right { 1 } else { -1 }
   [2, 1, 0]
     .filter(sixths => sixths > @piece.shape.turn * outward)
