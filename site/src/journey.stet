@@ -3,6 +3,10 @@
 import ./cards { Action, Card }
 import ./land { Land }
 import ./railway { Railway, Snag }
+import ./rulebook
+import ./timetable {
+  begins_a_lap, is_true_record, railway_at, reaches_station, runs_freely, turn_at,
+}
 import ./track { Laid }
 
 // The engine carries coal for this many laps, which is several times what any crossing needs.
@@ -24,13 +28,55 @@ pub type Ending = arrived | stranded(Snag) | going_in_circles | out_of_coal
 pub data Journey { start: Railway, steps: List<Step>, ending: Ending }
 
 pub fn travel(start: Railway, cards: [Card], land: Land, laps: Int = max_laps) -> Journey {
+  spec count = result.steps.size
+  spec end = railway_at(start, result.steps, count)
+  claim result.start == start and is_true_record(start, result.steps, cards, land)
+  claim every step in result.steps { step.lap <= laps }
+
+  // The engine is stranded exactly when a card is refused, and that card is the last step.
+  claim runs_freely(start, result.steps, count - 1, land)
+  claim (result.ending is :stranded(_)) == not runs_freely(start, result.steps, count, land)
+  claim if result.ending is :stranded(snag) {
+    result.steps.last() is some(last)
+      and last.card is not none
+      and rulebook.is_reason(snag, last.action, end, land)
+  }
+
+  // It arrives exactly when the line reaches the station, and is then standing in it.
+  claim if not reaches_station(start, land) {
+    (result.ending == :arrived) == reaches_station(end, land)
+      and (result.ending == :arrived) == (land.at(end.under_wheels().tile()) == :station)
+  }
+
+  // A loop is never cut short: it has finished its last lap, or is about to repeat one.
+  claim if result.ending == :out_of_coal and not cards.is_empty() {
+    turn_at(result.steps, count, cards) == (max(laps, 0) + 1, 0)
+  }
+
+  claim if result.ending == :going_in_circles and not cards.is_empty() {
+    turn_at(result.steps, count, cards) is some((_, 0)) and begins_a_lap(end, start, result.steps)
+  }
+
   var railway = copy start, steps = List<Step>(), lap_starts = List<Railway>()
   for lap in 1..=laps {
+    invariant is_under_way(start, steps, railway, cards, land, laps)
+    invariant cards.is_empty() or turn_at(steps, steps.size, cards) == (lap, 0)
+    invariant cards.is_empty() or every seen in lap_starts { begins_a_lap(seen, start, steps) }
+
     // The same cards would do the same things to the same railway forever.
     if lap_starts.has(railway) { return Journey { start, steps, ending: :going_in_circles } }
     lap_starts.push(railway)
 
     for position, card in cards {
+      spec turn = if position == cards.size { (lap + 1, 0) } else { (lap, position) }
+
+      invariant is_under_way(start, steps, railway, cards, land, laps)
+      invariant cards.is_empty() or turn_at(steps, steps.size, cards) == turn
+      invariant every seen in lap_starts {
+        (position == 0 and (cards.is_empty() or seen == railway))
+          or begins_a_lap(seen, start, steps)
+      }
+
       is_skipped = not card.condition.holds(railway, land)
       snag = if is_skipped { none } else { attempt(card.action, edit railway, land) }
       steps.push(Step { lap, card: position, action: card.action, is_skipped, after: railway })
@@ -45,6 +91,22 @@ pub fn travel(start: Railway, cards: [Card], land: Land, laps: Int = max_laps) -
   Journey { start, steps, ending: :out_of_coal }
 }
 
+// These steps have led to this railway, and nothing has ended the journey yet.
+spec fn is_under_way(
+  start: Railway,
+  steps: [Step],
+  railway: Railway,
+  cards: [Card],
+  land: Land,
+  laps: Int,
+) -> Bool {
+  railway == railway_at(start, steps, steps.size)
+    and is_true_record(start, steps, cards, land)
+    and runs_freely(start, steps, steps.size, land)
+    and (reaches_station(start, land) or not reaches_station(railway, land))
+    and every step in steps { step.lap <= laps }
+}
+
 fn attempt(action: Action, edit railway: Railway, land: Land) -> Snag? {
   action.perform(edit railway, land) catch snag { return snag }
   none
@@ -56,13 +118,28 @@ fn station_on_line(railway: Railway, land: Land) -> Int? {
 
 // Once the line reaches the station, the crane's work is done and the engine drives in.
 fn roll_home(take railway: Railway, station: Int, lap: Int) -> List<Step> {
+  spec from = old railway
+  claim result.size == max(station - from.engine_at, 0) and only_drives(from, result, lap)
+
   var steps = List<Step>()
   while railway.engine_at < station {
+    invariant railway == railway_at(from, steps, steps.size) and only_drives(from, steps, lap)
+    invariant steps.size <= max(station - from.engine_at, 0)
+
     railway.drive() catch _ { panic("the line runs as far as the station") }
     steps.push(Step { lap, card: none, action: :drive, after: railway })
   }
 
   steps
+}
+
+spec fn only_drives(from: Railway, steps: [Step], lap: Int) -> Bool {
+  every i, step in steps {
+    step == Step { lap, card: none, action: :drive, after: step.after }
+      and rulebook.leads(:drive, railway_at(from, steps, i), step.after)
+      and step.after.line == from.line
+      and step.after.engine_at == from.engine_at + i + 1
+  }
 }
 
 pub fn Journey.railway_after(self, step_count: Int) -> Railway {

@@ -62,6 +62,21 @@ test "a loop that gets nowhere is stopped" {
   expect travel(start(), loop_of("Drive"), field, laps: 2).ending == :out_of_coal
 }
 
+test "a loop is stopped at its first repeat, even if that isn't of the first lap" {
+  journey = play("Lift unless left curve, Swing left")
+  expect journey.ending == :going_in_circles and last_card(journey) == (3, some(1))
+}
+
+test "the coal lasts for 120 laps, and no more" {
+  (laps_needed, ending) = each((120, Ending.arrived), (121, Ending.out_of_coal))
+
+  // Seven tiles have track already, and each lap lays one more.
+  plain = Land(". ".repeat(6 + laps_needed) + "*")
+  railway = Railway(Joint { tile: Tile.at(0, 0), heading: 0 }, List.filled(7, Shape.straight), 3)
+  journey = travel(railway, loop_of("Lift, Swing left, Lay, Swing left, Drive"), plain)
+  expect journey.ending == ending and journey.steps.last()?.lap == 120
+}
+
 test "any loop ends in a way that its last step bears out" (extras: List<(u8, Card)>) {
   var cards = loop_of("Lift, Flip if dead end, Swing left, Lay, Swing left, Drive")
   for (at, card) in extras[..min(extras.size, 3)] { cards.insert(Int(at) % cards.size, card) }

@@ -32,7 +32,11 @@ pub fn Laid.tile(self) -> Tile { @entry.tile }
 
 pub fn Laid.exit(self) -> Joint {
   claim result.tile.neighbor(turned(result.heading, 3)) == @entry.tile
-  claim (result.heading - @entry.heading).floor_mod(6) == match @piece.shape { :straight => 0; :right => 1; :left => 5 }
+  claim (result.heading - @entry.heading).floor_mod(6) == match @piece.shape {
+    :straight => 0
+    :right => 1
+    :left => 5
+  }
 
   heading = turned(@entry.heading, @piece.shape.turn)
   Joint { tile: @tile().neighbor(heading), heading }
@@ -68,8 +72,10 @@ pub fn Laid.beside(self, side: Side) -> List<Tile> {
   spec from = if side == :right { @exit().heading } else { @entry.heading + 3 }
   spec to = if side == :right { @entry.heading + 3 } else { @exit().heading }
   claim every heading: Heading {
-    result.has(@tile().neighbor(heading)) == (0 < (heading - from).floor_mod(6) < (to - from).floor_mod(6))
+    result.has(@tile().neighbor(heading))
+      == (0 < (heading - from).floor_mod(6) < (to - from).floor_mod(6))
   }
+
   claim result.size == (to - from).floor_mod(6) - 1
 
   outward = if side == :right { 1 } else { -1 }
