@@ -51,3 +51,8 @@ pub fn run_to_the_end(tab: BrowserTab) {
   tab.click("Run")
   wait(15s)
 }
+
+// This is much quicker than a run, for a test that only looks at the ending.
+pub fn wind_to_the_end(tab: BrowserTab) {
+  tab.type("Journey", tab.attribute("Journey", "max") else panic("the slider has no end"))
+}

@@ -143,13 +143,20 @@ spec fn only_drives(from: Railway, steps: [Step], lap: Int) -> Bool {
 }
 
 pub fn Journey.railway_after(self, step_count: Int) -> Railway {
+  claim result == railway_at(@start, @steps, step_count)
+
   if step_count == 0 { @start } else { @steps[step_count - 1].after }
 }
 
 // Each piece that the engine has stood on, in order, as it lay at the time.
 pub fn Journey.route(self, step_count: Int) -> List<Laid> {
+  claim result == timetable.stood_on(@start, @steps[..step_count])
+
   var route: List<Laid> = [@start.under_wheels()]
-  for step in @steps[..step_count] {
+  for done, step in @steps[..step_count] {
+    invariant route == timetable.stood_on(@start, @steps[..done])
+    invariant route.last() == railway_at(@start, @steps, done).under_wheels()
+
     laid = step.after.under_wheels()
     if route.last() != laid { route.push(laid) }
   }

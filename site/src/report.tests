@@ -1,5 +1,7 @@
 import test_tabs { css, open_tab, wait }
-import ./helpers { open_with, run_to_the_end }
+import ./grid { Tile }
+import ./helpers { open_with, run_to_the_end, wind_to_the_end }
+import ./plane { hexagon }
 
 with test_tabs
 
@@ -90,6 +92,35 @@ test "each way of being stranded has its own words" {
   tab = open_with(level_id, cards)
   run_to_the_end(tab)
   expect tab.texts(css(".news p")) == [words]
+}
+
+test "the tag names the card's condition, and keeps it when the card is given another" {
+  condition = each("if straight", "unless left curve")
+  tab = open_with("marsh", "Lift, Lift {condition}")
+  wind_to_the_end(tab)
+  expect tab.texts(css(".stop text")) == ["Card 2: Lift {condition}"]
+  expect tab.count(css(".obstacle")) == 0
+  tab.type("When to play card 2", "if right curve")
+  expect tab.texts(css(".stop.old text")) == ["Card 2: Lift {condition}"]
+
+  // The old tag would be in the way of a new run, but the old trail stays.
+  tab.type("Journey", "1")
+  expect tab.count(css(".stop")) == 0 and tab.count(css(".route.old")) == 1
+}
+
+test "the tree or the ground that stranded the engine is outlined" {
+  (level_id, tile, words) = each(
+    ("hedgerow", Tile.at(5, 5), "A tree blocks the crane on that side."),
+    ("trestle", Tile.at(1, 1), "The line has run into a tree."),
+    ("causeway", Tile.at(11, 8), "The line has run into water."),
+    ("horseshoe", Tile.at(5, -1), "The line has run to the edge of the map."),
+  )
+  tab = open_with(level_id, "Lift, Swing left, Lay, Swing left, Drive")
+  wind_to_the_end(tab)
+  expect tab.texts(css(".news.failed p")) == [words]
+  expect tab.attribute(css(".obstacle"), "d") == hexagon(tile)
+  tab.click("Step back")
+  expect tab.count(css(".obstacle")) == 0
 }
 
 test "the piece on the bridge is drawn there, and is listed as loose" {

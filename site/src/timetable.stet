@@ -4,6 +4,7 @@ import ./journey { Step }
 import ./land { Land }
 import ./railway { Railway }
 import ./rulebook
+import ./track { Laid }
 
 // The railway after this many steps.
 pub spec fn railway_at(start: Railway, steps: [Step], count: Int) -> Railway {
@@ -60,6 +61,14 @@ pub spec fn is_true_record(start: Railway, steps: [Step], cards: [Card], land: L
 // None of the first so many steps was refused.
 pub spec fn runs_freely(start: Railway, steps: [Step], count: Int, land: Land) -> Bool {
   every i in 0..count { not is_refused(steps[i], railway_at(start, steps, i), land) }
+}
+
+// The piece that the engine began on, and then each one that it moved to.
+pub spec fn stood_on(start: Railway, steps: [Step]) -> [Laid] {
+  step = steps.last() else return [start.under_wheels()]
+  (left, reached) =
+    (railway_at(start, steps, steps.size - 1).under_wheels(), step.after.under_wheels())
+  stood_on(start, steps[..steps.size - 1]) + if reached == left { [] } else { [reached] }
 }
 
 // However long a journey goes on, it has the pieces that it began with, and they lie where they

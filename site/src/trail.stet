@@ -16,6 +16,17 @@ pub data Trail {
 }
 
 pub fn Trail.new(journey: Journey, cards: [Card], steps_done: Int) -> Trail {
+  // A card is named only once the engine is stranded. It's the last one played, condition and all.
+  claim if journey.steps.last() is some(step)
+      and step.card is some(position)
+      and journey.ending is :stranded(_)
+      and steps_done == journey.steps.size {
+    result.stop is some(named)
+      and named == Stop { ..named, lap: step.lap, position, card: cards[position] }
+  } else {
+    result.stop is none
+  }
+
   stop = if steps_done == journey.steps.size { stop_of(journey, cards) } else { none }
   last = journey.railway_after(steps_done)
   Trail { route: journey.route(steps_done), onward: last.line[last.engine_at..], stop }

@@ -1,0 +1,15 @@
+const spot = Tile.at(3, 2)
+
+// report.tests reads the other snags off the page. No loop is known to meet these on a real map.
+test "a rare snag has its own words too, and marks its tile" {
+  (snag, words) = each(
+    (Snag.bad_ground(:house, spot), "The line has run into somebody’s house."),
+    (Snag.track_in_the_way(spot), "The line has run into its own track."),
+    (Snag.ends_differ(spot), "The next piece points another way, so the ends don’t meet."),
+  )
+  expect explain(:stranded(snag)) == words and obstacle(snag) == spot
+}
+
+test "running out of coal says how long it lasted" {
+  expect explain(:out_of_coal) == "The engine carries coal for 120 laps, and has burned it all."
+}
