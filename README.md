@@ -38,7 +38,9 @@ These are **only tested**:
 - The geometry that those rules are stated in: where each shape's far end is, which tiles are beside it, and what ground a chart puts on each tile.
 - That a loose piece joins the line when either of its ends is met.
 - The conditions, the order in which cards are played, and how a journey ends.
-- That every landscape can be crossed at par. Par is the shortest loop that's known, and isn't proved to be the shortest.
+- That every landscape can be crossed at par. Par is the length of the loop that the hint leads to, and isn't always the shortest. These six cards beat a par of 7, and other pars may be beatable too.
+  - The Causeway: Lift, Swing right, Drive unless tree on right, Lay if straight, Swing left, Swap if dead end.
+  - The Trestle: Lift unless dead end, Flip, Swing right unless tree on right, Lay unless dead end, Drive unless tree on left, Swing right.
 - Everything that's drawn, said and saved. The sounds are only tested not to break a run, and nobody has listened to them.
 
 ## The code

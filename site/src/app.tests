@@ -1,6 +1,6 @@
 import test_tabs { css, open_tab, wait }
 import ./atlas { levels }
-import ./helpers { open_logbook, open_with, run_to_the_end, solution }
+import ./helpers { open_logbook, open_with, run_to_the_end, solution, wind_to_the_end }
 import ./logbook { Logbook }
 
 with test_tabs
@@ -47,6 +47,32 @@ test "a longer loop earns fewer stars, but doesn't spoil the record" {
   expect tab.attribute(css(".news .stars"), "aria-label") == stars
   tab.reload()
   expect tab.attribute(open_levels_stars, "aria-label") == "3 of 3 stars"
+}
+
+test "a loop that's one card under par is told that it beats par" {
+  (level_id, cards) = each(
+    (
+      "causeway",
+      "Lift, Swing right, Drive unless tree on right, Lay if straight, Swing left, Swap if dead end",
+    ),
+    (
+      "trestle",
+      "Lift unless dead end, Flip, Swing right unless tree on right, Lay unless dead end, Drive unless tree on left, Swing right",
+    ),
+  )
+  tab = open_with(level_id, cards)
+  wind_to_the_end(tab)
+  expect tab.is_visible("6 cards · par 7")
+  expect tab.texts(css(".news p"))[0].ends_with("with 6 cards. That beats par!")
+  expect tab.attribute(open_levels_stars, "aria-label") == "3 of 3 stars"
+}
+
+test "a loop that's one card over par is told what par is, and lights two stars" {
+  tab = open_with("horseshoe", solution("horseshoe") + ", Flip if straight")
+  wind_to_the_end(tab)
+  expect tab.texts(css(".news p"))[0].ends_with("with 7 cards. It can be done with 6.")
+  expect tab.count(css(".news .earned")) == 2
+  expect tab.attribute(open_levels_stars, "aria-label") == "2 of 3 stars"
 }
 
 test "a condition is picked on its card, is kept, and skips the card when it doesn't hold" {

@@ -14,7 +14,7 @@ pub fn loop_of(text: Str) -> List<Card> {
   })
 }
 
-// The shortest known loop for each level.
+// The loop that each level's hint leads to.
 pub table solution(level_id: Str) -> Str {
   "meadow"    => "Lift, Swing left, Lay, Swing left, Drive"
   "hedgerow"  => "Lift, Swing right, Lay, Swing right, Drive"

@@ -14,7 +14,7 @@ pub data Level {
   station: Text,
   brief: Text,
   hint: Text,
-  // The number of cards in the shortest loop that's known to cross it.
+  // The number of cards in the loop that the hint leads to. A shorter loop may cross it too.
   par: Int,
   actions: List<Action> = Action.all,
   signs: List<Sign> = Sign.all,

@@ -56,7 +56,7 @@ view Welcome() {
   <p>
     "{game.record.route.size - 1} tiles on seven rails, with {@count} cards. "
     if @count < game.level.par {
-      "That beats the best that we knew of!"
+      "That beats par!"
     } else if @count == game.level.par {
       "That’s par."
     } else {
