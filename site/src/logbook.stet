@@ -22,11 +22,21 @@ pub fn Logbook.loop_for(self, level: Level) -> List<Card> {
 }
 
 pub fn Logbook.keep_loop(edit self, level_id: Str, cards: [Card]) {
+  // Saving one loop never costs the player another loop, or a record.
+  claim identical(self, Logbook { ..old self, loops: @loops })
+  claim every id, labels in old @loops { id == level_id or @loops.get(id) == labels }
+
   @loops[level_id] = cards.map(card => card.label())
 }
 
 pub fn Logbook.note_crossing(edit self, level_id: Str, card_count: Int) {
   claim @best.get(level_id) is some(best) and best <= card_count
+  claim identical(self, Logbook { ..old self, best: @best })
+
+  // No record is made up: it's this crossing's, or else it's as it was.
+  claim every id, now in @best {
+    (id == level_id and now == card_count) or (old @best).get(id) == now
+  }
 
   // No record is ever lost or made worse.
   claim every id, before in old @best { @best.get(id) is some(now) and now <= before }
@@ -35,5 +45,13 @@ pub fn Logbook.note_crossing(edit self, level_id: Str, card_count: Int) {
 }
 
 pub fn Logbook.stars(self, level: Level) -> Int {
+  claim if @best.get(level.id) is some(best) {
+    1 <= result <= 3
+      and (result == 3) == (best <= level.par)
+      and (result == 1) == (best - level.par > 2)
+  } else {
+    result == 0
+  }
+
   level.stars_for(@best.get(level.id) else return 0)
 }
