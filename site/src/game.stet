@@ -95,15 +95,13 @@ pub fn add_card(action: Action) { rewrite(it => it.add(Card { action })) }
 
 pub fn remove_card(id: Int) { rewrite(it => it.remove(id)) }
 
-pub fn move_card(move: sortable.Move<Int>) {
-  rewrite(it => move.apply(edit it.lines, line => line.id))
-}
+pub fn move_card(move: sortable.Move<Int>) { rewrite(it => it.reorder(move)) }
 
 pub fn set_condition(id: Int, condition: Condition) {
   rewrite(it => it.set_condition(id, condition))
 }
 
-pub fn clear_cards() { rewrite(it => it.lines.clear()) }
+pub fn clear_cards() { rewrite(it => it.clear()) }
 
 fn rewrite(change: fn(edit Program)) {
   var changed = copy @written
