@@ -43,3 +43,18 @@ test "the boom passes over the side that the card names, going either way" {
     expect (scene.hook - abeam).length() < 0.001
   }
 }
+
+test "a refused card moves neither the engine nor the track, and the hook stays drawn in" {
+  level = levels[0]
+  cards = loop_of(each("Lift, Swing left, Lay, Swing left", "Lift, Lay", "Drive", "Swap"))
+  failed = travel(level.start, cards, level.land)
+  last = failed.steps.size - 1
+  still = at_rest(failed.railway_after(last))
+  for time in [0.25, 0.5, 0.75] {
+    scene = scene_at(failed, last, time)
+    expect scene.engine == still.engine
+    expect scene.sprites.filter(it => it.place == :ground)
+      == still.sprites.filter(it => it.place == :ground)
+    expect ((scene.hook - scene.engine.at).length() - resting_reach).abs() < 0.001
+  }
+}
