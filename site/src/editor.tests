@@ -55,3 +55,23 @@ test "an edit during a run sends the engine back to the start" {
   expect tab.value("Journey") == "0" and tab.count(css("[aria-current=step]")) == 0
   expect tab.texts(css(".on-ground")) == ["1", "2", "3", "4", "5", "6", "7"]
 }
+
+test "a redo sends the engine back to the start too, and is saved" {
+  tab = open_tab("/")
+  tab.click("Add Drive")
+  tab.click("Undo")
+  tab.type("Journey", "2")
+  tab.click("Redo")
+  expect tab.value("Journey") == "0"
+  tab.reload()
+  expect tab.texts(names) == ["Lift", "Swing left", "Lay", "Drive"]
+}
+
+test "picking the landscape or the condition that's already picked changes nothing" {
+  tab = open_tab("/")
+  tab.click(css(".halt", text: "5"))
+  tab.type("Journey", "2")
+  tab.click(css(".halt", text: "5"))
+  tab.type("When to play card 1", "always")
+  expect tab.value("Journey") == "2" and tab.is_disabled("Undo")
+}
