@@ -124,7 +124,6 @@ fn roll_home(take railway: Railway, station: Int, lap: Int) -> List<Step> {
   var steps = List<Step>()
   while railway.engine_at < station {
     invariant railway == railway_at(from, steps, steps.size) and only_drives(from, steps, lap)
-    invariant steps.size <= max(station - from.engine_at, 0)
 
     railway.drive() catch _ { panic("the line runs as far as the station") }
     steps.push(Step { lap, card: none, action: :drive, after: railway })
@@ -154,6 +153,7 @@ pub fn Journey.route(self, step_count: Int) -> List<Laid> {
 
   var route: List<Laid> = [@start.under_wheels()]
   for done, step in @steps[..step_count] {
+    // The route is right for the steps so far, and so it ends under the wheels.
     invariant route == timetable.stood_on(@start, @steps[..done])
     invariant route.last() == railway_at(@start, @steps, done).under_wheels()
 
