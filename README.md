@@ -22,26 +22,40 @@ A loop holds 14 cards. It's stopped if a lap starts exactly as an earlier one di
 
 ## The rules
 
-These are **proved** for every railway and every card, in `site/src/railway.stet` and `cards.stet`. As usual, a proof says nothing about a call that panics.
+A proof says nothing about a call that panics, and none here says that the page never does.
 
-- **Exactly seven pieces exist.** Each of the numbers 1 to 7 is in exactly one place: on the ground, aboard or on the hook.
+These are **proved** for every railway and every card:
+
+- **Exactly seven pieces exist.** Each of the numbers 1 to 7 is in exactly one place: on the ground, aboard or on the hook. Each straight stays a straight, and each curve a curve.
 - **The crane never lifts a piece from under the wheels.** There's always a piece there, and no card but Drive changes it. Lift works exactly when the hook is empty, the crane points behind and there's a piece behind the engine.
 - **The engine advances only when the next piece's end matches in position and heading.** The line never has a gap or a kink, and Drive works exactly when the line goes on.
-- A piece is laid only at the head of the line, on ground that bears track, and never on another piece.
-- A swing is refused exactly when one of the tiles on its side has a tree.
-- A flip never straightens a curve or bends a straight, and a refused card changes nothing.
+- Lay works exactly when the hook has a piece, the crane points ahead, and the tile at the head of the line is on the map and free of water, trees, houses and track.
+- A loose piece joins the line exactly when the line's head meets either of its ends, and its rails don't move until it's lifted.
+- A swing is refused exactly when one of the tiles on its side has a tree. Those are the tiles that touch the engine's piece on that side, between its two ends.
+- A card that's played makes its own change and no other. A refused card changes nothing, its reason is true, and any tile that it blames is the one at fault.
+- Each condition holds exactly when the manual says that it does.
 
-It's also proved that noting a crossing in the logbook never loses or worsens a record.
+These are **proved** for every loop, on any landscape:
+
+- The cards are played by those rules, from top to bottom, lap after lap. One is skipped exactly when its condition doesn't hold.
+- The engine is stranded exactly when a card is refused, and nothing is played after that.
+- If the line doesn't reach the station at the start, the engine arrives exactly when the line gets there, and ends up standing in the station.
+- No journey runs more laps than it has coal for. It's out of coal only once it has finished them all, and going in circles only if it's about to repeat a lap.
+- If the track starts on firm ground, with no piece across another, it stays that way.
+- A journey's route is each piece that the engine stood on, in order. The trail names a card exactly when the engine is stranded, and that's the refused card, with its lap and its condition.
+
+It's also **proved** that a loop never has more than 14 cards, and that reordering it neither loses nor repeats one. Noting a crossing never loses, worsens or makes up a record, saving a loop leaves the rest of the logbook alone, and a record earns the stars given above.
 
 These are **only tested**:
 
-- The geometry that those rules are stated in: where each shape's far end is, which tiles are beside it, and what ground a chart puts on each tile.
-- That a loose piece joins the line when either of its ends is met.
-- The conditions, the order in which cards are played, and how a journey ends.
+- Which tile lies in each direction, and what ground a chart puts on each tile. The proofs take these as given.
+- That each landscape starts with its track on firm ground, and no piece across another.
+- That the coal is for 120 laps, and that a loop is stopped at its first repeat.
+- That the page hands the rules the loop and the landscape that are on the screen, and notes a crossing only on arrival. Also pausing, winding, undo, removing a card and picking a condition.
 - That every landscape can be crossed at par. Par is the length of the loop that the hint leads to, and isn't always the shortest. These six cards beat a par of 7, and other pars may be beatable too.
   - The Causeway: Lift, Swing right, Drive unless tree on right, Lay if straight, Swing left, Swap if dead end.
   - The Trestle: Lift unless dead end, Flip, Swing right unless tree on right, Lay unless dead end, Drive unless tree on left, Swing right.
-- Everything that's drawn, said and saved. The sounds are only tested not to break a run, and nobody has listened to them.
+- Everything that's drawn, said and kept in the browser, including the trail's dots, its tag and the outline round an obstacle. The sounds are only tested not to break a run, and nobody has listened to them.
 
 ## The code
 
@@ -50,6 +64,7 @@ It's all in `site/src`. Tests and styles sit beside the file that they're for, a
 | | Files |
 |-|-|
 | The rules | `grid`, `track`, `land`, `railway`, `cards`, `journey` |
+| What their claims hold them to | `rulebook` for a card, `timetable` for a journey |
 | The puzzles | `level`, `atlas` |
 | Plain values for the page | `program`, `playback`, `trail`, `logbook`, `plane`, `shoreline`, `motion` |
 | State | `game`, `keys`, `sound` |
