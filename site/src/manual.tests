@@ -12,6 +12,16 @@ test "the manual opens, holds back the keys, and closes" {
   expect not tab.is_visible(Sign.dead_end.help) and tab.is_visible("Run")
 }
 
+test "the manual is opened and closed by the keyboard" {
+  tab = open_tab("/")
+  tab.press("tab")
+  tab.press_in("How to play", "enter")
+  wait(1s)
+  expect tab.is_visible(Sign.dead_end.help)
+  tab.press("escape")
+  expect not tab.is_visible(Sign.dead_end.help) and tab.is_focused("How to play")
+}
+
 test "the keys do what the manual says" {
   tab = open_tab("/")
   tab.press("s")
