@@ -22,6 +22,17 @@ test "the manual is opened and closed by the keyboard" {
   expect not tab.is_visible(Sign.dead_end.help) and tab.is_focused("How to play")
 }
 
+test "one Escape closes the manual, wherever the focus or the pointer rests" {
+  tab = open_tab("/")
+  tab.click("How to play")
+  for _ in 0..each(0..4) { tab.press("tab") }
+  tab.hover(each(css("dialog h2"), "Close"))
+  wait(1s)
+  expect tab.is_visible(Sign.dead_end.help)
+  tab.press("escape")
+  expect not tab.is_visible(Sign.dead_end.help)
+}
+
 test "the keys do what the manual says" {
   tab = open_tab("/")
   tab.press("s")
