@@ -3,7 +3,6 @@ import icons { Icon }
 import widgets/dialog { Dialog }
 import widgets/shortcuts
 import ./cards { Action, Sign }
-import ./controls { IconButton }
 import ./editor { icon_for }
 import ./game
 import ./keys
@@ -12,7 +11,10 @@ pub view Manual(on.close) {
   <Dialog class="manual" aria-label="How to play" on.close={on.close()}>
     <header>
       <h2>"How to play"</h2>
-      <IconButton label="Close" icon={icons.x} on.click={on.close()}/>
+      // This has no tooltip, which would take the Escape that's meant for the manual.
+      <button class="ghost icon" aria-label="Close" on.click={on.close()}>
+        <Icon name={icons.x}/>
+      </button>
     </header>
     <p>
       "The railway has one engine and seven pieces of track. Write a loop of cards that lifts them "
