@@ -141,6 +141,18 @@ test "a second tab neither disturbs a run nor loses its result" {
   expect first.attribute(open_levels_stars, "aria-label") == "3 of 3 stars"
 }
 
+test "a tab that was left open doesn't save its old loop over another tab's work" {
+  forgotten = open_tab("/")
+  forgotten.click("Add Lift")
+  busy = open_tab("/")
+  busy.click("Remove card 4")
+  busy.click("Add Swing left")
+  busy.click("Add Drive")
+  forgotten.press("ctrl+z")
+  busy.reload()
+  expect busy.texts(names) == ["Lift", "Swing left", "Lay", "Swing left", "Drive"]
+}
+
 test "on a phone, the map and Run stay in sight while the loop is edited" {
   tab = open_with("home", solution("home"))
   tab.resize(360, 740)
