@@ -1,0 +1,56 @@
+import json
+import random
+import test_tabs { BrowserTab, css, open_tab }
+import ./logbook { Logbook }
+
+with test_tabs
+
+fn shown_loop(tab: BrowserTab) -> List<Text> { tab.texts(css(".ticket b")) }
+
+fn saved_loop(tab: BrowserTab) -> List<Text> {
+  text = tab.stored(:local, "logbook") else panic("nothing is saved")
+  json.decode<Logbook>(text).loops.get("meadow") else panic("the loop isn't saved")
+}
+
+type Deed = add_drive | add_lay | clear | undo | redo | wind_on | rewind | look_elsewhere | reload
+
+fn act(tab: BrowserTab, deed: Deed) {
+  match deed {
+    :add_drive => if tab.is_enabled("Add Drive") { tab.click("Add Drive") }
+    :add_lay => if tab.is_enabled("Add Lay") { tab.click("Add Lay") }
+    :clear => if tab.is_enabled("Clear the loop") { tab.click("Clear the loop") }
+    :undo => tab.press("ctrl+z")
+    :redo => tab.press("ctrl+shift+z")
+    :wind_on => if tab.is_enabled("Journey") { tab.type("Journey", "1") }
+    :rewind => tab.press("w")
+    :look_elsewhere => {
+      tab.click(css(".halt", text: "4"))
+      tab.click(css("[role=tab]:first-child"))
+    }
+    :reload => tab.reload()
+  }
+}
+
+// Opening a tab is slow, so this takes one long walk in place of many short ones.
+test "two tabs only ever save over a loop that the player could see" {
+  set_time_limit(120s)
+  var dice = random.new(1)
+  tabs = [open_tab("/"), open_tab("/")]
+  act(tabs[0], :add_drive)
+  for _ in 0..100 {
+    (tab, deed) = (tabs[dice.below(2)], Deed.all[dice.below(Deed.all.size)])
+    (seen, kept) = (shown_loop(tab), saved_loop(tab))
+    act(tab, deed)
+    expect saved_loop(tab) == if seen == kept { shown_loop(tab) } else { kept }
+    if seen == kept and deed == :add_drive and seen.size < 14 {
+      expect saved_loop(tab) == seen + ["Drive"]
+    }
+
+    // Only a journey that's on the screen holds back the newest loop.
+    for either in tabs {
+      expect either.value("Journey") != "0" or shown_loop(either) == saved_loop(either)
+    }
+
+    if dice.below(2) == 0 { act(tab, :wind_on) }
+  }
+}
