@@ -20,6 +20,8 @@ Pick cards to add them to the loop, drag them into order, and press **Run**. You
 
 A loop holds 14 cards. It's stopped if a lap starts exactly as an earlier one did, or after 120 laps. The boom reaches either end of the line, however far that is. Every landscape is open from the start, and your loops and stars are kept in the browser.
 
+If another tab changes the loop, this one follows as soon as its engine is at the start, and forgets its undo steps. An edit that's made before then is refused with a notice, so that it can't erase the other tab's work.
+
 ## The rules
 
 A proof says nothing about a call that panics, and none here says that the page never does.
@@ -52,6 +54,7 @@ These are **only tested**:
 - That each landscape starts with its track on firm ground, and no piece across another.
 - That the coal is for 120 laps, and that a loop is stopped at its first repeat.
 - That the page hands the rules the loop and the landscape that are on the screen, and notes a crossing only on arrival. Also pausing, winding, undo, removing a card and picking a condition.
+- Noticing that another tab has changed the loop. It's proved that a loop is saved exactly when no such change is noticed.
 - That every landscape can be crossed at par. Par is the length of the loop that the hint leads to, and isn't always the shortest. These six cards beat a par of 7, and other pars may be beatable too.
   - The Causeway: Lift, Swing right, Drive unless tree on right, Lay if straight, Swing left, Swap if dead end.
   - The Trestle: Lift unless dead end, Flip, Swing right unless tree on right, Lay unless dead end, Drive unless tree on left, Swing right.
@@ -71,4 +74,4 @@ It's all in `site/src`. Tests and styles sit beside the file that they're for, a
 | The map | `landscape`, `scenery`, `stock`, `marks` |
 | The rest of the page | `app`, `guide`, `editor`, `controls`, `report`, `manual` |
 
-It uses Stet's look, icons, tabs, dialog, tooltips, shortcuts, extra/sortable, extra/zoomable and extra/undo. It leaves out toasts, since a run's result should stay until the loop changes. A card's condition is the browser's own `<select>` and not a menu or a combobox, since its choices are a few plain words.
+It uses Stet's look, icons, tabs, dialog, tooltips, toasts, shortcuts, extra/sortable, extra/zoomable and extra/undo. A run's result isn't a toast, since it should stay until the loop changes. A card's condition is the browser's own `<select>` and not a menu or a combobox, since its choices are a few plain words.

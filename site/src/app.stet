@@ -1,6 +1,7 @@
 import icons
 import widgets/shortcuts
 import widgets/tabs
+import widgets/toasts { ToastList }
 import widgets/tooltips { Tooltips }
 import ./controls { Controls, IconButton }
 import ./editor { Editor }
@@ -48,6 +49,7 @@ view Page() {
       </tabs.Panel>
     </main>
     if @shows_manual { <Manual on.close={@shows_manual = false}/> }
+    <ToastList/>
     <Tooltips/>
   </div>
 }

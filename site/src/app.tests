@@ -110,7 +110,7 @@ test "the last landscape leads back to one that was passed over, if there is one
   skipped = each("marsh", "")
   var book = Logbook { open: "home" }
   for level in levels.filter(it => it.id != skipped) { book.note_crossing(level.id, 14) }
-  book.keep_loop("home", helpers.loop_of(solution("home")))
+  expect book.keep_loop(levels[11], helpers.loop_of(solution("home")), [])
   tab = open_logbook(book)
   run_to_the_end(tab)
   expect tab.is_visible("You’ve crossed them all!") == skipped.is_empty()

@@ -2,6 +2,7 @@
 import storage
 import extra/sortable
 import extra/undo { History }
+import widgets/toasts
 import ./atlas { levels }
 import ./cards { Action, Card, Condition }
 import ./journey { travel }
@@ -14,8 +15,8 @@ import ./trail { Trail }
 live saved = storage.slot("logbook", Logbook {})
 pub live book = @saved.value
 
-// These are read from the logbook only when a level opens, so that another tab can't change the
-// puzzle or the loop in the middle of a run.
+// These are copied out of the logbook, so that another tab can't change the puzzle or the loop in
+// the middle of a run.
 pub var level_index: Int = levels.find_where(it => it.id == @book.open) else 0
 pub var written = Program(@book.loop_for(levels[@level_index]))
 
@@ -61,13 +62,19 @@ task note_arrival {
   @saved.change(it => it.note_crossing(level_id, card_count))
 }
 
+// Another tab's changes to the loop come in whenever the engine is waiting at the start.
+task follow_other_tabs {
+  run while @mode == :paused and @steps_begun == 0 and @book.has_other_loop(@level, @loop_cards)
+
+  load_loop()
+}
+
 pub fn open_level(index: Int) {
   if index == @level_index { return }
   @shown = Playback {}
   @old_record = none
-  @history.clear()
   @level_index = index
-  @written = Program(@book.loop_for(levels[index]))
+  load_loop()
   @saved.change(it => it.open = levels[index].id)
 }
 
@@ -107,24 +114,30 @@ fn rewrite(change: fn(edit Program)) {
   var changed = copy @written
   change(edit changed)
   if changed == @written { return }
-  abandon_trip()
   @history.record(@written)
-  @written = changed
-  save_loop()
+  switch_to(changed)
 }
 
 pub fn undo_edit() {
-  if not @history.can_undo() { return }
-  abandon_trip()
-  @history.undo(edit @written)
-  save_loop()
+  var earlier = copy @written
+  if @history.undo(edit earlier) { switch_to(earlier) }
 }
 
 pub fn redo_edit() {
-  if not @history.can_redo() { return }
+  var later = copy @written
+  if @history.redo(edit later) { switch_to(later) }
+}
+
+// An edit to a loop that's out of date isn't made, since it would erase another tab's work.
+fn switch_to(take changed: Program) {
   abandon_trip()
-  @history.redo(edit @written)
-  save_loop()
+  (puzzle, seen, kept) = (@level, @loop_cards, changed.cards())
+  if @saved.change(it => it.keep_loop(puzzle, kept, seen)) {
+    @written = changed
+  } else {
+    load_loop()
+    toasts.show("Another tab had changed this loop. Here it is, without your last edit.")
+  }
 }
 
 // A different loop makes a different journey, so the engine goes back to the start.
@@ -133,7 +146,7 @@ fn abandon_trip() {
   @shown = Playback {}
 }
 
-fn save_loop() {
-  (level_id, kept) = (@level.id, @loop_cards)
-  @saved.change(it => it.keep_loop(level_id, kept))
+fn load_loop() {
+  @history.clear()
+  @written = Program(@book.loop_for(@level))
 }

@@ -1,6 +1,7 @@
 import json
 import random
 import test_tabs { BrowserTab, css, open_tab }
+import ./helpers { open_with }
 import ./logbook { Logbook }
 
 with test_tabs
@@ -53,4 +54,40 @@ test "two tabs only ever save over a loop that the player could see" {
 
     if dice.below(2) == 0 { act(tab, :wind_on) }
   }
+}
+
+test "an edit to a loop that's out of date brings in the newer one, and says so" {
+  notice = "Another tab had changed this loop. Here it is, without your last edit."
+  tab = open_tab("/")
+  tab.click("Add Drive")
+  tab.type("Journey", "2")
+
+  // A tab that the browser has put to sleep may not have heard of the change.
+  tab.store(:local, "logbook", `{"loops": {"meadow": ["Lay"]}}`, is_heard: each(true, false))
+  expect not tab.is_visible(notice)
+  tab.click("Add Lift")
+  expect shown_loop(tab) == ["Lay"] and tab.is_visible(notice) and tab.is_disabled("Undo")
+  tab.click("Add Lift")
+  expect saved_loop(tab) == ["Lay", "Lift"]
+}
+
+test "a saved loop that opens with fewer cards than it has can still be edited" {
+  tab = open_with("meadow", each("Lift, Flip, Drive", "Drive, ".repeat(14) + "Lift"))
+  tab.click("Clear the loop")
+  expect saved_loop(tab).is_empty()
+}
+
+test "the loop on the screen outlasts a logbook that's erased, broken or can't be written" {
+  tab = open_tab("/")
+  tab.click("Add Drive")
+  match each(0..3) {
+    0 => tab.store(:local, "logbook", none)
+    1 => tab.store(:local, "logbook", "not a logbook")
+    else => tab.set_storage_full(true)
+  }
+
+  for _ in 0..2 { tab.click("Add Lift") }
+  tab.set_storage_full(false)
+  tab.click("Add Lay")
+  expect saved_loop(tab) == ["Lift", "Swing left", "Lay", "Drive", "Lift", "Lift", "Lay"]
 }

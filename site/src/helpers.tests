@@ -34,7 +34,7 @@ pub table solution(level_id: Str) -> Str {
 // Opens the page as someone would find it who had left this loop on this level.
 pub fn open_with(level_id: Str, cards: Str) -> BrowserTab {
   var book = Logbook { open: level_id }
-  book.keep_loop(level_id, loop_of(cards))
+  book.loops[level_id] = loop_of(cards).map(card => card.label())
   open_logbook(book)
 }
 

@@ -2,6 +2,7 @@
 import json { Json }
 import ./cards { Card }
 import ./level { Level }
+import ./program { Program }
 
 pub data Logbook {
   // The id of the level that was last open.
@@ -21,12 +22,28 @@ pub fn Logbook.loop_for(self, level: Level) -> List<Card> {
   labels.filter_map(label => offered.first_where(card => card.label() == label))
 }
 
-pub fn Logbook.keep_loop(edit self, level_id: Str, cards: [Card]) {
+// Whether a loop is saved for this level, and would open as something other than these cards.
+pub fn Logbook.has_other_loop(self, level: Level, cards: [Card]) -> Bool {
+  @loops.has(level.id) and Program(@loop_for(level)).cards() != cards
+}
+
+// Saves the cards in place of the loop that the player saw. Returns false if another tab has saved
+// a different one since.
+pub fn Logbook.keep_loop(edit self, level: Level, cards: [Card], seen: [Card]) -> Bool {
+  claim result == not old @has_other_loop(level, seen)
+  claim if result {
+    @loops.get(level.id) == cards.map(card => card.label())
+  } else {
+    identical(self, old self)
+  }
+
   // Saving one loop never costs the player another loop, or a record.
   claim identical(self, Logbook { ..old self, loops: @loops })
-  claim every id, labels in old @loops { id == level_id or @loops.get(id) == labels }
+  claim every id, labels in old @loops { id == level.id or @loops.get(id) == labels }
 
-  @loops[level_id] = cards.map(card => card.label())
+  if @has_other_loop(level, seen) { return false }
+  @loops[level.id] = cards.map(card => card.label())
+  true
 }
 
 pub fn Logbook.note_crossing(edit self, level_id: Str, card_count: Int) {

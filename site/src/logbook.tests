@@ -4,7 +4,7 @@ test "every card that a level offers comes back as it was saved" {
   puzzle = levels[each(0..levels.size)]
   kept = each(puzzle.offered_cards(), List<Card>())
   var book = Logbook {}
-  book.keep_loop(puzzle.id, kept)
+  expect book.keep_loop(puzzle, kept, [])
   expect json.decode<Logbook>(json.encode(book)).loop_for(puzzle) == kept
 }
 
