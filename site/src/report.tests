@@ -67,6 +67,19 @@ test "the trail follows the engine, and stays with its tag while the loop is men
   expect tab.count(css(".old")) == 0
 }
 
+test "winding back to see what went wrong doesn't lose the tag, or bring back an older one" {
+  tab = open_with("meadow", "Lift, Lift")
+  wind_to_the_end(tab)
+  tab.click("Clear the loop")
+  tab.click("Add Drive")
+  wind_to_the_end(tab)
+  route = tab.attribute(css(".route:not(.old)"), "d")
+  tab.click(each("Rewind", "Step back"))
+  tab.click("Add Lift")
+  expect tab.texts(css(".stop.old text")) == ["Card 1: Drive"]
+  expect tab.attribute(css(".route.old"), "d") == route
+}
+
 test "a loop that only swings is told that it's getting nowhere" {
   tab = open_tab("/")
   tab.click("Clear the loop")
