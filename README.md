@@ -15,7 +15,7 @@ Pick cards to add them to the loop, drag them into order, and press **Run**. You
 - **Lift** takes the rearmost piece, **Swing** turns the crane end for end over one side, **Flip** mirrors a curve, **Swap** trades the hook's piece for the one aboard, **Lay** extends the line, and **Drive** moves one piece along it.
 - A tree on a tile beside the engine blocks a swing over that side. Track can't go on water, trees, houses or other track.
 - On later landscapes a card can have a condition, such as "if dead end".
-- A card that can't be played strands the engine. A dotted trail shows its route and a tag names the card, and both stay on the map while you mend the loop.
+- A card that can't be played strands the engine. A dotted trail shows its route and a tag names the card, and both stay on the map while you mend the loop, even if you wind back first.
 - Once the line reaches the station, the engine rolls in by itself. Par earns three stars, and up to two cards more earns two.
 
 A loop holds 14 cards. It's stopped if a lap starts exactly as an earlier one did, or after 120 laps. The boom reaches either end of the line, however far that is. Every landscape is open from the start, and your loops and stars are kept in the browser.

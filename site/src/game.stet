@@ -31,6 +31,7 @@ pub var speed = Speed.steady
 pub live mode = @shown.mode
 pub live steps_done = @shown.steps_done
 pub live steps_begun = @shown.steps_begun()
+pub live is_waiting = @mode == :paused and @steps_begun == 0
 pub live current_step = @trip.steps.get(@steps_begun - 1)
 pub live is_over = @steps_done > 0 and @steps_done == @trip.steps.size
 pub live has_arrived = @is_over and @trip.ending == :arrived
@@ -39,7 +40,14 @@ pub live scene = motion.scene_at(@trip, @shown.steps_done, @shown.fraction)
 pub live record = Trail(@trip, @loop_cards, @steps_done)
 
 // The trail of the loop that was tried before this one stays on the map, to be compared with.
-pub var old_record: Trail? = none
+var previous_record: Trail? = none
+
+// While the engine waits at the start, the map has the last attempt, which may be of this loop.
+pub live old_record = if @is_waiting { last_attempt() } else { @previous_record }
+
+fn last_attempt() -> Trail? {
+  if @shown.furthest > 0 { Trail(@trip, @loop_cards, @shown.furthest) } else { @previous_record }
+}
 
 task animate {
   run while @mode != :paused
@@ -64,15 +72,16 @@ task note_arrival {
 
 // Another tab's changes to the loop come in whenever the engine is waiting at the start.
 task follow_other_tabs {
-  run while @mode == :paused and @steps_begun == 0 and @book.has_other_loop(@level, @loop_cards)
+  run while @is_waiting and @book.has_other_loop(@level, @loop_cards)
 
+  abandon_trip()
   load_loop()
 }
 
 pub fn open_level(index: Int) {
   if index == @level_index { return }
   @shown = Playback {}
-  @old_record = none
+  @previous_record = none
   @level_index = index
   load_loop()
   @saved.change(it => it.open = levels[index].id)
@@ -92,9 +101,7 @@ pub fn step() {
 
 pub fn step_back() { wind_to(@steps_begun - 1) }
 
-pub fn wind_to(step_count: Int) {
-  @shown = Playback { steps_done: step_count.clamp(0, @trip.steps.size) }
-}
+pub fn wind_to(step_count: Int) { @shown.wind_to(step_count.clamp(0, @trip.steps.size)) }
 
 pub fn set_speed(chosen: Speed) { @speed = chosen }
 
@@ -142,7 +149,7 @@ fn switch_to(take changed: Program) {
 
 // A different loop makes a different journey, so the engine goes back to the start.
 fn abandon_trip() {
-  if @steps_done > 0 { @old_record = @record }
+  @previous_record = last_attempt()
   @shown = Playback {}
 }
 

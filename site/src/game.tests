@@ -133,3 +133,11 @@ test "the faded trail is the most that was seen of the last attempt, however it 
     expect marks(tab, ".old") == if at == 0 { latest } else { Marks { ..previous, tag: [] } }
   }
 }
+
+test "the trail of a rewound journey stays when another tab's loop comes in" {
+  tab = open_with("meadow", "Lift, Lift")
+  wind_to_the_end(tab)
+  tab.store(:local, "logbook", `{"loops": {"meadow": ["Lay"]}}`)
+  tab.click("Rewind")
+  expect shown_loop(tab) == ["Lay"] and marks(tab, ".old").tag == ["Card 2: Lift"]
+}

@@ -38,7 +38,7 @@ pub view Landscape() {
       <stock.Crane scene={game.scene}/>
       if game.mode == :running { <stock.Smoke pose={game.scene.engine}/> }
       <scenery.StationSign level={game.level}/>
-      if game.steps_begun == 0 and game.old_record is some(trail) {
+      if game.is_waiting and game.old_record is some(trail) {
         <marks.StopTag trail={trail} is_old/>
       }
       <marks.StopTag trail={game.record}/>

@@ -10,7 +10,13 @@ pub table Speed | factor: F64 | label: Str {
   express       | 10.0        | "10×"
 }
 
-pub data Playback { mode: Mode = :paused, steps_done: Int = 0, fraction: F64 = 0.0 }
+pub data Playback {
+  mode: Mode = :paused,
+  steps_done: Int = 0,
+  fraction: F64 = 0.0,
+  // The most steps that have been done. Winding back leaves it as it is.
+  furthest: Int = 0,
+}
 
 table seconds_for(action: Action, is_skipped: Bool) -> F64 {
   _                      | true  => 0.1
@@ -21,6 +27,10 @@ table seconds_for(action: Action, is_skipped: Bool) -> F64 {
 // A step that has begun counts as shown, even if it isn't done.
 pub fn Playback.steps_begun(self) -> Int {
   if @fraction > 0.0 { @steps_done + 1 } else { @steps_done }
+}
+
+pub fn Playback.wind_to(edit self, steps_done: Int) {
+  self = Playback { steps_done, furthest: max(@furthest, steps_done) }
 }
 
 pub fn Playback.advance(edit self, seconds: F64, steps: [Step]) {
@@ -34,6 +44,7 @@ pub fn Playback.advance(edit self, seconds: F64, steps: [Step]) {
     left = (@fraction - 1.0) * length
     @fraction = 0.0
     @steps_done += 1
+    @furthest = max(@furthest, @steps_done)
     if @mode == :stepping or @steps_done == steps.size { @mode = :paused }
   }
 }
