@@ -164,6 +164,15 @@ test "on a phone, the map and Run stay in sight while the loop is edited" {
   }
 }
 
+test "in a narrow window, Shift+Tab doesn't leave the focus on a card that's under the map" {
+  tab = open_with("home", solution("home"))
+  tab.resize(600, 800)
+  tab.focus("Add Lift")
+  for _ in 0..24 { tab.press("shift+tab") }
+  expect tab.is_focused(css(".rack li:nth-child(2) > button"))
+  expect not tab.bounding_box(css(":focus")).overlaps(tab.bounding_box(css(".landscape")))
+}
+
 test "pressing things at random never breaks the page" {
   set_time_limit(120s)
   tab = open_with(each("trestle", "home"), solution("home"))
