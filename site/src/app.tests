@@ -173,6 +173,27 @@ test "in a narrow window, Shift+Tab doesn't leave the focus on a card that's und
   expect not tab.bounding_box(css(":focus")).overlaps(tab.bounding_box(css(".landscape")))
 }
 
+test "whatever the window's shape, each control that Tab reaches is in plain sight" {
+  set_time_limit(120s)
+  (width, height) = each((360, 740), (800, 900), (844, 390), (1366, 768))
+  tab = open_with("home", solution("home"))
+  wind_to_the_end(tab)
+  tab.resize(width, height)
+  tab.focus("Hint")
+  for (key, last) in [("tab", "Add Drive"), ("shift+tab", "Hint")] {
+    while not tab.is_focused(last) {
+      tab.press(key)
+      if tab.count(css(":is(button, select, input):focus")) == 0 { continue }
+      box = tab.bounding_box(css(":focus"))
+      expect box.y >= 0.0 and box.y + box.height <= F64(height) + 1.0
+      for cover in [".landscape", ".controls"] {
+        expect tab.count(css("{cover} :focus")) == 1
+          or not box.overlaps(tab.bounding_box(css(cover)))
+      }
+    }
+  }
+}
+
 test "pressing things at random never breaks the page" {
   set_time_limit(120s)
   tab = open_with(each("trestle", "home"), solution("home"))
