@@ -45,3 +45,13 @@ h1 em { color: var(--brass) }
   .stage { display: contents }
   .desk { min-height: 0; padding-inline: 10px; contain: none }
 }
+
+/* The window scrolls whatever has the focus clear of those two. They're always in sight themselves,
+   so a focus on them mustn't move it. */
+@media (max-width: 940px) {
+  :global(html:not(:has(.controls :focus))) { scroll-padding-block: 8px 84px }
+}
+
+@media (max-width: 940px) and (orientation: portrait) {
+  :global(html:has(.report :focus, .desk :focus)) { scroll-padding-top: calc(100vw / 1.595) }
+}
