@@ -5,7 +5,7 @@ import ./land { Land }
 import ./railway { Railway, Snag }
 import ./rulebook
 import ./timetable {
-  begins_a_lap, is_true_record, railway_at, reaches_station, runs_freely, turn_at,
+  begins_a_lap, stops_at_station, is_true_record, railway_at, reaches_station, runs_freely, turn_at,
 }
 import ./track { Laid }
 
@@ -47,6 +47,9 @@ pub fn travel(start: Railway, cards: [Card], land: Land, laps: Int = max_laps) -
     (result.ending == :arrived) == reaches_station(end, land)
       and (result.ending == :arrived) == (land.at(end.under_wheels().tile()) == :station)
   }
+
+  // No card is played once the line has reached the station.
+  claim stops_at_station(start, result.steps, land)
 
   // A loop is never cut short: it has finished its last lap, or is about to repeat one.
   claim if result.ending == :out_of_coal and not cards.is_empty() {
@@ -103,6 +106,7 @@ spec fn is_under_way(
   railway == railway_at(start, steps, steps.size)
     and is_true_record(start, steps, cards, land)
     and runs_freely(start, steps, steps.size, land)
+    and stops_at_station(start, steps, land)
     and (reaches_station(start, land) or not reaches_station(railway, land))
     and every step in steps { step.lap <= laps }
 }

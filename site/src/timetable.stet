@@ -30,6 +30,13 @@ pub spec fn reaches_station(railway: Railway, land: Land) -> Bool {
   any laid in railway.line { land.at(laid.entry.tile) == :station }
 }
 
+// Unless it began there, the line hadn't reached the station when any of these cards came up.
+pub spec fn stops_at_station(start: Railway, steps: [Step], land: Land) -> Bool {
+  reaches_station(start, land) or every i, step in steps {
+    step.card is none or not reaches_station(railway_at(start, steps, i), land)
+  }
+}
+
 // The step plays its card by the rulebook. One with no card is a drive along a finished line.
 pub spec fn is_fair(step: Step, before: Railway, cards: [Card], land: Land) -> Bool {
   opaque

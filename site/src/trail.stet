@@ -3,6 +3,7 @@ import ./cards { Card }
 import ./grid { Tile }
 import ./journey { Ending, Journey, max_laps }
 import ./railway { Snag }
+import ./timetable
 import ./track { Laid }
 
 // The card that the engine stopped on.
@@ -26,6 +27,9 @@ pub fn Trail.new(journey: Journey, cards: [Card], steps_done: Int) -> Trail {
   } else {
     result.stop is none
   }
+
+  // The dots are the route as far as it has been shown.
+  claim result.route == timetable.stood_on(journey.start, journey.steps[..steps_done])
 
   stop = if steps_done == journey.steps.size { stop_of(journey, cards) } else { none }
   last = journey.railway_after(steps_done)
