@@ -67,6 +67,28 @@ test "a loop that's one card under par is told that it beats par" {
   expect tab.attribute(open_levels_stars, "aria-label") == "3 of 3 stars"
 }
 
+test "a loop that's two cards under par beats it too" {
+  (level_id, cards) = each(
+    (
+      "orchard",
+      "Lift unless right curve, Swing right unless tree on right, Drive unless left curve, Lay unless tree on right, Swing right unless right curve",
+    ),
+    (
+      "woods",
+      "Drive if tree on left, Drive unless rail behind, Lift unless tree on left, Swing left unless tree on left, Lay unless tree on left, Swing left unless tree on left",
+    ),
+    (
+      "home",
+      "Lift unless tree on right, Swing right unless tree on right, Drive unless dead end, Flip if dead end, Swap if dead end, Lay unless tree on right, Swing right unless tree on right",
+    ),
+  )
+  tab = open_with(level_id, cards)
+  wind_to_the_end(tab)
+  count = tab.count(names)
+  expect tab.is_visible("{count} cards · par {count + 2}")
+  expect tab.texts(css(".news p"))[0].ends_with("with {count} cards. That beats par!")
+}
+
 test "a loop that's one card over par is told what par is, and lights two stars" {
   tab = open_with("horseshoe", solution("horseshoe") + ", Flip if straight")
   wind_to_the_end(tab)

@@ -73,5 +73,6 @@ test "picking the landscape or the condition that's already picked changes nothi
   tab.type("Journey", "2")
   tab.click(css(".halt", text: "5"))
   tab.type("When to play card 1", "always")
+  tab.fire_event("When to play card 1", "change")
   expect tab.value("Journey") == "2" and tab.is_disabled("Undo")
 }

@@ -107,6 +107,32 @@ test "each way of being stranded has its own words" {
   expect tab.texts(css(".news p")) == [words]
 }
 
+test "a loop can meet a house, meet its own track or run out of coal on a real map" {
+  (level_id, cards, heading, words) = each(
+    (
+      "orchard",
+      "Swap if right curve, Lift unless right curve, Swap if dead end, Drive unless left curve, Swing right unless tree on right, Lay unless tree on right, Swing right unless right curve",
+      "Stranded on lap 19, card 6",
+      "The line has run into somebody’s house.",
+    ),
+    (
+      "marsh",
+      "Swing left, Lay if right curve, Swing right unless straight, Drive, Lift unless right curve, Swing right unless dead end, Flip if left curve, Lay unless right curve, Swing left unless left curve, Swap if left curve, Lay if dead end, Drive unless right curve, Flip if left curve",
+      "Stranded on lap 9, card 4",
+      "The line has run into its own track.",
+    ),
+    (
+      "trestle",
+      "Drive unless rail behind, Swap if right curve, Lift unless right curve, Swing left unless left curve, Flip unless straight, Lay unless right curve, Swing left unless right curve",
+      "Getting nowhere",
+      "The engine carries coal for 120 laps, and has burned it all.",
+    ),
+  )
+  tab = open_with(level_id, cards)
+  wind_to_the_end(tab)
+  expect tab.texts(news) == [heading, words]
+}
+
 test "the tag names the card's condition, and keeps it when the card is given another" {
   condition = each("if straight", "unless left curve")
   tab = open_with("marsh", "Lift, Lift {condition}")

@@ -1,6 +1,7 @@
 const spot = Tile.at(3, 2)
 
-// report.tests reads the other snags off the page. No loop is known to meet these on a real map.
+// report.tests reads the snags off the page, apart from ends that differ. The only loose piece is
+// on a bridge that can't be reached from the side.
 test "a rare snag has its own words too, and marks its tile" {
   (snag, words) = each(
     (Snag.bad_ground(:house, spot), "The line has run into somebody’s house."),
