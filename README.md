@@ -8,6 +8,13 @@ A programming puzzle. The railway has one engine and seven pieces of track, so t
 
 It's HTML and SVG, written in Stet. Stet's pages are experimental, and this one has only been tried in Chromium.
 
+## Open questions
+
+- **Should a tree block Lift and Lay?** The spec has "trees that block the crane". Here they block only a swing, and the boom reaches over them to either end of the line. It does so in the hinted loops for The Hedgerow, The Orchard, Twin Woods and The Long Way Home, so a stricter rule would mean redrawing those.
+- **Should par be the shortest loop?** It's the length of the hinted one, and five landscapes can be crossed with fewer cards.
+- **Should a winning loop be kept?** Only its length is. Trying for a shorter one overwrites it, and Undo is forgotten on a reload or on opening another landscape. The logbook could keep the best loop beside the current one.
+- **Should a landscape show two ends that don't match?** The rule is proved, but no player can meet it, since the only loose piece is on a bridge with water on both sides.
+
 ## How to play
 
 Pick cards to add them to the loop, drag them into order, and press **Run**. You can pause, step either way, or slide to any moment. The **?** button explains every card and key, and each landscape has a hint.
@@ -20,7 +27,7 @@ Pick cards to add them to the loop, drag them into order, and press **Run**. You
 
 A loop holds 14 cards. It's stopped if a lap starts exactly as an earlier one did, or after 120 laps. The boom reaches either end of the line, however far that is. Every landscape is open from the start, and your loops and stars are kept in the browser.
 
-If another tab changes the loop, this one follows as soon as its engine is at the start, and forgets its undo steps. An edit that's made before then is refused with a notice, so that it can't erase the other tab's work.
+If another tab changes the loop, this one follows as soon as its engine is at the start, and forgets its undo steps. An edit that's made before then is refused with a notice, so that it can't erase the other tab's work. The browser itself can still lose a save, if two tabs make one within a few milliseconds, or if it's killed within a minute of one.
 
 ## The rules
 
@@ -37,27 +44,25 @@ These are **proved** for every railway and every card:
 - A card that's played makes its own change and no other. A refused card changes nothing, its reason is true, and any tile that it blames is the one at fault.
 - Each condition holds exactly when the manual says that it does.
 
-These are **proved** for every loop, on any landscape:
+These are **proved** for every loop of one card or more, on any landscape:
 
 - The cards are played by those rules, from top to bottom, lap after lap. One is skipped exactly when its condition doesn't hold.
 - The engine is stranded exactly when a card is refused, and nothing is played after that.
-- If the line doesn't reach the station at the start, the engine arrives exactly when the line gets there, and ends up standing in the station.
+- If the line doesn't reach the station at the start, the engine arrives exactly when the line gets there. No card is played after that, and the engine ends up standing in the station.
 - No journey runs more laps than it has coal for. It's out of coal only once it has finished them all, and going in circles only if it's about to repeat a lap.
 - If the track starts on firm ground, with no piece across another, it stays that way.
-- A journey's route is each piece that the engine stood on, in order. The trail names a card exactly when the engine is stranded, and that's the refused card, with its lap and its condition.
+- The trail's route is each piece that the engine has stood on, in order. It names a card exactly when the engine is stranded, and that's the refused card, with its lap and its condition.
 
 It's also **proved** that a loop never has more than 14 cards, and that reordering it neither loses nor repeats one. Noting a crossing never loses, worsens or makes up a record, saving a loop leaves the rest of the logbook alone, and a record earns the stars given above.
 
 These are **only tested**:
 
 - Which tile lies in each direction, and what ground a chart puts on each tile. The proofs take these as given.
-- That each landscape starts with its track on firm ground, and no piece across another.
+- That each landscape starts with the pieces that its entry in the atlas lists, on firm ground, and no piece across another.
 - That the coal is for 120 laps, and that a loop is stopped at its first repeat.
-- That the page hands the rules the loop and the landscape that are on the screen, and notes a crossing only on arrival. Also pausing, winding, undo, removing a card and picking a condition.
+- That the page hands the rules the loop and the landscape that are on the screen, and notes a crossing only on arrival. Also pausing, winding, undo, removing a card, picking a condition, where a dragged card lands, reading a saved loop back, and which attempt's trail stays on the map.
 - Noticing that another tab has changed the loop. It's proved that a loop is saved exactly when no such change is noticed.
-- That every landscape can be crossed at par. Par is the length of the loop that the hint leads to, and isn't always the shortest. These six cards beat a par of 7, and other pars may be beatable too.
-  - The Causeway: Lift, Swing right, Drive unless tree on right, Lay if straight, Swing left, Swap if dead end.
-  - The Trestle: Lift unless dead end, Flip, Swing right unless tree on right, Lay unless dead end, Drive unless tree on left, Swing right.
+- That every landscape can be crossed at par. Par is the length of the loop that the hint leads to, and isn't always the shortest. `app.tests` has loops that beat it: 5 cards for The Orchard, 6 for The Causeway, The Trestle and Twin Woods, and 7 for The Long Way Home.
 - Everything that's drawn, said and kept in the browser, including the trail's dots, its tag and the outline round an obstacle. The sounds are only tested not to break a run, and nobody has listened to them.
 
 ## The code
