@@ -8,24 +8,19 @@ A programming puzzle. The railway has one engine and seven pieces of track, so t
 
 It's HTML and SVG, written in Stet. Stet's pages are experimental, and this one has only been tried in Chromium.
 
-## Open questions
-
-- **Should a tree block Lift and Lay?** The spec has "trees that block the crane". Here they block only a swing, and the boom reaches over them to either end of the line. It does so in the hinted loops for The Hedgerow, The Orchard, Twin Woods and The Long Way Home, so a stricter rule would mean redrawing those.
-- **Should par be the shortest loop?** It's the length of the hinted one, and five landscapes can be crossed with fewer cards.
-- **Should a winning loop be kept?** Only its length is. Trying for a shorter one overwrites it, and Undo is forgotten on a reload or on opening another landscape. The logbook could keep the best loop beside the current one.
-- **Should a landscape show two ends that don't match?** The rule is proved, but no player can meet it, since the only loose piece is on a bridge with water on both sides.
-
 ## How to play
 
 Pick cards to add them to the loop, drag them into order, and press **Run**. You can pause, step either way, or slide to any moment. The **?** button explains every card and key, and each landscape has a hint.
 
 - **Lift** takes the rearmost piece, **Swing** turns the crane end for end over one side, **Flip** mirrors a curve, **Swap** trades the hook's piece for the one aboard, **Lay** extends the line, and **Drive** moves one piece along it.
-- A tree on a tile beside the engine blocks a swing over that side. Track can't go on water, trees, houses or other track.
+- A tree on a tile beside the engine blocks a swing over that side, and nothing else: the boom reaches over trees to lift and lay. Track can't go on water, trees, houses or other track.
 - On later landscapes a card can have a condition, such as "if dead end".
 - A card that can't be played strands the engine. A dotted trail shows its route and a tag names the card, and both stay on the map while you mend the loop, even if you wind back first.
 - Once the line reaches the station, the engine rolls in by itself. Par earns three stars, and up to two cards more earns two.
 
 A loop holds 14 cards. It's stopped if a lap starts exactly as an earlier one did, or after 120 laps. The boom reaches either end of the line, however far that is. Every landscape is open from the start, and your loops and stars are kept in the browser.
+
+Each landscape also keeps its **best loop**, conditions included. A loop that arrives, in any tab, becomes the best if there's none yet or it has fewer cards. On a tie the earlier one stays. Whenever the best loop differs from the one on the screen, the editor offers to bring it back, which is an edit like any other. A logbook from before best loops were kept has none until the next arrival, so its record may be shorter than its best loop. A saved best loop that doesn't cross its landscape counts as none.
 
 If another tab changes the loop, this one follows as soon as its engine is at the start, and forgets its undo steps. An edit that's made before then is refused with a notice, so that it can't erase the other tab's work. The browser itself can still lose a save, if two tabs make one within a few milliseconds, or if it's killed within a minute of one.
 
