@@ -131,7 +131,7 @@ test "each level keeps its own loop, and leaving one stops its run" {
 test "the last landscape leads back to one that was passed over, if there is one" {
   skipped = each("marsh", "")
   var book = Logbook { open: "home" }
-  for level in levels.filter(it => it.id != skipped) { book.note_crossing(level.id, 14) }
+  for level in levels.filter(it => it.id != skipped) { book.best[level.id] = 14 }
   expect book.keep_loop(levels[11], helpers.loop_of(solution("home")), [])
   tab = open_logbook(book)
   run_to_the_end(tab)

@@ -66,8 +66,8 @@ task animate {
 task note_arrival {
   run while @has_arrived
 
-  (level_id, card_count) = (@level.id, @loop_cards.size)
-  @saved.change(it => it.note_crossing(level_id, card_count))
+  (puzzle, crossing) = (@level, @loop_cards)
+  @saved.change(it => it.note_crossing(puzzle, crossing))
 }
 
 // Another tab's changes to the loop come in whenever the engine is waiting at the start.

@@ -31,6 +31,11 @@ pub table solution(level_id: Str) -> Str {
   else        => ""
 }
 
+// Each of these crosses Horseshoe Lake. The first has seven cards, and the others have six.
+pub const loop_a = "Lift, Flip if left curve, Swing left, Lay, Swing left, Drive, Flip if straight"
+pub const loop_b = "Lift, Flip if left curve, Swing left, Lay, Swing left, Drive"
+pub const loop_c = "Lift, Flip if left curve, Swing right, Lay, Swing right, Drive"
+
 // Opens the page as someone would find it who had left this loop on this level.
 pub fn open_with(level_id: Str, cards: Str) -> BrowserTab {
   var book = Logbook { open: level_id }

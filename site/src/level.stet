@@ -1,5 +1,6 @@
 // A puzzle: a landscape, a railway in it, and the cards that may be used to cross it.
 import ./cards { Action, Card, Sign, conditions }
+import ./journey { travel }
 import ./land { Land }
 import ./railway { Railway }
 
@@ -31,6 +32,10 @@ pub fn Level.first_cards(self) -> List<Card> { @first_actions.map(action => Card
 
 pub fn Level.offered_cards(self) -> List<Card> {
   @actions.flat_map(action => conditions(@signs).map(condition => Card { action, condition }))
+}
+
+pub fn Level.is_crossed_by(self, cards: [Card]) -> Bool {
+  travel(@start, cards, @land).ending == :arrived
 }
 
 pub fn Level.stars_for(self, card_count: Int) -> Int {

@@ -11,15 +11,29 @@ pub data Logbook {
   loops: Map<Text, List<Text>> = Map(),
   // The fewest cards that each level has been crossed with.
   best: Map<Text, Int> = Map(),
+  // The labels of the shortest loop that has arrived. A record that was set before these were kept
+  // may be shorter still, or have no loop.
+  best_loops: Map<Text, List<Text>> = Map(),
 }
 
 pub Logbook is Json
 
 // A saved card that the level doesn't offer is left out.
-pub fn Logbook.loop_for(self, level: Level) -> List<Card> {
-  labels = @loops.get(level.id) else return level.first_cards()
+fn read_cards(labels: [Text], level: Level) -> List<Card> {
   offered = level.offered_cards()
   labels.filter_map(label => offered.first_where(card => card.label() == label))
+}
+
+pub fn Logbook.loop_for(self, level: Level) -> List<Card> {
+  read_cards(@loops.get(level.id) else return level.first_cards(), level)
+}
+
+// Saved text can be changed by hand, so the loop is tried before it's believed.
+pub fn Logbook.best_loop(self, level: Level) -> List<Card>? {
+  claim if result is some(cards) { level.is_crossed_by(cards) and cards.size <= 14 }
+
+  cards = Program(read_cards(try @best_loops.get(level.id), level)).cards()
+  if level.is_crossed_by(cards) { cards } else { none }
 }
 
 // Whether a loop is saved for this level, and would open as something other than these cards.
@@ -46,19 +60,35 @@ pub fn Logbook.keep_loop(edit self, level: Level, cards: [Card], seen: [Card]) -
   true
 }
 
-pub fn Logbook.note_crossing(edit self, level_id: Str, card_count: Int) {
-  claim @best.get(level_id) is some(best) and best <= card_count
-  claim identical(self, Logbook { ..old self, best: @best })
+pub fn Logbook.note_crossing(edit self, level: Level, cards: [Card]) {
+  require level.is_crossed_by(cards)
+
+  claim @best.get(level.id) is some(best) and best <= cards.size
+  claim identical(self, Logbook { ..old self, best: @best, best_loops: @best_loops })
 
   // No record is made up: it's this crossing's, or else it's as it was.
   claim every id, now in @best {
-    (id == level_id and now == card_count) or (old @best).get(id) == now
+    (id == level.id and now == cards.size) or (old @best).get(id) == now
   }
 
   // No record is ever lost or made worse.
   claim every id, before in old @best { @best.get(id) is some(now) and now <= before }
 
-  @best[level_id] = min(card_count, @best.get(level_id) else card_count)
+  // This becomes the best loop unless there's one that's as short, whatever the record is.
+  claim if old @best_loop(level) is some(earlier) and earlier.size <= cards.size {
+    identical(@best_loops, old @best_loops)
+  } else {
+    @best_loops.get(level.id) == cards.map(card => card.label())
+  }
+
+  // Crossing one level neither costs another its best loop, nor gives it one.
+  claim every id: Text {
+    id == level.id or @best_loops.get(id) == (old @best_loops).get(id)
+  }
+
+  @best[level.id] = min(cards.size, @best.get(level.id) else cards.size)
+  if @best_loop(level) is some(earlier) and earlier.size <= cards.size { return }
+  @best_loops[level.id] = cards.map(card => card.label())
 }
 
 pub fn Logbook.stars(self, level: Level) -> Int {

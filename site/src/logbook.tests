@@ -1,4 +1,7 @@
 import ./atlas { levels }
+import ./helpers { loop_a, loop_b, loop_c, loop_of, solution }
+
+const horseshoe = levels[4]
 
 test "every card that a level offers comes back as it was saved" {
   puzzle = levels[each(0..levels.size)]
@@ -27,4 +30,34 @@ test "the labels that players have saved are still read" {
     Card { action: :drive, condition: :unless(:rail_behind) },
     Card { action: :drive },
   ]
+}
+
+test "each level's best loop comes back as it crossed, and is that level's alone" {
+  puzzle = levels[each(0..levels.size)]
+  var book = Logbook {}
+  book.note_crossing(puzzle, loop_of(solution(puzzle.id)))
+  reopened = json.decode<Logbook>(json.encode(book))
+  expect reopened.best_loop(puzzle) == loop_of(solution(puzzle.id))
+  expect levels.count(level => reopened.best_loop(level) is not none) == 1
+}
+
+test "the best loop is the first of the shortest to arrive, whatever the old record was" {
+  loops = [loop_a, loop_b, loop_c].map(loop_of)
+  arrivals = [loops[each(0..3)], loops[each(0..3)], loops[each(0..3)]]
+  old_record = each(5, 6, 7, 8)
+  var book = json.decode<Logbook>("\{\"best\": \{\"horseshoe\": {old_record}}}")
+  expect book.best_loop(horseshoe) is none
+  for cards in arrivals { book.note_crossing(horseshoe, cards) }
+  shortest = arrivals.sorted_by(cards => cards.size)[0]
+  expect book.best_loop(horseshoe) == shortest
+  expect book.best.get("horseshoe") == min(old_record, shortest.size)
+}
+
+test "a saved best loop that doesn't cross counts as none, and gives way to one that does" {
+  labels =
+    each("[]", `["Lift"]`, `["Lift", "Somersault", "Swing left", "Lay", "Swing left", "Drive"]`)
+  var book = json.decode<Logbook>("\{\"best_loops\": \{\"horseshoe\": {labels}}}")
+  expect book.best_loop(horseshoe) is none
+  book.note_crossing(horseshoe, loop_of(loop_a))
+  expect book.best_loop(horseshoe) == loop_of(loop_a)
 }
