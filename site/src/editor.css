@@ -12,6 +12,7 @@ h3 { margin: 0; font-size: 1.15rem }
 .advice { margin: 0 }
 .blank { padding: 2rem 1rem; border: 2px dashed var(--seam); border-radius: 10px; text-align: center }
 .rack { flex: 0 1 auto; min-height: 5rem; margin-inline: -6px; padding: 4px 6px; overflow-y: auto }
+.recall { flex: none; border: 1px solid var(--seam); color: var(--brass) }
 
 /* An arrow runs from the last card back up to the first. */
 .loop { position: relative; padding-left: 22px }

@@ -59,6 +59,12 @@ pub view Editor() {
         </div>
       }
     </div>
+    if game.best_loop is some(best) and best != game.loop_cards {
+      <button class="ghost small recall" on.click={game.bring_back(best)}>
+        <Icon name={icons.trophy}/>
+        "Bring back your best loop ({best.size.with_noun("card", "cards")})"
+      </button>
+    }
     <Tray/>
   </section>
 }

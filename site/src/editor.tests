@@ -1,4 +1,5 @@
-import test_tabs { css, open_tab, wait }
+import test_tabs { BrowserTab, css, open_tab, wait }
+import ./helpers { loop_a, loop_b, loop_c, loop_of, open_with, run_to_the_end, wind_to_the_end }
 
 with test_tabs
 
@@ -75,4 +76,155 @@ test "picking the landscape or the condition that's already picked changes nothi
   tab.type("When to play card 1", "always")
   tab.fire_event("When to play card 1", "change")
   expect tab.value("Journey") == "2" and tab.is_disabled("Undo")
+}
+
+const offer = css(".recall")
+const six_cards = "Bring back your best loop (6 cards)"
+const seven_cards = "Bring back your best loop (7 cards)"
+const open_levels_stars = css("[aria-selected=true] .stars")
+
+fn open_horseshoe() -> BrowserTab {
+  tab = open_tab("/")
+  tab.click(css(".halt", text: "5"))
+  tab
+}
+
+fn write_loop(tab: BrowserTab, cards: Str) {
+  tab.click("Clear the loop")
+  for position, card in loop_of(cards) {
+    tab.click("Add {card.action.label}")
+    if card.condition != :always {
+      tab.type("When to play card {position + 1}", card.condition.label())
+    }
+  }
+}
+
+// Each card's handle is named for its action and its condition.
+fn shown_loop(tab: BrowserTab) -> Text {
+  List
+    .filled_by(tab.count(names), position => {
+      tab.name_of(css(".rack li:nth-child({position + 1}) > button")).replace("Move ", "")
+    })
+    .join(", ")
+}
+
+test "a loop is kept once it has arrived, and bringing it back is one edit" {
+  set_time_limit(120s)
+  shorter = "Lift, Swing left, Lay, Swing left, Drive"
+  tab = open_horseshoe()
+  write_loop(tab, loop_b)
+  wind_to_the_last_step(tab)
+  tab.click("Remove card 2")
+  expect tab.count(offer) == 0
+  tab.click("Undo")
+  run_to_the_end(tab)
+  expect tab.is_visible("Next landscape") and tab.count(offer) == 0
+  tab.click("Remove card 2")
+  run_to_the_end(tab)
+  expect tab.is_visible("Stranded on lap 6, card 3")
+
+  tab.reload()
+  tab.type("Journey", "3")
+  tab.click(six_cards)
+  expect shown_loop(tab) == loop_b and tab.value("Journey") == "0" and tab.count(offer) == 0
+  tab.click("Undo")
+  expect shown_loop(tab) == shorter and tab.is_disabled("Undo") and tab.is_visible(six_cards)
+  tab.click("Redo")
+  tab.reload()
+  expect shown_loop(tab) == loop_b
+}
+
+fn wind_to_the_last_step(tab: BrowserTab) {
+  steps = tab.attribute("Journey", "max")?.to_int() else panic("the slider has no end")
+  tab.type("Journey", "{steps - 1}")
+}
+
+test "only a shorter crossing replaces the best loop" {
+  set_time_limit(120s)
+  tab = open_horseshoe()
+  for (cards, is_best) in [(loop_a, true), (loop_b, true), (loop_c, false), (loop_a, false)] {
+    write_loop(tab, cards)
+    wind_to_the_end(tab)
+    expect tab.is_visible("Next landscape") and (tab.count(offer) == 0) == is_best
+  }
+
+  tab.click("Clear the loop")
+  tab.click(css("[role=tab]:first-child"))
+  expect tab.texts(css("h2")) == ["Open Meadow"] and tab.count(offer) == 0
+  tab.click(css(".halt", text: "5"))
+  tab.click(six_cards)
+  expect shown_loop(tab) == loop_b
+  expect tab.attribute(open_levels_stars, "aria-label") == "3 of 3 stars"
+}
+
+test "the best loop is offered when only a condition differs" {
+  tab = open_with("horseshoe", loop_b)
+  wind_to_the_end(tab)
+  tab.type("When to play card 2", "always")
+  tab.click(six_cards)
+  expect tab.value("When to play card 2") == "if left curve"
+}
+
+test "an older logbook keeps its record, and takes the next arrival as its best loop" {
+  tab = open_tab("/")
+  tab.store(
+    :local,
+    "logbook",
+    """
+      \{"open": "horseshoe", "best": \{"horseshoe": 6}, "loops": \{"horseshoe": [
+        "Lift", "Flip if left curve", "Swing left", "Lay", "Swing left", "Drive", "Flip if straight"
+      ]}}
+      """,
+  )
+  tab.reload()
+  expect shown_loop(tab) == loop_a and tab.count(offer) == 0
+  expect tab.attribute(open_levels_stars, "aria-label") == "3 of 3 stars"
+  wind_to_the_end(tab)
+  tab.click("Clear the loop")
+  expect tab.texts(offer) == [seven_cards]
+  expect tab.attribute(open_levels_stars, "aria-label") == "3 of 3 stars"
+}
+
+test "a longer loop that arrives later in another tab doesn't replace the best" {
+  set_time_limit(120s)
+  first = open_horseshoe()
+  write_loop(first, loop_a)
+  first.type("Journey", "20")
+  second = open_tab("/")
+  second.click("Remove card 7")
+  wind_to_the_end(second)
+  run_to_the_end(first)
+  expect shown_loop(first) == loop_a and first.is_visible("Next landscape")
+
+  tab = each(first, second)
+  tab.reload()
+  tab.click("Clear the loop")
+  tab.click(six_cards)
+  expect shown_loop(tab) == loop_b
+}
+
+test "an arrival is judged against a best loop that this tab hasn't heard of" {
+  other = open_with("horseshoe", loop_b)
+  wind_to_the_end(other)
+  newer = other.stored(:local, "logbook")
+  other.close()
+  tab = open_with("horseshoe", loop_a)
+  tab.store(:local, "logbook", newer, is_heard: false)
+  wind_to_the_end(tab)
+  expect shown_loop(tab) == loop_a and tab.texts(offer) == [six_cards]
+}
+
+test "bringing back the best loop doesn't erase another tab's change" {
+  first = open_with("horseshoe", loop_b)
+  wind_to_the_end(first)
+  first.click("Remove card 2")
+  first.type("Journey", "2")
+  second = open_tab("/")
+  second.click("Add Lay")
+  first.click(six_cards)
+  expect first.is_visible("Another tab had changed this loop. Here it is, without your last edit.")
+  second.reload()
+  for tab in [first, second] {
+    expect shown_loop(tab) == "Lift, Swing left, Lay, Swing left, Drive, Lay"
+  }
 }

@@ -24,6 +24,7 @@ pub live level = levels[@level_index]
 pub var history = History<Program>.new()
 pub live loop_cards = @written.cards()
 pub live trip = travel(@level.start, @loop_cards, @level.land)
+pub live best_loop = @book.best_loop(@level)
 
 var shown = Playback {}
 pub var speed = Speed.steady
@@ -116,6 +117,8 @@ pub fn set_condition(id: Int, condition: Condition) {
 }
 
 pub fn clear_cards() { rewrite(it => it.clear()) }
+
+pub fn bring_back(cards: [Card]) { rewrite(it => it = Program(cards)) }
 
 fn rewrite(change: fn(edit Program)) {
   var changed = copy @written
