@@ -1,6 +1,6 @@
 // What the player can see without scrolling. These need layout, so they run in Chromium.
 import test_tabs { BoundingBox, BrowserTab, css, wait }
-import ./helpers { open_with, run_to_the_end }
+import ./helpers { open_with, run_to_the_end, solution }
 
 with test_tabs
 
@@ -39,4 +39,62 @@ test "the card that strands the engine comes into view, and so does the first af
   tab.click("Step")
   wait(1s)
   expect shows_card(tab, 1, laptop)
+}
+
+// Five cards that are always skipped make the hinted loop as long as a loop can be.
+const longest = "Drive if straight, ".repeat(5) + solution("home")
+
+type Halt = step | step_back | slide | pause | step_after_pause
+
+// Leaves the engine at rest near this step, having scrolled just before the last press.
+fn come_to_rest(tab: BrowserTab, halt: Halt, near: Int, scroll: F64) {
+  tab.type("Journey", "{near}")
+  if halt == :pause or halt == :step_after_pause {
+    tab.press("r")
+    wait(200ms)
+  }
+
+  if halt == :step_after_pause { tab.press("r") }
+  if scroll != 0.0 { tab.scroll_by(css(".rack"), 0.0, scroll) }
+  match halt {
+    :step | :step_after_pause => tab.press("s")
+    :step_back => tab.press("a")
+    :slide => tab.type("Journey", "{near + 14}")
+    :pause => tab.press("r")
+  }
+
+  wait(1s)
+}
+
+fn current_card(tab: BrowserTab) -> Int {
+  tab.texts(css("[aria-current=step] .position"))[0].to_int() else panic("a card has a number")
+}
+
+test "however the engine comes to rest, its card is in view, and can be scrolled away from" {
+  set_time_limit(120s)
+  (near, away) = each((13, -2000.0), (16, 2000.0))
+  tab = open_with("home", longest)
+  fit(tab, laptop)
+  tab.set_frame_rate(10)
+  for halt in Halt.all {
+    come_to_rest(tab, halt, near, away)
+    expect shows_card(tab, current_card(tab), laptop)
+    tab.scroll_by(css(".rack"), 0.0, away)
+    wait(1s)
+    expect not shows_card(tab, current_card(tab), laptop)
+  }
+}
+
+test "in one column, playing leaves the window where it is" {
+  set_time_limit(120s)
+  (width, height) = each((390, 700), (940, 500))
+  tab = open_with("home", longest)
+  tab.resize(width, height)
+  tab.set_frame_rate(10)
+  tab.scroll_by(css(".brief"), 0.0, 150.0)
+  before = tab.bounding_box(css("h1"))
+  for halt in Halt.all {
+    come_to_rest(tab, halt, 13, 0.0)
+    expect tab.bounding_box(css("h1")) == before
+  }
 }
