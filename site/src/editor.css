@@ -58,6 +58,7 @@ h3 { margin: 0; font-size: 1.15rem }
   border-radius: 7px;
   background: var(--cream);
   color: var(--ink);
+  scroll-margin-block: 4px;
 }
 
 .ticket b { flex: 1; white-space: nowrap }

@@ -16,7 +16,23 @@ pub table icon_for(action: Action) -> icons.Drawing {
   :drive       => icons.train_front
 }
 
+// This is the width at which app.css changes the layout.
+const one_column = "(max-width: 940px)"
+
 pub view Editor() {
+  // The list is left alone during a run, so that it can be read.
+  task show_current_card {
+    run while game.mode != :running
+    restart on game.mode, game.steps_begun, game.steps_done
+
+    position = game.current_step?.card else return
+
+    // In one column the list has no scrollbar of its own, so the whole window would move.
+    if Window.matches_media(one_column) { return }
+    await next_draw()
+    Window.scroll_into_view("card-{position + 1}")
+  }
+
   <section class="editor" aria-label="Editor" tabindex="-1">
     <header>
       <h3>"Your loop"</h3>
@@ -76,6 +92,7 @@ view CardInLoop(line: Line) {
   number = (@position else return) + 1
 
   <div
+    id="card-{number}"
     class="ticket does-{line.card.action.name}"
     class.skipped={@is_current and game.current_step?.is_skipped == true}
     class.culprit={game.record.stop?.position == @position}

@@ -48,6 +48,7 @@ type Halt = step | step_back | slide | pause | step_after_pause
 
 // Leaves the engine at rest near this step, having scrolled just before the last press.
 fn come_to_rest(tab: BrowserTab, halt: Halt, near: Int, scroll: F64) {
+  tab.press("w")
   tab.type("Journey", "{near}")
   if halt == :pause or halt == :step_after_pause {
     tab.press("r")
