@@ -99,3 +99,21 @@ test "in one column, playing leaves the window where it is" {
     expect tab.bounding_box(css("h1")) == before
   }
 }
+
+fn shows_lamps_and_map(tab: BrowserTab, count: Int) -> Bool {
+  lamps = tab.bounding_boxes(css(".lamps li"))
+  desk = tab.bounding_box(css(".desk"))
+  lamps.size == count
+    and lamps.all(lamp => is_within(lamp, laptop) and is_within(lamp, desk))
+    and is_within(tab.bounding_box(css(".landscape")), laptop)
+}
+
+test "on a laptop, the ninth card, the lamps and the map are in view together" {
+  tab = open_with("home", solution("home"))
+  fit(tab, laptop)
+  tab.set_frame_rate(10)
+  for _ in 0..9 { tab.click("Step") }
+  wait(1s)
+  expect shows_lamps_and_map(tab, 7)
+  expect current_card(tab) == 9 and shows_card(tab, 9, laptop)
+}
