@@ -1,6 +1,7 @@
 // What the player can see without scrolling. These need layout, so they run in Chromium.
 import test_tabs { BoundingBox, BrowserTab, css, wait }
-import ./helpers { open_with, run_to_the_end, solution }
+import ./atlas { levels }
+import ./helpers { open_with, run_to_the_end, solution, wind_to_the_end }
 
 with test_tabs
 
@@ -116,4 +117,21 @@ test "on a laptop, the ninth card, the lamps and the map are in view together" {
   wait(1s)
   expect shows_lamps_and_map(tab, 7)
   expect current_card(tab) == 9 and shows_card(tab, 9, laptop)
+}
+
+test "on a laptop, the lamps show with the map wherever there are conditions, whatever else does" {
+  set_time_limit(120s)
+  with_signs = levels.filter(it => not it.signs.is_empty())
+  level = with_signs[each(0..with_signs.size)]
+  tab = open_with(level.id, solution(level.id))
+  fit(tab, laptop)
+
+  // The news of an arrival is the tallest, and a longer loop then brings the offer of this one.
+  tab.click("Hint")
+  wind_to_the_end(tab)
+  expect shows_lamps_and_map(tab, level.signs.size)
+  for _ in level.par..14 { tab.click("Add Lift") }
+  wind_to_the_end(tab)
+  expect tab.count(css(".recall")) == 1 and shows_lamps_and_map(tab, level.signs.size)
+  expect shows_card(tab, current_card(tab), laptop)
 }
