@@ -29,7 +29,7 @@ h1 em { color: var(--brass) }
   display: flex;
   flex-direction: column;
   grid-area: desk;
-  min-height: 320px;
+  min-height: 370px;
   padding: 8px 14px 14px;
   border-radius: 12px;
   background: var(--panel);

@@ -9,7 +9,7 @@ import ./game
 import ./guide { Brief, LevelPicker }
 import ./keys
 import ./landscape { Landscape }
-import ./manual { Crib, Manual }
+import ./manual { Crib, Lamps, Manual }
 import ./report { Report }
 import ./sound
 
@@ -45,7 +45,7 @@ view Page() {
           <Controls/>
           <Report/>
         </div>
-        <div class="desk"><Editor/><Crib/></div>
+        <div class="desk"><Editor/><Lamps/><Crib/></div>
       </tabs.Panel>
     </main>
     if @shows_manual { <Manual on.close={@shows_manual = false}/> }

@@ -47,13 +47,14 @@ view Actions(actions: [Action]) {
 // Fills whatever room the loop leaves.
 pub view Crib() {
   <aside class="crib" aria-label="Reminders">
-    if not game.level.signs.is_empty() { <Lamps/> }
     <Actions actions={game.level.actions}/>
   </aside>
 }
 
-view Lamps() {
-  <section>
+pub view Lamps() {
+  if game.level.signs.is_empty() { return }
+
+  <section class="lookout">
     <h3>"What the crew sees now"</h3>
     <ul class="lamps">
       for sign in game.level.signs {
