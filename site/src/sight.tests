@@ -1,11 +1,12 @@
 // What the player can see without scrolling. These need layout, so they run in Chromium.
-import test_tabs { BoundingBox, BrowserTab, css, wait }
+import test_tabs { BoundingBox, BrowserTab, css, open_tab, wait }
 import ./atlas { levels }
 import ./helpers { open_with, run_to_the_end, solution, wind_to_the_end }
 
 with test_tabs
 
 const laptop = BoundingBox { x: 0.0, y: 0.0, width: 1366.0, height: 650.0 }
+const phone = BoundingBox { x: 0.0, y: 0.0, width: 390.0, height: 700.0 }
 
 const stranded_on_11 =
   "Lift, Swing left, Lay, Swing left, Drive, Lift, Flip, Swing left, Lay, Swing left, Lay"
@@ -134,4 +135,15 @@ test "on a laptop, the lamps show with the map wherever there are conditions, wh
   wind_to_the_end(tab)
   expect tab.count(css(".recall")) == 1 and shows_lamps_and_map(tab, level.signs.size)
   expect shows_card(tab, current_card(tab), laptop)
+}
+
+fn shows_first_screen(tab: BrowserTab, window: BoundingBox) -> Bool {
+  [".landscape", ".run"].all(part => is_within(tab.bounding_box(css(part)), window))
+    and shows_card(tab, 1, window)
+}
+
+test "on a phone, a first visit shows the map, Run and the card Lift" {
+  tab = open_tab("/")
+  fit(tab, phone)
+  expect tab.texts(css(".ticket b"))[0] == "Lift" and shows_first_screen(tab, phone)
 }
