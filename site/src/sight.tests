@@ -147,3 +147,29 @@ test "on a phone, a first visit shows the map, Run and the card Lift" {
   fit(tab, phone)
   expect tab.texts(css(".ticket b"))[0] == "Lift" and shows_first_screen(tab, phone)
 }
+
+test "every landscape opens on a phone with the map, Run and its first card in view" {
+  set_time_limit(120s)
+  tab = open_tab("/")
+  fit(tab, phone)
+  for index, level in levels {
+    tab.click(css("[role=tab]:nth-child({index + 1})"))
+    expect tab.texts(css("h2")) == [level.title] and shows_first_screen(tab, phone)
+  }
+}
+
+test "on a phone, neither the news nor the offer of a best loop pushes the first card away" {
+  set_time_limit(120s)
+  tab = open_with("meadow", solution("meadow"))
+  fit(tab, phone)
+  first_card = tab.bounding_boxes(css(".ticket"))[0]
+  wind_to_the_end(tab)
+  expect tab.is_visible("Next landscape") and shows_first_screen(tab, phone)
+  expect tab.bounding_boxes(css(".ticket"))[0] == first_card
+
+  tab.click("Remove card 4")
+  tab.scroll_by(css(".rack"), 0.0, -2000.0)
+  wind_to_the_end(tab)
+  expect tab.count(css(".failed, .recall")) == 2 and shows_first_screen(tab, phone)
+  expect tab.bounding_boxes(css(".ticket"))[0] == first_card
+}
