@@ -37,13 +37,18 @@ h1 em { color: var(--brass) }
 }
 
 /* In one column, the map and the controls are the puzzle's own children, so they can stick to the
-   window while the loop scrolls between them. */
+   window while the loop scrolls between them. So are the desk's parts, for the roster to go among
+   them. */
 @media (max-width: 940px) {
   .page { max-width: none; padding: 0 10px }
   header { flex-wrap: wrap; padding-top: 8px }
   .puzzle { display: flex; flex-direction: column }
-  .stage { display: contents }
-  .desk { min-height: 0; padding-inline: 10px; contain: none }
+  .stage, .desk { display: contents }
+  .desk > :global(*) { margin: 0 0 8px; padding: 2px 10px 12px; border-radius: 12px; background: var(--panel) }
+}
+
+@media (max-width: 600px) {
+  header { row-gap: 0; padding-top: 0 }
 }
 
 /* The window scrolls whatever has the focus clear of those two. They're always in sight themselves,

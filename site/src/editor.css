@@ -129,6 +129,10 @@ option { background: var(--cream); color: var(--ink) }
 .tray :global(svg) { width: 20px; height: 20px }
 .tray button:hover:enabled { translate: 0 -3px }
 
+@media (max-width: 600px) {
+  header { margin-bottom: -6px }
+}
+
 /* On a phone, the longest condition needs the icon's room. */
 @media (max-width: 440px) {
   .ticket:has(select) { gap: 5px }

@@ -61,3 +61,11 @@ p { margin: 4px 0 0; line-height: 1.4 }
 @media (max-width: 940px) {
   .levels { order: 1; width: 100%; margin-bottom: 8px }
 }
+
+/* On a phone, this leaves room on the first screen for the top of the loop. */
+@media (max-width: 600px) {
+  .levels { margin-bottom: 4px }
+  .brief { margin-bottom: 8px; padding: 4px 10px 8px }
+  h2 { font-size: 1.2rem }
+  p { margin-top: 0; font-size: 0.875rem; line-height: 1.3 }
+}

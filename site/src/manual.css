@@ -25,6 +25,7 @@ dd { margin: 0; color: var(--faded) }
 .lookout { order: -1; margin-bottom: 4px; padding-bottom: 6px; border-bottom: 1px solid var(--seam) }
 
 @media (max-width: 940px) {
-  .lookout { order: 0; margin: 12px 0 0; padding: 0; border: 0 }
-  .crib { flex: none }
+  .lookout { order: 0; border: 0 }
+  .crib { flex: none; order: 2 }
+  .crib .actions { margin: 0; padding-top: 8px; border: 0 }
 }

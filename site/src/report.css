@@ -27,7 +27,17 @@ li small { color: var(--brass); font-size: 0.72rem }
   .report { flex: 1; max-height: 160px }
 }
 
+/* In one column, the news stays under the map, and the roster goes below the loop. */
 @media (max-width: 940px) {
-  .report { margin-block: 10px }
-  .news { min-height: 88px }
+  .report { display: contents }
+  .news { flex: none; min-height: 88px; margin-block: 8px }
+  .roster { flex: none; order: 1; margin-bottom: 8px }
+}
+
+/* On a phone, any news fits in a heading and two lines, so the cards below it hold still. */
+@media (max-width: 600px) {
+  .news { min-height: 66px; padding: 4px 10px }
+  .onward, strong { flex: none; width: 5.5rem; height: auto; padding: 4px 8px; white-space: normal }
+  h3 { font-size: 1rem }
+  p, .onward, strong { font-size: 0.8rem; line-height: 1.3 }
 }

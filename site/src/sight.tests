@@ -1,5 +1,5 @@
 // What the player can see without scrolling. These need layout, so they run in Chromium.
-import test_tabs { BoundingBox, BrowserTab, css, open_tab, wait }
+import test_tabs { BoundingBox, BrowserTab, css, open_blank_tab, wait }
 import ./atlas { levels }
 import ./helpers { open_with, run_to_the_end, solution, wind_to_the_end }
 
@@ -137,21 +137,28 @@ test "on a laptop, the lamps show with the map wherever there are conditions, wh
   expect shows_card(tab, current_card(tab), laptop)
 }
 
+// A touch screen gets larger buttons and text.
+fn open_on_a_phone() -> BrowserTab {
+  tab = open_blank_tab()
+  if each(false, true) { tab.add_touch_screen() }
+  fit(tab, phone)
+  tab.visit("/")
+  tab
+}
+
 fn shows_first_screen(tab: BrowserTab, window: BoundingBox) -> Bool {
   [".landscape", ".run"].all(part => is_within(tab.bounding_box(css(part)), window))
     and shows_card(tab, 1, window)
 }
 
 test "on a phone, a first visit shows the map, Run and the card Lift" {
-  tab = open_tab("/")
-  fit(tab, phone)
+  tab = open_on_a_phone()
   expect tab.texts(css(".ticket b"))[0] == "Lift" and shows_first_screen(tab, phone)
 }
 
 test "every landscape opens on a phone with the map, Run and its first card in view" {
   set_time_limit(120s)
-  tab = open_tab("/")
-  fit(tab, phone)
+  tab = open_on_a_phone()
   for index, level in levels {
     tab.click(css("[role=tab]:nth-child({index + 1})"))
     expect tab.texts(css("h2")) == [level.title] and shows_first_screen(tab, phone)
@@ -160,9 +167,11 @@ test "every landscape opens on a phone with the map, Run and its first card in v
 
 test "on a phone, neither the news nor the offer of a best loop pushes the first card away" {
   set_time_limit(120s)
-  tab = open_with("meadow", solution("meadow"))
-  fit(tab, phone)
+  tab = open_on_a_phone()
   first_card = tab.bounding_boxes(css(".ticket"))[0]
+  tab.click("Add Swing left")
+  tab.click("Add Drive")
+  tab.scroll_by(css(".rack"), 0.0, -2000.0)
   wind_to_the_end(tab)
   expect tab.is_visible("Next landscape") and shows_first_screen(tab, phone)
   expect tab.bounding_boxes(css(".ticket"))[0] == first_card
