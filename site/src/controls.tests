@@ -1,4 +1,5 @@
 import test_tabs { css, open_tab, wait }
+import ./helpers { open_with, solution }
 
 with test_tabs
 
@@ -54,4 +55,18 @@ test "moving the slider stops the run at that step" {
   expect tab.attribute(css(".footprint"), "transform") == "translate(420.0 415.7) rotate(0.0)"
   tab.click("Rewind")
   expect tab.count(css(".on-hook")) == 0 and tab.count(css(".footprint")) == 0
+}
+
+test "a held R counts as one press" {
+  tab = open_with("meadow", solution("meadow"))
+  tab.key_down("r")
+  expect tab.is_visible("Pause")
+  for _ in 0..3 {
+    tab.key_repeat("r")
+    expect tab.is_visible("Pause")
+  }
+
+  tab.key_up("r")
+  tab.press("r")
+  expect tab.is_visible("Run")
 }
