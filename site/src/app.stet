@@ -19,7 +19,7 @@ view Page() {
 
   <div
     class="page dark"
-    on.keydown={if @listener.press(event, keys.commands) is some(shortcut) { keys.obey(shortcut) }}
+    on.keydown={if @listener.press(event, keys.commands) is some(shortcut) { keys.obey(shortcut, event.repeat) }}
   >
     <header>
       <h1>"Only " <em>"Seven"</em> " Rails"</h1>

@@ -13,9 +13,10 @@ pub const commands: List<Command<Shortcut>> = [
   Command { id: :redo, label: "Redo", keys: "mod+shift+z" },
 ]
 
-pub fn obey(shortcut: Shortcut) {
+// Run is a switch, so a held key's repeats would flick it on and off.
+pub fn obey(shortcut: Shortcut, is_repeat: Bool) {
   match shortcut {
-    :run => game.run_or_pause()
+    :run => if not is_repeat { game.run_or_pause() }
     :step => game.step()
     :step_back => game.step_back()
     :rewind => game.wind_to(0)
