@@ -141,3 +141,24 @@ test "the trail of a rewound journey stays when another tab's loop comes in" {
   tab.click("Rewind")
   expect shown_loop(tab) == ["Lay"] and marks(tab, ".old").tag == ["Card 2: Lift"]
 }
+
+const fresh_start = "Your saved progress couldn’t be read, so the game has started afresh."
+const broken_logbook = `{"open":"ponds","loops":{},"best":{"meadow":5,"ponds":"x"}}`
+
+fn open_saved(text: Str) -> BrowserTab {
+  tab = open_tab("/")
+  tab.store(:local, "logbook", text)
+  tab.reload()
+  tab
+}
+
+test "a logbook that can't be read is set aside, and the page says so until an edit" {
+  tab = open_saved(broken_logbook)
+  expect tab.texts(css("h2")) == ["Open Meadow"] and tab.count(css(".earned")) == 0
+  expect tab.is_visible(fresh_start)
+  tab.click("Add Drive")
+  expect not tab.is_visible(fresh_start)
+  expect tab.stored(:local, "logbook.unread") == broken_logbook
+  tab.reload()
+  expect not tab.is_visible(fresh_start) and shown_loop(tab).size == 4
+}
