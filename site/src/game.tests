@@ -1,7 +1,7 @@
 import json
 import random
 import test_tabs { BrowserTab, css, open_tab, wait }
-import ./helpers { open_with, wind_to_the_end }
+import ./helpers { open_with, solution, wind_to_the_end }
 import ./logbook { Logbook }
 
 with test_tabs
@@ -161,4 +161,52 @@ test "a logbook that can't be read is set aside, and the page says so until an e
   expect tab.stored(:local, "logbook.unread") == broken_logbook
   tab.reload()
   expect not tab.is_visible(fresh_start) and shown_loop(tab).size == 4
+}
+
+test "however a logbook comes to be unreadable, the notice stays until it's dismissed" {
+  set_time_limit(120s)
+  text = each("", "not a logbook", "[]", `{"loops":{"meadow":["Li`, `{"best_loops":{"meadow":5}}`)
+  tab = open_with("meadow", solution("meadow"))
+  tab.store(:local, "logbook", text)
+  if each(false, true) { tab.reload() }
+  expect tab.is_visible(fresh_start)
+
+  // None of these is an edit, though some of them save.
+  wind_to_the_end(tab)
+  tab.press("ctrl+z")
+  act(tab, :look_elsewhere)
+  wait(1m)
+  expect tab.is_visible(fresh_start)
+  tab.click("Dismiss")
+  expect not tab.is_visible(fresh_start) and tab.stored(:local, "logbook.unread") == text
+}
+
+test "dismissing the notice, or any edit, ends it for good and keeps the old text" {
+  tab = open_saved(broken_logbook)
+  tab.reload()
+  expect tab.is_visible(fresh_start)
+  tab.click(each("Dismiss", "Add Lay", "Remove card 1", "Clear the loop"))
+  expect not tab.is_visible(fresh_start)
+  tab.reload()
+  expect not tab.is_visible(fresh_start) and tab.stored(:local, "logbook.unread") == broken_logbook
+}
+
+test "a tab that hadn't heard of the damage says so when it next saves" {
+  tab = open_with("meadow", solution("meadow"))
+  tab.store(:local, "logbook", broken_logbook, is_heard: false)
+  match each(0..3) {
+    0 => tab.click("Add Lay")
+    1 => wind_to_the_end(tab)
+    else => act(tab, :look_elsewhere)
+  }
+
+  expect tab.is_visible(fresh_start) and tab.stored(:local, "logbook.unread") == broken_logbook
+}
+
+test "a first visit gets no notice, and nor does a logbook that can be read" {
+  tab = open_tab("/")
+  expect not tab.is_visible(fresh_start)
+  tab.store(:local, "logbook", each("\{}", `{"open":"ponds","loops":{},"best":{"meadow":5}}`))
+  tab.reload()
+  expect not tab.is_visible(fresh_start)
 }
