@@ -18,7 +18,7 @@ h1 em { color: var(--brass) }
 .puzzle {
   padding: 0;
   display: grid;
-  grid-template: "stage brief" auto "stage desk" 1fr / minmax(0, 1fr) var(--desk-width);
+  grid-template: "stage notice" auto "stage brief" auto "stage desk" 1fr / minmax(0, 1fr) var(--desk-width);
   column-gap: 16px;
   min-height: calc(100dvh - 70px);
 }

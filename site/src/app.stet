@@ -6,7 +6,7 @@ import widgets/tooltips { Tooltips }
 import ./controls { Controls, IconButton }
 import ./editor { Editor }
 import ./game
-import ./guide { Brief, LevelPicker }
+import ./guide { Brief, FreshStart, LevelPicker }
 import ./keys
 import ./landscape { Landscape }
 import ./manual { Crib, Lamps, Manual }
@@ -39,6 +39,7 @@ view Page() {
     </header>
     <main>
       <tabs.Panel id="levels" class="puzzle">
+        <FreshStart/>
         <Brief key={game.level_index}/>
         <div class="stage">
           <Landscape/>

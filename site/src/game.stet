@@ -15,6 +15,9 @@ import ./trail { Trail }
 live saved = storage.slot("logbook", Logbook {})
 pub live book = @saved.value
 
+// Any save makes the logbook readable again, but the player is told until they dismiss it or edit.
+pub var has_started_afresh = @saved.is_unreadable
+
 // These are copied out of the logbook, so that another tab can't change the puzzle or the loop in
 // the middle of a run.
 pub var level_index: Int = levels.find_where(it => it.id == @book.open) else 0
@@ -85,7 +88,18 @@ pub fn open_level(index: Int) {
   @previous_record = none
   @level_index = index
   load_loop()
-  @saved.change(it => it.open = levels[index].id)
+  save_place()
+}
+
+// The save sets the unreadable text aside, so that the notice doesn't come back on a reload.
+pub fn accept_fresh_start() {
+  save_place()
+  @has_started_afresh = false
+}
+
+fn save_place() {
+  level_id = @level.id
+  @saved.change(it => it.open = copy level_id)
 }
 
 pub fn run_or_pause() {
@@ -141,6 +155,7 @@ pub fn redo_edit() {
 // An edit to a loop that's out of date isn't made, since it would erase another tab's work.
 fn switch_to(take changed: Program) {
   abandon_trip()
+  @has_started_afresh = false
   (puzzle, seen, kept) = (@level, @loop_cards, changed.cards())
   if @saved.change(it => it.keep_loop(puzzle, kept, seen)) {
     @written = changed

@@ -163,12 +163,10 @@ test "a logbook that can't be read is set aside, and the page says so until an e
   expect not tab.is_visible(fresh_start) and shown_loop(tab).size == 4
 }
 
-test "however a logbook comes to be unreadable, the notice stays until it's dismissed" {
+test "whatever is wrong with the logbook, the notice stays until it's dismissed" {
   set_time_limit(120s)
   text = each("", "not a logbook", "[]", `{"loops":{"meadow":["Li`, `{"best_loops":{"meadow":5}}`)
-  tab = open_with("meadow", solution("meadow"))
-  tab.store(:local, "logbook", text)
-  if each(false, true) { tab.reload() }
+  tab = open_saved(text)
   expect tab.is_visible(fresh_start)
 
   // None of these is an edit, though some of them save.
@@ -191,16 +189,16 @@ test "dismissing the notice, or any edit, ends it for good and keeps the old tex
   expect not tab.is_visible(fresh_start) and tab.stored(:local, "logbook.unread") == broken_logbook
 }
 
-test "a tab that hadn't heard of the damage says so when it next saves" {
+test "a page that's open when the logbook is damaged loses nothing, and so has no notice" {
   tab = open_with("meadow", solution("meadow"))
-  tab.store(:local, "logbook", broken_logbook, is_heard: false)
-  match each(0..3) {
-    0 => tab.click("Add Lay")
-    1 => wind_to_the_end(tab)
-    else => act(tab, :look_elsewhere)
-  }
-
-  expect tab.is_visible(fresh_start) and tab.stored(:local, "logbook.unread") == broken_logbook
+  wind_to_the_end(tab)
+  tab.store(:local, "logbook", broken_logbook, is_heard: each(true, false))
+  expect not tab.is_visible(fresh_start) and tab.count(css(".levels .earned")) == 3
+  tab.click("Add Lay")
+  tab.reload()
+  expect not tab.is_visible(fresh_start) and tab.count(css(".levels .earned")) == 3
+  expect tab.is_visible("Bring back your best loop (5 cards)")
+  expect tab.stored(:local, "logbook.unread") == broken_logbook
 }
 
 test "a first visit gets no notice, and nor does a logbook that can be read" {

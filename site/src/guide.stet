@@ -30,6 +30,15 @@ pub view Stars(count: Int) {
   </span>
 }
 
+pub view FreshStart() {
+  if game.has_started_afresh {
+    <div class="alert warning" role="alert">
+      <p>"Your saved progress couldn’t be read, so the game has started afresh."</p>
+      <button class="small" on.click={game.accept_fresh_start()}>"Dismiss"</button>
+    </div>
+  }
+}
+
 pub view Brief() {
   var shows_hint = false
 
