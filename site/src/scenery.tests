@@ -1,6 +1,6 @@
 import test_tabs { css, open_tab }
 import ./atlas { levels }
-import ./helpers { open_with }
+import ./helpers { open_with, solution, wind_to_the_end }
 import ./land { Ground }
 
 test "the map shows the chart's trees, houses and station" with test_tabs {
@@ -24,4 +24,14 @@ test "everything is drawn on the tile where the rules have it" with test_tabs {
 
   expect tab.count(css("[transform='translate(780.0 415.7)'] > .bridge")) == 1
   expect tab.attribute(css(".water"), "d") == shoreline.outline(trestle.land)
+}
+
+test "at Journey's End the hook comes to rest over the station's name, not under it"
+    with test_tabs {
+  tab = open_with("home", solution("home"))
+  wind_to_the_end(tab)
+  expect tab.bounding_box(css(".grab")).overlaps(tab.bounding_box(css(".sign")))
+
+  // An SVG is painted in order, so what comes later is on top.
+  expect tab.count(css(".sign ~ .crane")) == 1
 }
