@@ -35,3 +35,15 @@ test "at Journey's End the hook comes to rest over the station's name, not under
   // An SVG is painted in order, so what comes later is on top.
   expect tab.count(css(".sign ~ .crane")) == 1
 }
+
+// The boom can reach anywhere, so no place for a name is safe, and only the order of painting is.
+test "on every landscape, the engine, its crane and their loads are above the name" with test_tabs {
+  set_time_limit(120s)
+  level = levels[each(0..levels.size)]
+  tab = open_with(level.id, solution(level.id))
+  train = ":is(.engine, .crane, .on-deck, .on-hook)"
+  for steps in ["1", "2", tab.attribute("Journey", "max") else panic("the slider has no end")] {
+    tab.type("Journey", steps)
+    expect tab.count(css(train)) >= 2 and tab.count(css(".sign ~ {train}")) == tab.count(css(train))
+  }
+}
