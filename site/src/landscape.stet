@@ -31,13 +31,13 @@ pub view Landscape() {
         />
       }
       <stock.Pieces scene={game.scene} place={:ground}/>
+      <scenery.StationSign level={game.level}/>
       <stock.Engine pose={game.scene.engine}/>
       <stock.Pieces scene={game.scene} place={:deck}/>
       <scenery.Trees land={game.level.land}/>
       <stock.Pieces scene={game.scene} place={:hook}/>
       <stock.Crane scene={game.scene}/>
       if game.mode == :running { <stock.Smoke pose={game.scene.engine}/> }
-      <scenery.StationSign level={game.level}/>
       if game.is_waiting and game.old_record is some(trail) {
         <marks.StopTag trail={trail} is_old/>
       }

@@ -47,3 +47,14 @@ test "on every landscape, the engine, its crane and their loads are above the na
     expect tab.count(css(train)) >= 2 and tab.count(css(".sign ~ {train}")) == tab.count(css(train))
   }
 }
+
+test "the trees, which hang over the engine, are clear of every station's name" with test_tabs {
+  set_time_limit(120s)
+  tab = open_tab("/")
+  for index, level in levels {
+    tab.click(css("[role=tab]:nth-child({index + 1})"))
+    expect tab.texts(css(".sign text")) == [level.station]
+    name = tab.bounding_box(css(".sign text"))
+    expect not tab.bounding_boxes(css(".tree")).any(tree => tree.overlaps(name))
+  }
+}
