@@ -19,7 +19,11 @@ view Page() {
 
   <div
     class="page dark"
-    on.keydown={if @listener.press(event, keys.commands) is some(shortcut) { keys.obey(shortcut, event.repeat) }}
+    on.keydown={
+      if @listener.press(event, keys.commands) is some(shortcut) {
+        keys.obey(shortcut, event.repeat)
+      }
+    }
   >
     <header>
       <h1>"Only " <em>"Seven"</em> " Rails"</h1>

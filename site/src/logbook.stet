@@ -24,6 +24,22 @@ fn read_cards(labels: [Text], level: Level) -> List<Card> {
   labels.filter_map(label => offered.first_where(card => card.label() == label))
 }
 
+spec fn are_offered(cards: [Card], level: Level) -> Bool {
+  every card in cards { level.offered_cards().has(card) }
+}
+
+proof fn labels_differ(a: Card, b: Card) { claim a == b or a.label() != b.label() }
+
+proof fn reads_back(cards: [Card], level: Level) {
+  claim if are_offered(cards, level) { read_cards(cards.map(card => card.label()), level) == cards }
+
+  last = cards.last() else return
+  reads_back(cards[..cards.size - 1], level)
+  prove every other in level.offered_cards() { other == last or other.label() != last.label() } by {
+    labels_differ(other, last)
+  }
+}
+
 pub fn Logbook.loop_for(self, level: Level) -> List<Card> {
   read_cards(@loops.get(level.id) else return level.first_cards(), level)
 }
@@ -81,6 +97,13 @@ pub fn Logbook.note_crossing(edit self, level: Level, cards: [Card]) {
     @best_loops.get(level.id) == cards.map(card => card.label())
   }
 
+  // So after any loop that a player can write has crossed, there's one as short to bring back.
+  claim if are_offered(cards, level) and cards.size <= 14 {
+    @best_loop(level) is some(now)
+      and now.size <= cards.size
+      and (now == cards or now == old @best_loop(level))
+  }
+
   // Crossing one level neither costs another its best loop, nor gives it one.
   claim every id: Text {
     id == level.id or @best_loops.get(id) == (old @best_loops).get(id)
@@ -89,6 +112,7 @@ pub fn Logbook.note_crossing(edit self, level: Level, cards: [Card]) {
   @best[level.id] = min(cards.size, @best.get(level.id) else cards.size)
   if @best_loop(level) is some(earlier) and earlier.size <= cards.size { return }
   @best_loops[level.id] = cards.map(card => card.label())
+  proof reads_back(cards, level)
 }
 
 pub fn Logbook.stars(self, level: Level) -> Int {

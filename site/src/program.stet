@@ -13,8 +13,15 @@ pub type Program { pub readonly lines: List<Line> }
   claim every id: Int { @lines.count(line => line.id == id) <= 1 }
 
 pub fn Program.new(cards: [Card]) -> Program {
+  claim result.cards() == cards[..min(cards.size, 14)]
+
   var program = Program { lines: [] }
-  for card in cards { program.add(card) }
+  for done, card in cards {
+    invariant program.cards() == cards[..min(done, 14)]
+
+    program.add(card)
+  }
+
   program
 }
 
