@@ -63,6 +63,8 @@ pub fn travel(start: Railway, cards: [Card], land: Land, laps: Int = max_laps) -
   var railway = copy start, steps = List<Step>(), lap_starts = List<Railway>()
   for lap in 1..=laps {
     invariant is_under_way(start, steps, railway, cards, land, laps)
+
+    // Each lap begins at the top of the loop.
     invariant cards.is_empty() or turn_at(steps, steps.size, cards) == (lap, 0)
     invariant cards.is_empty() or every seen in lap_starts { begins_a_lap(seen, start, steps) }
 

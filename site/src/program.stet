@@ -16,12 +16,7 @@ pub fn Program.new(cards: [Card]) -> Program {
   claim result.cards() == cards[..min(cards.size, 14)]
 
   var program = Program { lines: [] }
-  for done, card in cards {
-    invariant program.cards() == cards[..min(done, 14)]
-
-    program.add(card)
-  }
-
+  for card in cards { program.add(card) }
   program
 }
 
