@@ -10,11 +10,12 @@ It's HTML and SVG, written in Stet. Stet's pages are experimental, and this one 
 
 ## How to play
 
-Pick cards to add them to the loop, drag them into order, and press **Run**. You can pause, step either way, or slide to any moment. The **?** button explains every card and key, and each landscape has a hint.
+Pick cards to add them to the loop, drag them into order, and press **Run**. You can pause, step either way, or slide to any moment. The **?** button explains every card and key, and each landscape has a hint. A held **R** counts as one press, while the keys for stepping repeat.
 
 - **Lift** takes the rearmost piece, **Swing** turns the crane end for end over one side, **Flip** mirrors a curve, **Swap** trades the hook's piece for the one aboard, **Lay** extends the line, and **Drive** moves one piece along it.
 - A tree on a tile beside the engine blocks a swing over that side, and nothing else: the boom reaches over trees to lift and lay. Track can't go on water, trees, houses or other track.
-- On later landscapes a card can have a condition, such as "if dead end".
+- On later landscapes a card can have a condition, such as "if dead end". Lamps show what the crew sees, above the loop or, in one column, below it.
+- Whenever the engine is stepped, wound, paused or stranded, the current card scrolls into view. The list is left alone during a run. In one column, at 940 px or less, playing scrolls nothing, since that would move the window.
 - A card that can't be played strands the engine. A dotted trail shows its route and a tag names the card, and both stay on the map while you mend the loop, even if you wind back first.
 - Once the line reaches the station, the engine rolls in by itself. Par earns three stars, and up to two cards more earns two.
 
@@ -23,6 +24,8 @@ A loop holds 14 cards. It's stopped if a lap starts exactly as an earlier one di
 Each landscape also keeps its **best loop**, conditions included. A loop that arrives, in any tab, becomes the best if there's none yet or it has fewer cards. On a tie the earlier one stays. Whenever the best loop differs from the one on the screen, the editor offers to bring it back, which is an edit like any other. A logbook from before best loops were kept has none until the next arrival, so its record may be shorter than its best loop. A saved best loop that doesn't cross its landscape counts as none.
 
 If another tab changes the loop, this one follows as soon as its engine is at the start, and forgets its undo steps. An edit that's made before then is refused with a notice, so that it can't erase the other tab's work. The browser itself can still lose a save, if two tabs make one within a few milliseconds, or if it's killed within a minute of one.
+
+If the logbook can't be read when the page opens, the game starts afresh, and says so until you dismiss that or make an edit. The next save sets the old text aside in the browser, as `logbook.unread`. Opening another landscape is a save too, so the notice won't come back on a reload after that.
 
 ## The rules
 
@@ -50,19 +53,28 @@ These are **proved** for every loop of one card or more, on any landscape:
 
 It's also **proved** that a loop never has more than 14 cards, and that reordering it neither loses nor repeats one. Noting a crossing never loses, worsens or makes up a record, saving a loop leaves the rest of the logbook alone, and a record earns the stars given above.
 
+These are **proved** of best loops:
+
+- A best loop that's read from the logbook crosses its landscape, and has at most 14 cards.
+- Noting a crossing replaces the best loop exactly when there's none or the new one is shorter, whatever the record is. It leaves the other landscapes' best loops alone, and saving an edit changes none.
+- Once a loop of the landscape's own cards has been noted, the logbook gives back either that loop, conditions included, or the earlier best, which is no longer.
+
+That only a loop which crosses is noted is checked on every call.
+
 These are **only tested**:
 
 - Which tile lies in each direction, and what ground a chart puts on each tile. The proofs take these as given.
 - That each landscape starts with the pieces that its entry in the atlas lists, on firm ground, and no piece across another.
 - That the coal is for 120 laps, and that a loop is stopped at its first repeat.
-- That the page hands the rules the loop and the landscape that are on the screen, and notes a crossing only on arrival. Also pausing, winding, undo, removing a card, picking a condition, where a dragged card lands, reading a saved loop back, and which attempt's trail stays on the map.
+- That the page hands the rules the loop and the landscape that are on the screen, and notes a crossing only on arrival. Also pausing, winding, undo, removing a card, picking a condition, where a dragged card lands, reading the edited loop back, the logbook's trip through JSON, offering and bringing back the best loop, and which attempt's trail stays on the map.
 - Noticing that another tab has changed the loop. It's proved that a loop is saved exactly when no such change is noticed.
 - That every landscape can be crossed at par. Par is the length of the loop that the hint leads to, and isn't always the shortest. `app.tests` has loops that beat it: 5 cards for The Orchard, 6 for The Causeway, The Trestle and Twin Woods, and 7 for The Long Way Home.
+- What's in view without scrolling, at 1366 by 650 and at 390 by 700, with this Chromium's fonts. Also held keys, and the notice of an unreadable logbook.
 - Everything that's drawn, said and kept in the browser, including the trail's dots, its tag and the outline round an obstacle. The sounds are only tested not to break a run, and nobody has listened to them.
 
 ## The code
 
-It's all in `site/src`. Tests and styles sit beside the file that they're for, and `helpers.tests` has the solutions.
+It's all in `site/src`. Tests and styles sit beside the file that they're for, `helpers.tests` has the solutions, and `sight.tests` checks what's in view.
 
 | | Files |
 |-|-|
@@ -74,4 +86,4 @@ It's all in `site/src`. Tests and styles sit beside the file that they're for, a
 | The map | `landscape`, `scenery`, `stock`, `marks` |
 | The rest of the page | `app`, `guide`, `editor`, `controls`, `report`, `manual` |
 
-It uses Stet's look, icons, tabs, dialog, tooltips, toasts, shortcuts, extra/sortable, extra/zoomable and extra/undo. A run's result isn't a toast, since it should stay until the loop changes. A card's condition is the browser's own `<select>` and not a menu or a combobox, since its choices are a few plain words.
+It uses Stet's look, icons, tabs, dialog, tooltips, toasts, shortcuts, extra/sortable, extra/zoomable and extra/undo. A run's result isn't a toast, since it should stay until the loop changes. Nor is the notice of an unreadable logbook, which would sit over the tray or the controls for as long as it stayed. A card's condition is the browser's own `<select>` and not a menu or a combobox, since its choices are a few plain words.
