@@ -57,7 +57,7 @@ These are **proved** of best loops:
 
 - A best loop that's read from the logbook crosses its landscape, and has at most 14 cards.
 - Noting a crossing replaces the best loop exactly when there's none or the new one is shorter, whatever the record is. It leaves the other landscapes' best loops alone, and saving an edit changes none.
-- Once a loop of the landscape's own cards has been noted, the logbook gives back either that loop, conditions included, or the earlier best, which is no longer.
+- Once a loop of up to 14 of the landscape's own cards has been noted, the logbook gives back either that loop, conditions included, or an earlier best that's at least as short.
 
 That only a loop which crosses is noted is checked on every call.
 
