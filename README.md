@@ -1,6 +1,6 @@
 # Only Seven Rails
 
-A programming puzzle. The railway has one engine and seven pieces of track, so to cross a landscape its crane has to keep lifting pieces from behind and laying them ahead. You write the loop of cards that does it, on twelve landscapes.
+A programming puzzle. The railway has one engine and seven pieces of track, so to cross a landscape its crane has to keep lifting pieces from behind and laying them ahead. You write the loop of cards that does it, on twelve landscapes, and then make your own to send to a friend.
 
     stet run --watch    # serves it at http://127.0.0.1:8080
     stet prove          # proves its claims
@@ -26,6 +26,30 @@ Each landscape also keeps its **best loop**, conditions included. A loop that ar
 If another tab changes the loop, this one follows as soon as its engine is at the start, and forgets its undo steps. An edit that's made before then is refused with a notice, so that it can't erase the other tab's work. The browser itself can still lose a save, if two tabs make one within a few milliseconds, or if it's killed within a minute of one.
 
 If the logbook can't be read when the page opens, the game starts afresh, and says so until you dismiss that or make an edit. The next save sets the old text aside in the browser, as `logbook.unread`. Opening another landscape is a save too, so the notice won't come back on a reload after that.
+
+## The workshop
+
+**Workshop**, at the top of the page, lists the landscapes that you've made or received, apart from the twelve. It starts a new one, blank or as a copy of any other, without its loops, par or stars. Up to 30 are kept in the browser, with their loops. Another is refused with a notice, and deleting one asks first.
+
+**Making.** A landscape of your own has two desks, **Build** and **Loop**, each with its own Undo and Redo.
+
+- Pick a tool and press the map. Grass, water, bridge, tree and house can be dragged, and a stroke is one step to undo. The station, piece 1 and a loose piece 7 go where the press ends. The station leaves grass behind, and can't be painted over.
+- On the keyboard, the arrows choose a tile, Enter or Space uses the tool, and Shift with an arrow paints on the way. The chosen tile's column and row are counted from 1 at the top left.
+- The title and the station's name have 1 to 30 characters, counted as Unicode code points. While a field holds more or none, the last name that fitted stays.
+- The rest of the desk sets each piece's shape, the headings, the engine's piece, where piece 7 starts, and which cards (one at least) and conditions are offered.
+- A landscape is **sound** when every piece on the ground has a tile of grass or bridge to itself. An unsound one is saved, but can't be run, and the news names the first piece at fault. Of two pieces on one tile, that's the later one.
+- Any change, even to a name, sends the engine to the start and clears the trail. A card that's no longer offered, or whose condition isn't, leaves the loop. Undo brings it back too, unless the loop has been edited since. The loop's own undo steps are forgotten when the offer changes.
+- A copy keeps the title and the station's name. It has no brief, hint or fog, since the workshop can't change those.
+
+**Par** is the length of the maker's best loop. That loop counts only while the landscape is sound, offers all its cards and conditions, and is still crossed by it. With no loop that counts, there's no par, no stars, no link and nothing to bring back, and the next arrival becomes the best, however long. Until then, undoing the change restores them all.
+
+**Sharing.** "Copy link" gives a link of under 2,000 characters that holds the whole landscape and a loop that crosses it at par. Opening it adds a **received** landscape, with the sender's par, no stars and an empty loop. Stars and best loops work as on the twelve, and par never moves. It can be copied or passed on, but not changed. The page never shows the sender's loop, though it isn't encrypted.
+
+A link to a landscape that's already received opens that one. If it differs at all, even in name or par, it's a new one, and so is your own landscape if you open its link. A link is refused with a notice, and nothing saved changes, if it's damaged, breaks a rule above, or doesn't carry a loop of exactly par cards that crosses. Either way the link leaves the address bar, so a reload doesn't open it again.
+
+**Two tabs.** If another tab changes the open landscape, this one follows at once, even during a run, and forgets its undo steps. If that tab deletes it, this one goes to the first landscape and says so. An edit to a landscape that's out of date is refused with a notice.
+
+Made and received landscapes are saved apart from the logbook, as `shelf`, so that neither can spoil the other. If they can't be read, the page says so in the same way, and sets the text aside as `shelf.unread`.
 
 ## The rules
 
