@@ -20,11 +20,22 @@ p { margin: 2px 0 0; opacity: 0.88 }
 
 li { display: grid; grid-template-rows: 20px 1fr 18px; place-items: center; margin: 0; border-radius: 7px }
 li.apart { background: var(--seam) }
-li svg { width: 40px }
+li svg { width: 40px; max-width: 100% }
 li small { color: var(--brass); font-size: 0.72rem }
 
 @media (min-width: 1120px) {
   .report { flex: 1; max-height: 160px }
+}
+
+/* Beside the roster, any news has to fit in the height that the map leaves, or it would push itself
+   and the tray out of the window. */
+@media (min-width: 941px) {
+  .news { flex-basis: 260px }
+  .roster { flex-basis: 290px }
+  .news.won { padding: 4px 12px }
+  .won h3 { font-size: 1.05rem; line-height: 1.2 }
+  .won p { font-size: 0.85rem; line-height: 1.3 }
+  .onward, strong { flex: none; width: 5.75rem; height: auto; padding: 6px 8px; line-height: 1.2; white-space: normal }
 }
 
 /* In one column, the news stays under the map, and the roster goes below the loop. */

@@ -1,7 +1,8 @@
 // What the player can see without scrolling. These need layout, so they run in Chromium.
 import test_tabs { BoundingBox, BrowserTab, css, open_blank_tab, wait }
 import ./atlas { levels }
-import ./helpers { open_with, run_to_the_end, solution, wind_to_the_end }
+import ./helpers { loop_of, open_logbook, open_with, run_to_the_end, solution, wind_to_the_end }
+import ./logbook { Logbook }
 
 with test_tabs
 
@@ -135,6 +136,36 @@ test "on a laptop, the lamps show with the map wherever there are conditions, wh
   wind_to_the_end(tab)
   expect tab.count(css(".recall")) == 1 and shows_lamps_and_map(tab, level.signs.size)
   expect shows_card(tab, current_card(tab), laptop)
+}
+
+fn shows_news_and_tray(tab: BrowserTab) -> Bool {
+  news = tab.bounding_box(css(".news"))
+  [".landscape", ".controls", ".news", ".roster", ".desk", ".tray"].all(
+    part => is_within(tab.bounding_box(css(part)), laptop)
+  )
+    and tab.bounding_boxes(css(".news :is(h3, p, button, strong)")).all(it => is_within(it, news))
+    and not tab.overflows_horizontally(css(".news, .brief, .roster li"))
+}
+
+test "on a laptop, no arrival pushes the news or the tray out of view" {
+  set_time_limit(120s)
+  var book = Logbook {}
+  has_crossed_all = each(false, true)
+  for level in levels {
+    // One card over par gets the longest of the verdicts.
+    cards = solution(level.id) + (if level.signs.is_empty() { "" } else { ", Flip if straight" })
+    expect book.keep_loop(level, loop_of(cards), [])
+    if has_crossed_all { book.best[level.id] = 14 }
+  }
+
+  tab = open_logbook(book)
+  fit(tab, laptop)
+  for index, level in levels {
+    tab.click(css("[role=tab]:nth-child({index + 1})"))
+    tab.click("Hint")
+    wind_to_the_end(tab)
+    expect tab.has_text(css(".news h3"), "Arrived at {level.station}") and shows_news_and_tray(tab)
+  }
 }
 
 // A touch screen gets larger buttons and text.
