@@ -1,6 +1,7 @@
 import json
 import test_tabs { BrowserTab, open_tab, wait }
 import ./cards { Action, Card, Sign, conditions }
+import ./design { Design, Spot, blank }
 import ./logbook { Logbook }
 
 pub fn every_card() -> List<Card> {
@@ -35,6 +36,19 @@ pub table solution(level_id: Str) -> Str {
 pub const loop_a = "Lift, Flip if left curve, Swing left, Lay, Swing left, Drive, Flip if straight"
 pub const loop_b = "Lift, Flip if left curve, Swing left, Lay, Swing left, Drive"
 pub const loop_c = "Lift, Flip if left curve, Swing right, Lay, Swing right, Drive"
+
+// Both of these cross a blank landscape, but only Q gets past the two trees.
+pub const loop_p = solution("meadow")
+pub const loop_q = solution("orchard")
+
+// Columns and rows count from 1 here, as they do on the page.
+pub fn spot_at(column: Int, row: Int) -> Spot { Spot { column: column - 1, row: row - 1 } }
+
+pub fn with_trees() -> Design {
+  var wooded = copy blank
+  for spot in [spot_at(10, 7), spot_at(14, 9)] { wooded.paint(spot, :tree) }
+  wooded
+}
 
 // Opens the page as someone would find it who had left this loop on this level.
 pub fn open_with(level_id: Str, cards: Str) -> BrowserTab {

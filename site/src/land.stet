@@ -31,6 +31,8 @@ pub fn Land.new(chart: Str) -> Land {
   Land { tiles }
 }
 
+pub fn Land.of(take tiles: Map<Tile, Ground>) -> Land { Land { tiles } }
+
 pub fn Land.at(self, tile: Tile) -> Ground { @tiles.get(tile) else :outside }
 
 pub fn Land.tiles_of(self, ground: Ground) -> List<Tile> {
