@@ -1,7 +1,7 @@
 import ./cards { conditions }
 import ./helpers { every_card, loop_of, solution }
 import ./journey { max_laps, travel }
-import ./level { columns, rows }
+import ./level { columns, rows, stars_for }
 
 test "every level can be crossed at par, with the cards that it offers" {
   puzzle = levels[each(0..levels.size)]
@@ -20,7 +20,7 @@ test "no level is crossed by the loop that it starts with" {
 }
 
 test "one more card isn't enough where par says that it takes two or more" {
-  for puzzle in levels.filter(it => it.par > it.first_actions.size + 1) {
+  for puzzle in levels.filter(it => it.par is some(par) and par > it.first_actions.size + 1) {
     for card in every_card() {
       for position in 0..=puzzle.first_actions.size {
         var tried = puzzle.first_cards()
@@ -42,5 +42,5 @@ test "every level has a whole map, one station and seven pieces on firm ground o
 }
 
 test "par earns three stars, and up to two cards more earns two" {
-  expect [4, 5, 6, 7, 8].map(count => meadow.stars_for(count)) == [3, 3, 2, 2, 1]
+  expect [4, 5, 6, 7, 8].map(count => stars_for(count, meadow.par)) == [3, 3, 2, 2, 1]
 }

@@ -1,9 +1,12 @@
 // All that the maker of a landscape chooses. It's what is saved, and what a link holds.
 import ./cards { Action, Card, Sign }
 import ./grid { Heading, Tile }
+import ./journey { travel }
 import ./land { Ground, Land }
 import ./level { Level, columns, rows }
+import ./program { max_cards }
 import ./railway { Railway, Seventh, piece_count }
+import ./survey { first_fault, is_sound }
 import ./track { Joint, Shape }
 
 pub type Name = Text where 1 <= it.char_count() <= 30
@@ -125,11 +128,49 @@ pub fn Design.start(self) -> Railway {
   Railway(@rear.joint(), @shapes, @engine_at, seventh: seventh)
 }
 
+pub fn Design.level(self, id: Str, par: Int?) -> Level {
+  // What's played is what was designed.
+  claim result.start == @start() and result.land == @land() and result.par == par
+
+  Level {
+    id,
+    title: @title,
+    station: @station_name,
+    brief: "",
+    hint: "",
+    par,
+    actions: @actions,
+    signs: @signs,
+    first_actions: [],
+    start: @start(),
+    land: @land(),
+  }
+}
+
 pub fn Design.offers(self, card: Card) -> Bool {
   @actions.has(card.action) and match card.condition {
     :always => true
     :when(sign) | :unless(sign) => @signs.has(sign)
   }
+}
+
+// The landscape is sound, and this is a loop that a player could write there, which crosses it.
+pub spec fn counts(cards: [Card], design: Design) -> Bool {
+  is_sound(design.start(), design.land())
+    and cards.size <= 14
+    and travel(design.start(), cards, design.land()).ending == :arrived
+    and every card in cards {
+      design.actions.has(card.action)
+        and if card.condition is :when(sign) | :unless(sign) { design.signs.has(sign) }
+    }
+}
+
+pub fn Design.is_crossed_by(self, cards: [Card]) -> Bool {
+  claim result == counts(cards, self)
+
+  if cards.size > max_cards or not cards.all(card => @offers(card)) { return false }
+  (start, land) = (@start(), @land())
+  first_fault(start, land) is none and travel(start, cards, land).ending == :arrived
 }
 
 pub fn Design.paint(edit self, spot: Spot, paint: Paint) {

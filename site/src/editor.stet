@@ -4,6 +4,7 @@ import extra/sortable { Sortable }
 import ./cards { Action, Condition, conditions }
 import ./controls { IconButton }
 import ./game
+import ./level { par_label }
 import ./program { Line, max_cards }
 
 pub table icon_for(action: Action) -> icons.Drawing {
@@ -37,7 +38,7 @@ pub view Editor() {
     <header>
       <h3>"Your loop"</h3>
       <p class="tally">
-        "{game.loop_cards.size.with_noun("card", "cards")} · par {game.level.par}"
+        "{game.loop_cards.size.with_noun("card", "cards")} · {par_label(game.level.par)}"
       </p>
       <IconButton
         label="Undo"

@@ -15,8 +15,9 @@ pub data Level {
   station: Text,
   brief: Text,
   hint: Text,
-  // The number of cards in the loop that the hint leads to. A shorter loop may cross it too.
-  par: Int,
+  // The number of cards in the loop that the hint leads to. A shorter loop may cross it too. A
+  // made landscape has no par until its maker has crossed it.
+  par: Int?,
   actions: List<Action> = Action.all,
   signs: List<Sign> = Sign.all,
   // The loop that the player is given to improve on.
@@ -38,6 +39,9 @@ pub fn Level.is_crossed_by(self, cards: [Card]) -> Bool {
   travel(@start, cards, @land).ending == :arrived
 }
 
-pub fn Level.stars_for(self, card_count: Int) -> Int {
-  if card_count <= @par { 3 } else if card_count <= @par + 2 { 2 } else { 1 }
+pub fn stars_for(card_count: Int, par: Int?) -> Int {
+  target = par else return 0
+  if card_count <= target { 3 } else if card_count <= target + 2 { 2 } else { 1 }
 }
+
+pub fn par_label(par: Int?) -> Text { "par {par else return "no par"}" }

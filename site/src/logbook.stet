@@ -1,7 +1,7 @@
 // What's kept in the browser between visits.
 import json { Json }
 import ./cards { Card }
-import ./level { Level }
+import ./level { Level, stars_for }
 import ./program { Program }
 
 pub data Logbook {
@@ -116,13 +116,11 @@ pub fn Logbook.note_crossing(edit self, level: Level, cards: [Card]) {
 }
 
 pub fn Logbook.stars(self, level: Level) -> Int {
-  claim if @best.get(level.id) is some(best) {
-    1 <= result <= 3
-      and (result == 3) == (best <= level.par)
-      and (result == 1) == (best - level.par > 2)
+  claim if @best.get(level.id) is some(best) and level.par is some(par) {
+    1 <= result <= 3 and (result == 3) == (best <= par) and (result == 1) == (best - par > 2)
   } else {
     result == 0
   }
 
-  level.stars_for(@best.get(level.id) else return 0)
+  stars_for(@best.get(level.id) else return 0, level.par)
 }

@@ -2,6 +2,7 @@
 import ./atlas { levels }
 import ./game
 import ./guide { Stars }
+import ./level { stars_for }
 import ./stock { Rails }
 import ./track { Piece }
 import ./trail { explain }
@@ -52,15 +53,17 @@ view Setback() {
 view Welcome() {
   live count = game.loop_cards.size
 
-  <h3>"Arrived at {game.level.station} " <Stars count={game.level.stars_for(@count)}/></h3>
+  <h3>"Arrived at {game.level.station} " <Stars count={stars_for(@count, game.level.par)}/></h3>
   <p>
     "{game.record.route.size - 1} tiles on seven rails, with {@count} cards. "
-    if @count < game.level.par {
-      "That beats par!"
-    } else if @count == game.level.par {
-      "That’s par."
-    } else {
-      "It can be done with {game.level.par}."
+    if game.level.par is some(par) {
+      if @count < par {
+        "That beats par!"
+      } else if @count == par {
+        "That’s par."
+      } else {
+        "It can be done with {par}."
+      }
     }
   </p>
 }

@@ -132,7 +132,7 @@ test "on a laptop, the lamps show with the map wherever there are conditions, wh
   tab.click("Hint")
   wind_to_the_end(tab)
   expect shows_lamps_and_map(tab, level.signs.size)
-  for _ in level.par..14 { tab.click("Add Lift") }
+  for _ in tab.count(css(".ticket"))..14 { tab.click("Add Lift") }
   wind_to_the_end(tab)
   expect tab.count(css(".recall")) == 1 and shows_lamps_and_map(tab, level.signs.size)
   expect shows_card(tab, current_card(tab), laptop)

@@ -34,7 +34,8 @@ pub fn first_fault(start: Railway, land: Land) -> Fault? {
 
   claim if result is some(fault) {
     match fault.flaw {
-      :lies_on(ground) => land.at(fault.laid.entry.tile) == ground and ground is not :grass | :bridge
+      :lies_on(ground) =>
+        land.at(fault.laid.entry.tile) == ground and ground is not :grass | :bridge
       :shares_with(number) => any other in placed {
         other.piece.number == number and other.entry.tile == fault.laid.entry.tile
       }
