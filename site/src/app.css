@@ -14,6 +14,12 @@ header { display: flex; align-items: center; justify-content: space-between; gap
 h1 { margin: 0; font-size: 1.65rem; white-space: nowrap }
 h1 em { color: var(--brass) }
 .tools { display: flex }
+.workshop.current { background: var(--seam); color: var(--brass) }
+
+@media (max-width: 600px), (941px <= width <= 1100px) {
+  .workshop { padding-inline: 10px }
+  .workshop span { display: none }
+}
 
 .puzzle {
   padding: 0;
@@ -48,7 +54,7 @@ h1 em { color: var(--brass) }
 }
 
 @media (max-width: 600px) {
-  header { row-gap: 0; padding-top: 0 }
+  header { gap: 0; padding-top: 0 }
 }
 
 /* The window scrolls whatever has the focus clear of those two. They're always in sight themselves,

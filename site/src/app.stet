@@ -1,12 +1,14 @@
-import icons
+import icons { Icon }
+import widgets/dialog { ConfirmDialog }
 import widgets/shortcuts
 import widgets/tabs
 import widgets/toasts { ToastList }
 import widgets/tooltips { Tooltips }
+import ./catalog { Catalog }
 import ./controls { Controls, IconButton }
 import ./editor { Editor }
 import ./game
-import ./guide { Brief, FreshStart, LevelPicker }
+import ./guide { Brief, FreshStart, LevelPicker, Standing }
 import ./keys
 import ./landscape { Landscape }
 import ./manual { Crib, Lamps, Manual }
@@ -16,6 +18,7 @@ import ./sound
 view Page() {
   var listener = shortcuts.Listener()
   var shows_manual = false
+  var shows_catalog = false
 
   <div
     class="page dark"
@@ -29,6 +32,14 @@ view Page() {
       <h1>"Only " <em>"Seven"</em> " Rails"</h1>
       <LevelPicker/>
       <div class="tools">
+        <button
+          class="ghost workshop"
+          class.current={game.own is not none}
+          aria-label="Workshop"
+          on.click={@shows_catalog = true}
+        >
+          <Icon name={icons.hammer}/><span>"Workshop"</span>
+        </button>
         <IconButton
           label={if sound.is_on { "Turn the sound off" } else { "Turn the sound on" }}
           icon={if sound.is_on { icons.volume_2 } else { icons.volume_x }}
@@ -44,7 +55,7 @@ view Page() {
     <main>
       <tabs.Panel id="levels" class="puzzle">
         <FreshStart/>
-        <Brief key={game.level_index}/>
+        if game.own is some(kept) { <Standing kept={kept}/> } else { <Brief key={game.level.id}/> }
         <div class="stage">
           <Landscape/>
           <Controls/>
@@ -54,6 +65,8 @@ view Page() {
       </tabs.Panel>
     </main>
     if @shows_manual { <Manual on.close={@shows_manual = false}/> }
+    if @shows_catalog { <Catalog on.close={@shows_catalog = false}/> }
+    <ConfirmDialog/>
     <ToastList/>
     <Tooltips/>
   </div>

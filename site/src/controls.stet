@@ -4,7 +4,7 @@ import ./game
 import ./playback { Speed }
 
 pub view Controls() {
-  live is_blank = game.loop_cards.is_empty()
+  live is_blank = game.trip.steps.is_empty()
   live is_at_start = game.steps_begun == 0
 
   <div class="controls">

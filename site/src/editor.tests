@@ -1,5 +1,5 @@
 import test_tabs { BrowserTab, css, open_tab, wait }
-import ./helpers { loop_a, loop_b, loop_c, loop_of, open_with, run_to_the_end, wind_to_the_end }
+import ./helpers { loop_a, loop_b, loop_c, open_with, run_to_the_end, wind_to_the_end, write_loop }
 
 with test_tabs
 
@@ -87,16 +87,6 @@ fn open_horseshoe() -> BrowserTab {
   tab = open_tab("/")
   tab.click(css(".halt", text: "5"))
   tab
-}
-
-fn write_loop(tab: BrowserTab, cards: Str) {
-  tab.click("Clear the loop")
-  for position, card in loop_of(cards) {
-    tab.click("Add {card.action.label}")
-    if card.condition != :always {
-      tab.type("When to play card {position + 1}", card.condition.label())
-    }
-  }
 }
 
 // Each card's handle is named for its action and its condition.

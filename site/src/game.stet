@@ -1,33 +1,55 @@
 // The state of the puzzle that's on the screen.
+import page
 import storage
 import extra/sortable
 import extra/undo { History }
 import widgets/toasts
 import ./atlas { levels }
 import ./cards { Action, Card, Condition }
-import ./journey { travel }
+import ./design { Design }
 import ./logbook { Logbook }
 import ./motion
 import ./playback { Mode, Playback, Speed }
 import ./program { Program }
+import ./shelf { Shelf }
+import ./survey { first_fault }
 import ./trail { Trail }
 
 live saved = storage.slot("logbook", Logbook {})
 pub live book = @saved.value
 
+live saved_shelf = storage.slot("shelf", Shelf {})
+pub live landscapes = @saved_shelf.value.landscapes
+
 // Any save makes the logbook readable again, but the player is told until they dismiss it or edit.
 pub var has_started_afresh = @saved.is_unreadable
+pub var has_lost_shelf = @saved_shelf.is_unreadable
 
-// These are copied out of the logbook, so that another tab can't change the puzzle or the loop in
-// the middle of a run.
-pub var level_index: Int = levels.find_where(it => it.id == @book.open) else 0
-pub var written = Program(@book.loop_for(levels[@level_index]))
+// One of the twelve, or a landscape from the shelf as this tab last saw it.
+pub type Place = numbered(Int) | kept(id: Text, design: Design)
 
-pub live level = levels[@level_index]
+// This is copied out of what's saved, so that another tab can't change the puzzle under a journey
+// that's on the screen.
+pub var place: Place = find_place(@book.open) else :numbered(0)
+
+pub live level_index: Int? = if @place is :numbered(index) { index } else { none }
+
+// The open landscape as the shelf has it, unless it's one of the twelve.
+pub live own = if @place is :kept(id, _) { @landscapes.get(id) } else { none }
+live own_par = @own?.par()
+
+pub live level = match @place {
+  :numbered(index) => levels[index]
+  :kept(id, design) => design.level(id, @own_par)
+}
+
+// The loop is a copy too.
+pub var written = Program(newest_loop())
 pub var history = History<Program>.new()
 pub live loop_cards = @written.cards()
-pub live trip = travel(@level.start, @loop_cards, @level.land)
-pub live best_loop = @book.best_loop(@level)
+pub live fault = first_fault(@level.start, @level.land)
+pub live trip = @level.journey(@loop_cards)
+pub live best_loop = if @own is some(kept) { kept.best_loop() } else { @book.best_loop(@level) }
 
 var shown = Playback {}
 pub var speed = Speed.steady
@@ -71,30 +93,90 @@ task note_arrival {
   run while @has_arrived
 
   (puzzle, crossing) = (@level, @loop_cards)
-  @saved.change(it => it.note_crossing(puzzle, crossing))
+  if @place is :numbered(_) {
+    @saved.change(it => it.note_crossing(puzzle, crossing))
+  } else {
+    @saved_shelf.change(it => it.note_crossing(puzzle.id, crossing))
+  }
+}
+
+live has_other_loop = match @place {
+  :numbered(_) => @book.has_other_loop(@level, @loop_cards)
+  :kept(_, _) => newest_loop() != @loop_cards
 }
 
 // Another tab's changes to the loop come in whenever the engine is waiting at the start.
 task follow_other_tabs {
-  run while @is_waiting and @book.has_other_loop(@level, @loop_cards)
+  run while @is_waiting and @has_other_loop
 
   abandon_trip()
   load_loop()
 }
 
-pub fn open_level(index: Int) {
-  if index == @level_index { return }
-  @shown = Playback {}
-  @previous_record = none
-  @level_index = index
-  load_loop()
+// Its changes to the landscape come in at once, since any such change ends the journey.
+task follow_other_makers {
+  run while @place is :kept(_, design) and @own?.design != design
+
+  if find_place(@level.id) is some(newer) {
+    show(newer)
+  } else {
+    toasts.show("Another tab has deleted “{@level.title}”.")
+    show(:numbered(0))
+  }
+}
+
+fn find_place(id: Str) -> Place? {
+  if @landscapes.get(id) is some(kept) { return :kept(id, kept.design) }
+  :numbered(try levels.find_where(it => it.id == id))
+}
+
+pub fn open_level(index: Int) { open(levels[index].id) }
+
+pub fn open(id: Str) {
+  if id == @level.id { return }
+  show(find_place(id) else return)
   save_place()
 }
 
-// The save sets the unreadable text aside, so that the notice doesn't come back on a reload.
+fn show(take shown_place: Place) {
+  @shown = Playback {}
+  @previous_record = none
+  @place = shown_place
+  load_loop()
+}
+
+// Puts a new landscape on the shelf, and opens it. Returns false if that's refused.
+pub fn make(design: Design) -> Bool {
+  id = page.uuid()
+  @saved_shelf.change(it => it.add(id, design)) catch refusal {
+    toasts.show(refusal.text(), kind: :warning)
+    return false
+  }
+
+  open(id)
+  true
+}
+
+pub fn delete(id: Str) {
+  if id == @level.id { open_level(0) }
+  @saved_shelf.change(it => it.remove(id))
+}
+
+// A save sets the unreadable text aside, so that the notice doesn't come back on a reload.
 pub fn accept_fresh_start() {
-  save_place()
+  if @has_started_afresh { save_place() }
+  if @has_lost_shelf { set_shelf_aside() }
   @has_started_afresh = false
+  @has_lost_shelf = false
+}
+
+// A slot would skip a save that changes nothing, so this does by hand what its next save would.
+fn set_shelf_aside() {
+  @saved_shelf.read_again()
+  if not @saved_shelf.is_unreadable { return }
+  if Storage.set(:local, "shelf.unread", Storage.get(:local, "shelf")) {
+    _ = Storage.set(:local, "shelf", none)
+  }
 }
 
 fn save_place() {
@@ -156,12 +238,19 @@ pub fn redo_edit() {
 fn switch_to(take changed: Program) {
   abandon_trip()
   @has_started_afresh = false
-  (puzzle, seen, kept) = (@level, @loop_cards, changed.cards())
-  if @saved.change(it => it.keep_loop(puzzle, kept, seen)) {
+  if save_loop(changed.cards()) {
     @written = changed
   } else {
     load_loop()
     toasts.show("Another tab had changed this loop. Here it is, without your last edit.")
+  }
+}
+
+fn save_loop(cards: [Card]) -> Bool {
+  (puzzle, seen) = (@level, @loop_cards)
+  match @place {
+    :numbered(_) => @saved.change(it => it.keep_loop(puzzle, cards, seen))
+    :kept(id, design) => @saved_shelf.change(it => it.keep_loop(id, design, cards, seen))
   }
 }
 
@@ -173,5 +262,9 @@ fn abandon_trip() {
 
 fn load_loop() {
   @history.clear()
-  @written = Program(@book.loop_for(@level))
+  @written = Program(newest_loop())
+}
+
+fn newest_loop() -> List<Card> {
+  if @own is some(kept) { kept.loop_cards() } else { @book.loop_for(@level) }
 }

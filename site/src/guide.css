@@ -45,7 +45,8 @@
 .earned { color: var(--brass) }
 
 .alert { display: flex; grid-area: notice; align-items: center; gap: 10px; margin-bottom: 10px }
-.alert p { flex: 1; margin: 0 }
+.alert div { flex: 1 }
+.alert p { margin: 0 }
 
 .brief {
   grid-area: brief;

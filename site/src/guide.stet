@@ -2,6 +2,7 @@
 import widgets/tabs { Tabs }
 import ./atlas { levels }
 import ./game
+import ./shelf { Kept }
 
 pub view LevelPicker() {
   <div class="levels">
@@ -9,7 +10,7 @@ pub view LevelPicker() {
       id="levels"
       aria-label="Landscapes"
       items={List.filled_by(levels.size, index => index)}
-      selected={game.level_index}
+      selected={game.level_index else -1}
       on.select={game.open_level(value)}
     >
       view label(index) {
@@ -31,9 +32,14 @@ pub view Stars(count: Int) {
 }
 
 pub view FreshStart() {
-  if game.has_started_afresh {
+  if game.has_started_afresh or game.has_lost_shelf {
     <div class="alert warning" role="alert">
-      <p>"Your saved progress couldn’t be read, so the game has started afresh."</p>
+      <div>
+        if game.has_started_afresh {
+          <p>"Your saved progress couldn’t be read, so the game has started afresh."</p>
+        }
+        if game.has_lost_shelf { <p>"Your workshop’s landscapes couldn’t be read."</p> }
+      </div>
       <button class="small" on.click={game.accept_fresh_start()}>"Dismiss"</button>
     </div>
   }
@@ -51,5 +57,22 @@ pub view Brief() {
     </header>
     <p>{game.level.brief}</p>
     if @shows_hint { <p class="clue">{game.level.hint}</p> }
+  </section>
+}
+
+// A landscape from the shelf has no brief and no hint, so this says how it stands.
+pub view Standing(kept: Kept) {
+  <section class="brief">
+    <header>
+      <h2>{game.level.title}</h2>
+      <Stars count={kept.stars()}/>
+    </header>
+    <p>
+      if game.level.par is some(par) {
+        "Par is {par}, the length of your best loop."
+      } else {
+        "No par yet. Cross it to set par and get a link."
+      }
+    </p>
   </section>
 }

@@ -1,8 +1,9 @@
 import json
-import test_tabs { BrowserTab, open_tab, wait }
+import test_tabs { BrowserTab, css, open_tab, wait }
 import ./cards { Action, Card, Sign, conditions }
 import ./design { Design, Spot, blank }
 import ./logbook { Logbook }
+import ./shelf { Kept, Shelf }
 
 pub fn every_card() -> List<Card> {
   Action.all.flat_map(action => conditions(Sign.all).map(condition => Card { action, condition }))
@@ -74,4 +75,57 @@ pub fn run_to_the_end(tab: BrowserTab) {
 // This is much quicker than a run, for a test that only looks at the ending.
 pub fn wind_to_the_end(tab: BrowserTab) {
   tab.type("Journey", tab.attribute("Journey", "max") else panic("the slider has no end"))
+}
+
+// Opens the page on a landscape that the player has made, and left this loop on.
+pub fn open_made(made: Design, cards: Str) -> BrowserTab {
+  var kept = Shelf {}
+  kept.landscapes["mine"] = Kept { design: made, cards: loop_of(cards) }
+  open_shelf(kept)
+}
+
+pub fn open_shelf(kept: Shelf) -> BrowserTab {
+  tab = open_tab("/")
+  tab.store(:local, "shelf", json.encode(kept))
+  tab.store(:local, "logbook", json.encode(Logbook { open: "mine" }))
+  tab.reload()
+  tab
+}
+
+pub fn saved_shelf(tab: BrowserTab) -> Shelf {
+  json.decode<Shelf>(tab.stored(:local, "shelf") else panic("nothing is saved"))
+}
+
+pub fn make_blank(tab: BrowserTab) {
+  tab.click("Workshop")
+  tab.click("New blank landscape")
+}
+
+pub fn write_loop(tab: BrowserTab, cards: Str) {
+  if tab.is_enabled("Clear the loop") { tab.click("Clear the loop") }
+  for position, card in loop_of(cards) {
+    tab.click("Add {card.action.label}")
+    if card.condition != :always {
+      tab.type("When to play card {position + 1}", card.condition.label())
+    }
+  }
+}
+
+pub fn arrive_with(tab: BrowserTab, cards: Str) {
+  write_loop(tab, cards)
+  wind_to_the_end(tab)
+  expect tab.has_text(css(".news h3"), "Arrived at")
+}
+
+// The tally above the loop ends with par.
+pub fn par_and_stars(tab: BrowserTab) -> (Text, Int) {
+  (_, par) = tab.texts(css(".tally"))[0].cut_text(" · ")
+  (par else panic("there's no par"), tab.count(css(".brief .earned")))
+}
+
+pub fn listed(tab: BrowserTab) -> List<Text> {
+  tab.click("Workshop")
+  rows = tab.texts(css(".listing :is(b, small)")).chunks(2).map(row => row.join(", "))
+  tab.click("Close")
+  rows
 }

@@ -1,8 +1,10 @@
 // A puzzle: a landscape, a railway in it, and the cards that may be used to cross it.
 import ./cards { Action, Card, Sign, conditions }
-import ./journey { travel }
+import ./journey { Journey, travel }
 import ./land { Land }
 import ./railway { Railway }
+import ./rulebook
+import ./survey { first_fault, is_sound }
 
 // Every landscape is this size.
 pub const columns = 21
@@ -33,6 +35,18 @@ pub fn Level.first_cards(self) -> List<Card> { @first_actions.map(action => Card
 
 pub fn Level.offered_cards(self) -> List<Card> {
   @actions.flat_map(action => conditions(@signs).map(condition => Card { action, condition }))
+}
+
+// On an unsound landscape the engine is given no coal, so there's nothing to play.
+pub fn Level.journey(self, cards: [Card]) -> Journey {
+  claim if is_sound(@start, @land) {
+    result == travel(@start, cards, @land) and rulebook.is_well_laid(@start, @land)
+  } else {
+    result.steps.is_empty() and result.ending != :arrived
+  }
+
+  if first_fault(@start, @land) is none { return travel(@start, cards, @land) }
+  Journey { start: @start, steps: [], ending: :out_of_coal }
 }
 
 pub fn Level.is_crossed_by(self, cards: [Card]) -> Bool {

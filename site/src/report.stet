@@ -8,16 +8,23 @@ import ./track { Piece }
 import ./trail { explain }
 
 pub view Report() {
-  live has_failed = game.is_over and game.trip.ending != :arrived
+  live has_failed = game.fault is not none or (game.is_over and not game.has_arrived)
 
   <div class="report">
     <div class="news" class.failed={@has_failed} class.won={game.has_arrived}>
       // Only the ending is announced, since a screen reader couldn't keep up with each step.
       <div role="status">
-        if game.has_arrived { <Welcome/> } else if game.is_over { <Setback/> }
+        if game.fault is some(fault) {
+          <h3>"This landscape can’t be run"</h3>
+          <p>"{fault.text()} Each piece needs grass or a bridge to itself."</p>
+        } else if game.has_arrived {
+          <Welcome/>
+        } else if game.is_over {
+          <Setback/>
+        }
       </div>
-      if not game.is_over { <div><Commentary/></div> }
-      if game.has_arrived { <Onward/> }
+      if not game.is_over and game.fault is none { <div><Commentary/></div> }
+      if game.has_arrived and game.level_index is some(index) { <Onward from={index}/> }
     </div>
     <Roster/>
   </div>
@@ -69,8 +76,8 @@ view Welcome() {
 }
 
 // Leads to the next landscape that hasn't been crossed, going round to any that were passed over.
-view Onward() {
-  live others = List.filled_by(levels.size - 1, i => (game.level_index + 1 + i) % levels.size)
+view Onward(from: Int) {
+  live others = List.filled_by(levels.size - 1, i => (from + 1 + i) % levels.size)
 
   if @others.first_where(index => game.book.stars(levels[index]) == 0) is some(index) {
     <button class="onward" on.click={game.open_level(index)}>"Next landscape"</button>

@@ -45,6 +45,12 @@ pub Shelf is Json
 
 pub type Refusal = full
 
+pub fn Refusal.text(self) -> Text {
+  match self {
+    :full => "There’s room for {max_kept} landscapes. Delete one to make room for another."
+  }
+}
+
 // Every landscape but this one is as it was, with all its progress.
 spec fn spares_others(before: Shelf, after: Shelf, id: Str) -> Bool {
   every other: Text {
