@@ -14,6 +14,7 @@ import ./landscape { Landscape }
 import ./manual { Crib, Lamps, Manual }
 import ./report { Report }
 import ./sound
+import ./workbench { Workbench }
 
 view Page() {
   var listener = shortcuts.Listener()
@@ -61,7 +62,9 @@ view Page() {
           <Controls/>
           <Report/>
         </div>
-        <div class="desk"><Editor/><Lamps/><Crib/></div>
+        <div class="desk">
+          if game.is_building { <Workbench/> } else { <Editor/><Lamps/><Crib/> }
+        </div>
       </tabs.Panel>
     </main>
     if @shows_manual { <Manual on.close={@shows_manual = false}/> }

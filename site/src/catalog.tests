@@ -39,6 +39,7 @@ test "a copy of a made landscape has its design, but no loop, par or stars" {
   wind_to_the_end(tab)
   tab.click("Workshop")
   tab.click("Copy “New landscape”")
+  tab.click("Loop")
   expect par_and_stars(tab) == ("no par", 0) and tab.count(css(".ticket, .recall")) == 0
   expect saved_shelf(tab).landscapes.values()[1] == Kept { design: with_trees() }
   expect listed(tab) == ["New landscape, par 7", "New landscape, no par"]

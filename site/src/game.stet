@@ -51,6 +51,13 @@ pub live fault = first_fault(@level.start, @level.land)
 pub live trip = @level.journey(@loop_cards)
 pub live best_loop = if @own is some(kept) { kept.best_loop() } else { @book.best_loop(@level) }
 
+// A version of the open landscape, with the loop that it had then.
+pub data Draft { design: Design, cards: List<Card> }
+
+pub var is_building = false
+pub var drafts = History<Draft>.new()
+var last_gesture: Text? = none
+
 var shown = Playback {}
 pub var speed = Speed.steady
 
@@ -122,6 +129,7 @@ task follow_other_makers {
   } else {
     toasts.show("Another tab has deleted “{@level.title}”.")
     show(:numbered(0))
+    @is_building = false
   }
 }
 
@@ -135,14 +143,21 @@ pub fn open_level(index: Int) { open(levels[index].id) }
 pub fn open(id: Str) {
   if id == @level.id { return }
   show(find_place(id) else return)
+  @is_building = false
   save_place()
 }
 
 fn show(take shown_place: Place) {
+  set_place(shown_place)
+  @drafts.clear()
+  @last_gesture = none
+  load_loop()
+}
+
+fn set_place(take new_place: Place) {
   @shown = Playback {}
   @previous_record = none
-  @place = shown_place
-  load_loop()
+  @place = new_place
 }
 
 // Puts a new landscape on the shelf, and opens it. Returns false if that's refused.
@@ -154,6 +169,7 @@ pub fn make(design: Design) -> Bool {
   }
 
   open(id)
+  @is_building = true
   true
 }
 
@@ -182,6 +198,61 @@ fn set_shelf_aside() {
 fn save_place() {
   level_id = @level.id
   @saved.change(it => it.open = copy level_id)
+}
+
+pub fn set_building(is_on: Bool) { @is_building = is_on }
+
+fn current_draft() -> Draft? {
+  :kept(_, design) = @place else return none
+  Draft { design, cards: @loop_cards }
+}
+
+// Changes that follow each other in one gesture, such as a stroke of paint, are undone together.
+pub fn redesign(change: fn(edit Design), gesture: Text? = none) {
+  before = current_draft() else return
+  var changed = copy before.design
+  change(edit changed)
+  if changed == before.design or not save_design(changed, before.design) { return }
+  if gesture is none or gesture != @last_gesture { @drafts.record(before) }
+  @last_gesture = gesture
+}
+
+pub fn undo_design() {
+  var earlier = current_draft() else return
+  if @drafts.undo(edit earlier) { return_to(earlier) }
+}
+
+pub fn redo_design() {
+  var later = current_draft() else return
+  if @drafts.redo(edit later) { return_to(later) }
+}
+
+// Cards that left the loop with their offer come back with it, unless the loop was edited since.
+fn return_to(draft: Draft) {
+  seen = (current_draft() else return).design
+  @last_gesture = none
+  if not save_design(draft.design, seen) { return }
+  if @loop_cards != draft.cards and @loop_cards == draft.cards.filter(card => seen.offers(card)) {
+    switch_to(Program(draft.cards))
+  }
+}
+
+// If this is refused, follow_other_makers brings in what the other tab has saved.
+fn save_design(changed: Design, seen: Design) -> Bool {
+  id = copy @level.id
+  if not @saved_shelf.change(it => it.redesign(id, changed, seen)) {
+    toasts.show("Another tab had changed this landscape, so your last edit wasn’t made.")
+    return false
+  }
+
+  set_place(:kept(id, changed))
+
+  // The loop's undo steps may hold a card that's no longer offered.
+  if changed.actions != seen.actions or changed.signs != seen.signs or @has_other_loop {
+    load_loop()
+  }
+
+  true
 }
 
 pub fn run_or_pause() {

@@ -60,6 +60,8 @@ header { display: flex; align-items: center; justify-content: space-between }
 h2 { margin: 0; font-size: 1.45rem }
 header button { padding: 4px 0 4px 12px; color: var(--brass); text-decoration: underline }
 p { margin: 4px 0 0; line-height: 1.4 }
+.deeds { display: flex; align-items: center; justify-content: space-between; gap: 8px; margin-top: 6px }
+.deeds [aria-pressed="true"] { background: var(--brass); color: var(--ink) }
 .clue { margin-top: 8px; color: var(--brass) }
 
 @media (max-width: 940px) {

@@ -62,7 +62,7 @@ pub view Brief() {
 
 // A landscape from the shelf has no brief and no hint, so this says how it stands.
 pub view Standing(kept: Kept) {
-  <section class="brief">
+  <section class="brief standing">
     <header>
       <h2>{game.level.title}</h2>
       <Stars count={kept.stars()}/>
@@ -74,5 +74,19 @@ pub view Standing(kept: Kept) {
         "No par yet. Cross it to set par and get a link."
       }
     </p>
+    <div class="deeds">
+      <div class="segmented" role="group" aria-label="Desk">
+        <button class="small" aria-pressed={game.is_building} on.click={game.set_building(true)}>
+          "Build"
+        </button>
+        <button
+          class="small"
+          aria-pressed={not game.is_building}
+          on.click={game.set_building(false)}
+        >
+          "Loop"
+        </button>
+      </div>
+    </div>
   </section>
 }

@@ -99,6 +99,7 @@ pub fn saved_shelf(tab: BrowserTab) -> Shelf {
 pub fn make_blank(tab: BrowserTab) {
   tab.click("Workshop")
   tab.click("New blank landscape")
+  tab.click("Loop")
 }
 
 pub fn write_loop(tab: BrowserTab, cards: Str) {
@@ -128,4 +129,9 @@ pub fn listed(tab: BrowserTab) -> List<Text> {
   rows = tab.texts(css(".listing :is(b, small)")).chunks(2).map(row => row.join(", "))
   tab.click("Close")
   rows
+}
+
+// The design of the newest landscape.
+pub fn saved_design(tab: BrowserTab) -> Design {
+  saved_shelf(tab).landscapes.values().last()?.design else panic("the shelf is empty")
 }

@@ -20,7 +20,7 @@ pub fn obey(shortcut: Shortcut, is_repeat: Bool) {
     :step => game.step()
     :step_back => game.step_back()
     :rewind => game.wind_to(0)
-    :undo => game.undo_edit()
-    :redo => game.redo_edit()
+    :undo => if game.is_building { game.undo_design() } else { game.undo_edit() }
+    :redo => if game.is_building { game.redo_design() } else { game.redo_edit() }
   }
 }

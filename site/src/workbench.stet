@@ -1,0 +1,171 @@
+// The desk at which a landscape is built.
+import icons
+import page
+import ./cards { Action, Sign }
+import ./controls { IconButton }
+import ./design { Berth, Design, Name, Placing, Spot }
+import ./game
+import ./grid { Heading }
+import ./railway { piece_count }
+import ./track { Shape }
+
+pub view Workbench() {
+  :kept(_, design) = game.place else return
+
+  <section class="workbench" aria-label="Workbench">
+    <header>
+      <h3>"Your landscape"</h3>
+      <IconButton
+        label="Undo"
+        icon={icons.undo_2}
+        disabled={not game.drafts.can_undo()}
+        on.click={game.undo_design()}
+      />
+      <IconButton
+        label="Redo"
+        icon={icons.redo_2}
+        disabled={not game.drafts.can_redo()}
+        on.click={game.redo_design()}
+      />
+    </header>
+    <div class="settings">
+      <div class="names">
+        <NameField label="Title" name={design.title} is_title/>
+        <NameField label="Station’s name" name={design.station_name}/>
+      </div>
+      <Track design={design}/>
+      <Offers design={design}/>
+    </div>
+  </section>
+}
+
+// Each keystroke is saved, so long as it leaves a name. A visit to the field is one step to undo.
+view NameField(label: Str, name: Text, is_title: Bool = false) {
+  var misfit: Text? = none
+  var visit = ""
+
+  fn rename(typed: Str) {
+    @misfit = if Name.of(typed) is none { Text(typed) } else { none }
+    fitting = Name.of(typed) else return
+    game.redesign(
+      it => if is_title { it.title = copy fitting } else { it.station_name = copy fitting },
+      gesture: @visit,
+    )
+  }
+
+  <div>
+    <label>
+      {label}
+      <input
+        autocomplete="off"
+        aria-invalid={@misfit is not none}
+        value={@misfit else name}
+        on.focus={@visit = page.uuid()}
+        on.input={rename(value)}
+        on.blur={@misfit = none}
+      />
+    </label>
+    if @misfit is not none { <small role="alert">"Use 1 to 30 characters."</small> }
+  </div>
+}
+
+table Start | label: Str {
+  in_line   | "in the line"
+  aboard    | "aboard"
+  loose     | "loose"
+}
+
+table start_of(seventh: Berth) -> Start {
+  :in_line  => :in_line
+  :aboard   => :aboard
+  :loose(_) => :loose
+}
+
+fn start_seventh(start: Start) {
+  seventh: Berth = match start {
+    :in_line => :in_line
+    :aboard => :aboard
+    :loose => :loose(Placing { spot: Spot { column: 10, row: 7 }, heading: 0 })
+  }
+
+  game.redesign(it => it.seventh = copy seventh)
+}
+
+view Track(design: Design) {
+  <fieldset class="track">
+    <legend>"Track"</legend>
+    for i, shape in design.shapes key i {
+      <label>
+        "Piece {i + 1}’s shape"
+        <select value={shape} on.change={game.redesign(it => it.shapes[i] = value)}>
+          for choice in Shape.all { <option value={choice.name}>{choice.label}</option> }
+        </select>
+      </label>
+    }
+    <HeadingField
+      label="Piece 1 heads"
+      heading={design.rear.heading}
+      on.pick={game.redesign(it => it.rear.heading = value)}
+    />
+    <label>
+      "Engine on"
+      <select value={Int(design.engine_at)} on.change={game.redesign(it => it.engine_at = value)}>
+        for i in 0..piece_count - 1 { <option value="{i}">"piece {i + 1}"</option> }
+      </select>
+    </label>
+    <label>
+      "Piece 7 starts"
+      <select value={start_of(design.seventh)} on.change={start_seventh(value)}>
+        for choice in Start.all { <option value={choice.name}>{choice.label}</option> }
+      </select>
+    </label>
+    if design.seventh is :loose(placing) {
+      <HeadingField
+        label="Piece 7 heads"
+        heading={placing.heading}
+        on.pick={game.redesign(it => it.seventh = :loose(Placing { ..placing, heading: value }))}
+      />
+    }
+  </fieldset>
+}
+
+const compass = ["east", "southeast", "southwest", "west", "northwest", "northeast"]
+
+view HeadingField(label: Str, heading: Int, on.pick: Heading) {
+  <label>
+    {label}
+    <select value={heading} on.change={on.pick(value)}>
+      for i, word in compass key i { <option value="{i}">{word}</option> }
+    </select>
+  </label>
+}
+
+view Offers(design: Design) {
+  <fieldset class="offers">
+    <legend>"Cards on offer"</legend>
+    for kind in Action.all {
+      <label>
+        <input
+          type="checkbox"
+          checked={design.actions.has(kind)}
+          disabled={design.actions == [kind]}
+          on.change={game.redesign(it => it.offer_action(kind, checked))}
+        />
+        {kind.label}
+      </label>
+    }
+  </fieldset>
+  <fieldset class="offers">
+    <legend>"Conditions on offer"</legend>
+    for sign in Sign.all {
+      <label>
+        <input
+          type="checkbox"
+          checked={design.signs.has(sign)}
+          on.change={game.redesign(it => it.offer_sign(sign, checked))}
+        />
+        {sign.label}
+      </label>
+    }
+  </fieldset>
+}

@@ -1,0 +1,137 @@
+import json
+import test_tabs { BrowserTab, css, open_tab }
+import ./atlas { levels }
+import ./design { blank }
+import ./helpers {
+  arrive_with, loop_a, loop_p, open_made, open_with, par_and_stars, saved_design, saved_shelf,
+  wind_to_the_end, with_trees,
+}
+
+with test_tabs
+
+fn open_bench() -> BrowserTab {
+  tab = open_made(blank, loop_p)
+  tab.click("Build")
+  tab
+}
+
+test "the track is set at the workbench, and each setting is one step to undo and redo" {
+  tab = open_bench()
+  tab.type("Piece 7’s shape", "right curve")
+  tab.type("Engine on", "piece 6")
+  tab.type("Piece 1 heads", "northeast")
+  tab.type("Piece 7 starts", "aboard")
+  expect tab.texts(css(".roster li")) == ["1 next", "2", "3", "4", "5", "6 engine", "7 aboard"]
+  expect tab.attribute(css(".roster .apart svg"), "aria-label") == "right curve"
+  changed = saved_design(tab)
+  expect changed.rear.heading == 5
+  for _ in 0..4 { tab.click("Undo") }
+  expect saved_design(tab) == blank and tab.is_disabled("Undo") and tab.value("Engine on") == "3"
+  for _ in 0..4 { tab.press("ctrl+shift+z") }
+  expect saved_design(tab) == changed and tab.is_disabled("Redo")
+}
+
+test "track that leaves the map or meets itself is saved, but can't be run" {
+  tab = open_bench()
+  fault = each("Piece 3 is off the map.", "Piece 7 is on piece 1’s tile.")
+  if fault.contains("map") {
+    tab.type("Piece 1 heads", "west")
+  } else {
+    for number in 1..=7 { tab.type("Piece {number}’s shape", "left curve") }
+  }
+
+  for _ in 0..2 {
+    expect tab.has_text(css(".news"), fault) and tab.is_disabled("Run")
+    tab.reload()
+  }
+}
+
+test "a name is saved as it's typed, if it has 1 to 30 characters" {
+  tab = open_bench()
+  tab.type("Title", "🚂".repeat(30))
+  tab.type("Station’s name", "Far Halt")
+  expect tab.texts(css("h2, .sign text")) == ["🚂".repeat(30), "Far Halt"]
+  tab.click("Undo")
+  expect saved_design(tab) == Design { ..blank, title: "🚂".repeat(30) }
+  (typed, kept) = each(("", "🚂".repeat(30)), ("W".repeat(31), "W".repeat(30)))
+  tab.type("Title", typed)
+  expect tab.is_visible("Use 1 to 30 characters.") and saved_design(tab).title == kept
+  tab.press("tab")
+  expect not tab.is_visible("Use 1 to 30 characters.") and tab.value("Title") == kept
+}
+
+test "a change sends the engine to the start and clears the trail" {
+  tab = open_made(with_trees(), loop_p)
+  wind_to_the_end(tab)
+  if each(false, true) { tab.click("Add Lift") }
+  expect tab.count(css(".stop")) == 1
+  tab.click("Build")
+  tab.click("Swap")
+  expect tab.value("Journey") == "0" and tab.count(css(".stop, .route.old")) == 0
+}
+
+test "the last card on offer can't be withdrawn" {
+  tab = open_bench()
+  for kind in Action.all.filter(it => it != :lay) { tab.click(kind.label) }
+  expect tab.is_disabled("Lay")
+  tab.click("Loop")
+  expect tab.texts(css(".ticket b, .tray button")) == ["Lay", "Lay"]
+}
+
+test "a copy of Horseshoe Lake loses a card and its par with a condition, and the lake doesn't" {
+  set_time_limit(120s)
+  tab = open_with("horseshoe", loop_a)
+  wind_to_the_end(tab)
+  logbook = tab.stored(:local, "logbook")
+  tab.click("Workshop")
+  tab.click("Copy “Horseshoe Lake”")
+  expect saved_design(tab).land() == levels[4].land
+  tab.click("Loop")
+  expect tab.texts(css(".lamps li")) == ["straight", "left curve", "right curve"]
+  expect par_and_stars(tab) == ("no par", 0) and tab.count(css(".ticket")) == 0
+  arrive_with(tab, loop_a)
+  expect par_and_stars(tab) == ("par 7", 3)
+
+  for (press, cards, standing) in [
+    ("straight", 6, ("no par", 0)),
+    ("Undo", 7, ("par 7", 3)),
+    ("Redo", 6, ("no par", 0)),
+  ] {
+    tab.click("Build")
+    tab.click(press)
+    tab.click("Loop")
+    expect tab.count(css(".ticket")) == cards and par_and_stars(tab) == standing
+    expect tab.count(css(".recall")) == 0 and tab.is_disabled("Undo")
+  }
+
+  wind_to_the_end(tab)
+  expect par_and_stars(tab) == ("par 6", 3)
+  tab.click(css(".halt", text: "5"))
+  expect tab.stored(:local, "logbook") == logbook and tab.count(css(".lamps li")) == 3
+}
+
+test "undoing a change to the landscape leaves a later edit of the loop, from either tab" {
+  tab = open_bench()
+  tab.click("Drive")
+  tab.type("Journey", "2")
+  editor = each(tab, open_tab("/"))
+  editor.click("Loop")
+  editor.click("Add Swap")
+  tab.click("Build")
+  tab.click("Undo")
+  tab.click("Loop")
+  expect saved_design(tab) == blank
+  expect tab.texts(css(".ticket b")) == ["Lift", "Swing left", "Lay", "Swing left", "Swap"]
+}
+
+test "neither an edit nor an undo erases a change that this tab hasn't heard of" {
+  tab = open_bench()
+  tab.click("Swap")
+  var newer = saved_shelf(tab)
+  expect newer.redesign("mine", with_trees(), saved_design(tab))
+  tab.store(:local, "shelf", json.encode(newer), is_heard: false)
+  tab.click(each("Flip", "Undo"))
+  expect tab.is_visible("Another tab had changed this landscape, so your last edit wasn’t made.")
+  expect saved_shelf(tab) == newer and tab.count(css(".tree")) == 2
+  expect tab.is_checked("Flip") and tab.is_disabled("Undo") and tab.is_disabled("Redo")
+}
