@@ -3,6 +3,7 @@ import test_tabs { BrowserTab, css, open_tab, wait }
 import ./cards { Action, Card, Sign, conditions }
 import ./design { Design, Spot, blank }
 import ./logbook { Logbook }
+import ./plane { center }
 import ./shelf { Kept, Shelf }
 
 pub fn every_card() -> List<Card> {
@@ -110,6 +111,21 @@ pub fn write_loop(tab: BrowserTab, cards: Str) {
       tab.type("When to play card {position + 1}", card.condition.label())
     }
   }
+}
+
+const easel = css(".easel")
+
+// Moves the pointer to the middle of a tile, on a landscape that's being built.
+pub fn point_to(tab: BrowserTab, column: Int, row: Int) {
+  at = center(spot_at(column, row).tile())
+  tab.point_at(easel, at.x, at.y)
+}
+
+pub fn use_tool_at(tab: BrowserTab, tool: Str, column: Int, row: Int) {
+  tab.click(tool)
+  point_to(tab, column, row)
+  tab.pointer_down()
+  tab.pointer_up()
 }
 
 pub fn arrive_with(tab: BrowserTab, cards: Str) {

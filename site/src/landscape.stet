@@ -1,6 +1,7 @@
 // The map, with everything on it, from the ground up.
 import extra/zoomable { Zoom, Zoomable }
 import ./cards { is_dead_end }
+import ./easel { Easel }
 import ./game
 import ./marks
 import ./plane { Point, map_corner, map_size, middle }
@@ -14,36 +15,43 @@ pub view Landscape() {
   task follow_engine {
     restart on game.scene.engine
 
+    // A stroke of paint sends the engine to the start, and the map mustn't move under it.
+    if game.is_building and game.is_waiting { return }
     @zoom = centered_on(game.scene.engine.at, @zoom.scale)
   }
 
   <Zoomable class="landscape" label="The landscape" zoom={edit @zoom} most={4.0}>
-    <svg viewBox={scenery.view_box} role="img" aria-label="A map of {game.level.title}">
-      <scenery.Terrain land={game.level.land}/>
-      if game.level.is_foggy { <scenery.Fog/> }
-      if game.old_record is some(trail) { <marks.DottedRoute trail={trail} is_old/> }
-      <marks.DottedRoute trail={game.record}/>
-      if game.railway.next_laid() is some(next) {
-        <stock.Footprint
-          shape={next.piece.shape}
-          pose={middle(next)}
-          is_bad={is_dead_end(game.railway, game.level.land)}
-        />
+    <div class="sheet">
+      <svg viewBox={scenery.view_box} role="img" aria-label="A map of {game.level.title}">
+        <scenery.Terrain land={game.level.land}/>
+        if game.level.is_foggy { <scenery.Fog/> }
+        if game.old_record is some(trail) { <marks.DottedRoute trail={trail} is_old/> }
+        <marks.DottedRoute trail={game.record}/>
+        if game.railway.next_laid() is some(next) {
+          <stock.Footprint
+            shape={next.piece.shape}
+            pose={middle(next)}
+            is_bad={is_dead_end(game.railway, game.level.land)}
+          />
+        }
+        <stock.Pieces scene={game.scene} place={:ground}/>
+        <scenery.StationSign level={game.level}/>
+        <stock.Engine pose={game.scene.engine}/>
+        <stock.Pieces scene={game.scene} place={:deck}/>
+        <scenery.Trees land={game.level.land}/>
+        <stock.Pieces scene={game.scene} place={:hook}/>
+        <stock.Crane scene={game.scene}/>
+        if game.mode == :running { <stock.Smoke pose={game.scene.engine}/> }
+        if game.is_waiting and game.old_record is some(trail) {
+          <marks.StopTag trail={trail} is_old/>
+        }
+        <marks.StopTag trail={game.record}/>
+        if game.has_arrived { <marks.Confetti at={game.scene.engine.at}/> }
+      </svg>
+      if game.is_building {
+        <Easel on.reach={@zoom = centered_on(value, @zoom.scale)}/>
       }
-      <stock.Pieces scene={game.scene} place={:ground}/>
-      <scenery.StationSign level={game.level}/>
-      <stock.Engine pose={game.scene.engine}/>
-      <stock.Pieces scene={game.scene} place={:deck}/>
-      <scenery.Trees land={game.level.land}/>
-      <stock.Pieces scene={game.scene} place={:hook}/>
-      <stock.Crane scene={game.scene}/>
-      if game.mode == :running { <stock.Smoke pose={game.scene.engine}/> }
-      if game.is_waiting and game.old_record is some(trail) {
-        <marks.StopTag trail={trail} is_old/>
-      }
-      <marks.StopTag trail={game.record}/>
-      if game.has_arrived { <marks.Confetti at={game.scene.engine.at}/> }
-    </svg>
+    </div>
   </Zoomable>
 }
 

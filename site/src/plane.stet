@@ -32,6 +32,24 @@ pub fn center(tile: Tile) -> Point {
   Point { x: tile_width * (F64(tile.q) + F64(tile.r) / 2.0), y: row_height * F64(tile.r) }
 }
 
+// The tile that this point is in, which is the one with the nearest center.
+pub fn tile_at(point: Point) -> Tile {
+  above = (point.y / row_height).floor()
+  (upper, lower) = (nearest_in_row(point, above), nearest_in_row(point, above + 1.0))
+  if (center(upper) - point).length() <= (center(lower) - point).length() { upper } else { lower }
+}
+
+fn nearest_in_row(point: Point, row: F64) -> Tile {
+  q = (point.x / tile_width - row / 2.0).round()
+  Tile { q: q.to_int_clamped(-9999, 9999), r: row.to_int_clamped(-9999, 9999) }
+}
+
+// A quick drag reports few points, so this finds the tiles on the straight way between two of them.
+pub fn tiles_between(from: Point, to: Point) -> List<Tile> {
+  hops = ((to - from).length() / 6.0).ceil().to_int_clamped(1, 9999)
+  Set.of(List.filled_by(hops + 1, i => tile_at(from + (to - from) * (F64(i) / F64(hops))))).keys()
+}
+
 pub fn hexagon(tile: Tile) -> Text {
   radius = tile_width / 3.0.sqrt()
   corners = List.filled_by(6, i => center(tile) + polar(radius, 30.0 + 60.0 * F64(i)))

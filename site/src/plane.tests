@@ -26,3 +26,10 @@ test "the tiles beside a piece are drawn on that side of it, whichever way it fa
     }
   }
 }
+
+test "a point is in the tile whose hexagon is drawn round it" (q: i8, r: i8, degrees: u8) {
+  tile = Tile { q, r }
+  expect tile_at(center(tile) + polar(29.9, 1.5 * F64(degrees))) == tile
+  expect tile_at(center(tile) + polar(34.0, 30.0 + 60.0 * F64(degrees))) == tile
+  expect tile_at(center(tile) + polar(30.1, 60.0 * F64(degrees))) == tile.neighbor(degrees % 6)
+}

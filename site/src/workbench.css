@@ -12,3 +12,10 @@ label { gap: 2px; margin: 0; color: var(--faded); font-size: 0.78rem; font-weigh
 
 .track, .offers { display: grid; grid-template-columns: repeat(3, minmax(0, 1fr)); gap: 6px }
 .offers label { display: flex; align-items: center; gap: 6px; color: var(--cream); font-size: 0.85rem }
+
+/* Beside the map, four columns bring the offers into view. */
+@media (min-width: 941px) and (pointer: fine) {
+  .track, .offers { grid-template-columns: repeat(4, minmax(0, 1fr)); gap: 4px 6px }
+  label, .offers label { font-size: 0.74rem; white-space: nowrap }
+  select { height: 28px; min-height: 0; padding: 0 18px 0 6px; background-position: right 3px center; font-size: 0.78rem }
+}

@@ -3,7 +3,8 @@ import icons
 import page
 import ./cards { Action, Sign }
 import ./controls { IconButton }
-import ./design { Berth, Design, Name, Placing, Spot }
+import ./design { Berth, Design, Name, Placing }
+import ./easel { Tools, loosen_seventh }
 import ./game
 import ./grid { Heading }
 import ./railway { piece_count }
@@ -28,6 +29,7 @@ pub view Workbench() {
         on.click={game.redo_design()}
       />
     </header>
+    <Tools design={design}/>
     <div class="settings">
       <div class="names">
         <NameField label="Title" name={design.title} is_title/>
@@ -82,13 +84,11 @@ table start_of(seventh: Berth) -> Start {
 }
 
 fn start_seventh(start: Start) {
-  seventh: Berth = match start {
-    :in_line => :in_line
-    :aboard => :aboard
-    :loose => :loose(Placing { spot: Spot { column: 10, row: 7 }, heading: 0 })
+  match start {
+    :in_line => game.redesign(it => it.seventh = :in_line)
+    :aboard => game.redesign(it => it.seventh = :aboard)
+    :loose => loosen_seventh()
   }
-
-  game.redesign(it => it.seventh = copy seventh)
 }
 
 view Track(design: Design) {
