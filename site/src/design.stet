@@ -1,4 +1,6 @@
 // All that the maker of a landscape chooses. It's what is saved, and what a link holds.
+import bytes { Bytes }
+import json { Json }
 import ./cards { Action, Card, Sign }
 import ./grid { Heading, Tile }
 import ./journey { travel }
@@ -11,13 +13,16 @@ import ./track { Joint, Shape }
 
 pub type Name = Text where 1 <= it.char_count() <= 30
 
-pub table Paint | ground: Ground {
-  grass         | :grass
-  water         | :water
-  bridge        | :bridge
-  tree          | :tree
-  house         | :house
+pub table Paint | ground: Ground | code: Int {
+  grass         | :grass | 0
+  water         | :water | 1
+  bridge        | :bridge | 2
+  tree          | :tree | 3
+  house         | :house | 4
 }
+
+// A chart has hundreds of these, and has to fit in a link.
+pub Paint is Json, Bytes { fn written_as(self) -> Int { @code } }
 
 // A tile that's on the map. These count from 0, though the page counts from 1.
 pub data Spot { column: Int, row: Int } where 0 <= column < columns and 0 <= row < rows

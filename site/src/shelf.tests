@@ -76,3 +76,38 @@ test "thirty are kept, in the order that they came" {
   reopened = json.decode<Shelf>(json.encode(shelf))
   expect reopened == shelf and reopened.landscapes.keys()[..3] == ["1", "3", "4"]
 }
+
+test "a received landscape keeps its par and its design, and is passed on as it came" {
+  sent = Parcel { design: blank, cards: q }
+  var shelf = Shelf {}
+  expect shelf.receive("mine", sent) == "mine"
+  expect shelf.mine().stars() == 0 and shelf.mine().best_loop() is none
+  for (cards, stars) in [(q + q, 1), (q + loop_of("Flip if straight"), 2), (p, 3), (q, 3)] {
+    shelf.note_crossing("mine", cards)
+    expect shelf.mine().stars() == stars and shelf.mine().par() == 7
+  }
+
+  expect not shelf.redesign("mine", with_trees(), blank) and shelf.mine().parcel() == sent
+}
+
+test "a landscape is the same one only if it was received with the same design and par" {
+  var shelf = shelf_with(blank)
+  shelf.note_crossing("mine", p)
+  other_way = loop_of(loop_p.replace("left", "right"))
+  expect shelf.receive("a", Parcel { design: blank, cards: p }) == "a"
+  expect shelf.receive("b", Parcel { design: blank, cards: other_way }) == "a"
+  expect shelf.receive("c", Parcel { design: blank, cards: q }) == "c"
+  expect shelf.receive("d", Parcel { design: Design { ..blank, station_name: "X" }, cards: p })
+    == "d"
+}
+
+test "a loop that crosses is no proof of par if it's too long, or has a card that isn't offered" {
+  var shelf = Shelf {}
+  parcel = each(
+    Parcel { design: blank, cards: p + p + p },
+    Parcel { design: Design { ..blank, signs: [] }, cards: q },
+    Parcel { design: Design { ..blank, actions: [:lift] }, cards: p },
+    Parcel { design: blank, cards: [] },
+  )
+  expect shelf.receive("a", parcel) fails Refusal.uncrossed
+}
