@@ -31,12 +31,24 @@ pub view Catalog(on.close) {
       </button>
     </div>
     <p class="muted">"To copy another landscape, open it first."</p>
-    <h3>"Made by you"</h3>
-    if game.landscapes.is_empty() { <p class="muted">"You haven’t made any yet."</p> }
-    <ul aria-label="Made by you" tabindex="-1">
-      for id, kept in game.landscapes { <Listing id={id} kept={kept} on.open={on.close()}/> }
-    </ul>
+    <Listings heading="Made by you" advice="You haven’t made any yet." on.open={on.close()}/>
+    <Listings
+      heading="Received"
+      advice="Open a friend’s link, and its landscape will be here."
+      are_received
+      on.open={on.close()}
+    />
   </Dialog>
+}
+
+view Listings(heading: Str, advice: Str, are_received: Bool = false, on.open) {
+  live listed = game.landscapes.filter((_, kept) => kept.is_received() == are_received)
+
+  <h3>{heading}</h3>
+  if @listed.is_empty() { <p class="muted">{advice}</p> }
+  <ul aria-label={heading} tabindex="-1">
+    for id, kept in @listed { <Listing id={id} kept={kept} on.open={on.open()}/> }
+  </ul>
 }
 
 view Listing(id: Str, kept: Kept, on.open) {

@@ -14,8 +14,9 @@ test "a blank landscape gets its par from its maker's best loop, and keeps it" {
   wind_to_the_end(tab)
   make_blank(tab)
   expect par_and_stars(tab) == ("no par", 0) and tab.count(css(".ticket")) == 0
+  expect tab.is_disabled("Copy link")
   arrive_with(tab, loop_q)
-  expect par_and_stars(tab) == ("par 7", 3)
+  expect par_and_stars(tab) == ("par 7", 3) and tab.is_enabled("Copy link")
   expect tab.is_visible("15 tiles on seven rails, with 7 cards. That’s par.")
   arrive_with(tab, loop_p)
   tab.reload()

@@ -14,15 +14,17 @@ import ./track { Joint, Shape }
 pub type Name = Text where 1 <= it.char_count() <= 30
 
 pub table Paint | ground: Ground | code: Int {
-  grass         | :grass | 0
-  water         | :water | 1
-  bridge        | :bridge | 2
-  tree          | :tree | 3
-  house         | :house | 4
+  grass         | :grass         | 0
+  water         | :water         | 1
+  bridge        | :bridge        | 2
+  tree          | :tree          | 3
+  house         | :house         | 4
 }
 
 // A chart has hundreds of these, and has to fit in a link.
-pub Paint is Json, Bytes { fn written_as(self) -> Int { @code } }
+pub Paint is Json, Bytes {
+  fn written_as(self) -> Int { @code }
+}
 
 // A tile that's on the map. These count from 0, though the page counts from 1.
 pub data Spot { column: Int, row: Int } where 0 <= column < columns and 0 <= row < rows

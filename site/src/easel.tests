@@ -25,6 +25,7 @@ fn has_only(tab: BrowserTab, ground: Ground, tiles: [(Int, Int)]) -> Bool {
 fn standing(tab: BrowserTab) -> (Text, Int) {
   tab.click("Loop")
   found = par_and_stars(tab)
+  expect tab.is_enabled("Copy link") == (found.0 != "no par")
   tab.click("Build")
   found
 }

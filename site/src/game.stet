@@ -7,11 +7,12 @@ import widgets/toasts
 import ./atlas { levels }
 import ./cards { Action, Card, Condition }
 import ./design { Design }
+import ./link
 import ./logbook { Logbook }
 import ./motion
 import ./playback { Mode, Playback, Speed }
 import ./program { Program }
-import ./shelf { Shelf }
+import ./shelf { Refusal, Shelf }
 import ./survey { first_fault }
 import ./trail { Trail }
 
@@ -171,6 +172,20 @@ pub fn make(design: Design) -> Bool {
   open(id)
   @is_building = true
   true
+}
+
+// A link may be opened in a tab that nobody is looking at, so its notice stays until dismissed.
+pub fn receive(text: Str) {
+  new_id = page.uuid()
+  id = {
+    parcel = link.unpack(text) else fail Refusal.damaged
+    @saved_shelf.change(it => it.receive(new_id, parcel))
+  } catch refusal {
+    toasts.show(refusal.text(), kind: :warning, duration: 0s)
+    return
+  }
+
+  open(id)
 }
 
 pub fn delete(id: Str) {

@@ -2,6 +2,7 @@
 import widgets/tabs { Tabs }
 import ./atlas { levels }
 import ./game
+import ./post { CopyLink }
 import ./shelf { Kept }
 
 pub view LevelPicker() {
@@ -69,24 +70,32 @@ pub view Standing(kept: Kept) {
     </header>
     <p>
       if game.level.par is some(par) {
-        "Par is {par}, the length of your best loop."
+        if kept.is_received() {
+          "Received from its maker, whose par is {par}."
+        } else {
+          "Par is {par}, the length of your best loop."
+        }
       } else {
         "No par yet. Cross it to set par and get a link."
       }
     </p>
     <div class="deeds">
-      <div class="segmented" role="group" aria-label="Desk">
-        <button class="small" aria-pressed={game.is_building} on.click={game.set_building(true)}>
-          "Build"
-        </button>
-        <button
-          class="small"
-          aria-pressed={not game.is_building}
-          on.click={game.set_building(false)}
-        >
-          "Loop"
-        </button>
-      </div>
+      if not kept.is_received() { <DeskSwitch/> }
+      <CopyLink parcel={kept.parcel()}/>
     </div>
   </section>
+}
+
+view DeskSwitch() {
+  <div class="segmented" role="group" aria-label="Desk">
+    for (label, builds) in [("Build", true), ("Loop", false)] key label {
+      <button
+        class="small"
+        aria-pressed={game.is_building == builds}
+        on.click={game.set_building(builds)}
+      >
+        {label}
+      </button>
+    }
+  </div>
 }

@@ -1,0 +1,128 @@
+import json
+import test_tabs { BrowserTab, css, open_tab, wait }
+import ./design { Design, blank }
+import ./helpers {
+  arrive_with, listed, loop_of, loop_p, loop_q, make_blank, open_made, open_shelf, par_and_stars,
+  saved_shelf, spot_at, with_trees,
+}
+import ./shelf { Shelf }
+
+with test_tabs
+
+// The part of the link that follows the site's name.
+fn copied_link(tab: BrowserTab) -> Text {
+  tab.click("Copy link")
+  whole = tab.copied() else panic("nothing was copied")
+  expect whole.starts_with("http") and whole.size < 2000
+  whole[whole.find_bytes("/#") else panic("it has no fragment")..]
+}
+
+fn link_to(design: Design, cards: Str) -> Text {
+  "/#{pack(Parcel { design, cards: loop_of(cards) })}"
+}
+
+fn all_saved(tab: BrowserTab) -> List<(Text, Text?)> {
+  tab.stored_keys(:local).map(name => (name, tab.stored(:local, name)))
+}
+
+test "a friend gets the landscape and its par, and each new par is a new landscape" {
+  set_time_limit(120s)
+  title = "<b>Åsa & 山</b> #1?"
+  maker = open_tab("/")
+  make_blank(maker)
+  maker.click("Build")
+  maker.type("Title", title)
+  maker.click("Loop")
+  arrive_with(maker, loop_q)
+  first_link = copied_link(maker)
+
+  friend = open_tab(first_link, browser: "friend")
+  expect friend.texts(css("h2")) == [title] and par_and_stars(friend) == ("par 7", 0)
+  expect friend.count(css(".ticket, .recall")) == 0 and friend.address() == "/"
+  expect maker.is_visible("Build") and not friend.is_visible("Build")
+  arrive_with(friend, loop_p)
+  expect friend.is_visible("15 tiles on seven rails, with 5 cards. That beats par!")
+  expect par_and_stars(friend) == ("par 7", 3) and copied_link(friend) == first_link
+
+  friend.click(css(".halt", text: "2"))
+  friend.visit(first_link)
+  expect par_and_stars(friend) == ("par 7", 3) and friend.count(css(".ticket")) == 5
+  expect listed(friend) == ["{title}, par 7"]
+
+  arrive_with(maker, loop_p)
+  friend.visit(copied_link(maker))
+  expect par_and_stars(friend) == ("par 5", 0)
+  expect listed(friend) == ["{title}, par 7", "{title}, par 5"]
+  friend.click("Workshop")
+  friend.click(css("[aria-label=Received] li:last-child .icon"))
+  friend.click("Delete")
+  friend.reload()
+  expect listed(friend) == ["{title}, par 7"]
+  friend.click("Workshop")
+  expect friend.count(css("[aria-label=Received] .earned")) == 3
+}
+
+test "a link that's damaged or untrue is refused, and nothing saved changes" {
+  set_time_limit(120s)
+  good = link_to(Design { ..blank, title: "<b>Åsa & 山</b> #1?" }, loop_q)
+  var flooded = copy blank
+  flooded.paint(spot_at(2, 8), :water)
+  damaged = "That link is damaged or incomplete, so no landscape was added."
+  untrue = "That link’s landscape is unsound, or can’t be crossed at its par, so it wasn’t added."
+  tab = if each(false, true) { open_made(blank, loop_p) } else { open_tab("/") }
+  (before, title) = (all_saved(tab), tab.texts(css("h2")))
+  for (address, notice) in [
+    (Text(good[..good.size - 10]), damaged),
+    ("/#%E5%zz", damaged),
+    (link_to(with_trees(), loop_p), untrue),
+    (link_to(flooded, loop_p), untrue),
+  ] {
+    tab.visit(address)
+    wait(1m)
+    expect tab.is_visible(notice) and all_saved(tab) == before and tab.texts(css("h2")) == title
+    tab.click("Dismiss")
+  }
+}
+
+test "with thirty kept, a new link is refused, but one that's already received still opens" {
+  var full = Shelf {}
+  for number in 1..=29 { full.add("{number}", blank) }
+  _ = full.receive("30", Parcel { design: blank, cards: loop_of(loop_q) })
+  tab = open_shelf(full)
+  before = all_saved(tab)
+  tab.visit(link_to(blank, loop_p))
+  expect tab.is_visible("There’s room for 30 landscapes. Delete one to make room for another.")
+  expect all_saved(tab) == before
+  tab.visit(link_to(blank, loop_q))
+  expect par_and_stars(tab) == ("par 7", 0) and saved_shelf(tab) == full
+}
+
+test "a copy of a received landscape can be changed, and has neither its par nor its loop" {
+  tab = open_tab(link_to(with_trees(), loop_q))
+  tab.click("Workshop")
+  tab.click("Copy “New landscape”")
+  tab.type("Title", "Mine")
+  expect tab.is_disabled("Copy link") and listed(tab) == ["Mine, no par", "New landscape, par 7"]
+  expect saved_shelf(tab).landscapes.values()[1].senders_loop is none
+}
+
+test "a link that's opened while building, or in a run, starts afresh on its own landscape" {
+  tab = open_made(blank, loop_p)
+  tab.click("Build")
+  tab.click("Swap")
+  tab.click("Run")
+  wait(1s)
+  tab.visit(link_to(with_trees(), loop_q))
+  tab.press("ctrl+z")
+  expect tab.is_visible("Ready to leave") and tab.count(css(".easel, .workbench")) == 0
+  expect par_and_stars(tab) == ("par 7", 0) and tab.count(css(".tree")) == 2
+}
+
+test "a link opens a landscape that another tab has received, even unheard" {
+  tab = open_made(blank, loop_p)
+  var newer = saved_shelf(tab)
+  _ = newer.receive("theirs", Parcel { design: with_trees(), cards: loop_of(loop_q) })
+  tab.store(:local, "shelf", json.encode(newer), is_heard: false)
+  tab.visit(link_to(with_trees(), loop_q))
+  expect par_and_stars(tab) == ("par 7", 0) and saved_shelf(tab) == newer
+}
