@@ -57,7 +57,7 @@
 }
 
 header { display: flex; align-items: center; justify-content: space-between }
-h2 { margin: 0; font-size: 1.45rem }
+h2 { margin: 0; font-size: 1.45rem; overflow-wrap: anywhere }
 header button { padding: 4px 0 4px 12px; color: var(--brass); text-decoration: underline }
 p { margin: 4px 0 0; line-height: 1.4 }
 .deeds { display: flex; align-items: center; justify-content: space-between; gap: 8px; margin-top: 6px }

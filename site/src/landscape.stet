@@ -6,10 +6,13 @@ import ./game
 import ./marks
 import ./plane { Point, map_corner, map_size, middle }
 import ./scenery
+import ./signboard { Signboard }
 import ./stock
 
 pub view Landscape() {
   var zoom = Zoom.new()
+  live board = Signboard(game.level)
+  live trees = game.level.land.tiles_of(:tree)
 
   // Someone who has zoomed in wants to watch the engine, so the view goes along with it.
   task follow_engine {
@@ -23,7 +26,7 @@ pub view Landscape() {
   <Zoomable class="landscape" label="The landscape" zoom={edit @zoom} most={4.0}>
     <div class="sheet">
       <svg viewBox={scenery.view_box} role="img" aria-label="A map of {game.level.title}">
-        <scenery.Terrain land={game.level.land}/>
+        <scenery.Terrain land={game.level.land} track={game.level.start.on_ground()}/>
         if game.level.is_foggy { <scenery.Fog/> }
         if game.old_record is some(trail) { <marks.DottedRoute trail={trail} is_old/> }
         <marks.DottedRoute trail={game.record}/>
@@ -35,10 +38,16 @@ pub view Landscape() {
           />
         }
         <stock.Pieces scene={game.scene} place={:ground}/>
-        <scenery.StationSign level={game.level}/>
+        <scenery.Trees tiles={@trees.filter(tile => @board.is_near(tile))}/>
+        <scenery.StationSign
+          name={game.level.station}
+          board={@board}
+          is_low={game.level.has_low_sign}
+        />
         <stock.Engine pose={game.scene.engine}/>
         <stock.Pieces scene={game.scene} place={:deck}/>
-        <scenery.Trees land={game.level.land}/>
+        // The crowns hang over the engine, apart from any that would hide the station's name.
+        <scenery.Trees tiles={@trees.filter(tile => not @board.is_near(tile))}/>
         <stock.Pieces scene={game.scene} place={:hook}/>
         <stock.Crane scene={game.scene}/>
         if game.mode == :running { <stock.Smoke pose={game.scene.engine}/> }

@@ -1,22 +1,25 @@
 // The parts of the picture that stand still.
 import ./grid { Tile }
 import ./land { Land }
-import ./level { Level }
-import ./plane { Point, center, hexagon, map_corner, map_size, polar, scatter }
+import ./plane { Point, center, hexagon, map_corner, map_size, middle, polar, scatter }
 import ./shoreline
+import ./signboard { Signboard }
+import ./track { Laid }
 
 pub const view_box = "{map_corner.x} {map_corner.y} {map_size.x} {map_size.y}"
 
 // Everything that's lower than the track.
-pub view Terrain(land: Land) {
+pub view Terrain(land: Land, track: [Laid]) {
   <rect class="verge" x={map_corner.x} y={map_corner.y} width={map_size.x} height={map_size.y}/>
   <Fields land={land}/>
   <Water land={land}/>
   for tile in land.tiles_of(:bridge) key tile {
     <g transform="translate({center(tile).svg()})">
-      <rect class="bridge" x="-36" y="-21" width="72" height="42" rx="2"/>
-      <path class="planks" d="M -36 0 H 36"/>
-      <path class="parapet" d="M -38 -21 H 38 M -38 21 H 38"/>
+      <g class="bridge" transform="rotate({span(tile, land, track)})">
+        <rect x="-36" y="-21" width="72" height="42" rx="2"/>
+        <path class="planks" d="M -36 0 H 36"/>
+        <path class="parapet" d="M -38 -21 H 38 M -38 21 H 38"/>
+      </g>
     </g>
   }
   for tile in land.tiles_of(:station) key tile {
@@ -31,6 +34,18 @@ pub view Terrain(land: Land) {
     </g>
   }
   for tile in land.tiles_of(:house) key tile { <House tile={tile}/> }
+}
+
+// The angle of a bridge. It lies along any piece that starts on it, or else the way that leads to
+// more bridge, and to firm ground.
+fn span(tile: Tile, land: Land, track: [Laid]) -> F64 {
+  if track.first_where(laid => laid.tile() == tile) is some(laid) { return middle(laid).degrees }
+  best_first = [0, 1, 2].sorted_by(heading => {
+    ends = [heading, heading + 3].map(way => land.at(tile.neighbor(way)))
+    (-ends.count(end => end.bears_track), -ends.count(end => end == :bridge))
+  })
+
+  60.0 * F64(best_first[0])
 }
 
 // One path that repeats a mark somewhere on this share of the tiles.
@@ -112,9 +127,8 @@ view House(tile: Tile) {
   </g>
 }
 
-// The crowns hang over the tiles beside them, so they're drawn above the engine.
-pub view Trees(land: Land) {
-  for tile in land.tiles_of(:tree) key tile {
+pub view Trees(tiles: [Tile]) {
+  for tile in tiles key tile {
     <g
       class="tree kind-{(3.0 * scatter(tile, 10)).to_int_clamped(0, 2)}"
       transform="translate({center(tile).svg()})"
@@ -135,28 +149,26 @@ pub view Trees(land: Land) {
 }
 
 // A ring of leafy lobes.
-fn crown(tile: Tile, middle: Point, radius: F64) -> Text {
+fn crown(tile: Tile, heart: Point, radius: F64) -> Text {
   lobes = 9
   twist = 360.0 * scatter(tile, 13) + radius * 7.0
   notches = List.filled_by(lobes + 1, i => {
-    middle + polar(radius, twist + 40.0 * F64(i) + 16.0 * scatter(tile, 20 + i % lobes))
+    heart + polar(radius, twist + 40.0 * F64(i) + 16.0 * scatter(tile, 20 + i % lobes))
   })
 
   lobe = (radius * 0.42).to_fixed(1)
   "M " + notches.map(notch => notch.svg()).join(" A {lobe} {lobe} 0 0 1 ")
 }
 
-pub view StationSign(level: Level) {
-  live width = 26.0 + 10.0 * F64(level.station.char_count())
-  live down = if level.has_low_sign { 1.0 } else { -1.0 }
-
-  for tile in level.land.tiles_of(:station) key tile {
-    <g class="sign" transform="translate({(center(tile) + Point { y: 58.0 * @down }).svg()})">
-      <path d="M -7 -14 L 0 -23 L 7 -14 Z" transform="scale({@down})"/>
-      <rect x={-@width / 2.0} y="-14.5" width={@width} height="29" rx="14.5"/>
-      <text y="6">{level.station}</text>
-    </g>
-  }
+pub view StationSign(name: Str, board: Signboard, is_low: Bool) {
+  <g class="sign" transform="translate({board.middle.svg()})">
+    <path
+      d="M -7 -14 L 0 -23 L 7 -14 Z"
+      transform="translate({board.post.x - board.middle.x} 0) scale({if is_low { 1 } else { -1 }})"
+    />
+    <rect x={-board.width / 2.0} y="-14.5" width={board.width} height="29" rx="14.5"/>
+    <text y="6" textLength={board.text_width} lengthAdjust="spacingAndGlyphs">{name}</text>
+  </g>
 }
 
 pub view Fog() {

@@ -1,6 +1,7 @@
 import test_tabs { css, open_tab }
 import ./atlas { levels }
-import ./helpers { open_with, solution, wind_to_the_end }
+import ./design { Design, Placing, blank }
+import ./helpers { loop_p, open_made, open_with, solution, spot_at, wind_to_the_end }
 import ./land { Ground }
 
 test "the map shows the chart's trees, houses and station" with test_tabs {
@@ -57,4 +58,38 @@ test "the trees, which hang over the engine, are clear of every station's name" 
     name = tab.bounding_box(css(".sign text"))
     expect not tab.bounding_boxes(css(".tree")).any(tree => tree.overlaps(name))
   }
+}
+
+test "the longest name stays on its sign and on the map, wherever the station is" with test_tabs {
+  set_time_limit(120s)
+  (column, row, letter) = each((1, 1, "W"), (21, 15, "🚂"), (21, 2, "Ж"))
+  tab = open_made(
+    Design { ..blank, station: spot_at(column, row), station_name: letter.repeat(30) },
+    loop_p,
+  )
+  (name, board) = (tab.bounding_box(css(".sign text")), tab.bounding_box(css(".sign rect")))
+  map = tab.bounding_box(css(".landscape"))
+  expect map.x < board.x < name.x
+    and name.x + name.width < board.x + board.width < map.x + map.width
+  expect map.y < board.y and board.y + board.height < map.y + map.height
+}
+
+test "a made landscape's sign keeps clear of the track, and no tree is painted over its name"
+    with test_tabs {
+  var wooded = Design { ..blank, station: spot_at(5, 9) }
+  for column in [4, 5, 6, 15] { wooded.paint(spot_at(column, 10), :tree) }
+  tab = open_made(wooded, loop_p)
+  expect tab.attribute(css(".sign"), "transform") == "translate(240.0 473.7)"
+
+  // The trees in columns 4 and 5 are right under the name, and the other two are clear of it.
+  expect tab.count(css(".tree")) == 4 and tab.count(css(".sign ~ .tree")) == 2
+}
+
+test "a bridge lies along its piece, or else crosses the water" {
+  var river = Design { ..blank, seventh: :loose(Placing { spot: spot_at(3, 3), heading: 2 }) }
+  for column in 1..=21 { river.paint(spot_at(column, 3), :water) }
+  for (column, row) in [(3, 3), (9, 3), (15, 12)] { river.paint(spot_at(column, row), :bridge) }
+  expect [spot_at(3, 3), spot_at(9, 3), spot_at(15, 12)].map(
+    spot => span(spot.tile(), river.land(), river.start().on_ground())
+  ) == [120.0, 60.0, 0.0]
 }
