@@ -1,5 +1,4 @@
 .landscape { overflow: hidden; border-radius: 12px }
-.sheet { position: relative; width: 100% }
 svg { display: block; width: 100% }
 
 /* The zoom buttons cover a corner of the map, so only those that would do something are shown.

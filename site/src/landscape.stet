@@ -24,43 +24,41 @@ pub view Landscape() {
   }
 
   <Zoomable class="landscape" label="The landscape" zoom={edit @zoom} most={4.0}>
-    <div class="sheet">
-      <svg viewBox={scenery.view_box} role="img" aria-label="A map of {game.level.title}">
-        <scenery.Terrain land={game.level.land} track={game.level.start.on_ground()}/>
-        if game.level.is_foggy { <scenery.Fog/> }
-        if game.old_record is some(trail) { <marks.DottedRoute trail={trail} is_old/> }
-        <marks.DottedRoute trail={game.record}/>
-        if game.railway.next_laid() is some(next) {
-          <stock.Footprint
-            shape={next.piece.shape}
-            pose={middle(next)}
-            is_bad={is_dead_end(game.railway, game.level.land)}
-          />
-        }
-        <stock.Pieces scene={game.scene} place={:ground}/>
-        <scenery.Trees tiles={@trees.filter(tile => @board.is_near(tile))}/>
-        <scenery.StationSign
-          name={game.level.station}
-          board={@board}
-          is_low={game.level.has_low_sign}
+    <svg viewBox={scenery.view_box} role="img" aria-label="A map of {game.level.title}">
+      <scenery.Terrain land={game.level.land} track={game.level.start.on_ground()}/>
+      if game.level.is_foggy { <scenery.Fog/> }
+      if game.old_record is some(trail) { <marks.DottedRoute trail={trail} is_old/> }
+      <marks.DottedRoute trail={game.record}/>
+      if game.railway.next_laid() is some(next) {
+        <stock.Footprint
+          shape={next.piece.shape}
+          pose={middle(next)}
+          is_bad={is_dead_end(game.railway, game.level.land)}
         />
-        <stock.Engine pose={game.scene.engine}/>
-        <stock.Pieces scene={game.scene} place={:deck}/>
-        // The crowns hang over the engine, apart from any that would hide the station's name.
-        <scenery.Trees tiles={@trees.filter(tile => not @board.is_near(tile))}/>
-        <stock.Pieces scene={game.scene} place={:hook}/>
-        <stock.Crane scene={game.scene}/>
-        if game.mode == :running { <stock.Smoke pose={game.scene.engine}/> }
-        if game.is_waiting and game.old_record is some(trail) {
-          <marks.StopTag trail={trail} is_old/>
-        }
-        <marks.StopTag trail={game.record}/>
-        if game.has_arrived { <marks.Confetti at={game.scene.engine.at}/> }
-      </svg>
-      if game.is_building {
-        <Easel on.reach={@zoom = centered_on(value, @zoom.scale)}/>
       }
-    </div>
+      <stock.Pieces scene={game.scene} place={:ground}/>
+      <scenery.Trees tiles={@trees.filter(tile => @board.is_near(tile))}/>
+      <scenery.StationSign
+        name={game.level.station}
+        board={@board}
+        is_low={game.level.has_low_sign}
+      />
+      <stock.Engine pose={game.scene.engine}/>
+      <stock.Pieces scene={game.scene} place={:deck}/>
+      // The crowns hang over the engine, apart from any that would hide the station's name.
+      <scenery.Trees tiles={@trees.filter(tile => not @board.is_near(tile))}/>
+      <stock.Pieces scene={game.scene} place={:hook}/>
+      <stock.Crane scene={game.scene}/>
+      if game.mode == :running { <stock.Smoke pose={game.scene.engine}/> }
+      if game.is_waiting and game.old_record is some(trail) {
+        <marks.StopTag trail={trail} is_old/>
+      }
+      <marks.StopTag trail={game.record}/>
+      if game.has_arrived { <marks.Confetti at={game.scene.engine.at}/> }
+    </svg>
+    if game.is_building {
+      <Easel on.reach={@zoom = centered_on(value, @zoom.scale)}/>
+    }
   </Zoomable>
 }
 

@@ -1,7 +1,10 @@
 // What the player can see without scrolling. These need layout, so they run in Chromium.
 import test_tabs { BoundingBox, BrowserTab, css, open_blank_tab, wait }
 import ./atlas { levels }
-import ./helpers { loop_of, open_logbook, open_with, run_to_the_end, solution, wind_to_the_end }
+import ./design { blank }
+import ./helpers {
+  loop_of, loop_p, open_logbook, open_made, open_with, run_to_the_end, solution, wind_to_the_end,
+}
 import ./logbook { Logbook }
 
 with test_tabs
@@ -136,6 +139,18 @@ test "on a laptop, the lamps show with the map wherever there are conditions, wh
   wind_to_the_end(tab)
   expect tab.count(css(".recall")) == 1 and shows_lamps_and_map(tab, level.signs.size)
   expect shows_card(tab, current_card(tab), laptop)
+}
+
+test "the map fills its frame, and the workshop's sheet lies exactly over it" {
+  set_time_limit(120s)
+  tab = open_made(blank, loop_p)
+  tab.click("Build")
+  for window in [laptop, phone] {
+    fit(tab, window)
+    map = tab.bounding_box(css("[aria-label^='A map of']"))
+    expect is_within(tab.bounding_box(css(".landscape")), map)
+    expect tab.bounding_box(css(".easel")) == map
+  }
 }
 
 fn shows_news_and_tray(tab: BrowserTab) -> Bool {

@@ -17,5 +17,5 @@ label { gap: 2px; margin: 0; color: var(--faded); font-size: 0.78rem; font-weigh
 @media (min-width: 941px) and (pointer: fine) {
   .track, .offers { grid-template-columns: repeat(4, minmax(0, 1fr)); gap: 4px 6px }
   label, .offers label { font-size: 0.74rem; white-space: nowrap }
-  select { height: 28px; min-height: 0; padding: 0 18px 0 6px; background-position: right 3px center; font-size: 0.78rem }
+  select { height: 28px; min-height: 0; padding: 0 0 0 2px; appearance: auto; background-image: none; font-size: 0.78rem }
 }
