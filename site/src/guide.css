@@ -58,6 +58,8 @@
 
 header { display: flex; align-items: center; justify-content: space-between }
 h2 { margin: 0; font-size: 1.45rem; overflow-wrap: anywhere }
+h2.long { font-size: 1.15rem }
+header .stars { margin-left: 8px }
 header button { padding: 4px 0 4px 12px; color: var(--brass); text-decoration: underline }
 p { margin: 4px 0 0; line-height: 1.4 }
 .deeds { display: flex; align-items: center; justify-content: space-between; gap: 8px; margin-top: 6px }
@@ -73,5 +75,7 @@ p { margin: 4px 0 0; line-height: 1.4 }
   .levels { margin-bottom: 4px }
   .brief { margin-bottom: 8px; padding: 4px 10px 8px }
   h2 { font-size: 1.2rem }
+  h2.long { font-size: 0.9rem; line-height: 1.15 }
+  .deeds { margin-top: 2px }
   p { margin-top: 0; font-size: 0.875rem; line-height: 1.3 }
 }

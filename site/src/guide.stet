@@ -61,11 +61,14 @@ pub view Brief() {
   </section>
 }
 
+// A name that's longer than any of the twelve's is set in smaller type.
+pub fn is_long(name: Str) -> Bool { name.char_count() > 17 }
+
 // A landscape from the shelf has no brief and no hint, so this says how it stands.
 pub view Standing(kept: Kept) {
-  <section class="brief standing">
+  <section class="brief">
     <header>
-      <h2>{game.level.title}</h2>
+      <h2 class.long={is_long(game.level.title)}>{game.level.title}</h2>
       <Stars count={kept.stars()}/>
     </header>
     <p>

@@ -1,6 +1,6 @@
 .report { display: flex; flex-wrap: wrap; gap: 10px }
 .news, .roster { min-height: 104px; border-radius: 12px; background: var(--panel) }
-.news { display: flex; flex: 99 1 280px; align-items: center; padding: 8px 16px }
+.news { display: flex; flex: 99 1 280px; align-items: center; padding: 8px 16px; overflow-wrap: anywhere }
 .news.won { gap: 10px; justify-content: space-between; box-shadow: inset 0 0 0 2px var(--brass) }
 .onward { flex: none; border: 0; background: var(--cream); color: var(--ink); font-weight: 700 }
 strong { color: var(--brass); text-align: right }
@@ -34,6 +34,7 @@ li small { color: var(--brass); font-size: 0.72rem }
   .roster { flex-basis: 290px }
   .news.won { padding: 4px 12px }
   .won h3 { font-size: 1.05rem; line-height: 1.2 }
+  .won h3.long { font-size: 0.95rem }
   .won p { font-size: 0.85rem; line-height: 1.3 }
   .onward, strong { flex: none; width: 5.75rem; height: auto; padding: 6px 8px; line-height: 1.2; white-space: normal }
 }
@@ -50,5 +51,6 @@ li small { color: var(--brass); font-size: 0.72rem }
   .news { min-height: 66px; padding: 4px 10px }
   .onward, strong { flex: none; width: 5.5rem; height: auto; padding: 4px 8px; white-space: normal }
   h3 { font-size: 1rem }
+  h3.long { font-size: 0.8rem; line-height: 1.2; word-break: break-all }
   p, .onward, strong { font-size: 0.8rem; line-height: 1.3 }
 }

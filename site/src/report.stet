@@ -1,7 +1,7 @@
 // Says what's happening, and where each of the seven pieces is.
 import ./atlas { levels }
 import ./game
-import ./guide { Stars }
+import ./guide { Stars, is_long }
 import ./level { stars_for }
 import ./stock { Rails }
 import ./track { Piece }
@@ -60,7 +60,7 @@ view Setback() {
 view Welcome() {
   live count = game.loop_cards.size
 
-  <h3>"Arrived at {game.level.station} " <Stars count={stars_for(@count, game.level.par)}/></h3>
+  <h3 class.long={is_long(game.level.station)}>"Arrived at {game.level.station} " <Stars count={stars_for(@count, game.level.par)}/></h3>
   <p>
     "{game.record.route.size - 1} tiles on seven rails, with {@count} cards. "
     if game.level.par is some(par) {

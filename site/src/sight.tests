@@ -1,9 +1,10 @@
 // What the player can see without scrolling. These need layout, so they run in Chromium.
 import test_tabs { BoundingBox, BrowserTab, css, open_blank_tab, wait }
 import ./atlas { levels }
-import ./design { blank }
+import ./design { Design, blank }
 import ./helpers {
-  loop_of, loop_p, open_logbook, open_made, open_with, run_to_the_end, solution, wind_to_the_end,
+  loop_of, loop_p, make_blank, open_logbook, open_made, open_with, run_to_the_end, solution,
+  wind_to_the_end, write_loop,
 }
 import ./logbook { Logbook }
 
@@ -183,6 +184,28 @@ test "on a laptop, no arrival pushes the news or the tray out of view" {
   }
 }
 
+// Thirty of the widest letters, in one word and in words that wrap badly.
+const longest_names = ["W".repeat(30), "🚂".repeat(30), "{"W".repeat(14)} {"W".repeat(15)}"]
+
+// The longer loop arrives second, for the longest verdict and the offer of the best loop.
+fn arrive_over_par(tab: BrowserTab) {
+  wind_to_the_end(tab)
+  for _ in 0..2 { tab.click("Add Swing right") }
+  wind_to_the_end(tab)
+  expect tab.has_text(css(".news p"), "It can be done with 5.") and tab.count(css(".recall")) == 1
+}
+
+test "on a laptop, the news and the tray stay in view with the longest names" {
+  set_time_limit(120s)
+  name = longest_names[each(0..3)]
+  tab = open_made(Design { ..blank, title: name, station_name: name }, loop_p)
+  fit(tab, laptop)
+  arrive_over_par(tab)
+  expect shows_news_and_tray(tab) and shows_lamps_and_map(tab, 7)
+  tab.click("Step back")
+  expect tab.has_text(css(".news"), "Full steam") and shows_news_and_tray(tab)
+}
+
 // A touch screen gets larger buttons and text.
 fn open_on_a_phone() -> BrowserTab {
   tab = open_blank_tab()
@@ -227,4 +250,19 @@ test "on a phone, neither the news nor the offer of a best loop pushes the first
   wind_to_the_end(tab)
   expect tab.count(css(".failed, .recall")) == 2 and shows_first_screen(tab, phone)
   expect tab.bounding_boxes(css(".ticket"))[0] == first_card
+}
+
+test "on a phone, a made landscape shows the map, Run and its first card, with the longest names" {
+  set_time_limit(120s)
+  name = longest_names[each(0..2)]
+  tab = open_on_a_phone()
+  make_blank(tab)
+  tab.click("Build")
+  for field in ["Title", "Station’s name"] { tab.type(field, name) }
+  tab.click("Loop")
+  write_loop(tab, loop_p)
+  arrive_over_par(tab)
+  tab.scroll_by(css(".rack"), 0.0, -2000.0)
+  expect is_within(tab.bounding_box(css("h1")), phone) and shows_first_screen(tab, phone)
+  expect not tab.overflows_horizontally(css("html, .news, .brief"))
 }
