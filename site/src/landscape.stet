@@ -29,6 +29,12 @@ pub view Landscape() {
       if game.level.is_foggy { <scenery.Fog/> }
       if game.old_record is some(trail) { <marks.DottedRoute trail={trail} is_old/> }
       <marks.DottedRoute trail={game.record}/>
+      <scenery.Trees tiles={@trees.filter(tile => @board.is_near(tile))}/>
+      <scenery.StationSign
+        name={game.level.station}
+        board={@board}
+        is_low={game.level.has_low_sign}
+      />
       if game.railway.next_laid() is some(next) {
         <stock.Footprint
           shape={next.piece.shape}
@@ -37,12 +43,6 @@ pub view Landscape() {
         />
       }
       <stock.Pieces scene={game.scene} place={:ground}/>
-      <scenery.Trees tiles={@trees.filter(tile => @board.is_near(tile))}/>
-      <scenery.StationSign
-        name={game.level.station}
-        board={@board}
-        is_low={game.level.has_low_sign}
-      />
       <stock.Engine pose={game.scene.engine}/>
       <stock.Pieces scene={game.scene} place={:deck}/>
       // The crowns hang over the engine, apart from any that would hide the station's name.

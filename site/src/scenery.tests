@@ -83,6 +83,9 @@ test "a made landscape's sign keeps clear of the track, and no tree is painted o
 
   // The trees in columns 4 and 5 are right under the name, and the other two are clear of it.
   expect tab.count(css(".tree")) == 4 and tab.count(css(".sign ~ .tree")) == 2
+
+  // Nobody can tell where a line will be laid, so the name goes under every piece.
+  expect tab.count(css(".sign ~ .piece")) == 7
 }
 
 test "a bridge lies along its piece, or else crosses the water" {
