@@ -6,6 +6,7 @@ import ./cards { Action, Sign }
 import ./editor { icon_for }
 import ./game
 import ./keys
+import ./shelf { max_kept }
 
 pub view Manual(on.close) {
   <Dialog class="manual" aria-label="How to play" on.close={on.close()}>
@@ -31,9 +32,44 @@ pub view Manual(on.close) {
     <dl>
       for sign in Sign.all { <dt>{sign.label}</dt><dd>{sign.help}</dd> }
     </dl>
+    <Workshop/>
     <h3>"Keys"</h3>
     <shortcuts.Sheet commands={keys.commands}/>
   </Dialog>
+}
+
+view Workshop() {
+  <h3>"The workshop"</h3>
+  <p>
+    "Press Workshop to start a landscape of your own, blank or as a copy of the one that’s open. "
+    "It lists those that you’ve made or received, and keeps up to {max_kept}."
+  </p>
+  <dl>
+    <dt>"Build"</dt>
+    <dd>
+      "Pick a tool and press the map, or drag to paint. With Choose, you can zoom and pan. The names, "
+      "the track and what’s on offer are set below the tools. Build and Loop each have their own Undo."
+    </dd>
+    <dt>"By keys"</dt>
+    <dd>
+      "Tab to the map’s tiles. The arrows choose one, Enter or Space uses the tool, and Shift with an "
+      "arrow paints on the way."
+    </dd>
+    <dt>"Track"</dt>
+    <dd>
+      "A landscape is sound, and can be run, when every piece on the ground has a tile of grass or bridge to itself."
+    </dd>
+    <dt>"Par"</dt>
+    <dd>
+      "It’s the length of your best loop. If a change spoils that loop, there’s no par until you undo "
+      "the change or arrive again."
+    </dd>
+    <dt>"Share"</dt>
+    <dd>
+      "Once there’s a par, Copy link gives a link to send. Your friend gets the landscape and its par, "
+      "but isn’t shown your loop, and can change only a copy."
+    </dd>
+  </dl>
 }
 
 view Actions(actions: [Action]) {

@@ -6,7 +6,7 @@ with test_tabs
 test "the manual opens, holds back the keys, and closes" {
   tab = open_tab("/")
   tab.click("How to play")
-  expect tab.is_visible(Sign.dead_end.help)
+  expect tab.is_visible(Sign.dead_end.help) and tab.is_visible("The workshop")
   tab.press("r")
   tab.press("escape")
   expect not tab.is_visible(Sign.dead_end.help) and tab.is_visible("Run")
