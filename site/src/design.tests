@@ -1,8 +1,11 @@
 import ./atlas { levels }
-import ./helpers { loop_p, loop_of, spot_at, with_trees }
+import ./helpers { loop_p, loop_of, loop_q, spot_at, with_trees }
 import ./journey { travel }
+import ./motion
+import ./shoreline
+import ./signboard { Signboard }
 import ./survey { first_fault }
-import ./trail { explain }
+import ./trail { Trail, explain }
 
 fn fault(design: Design) -> Text? { first_fault(design.start(), design.land())?.text() }
 
@@ -92,4 +95,27 @@ test "a name has 1 to 30 characters, however many bytes they take" {
   letter = each("W", "山", "🚂")
   expect [0, 1, 30, 31].map(count => Name.of(letter.repeat(count)) is not none)
     == [false, true, true, false]
+}
+
+// The twelve were all that the drawing had seen, and none has track at an edge or beside the
+// station.
+test "any track on any ground can be run and drawn, or else has a piece at fault" (
+  rear: Placing,
+  seventh: Berth,
+  engine_at: EnginePlace,
+  station: Spot,
+  bends: [Shape],
+  strokes: [(Spot, Paint)],
+  extra: [Card],
+) {
+  shapes = List.filled_by(7, i => bends.get(i) else :straight)
+  var design = Design { ..blank, rear, seventh, engine_at, station, shapes }
+  for (spot, paint) in strokes { design.paint(spot, paint) }
+  level = design.level("mine", none)
+  cards = extra[..min(extra.size, 2)] + loop_of(loop_q)
+  trip = level.journey(cards)
+  expect trip.steps.is_empty() == (fault(design) is not none)
+  expect level.land.tiles_of(:station) == [station.tile()] and level.land.tiles.size == 21 * 15
+  _ = (shoreline.outline(level.land), Signboard(level), Trail(trip, cards, trip.steps.size))
+  for done in 0..=trip.steps.size { expect motion.scene_at(trip, done, 0.6).sprites.size == 7 }
 }

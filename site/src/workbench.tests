@@ -135,3 +135,12 @@ test "neither an edit nor an undo erases a change that this tab hasn't heard of"
   expect saved_shelf(tab) == newer and tab.count(css(".tree")) == 2
   expect tab.is_checked("Flip") and tab.is_disabled("Undo") and tab.is_disabled("Redo")
 }
+
+test "pressing things at random in the workshop never breaks the page" {
+  set_time_limit(120s)
+  tab = open_made(Design.of(levels[9]), helpers.solution("trestle"))
+  tab.set_frame_rate(10)
+  tab.click("Build")
+  tab.run_random_steps(40)
+  expect tab.count(css(".piece")) == 7
+}
