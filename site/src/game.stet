@@ -261,6 +261,7 @@ fn save_design(changed: Design, seen: Design) -> Bool {
   }
 
   set_place(:kept(id, changed))
+  @has_started_afresh = false
 
   // The loop's undo steps may hold a card that's no longer offered.
   if changed.actions != seen.actions or changed.signs != seen.signs or @has_other_loop {

@@ -1,7 +1,8 @@
 import json
 import random
 import test_tabs { BrowserTab, css, open_tab, wait }
-import ./helpers { open_with, solution, wind_to_the_end }
+import ./design { blank }
+import ./helpers { open_made, open_with, solution, wind_to_the_end }
 import ./logbook { Logbook }
 
 with test_tabs
@@ -206,5 +207,18 @@ test "a first visit gets no notice, and nor does a logbook that can be read" {
   expect not tab.is_visible(fresh_start)
   tab.store(:local, "logbook", each("\{}", `{"open":"ponds","loops":{},"best":{"meadow":5}}`))
   tab.reload()
+  expect not tab.is_visible(fresh_start)
+}
+
+test "made landscapes outlast a logbook that can't be read, and editing one ends the notice" {
+  tab = open_made(blank, solution("meadow"))
+  wind_to_the_end(tab)
+  tab.store(:local, "logbook", broken_logbook)
+  tab.reload()
+  tab.click("Workshop")
+  tab.click(css(".listing"))
+  tab.click("Build")
+  expect tab.is_visible(fresh_start) and tab.count(css(".brief .earned")) == 3
+  tab.click("Swap")
   expect not tab.is_visible(fresh_start)
 }

@@ -2,7 +2,7 @@
 header { display: flex; align-items: center }
 h3 { flex: 1; margin: 0; font-size: 1.15rem; white-space: nowrap }
 
-.settings { display: grid; gap: 10px; margin-inline: -6px; padding: 4px 6px; overflow-y: auto }
+.settings { display: grid; gap: 10px; margin-inline: -6px; padding: 4px 6px; overflow-y: auto; scrollbar-width: thin }
 .names { display: grid; grid-template-columns: repeat(2, minmax(0, 1fr)); gap: 6px }
 .names small { color: #ffb4a8 }
 fieldset { min-width: 0; margin: 0; padding: 0; border: 0 }
