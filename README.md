@@ -33,23 +33,24 @@ If the logbook can't be read when the page opens, the game starts afresh, and sa
 
 **Making.** A landscape of your own has two desks, **Build** and **Loop**, each with its own Undo and Redo.
 
-- Pick a tool and press the map. Grass, water, bridge, tree and house can be dragged, and a stroke is one step to undo. The station, piece 1 and a loose piece 7 go where the press ends. The station leaves grass behind, and can't be painted over.
+- Pick a tool and press the map. With **Choose**, a press only chooses a tile, and the map can be zoomed and panned. Grass, water, bridge, tree and house can be dragged, and a stroke is one step to undo. The station, piece 1 and a loose piece 7 go where the press ends. The station leaves grass behind, and can't be painted over.
 - On the keyboard, the arrows choose a tile, Enter or Space uses the tool, and Shift with an arrow paints on the way. The chosen tile's column and row are counted from 1 at the top left.
 - The title and the station's name have 1 to 30 characters, counted as Unicode code points. While a field holds more or none, the last name that fitted stays.
 - The rest of the desk sets each piece's shape, the headings, the engine's piece, where piece 7 starts, and which cards (one at least) and conditions are offered.
 - A landscape is **sound** when every piece on the ground has a tile of grass or bridge to itself. An unsound one is saved, but can't be run, and the news names the first piece at fault. Of two pieces on one tile, that's the later one.
 - Any change, even to a name, sends the engine to the start and clears the trail. A card that's no longer offered, or whose condition isn't, leaves the loop. Undo brings it back too, unless the loop has been edited since. The loop's own undo steps are forgotten when the offer changes.
+- The station's sign stays on the map, on the side where it hides least, and a bridge turns to lie along its piece or across its water.
 - A copy keeps the title and the station's name. It has no brief, hint or fog, since the workshop can't change those.
 
 **Par** is the length of the maker's best loop. That loop counts only while the landscape is sound, offers all its cards and conditions, and is still crossed by it. With no loop that counts, there's no par, no stars, no link and nothing to bring back, and the next arrival becomes the best, however long. Until then, undoing the change restores them all.
 
-**Sharing.** "Copy link" gives a link of under 2,000 characters that holds the whole landscape and a loop that crosses it at par. Opening it adds a **received** landscape, with the sender's par, no stars and an empty loop. Stars and best loops work as on the twelve, and par never moves. It can be copied or passed on, but not changed. The page never shows the sender's loop, though it isn't encrypted.
+**Sharing.** "Copy link" gives a link of under 2,000 characters that holds the whole landscape and a loop that crosses it at par. Opening it adds a **received** landscape, with the sender's par, no stars and an empty loop. Stars and best loops work as on the twelve, and par never moves. It can be copied or passed on, but not changed. The page never shows the sender's loop, though it isn't encrypted. If the browser won't copy the link, it's shown to be copied by hand.
 
-A link to a landscape that's already received opens that one. If it differs at all, even in name or par, it's a new one, and so is your own landscape if you open its link. A link is refused with a notice, and nothing saved changes, if it's damaged, breaks a rule above, or doesn't carry a loop of exactly par cards that crosses. Either way the link leaves the address bar, so a reload doesn't open it again.
+A link to a landscape that's already received opens that one. If it differs at all, even in name or par, it's a new one, and so is your own landscape if you open its link. A link is refused with a notice, and nothing saved changes, if it's damaged, breaks a rule above, or doesn't carry a loop of exactly par cards that crosses. Whatever follows a `#` in the address is taken for a link. Opened or refused, it leaves the address bar, so a reload doesn't open it again.
 
 **Two tabs.** If another tab changes the open landscape, this one follows at once, even during a run, and forgets its undo steps. If that tab deletes it, this one goes to the first landscape and says so. An edit to a landscape that's out of date is refused with a notice.
 
-Made and received landscapes are saved apart from the logbook, as `shelf`, so that neither can spoil the other. If they can't be read, the page says so in the same way, and sets the text aside as `shelf.unread`.
+Made and received landscapes are saved apart from the logbook, as `shelf`, so that neither can spoil the other. If they can't be read, the page says so until that's dismissed, and sets the text aside as `shelf.unread`.
 
 ## The rules
 
@@ -85,6 +86,17 @@ These are **proved** of best loops:
 
 That only a loop which crosses is noted is checked on every call.
 
+These are **proved** of the workshop:
+
+- A landscape has a journey to play only if it's sound, and then it's played by the rules above, from a start on firm ground. The piece that's named is the first at fault. It does lie on the ground that's named, or on the named piece's tile.
+- Painting changes the one tile, unless that's the station's. Moving the station leaves grass behind, and changes no third tile.
+- A made landscape has a par and stars exactly when its best loop counts. An arrival replaces that loop exactly when it counts on the landscape as saved, and there's no loop as short that does. Changing the landscape keeps the best loop, so changing it back restores par.
+- What goes into a link is a sound landscape, with a loop of exactly par cards, all on offer, that crosses it. A link reads back as just what went into it.
+- Whatever a link is read as, it's received exactly when it's like that too, and either there's room or it's already there. A refused link, or one that's already there, leaves the shelf as it was. A new one has the sender's par, and no loop or best loop of its own.
+- A received landscape can't be changed, and no arrival or edit moves its par.
+- Making, receiving, changing, crossing or deleting a landscape, or saving its loop, leaves all the others on the shelf as they were. None is added once there are 30.
+- A change to a made landscape is saved exactly when the saved landscape is the one that the tab saw. So is a change to a loop on the shelf, if the saved loop is the one that it saw too.
+
 These are **only tested**:
 
 - Which tile lies in each direction, and what ground a chart puts on each tile. The proofs take these as given.
@@ -93,6 +105,8 @@ These are **only tested**:
 - That the page hands the rules the loop and the landscape that are on the screen, and notes a crossing only on arrival. Also pausing, winding, undo, removing a card, picking a condition, where a dragged card lands, reading the edited loop back, the logbook's trip through JSON, offering and bringing back the best loop, and which attempt's trail stays on the map.
 - Noticing that another tab has changed the loop. It's proved that a loop is saved exactly when no such change is noticed.
 - That every landscape can be crossed at par. Par is the length of the loop that the hint leads to, and isn't always the shortest. `app.tests` has loops that beat it: 5 cards for The Orchard, 6 for The Causeway, The Trestle and Twin Woods, and 7 for The Long Way Home.
+- In the workshop: turning a design into a map and its track, copying one of the twelve, finding the tile under the pointer, Undo and Redo, and following another tab. Also that the page hands the shelf what's on the screen, and leaves the twelve's progress alone.
+- That a link is under 2,000 characters, given a site's address of under 500, and that one which is damaged, or breaks a limit such as a name's length, can't be read. Showing a link that the browser won't copy was only tried by hand.
 - What's in view without scrolling, at 1366 by 650 and at 390 by 700, with this Chromium's fonts. Also held keys, and the notice of an unreadable logbook.
 - Everything that's drawn, said and kept in the browser, including the trail's dots, its tag and the outline round an obstacle. The sounds are only tested not to break a run, and nobody has listened to them.
 
@@ -105,9 +119,11 @@ It's all in `site/src`. Tests and styles sit beside the file that they're for, `
 | The rules | `grid`, `track`, `land`, `railway`, `cards`, `journey` |
 | What their claims hold them to | `rulebook` for a card, `timetable` for a journey |
 | The puzzles | `level`, `atlas` |
-| Plain values for the page | `program`, `playback`, `trail`, `logbook`, `plane`, `shoreline`, `motion` |
+| The workshop's rules | `design`, `survey`, `shelf`, `link` |
+| Plain values for the page | `program`, `playback`, `trail`, `logbook`, `plane`, `shoreline`, `signboard`, `motion` |
 | State | `game`, `keys`, `sound` |
 | The map | `landscape`, `scenery`, `stock`, `marks` |
+| The workshop's views | `catalog`, `workbench`, `easel`, `post` |
 | The rest of the page | `app`, `guide`, `editor`, `controls`, `report`, `manual` |
 
-It uses Stet's look, icons, tabs, dialog, tooltips, toasts, shortcuts, extra/sortable, extra/zoomable and extra/undo. A run's result isn't a toast, since it should stay until the loop changes. Nor is the notice of an unreadable logbook, which would sit over the tray or the controls for as long as it stayed. A card's condition is the browser's own `<select>` and not a menu or a combobox, since its choices are a few plain words.
+It uses Stet's look, icons, tabs, dialog, tooltips, toasts, shortcuts, extra/sortable, extra/zoomable and extra/undo. A run's result isn't a toast, since it should stay until the loop changes. Nor is the notice of an unreadable logbook, which would sit over the tray or the controls for as long as it stayed. A card's condition is the browser's own `<select>` and not a menu or a combobox, since its choices are a few plain words. The same goes for the workbench's choices. The list of landscapes isn't extra/data_table, since it has at most 30 titles to open and nothing to sort or filter. Painting doesn't use extra/gestures, which reports how far a drag has gone, where a stroke needs each tile from the first press on. Build and Loop are the look's segmented buttons and not tabs, since in one column the desk's parts are spread among the others and make no single panel.
