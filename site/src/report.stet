@@ -60,7 +60,9 @@ view Setback() {
 view Welcome() {
   live count = game.loop_cards.size
 
-  <h3 class.long={is_long(game.level.station)}>"Arrived at {game.level.station} " <Stars count={stars_for(@count, game.level.par)}/></h3>
+  <h3 class.long={is_long(game.level.station)}>
+    "Arrived at {game.level.station} " <Stars count={stars_for(@count, game.level.par)}/>
+  </h3>
   <p>
     "{game.record.route.size - 1} tiles on seven rails, with {@count} cards. "
     if game.level.par is some(par) {
