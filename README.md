@@ -13,7 +13,8 @@ It's HTML and SVG, written in Stet. Stet's pages are experimental, and this one 
 Pick cards to add them to the loop, drag them into order, and press **Run**. You can pause, step either way, or slide to any moment. The **?** button explains every card and key, and each landscape has a hint. A held **R** counts as one press, while the keys for stepping repeat.
 
 - **Lift** takes the rearmost piece, **Swing** turns the crane end for end over one side, **Flip** mirrors a curve, **Swap** trades the hook's piece for the one aboard, **Lay** extends the line, and **Drive** moves one piece along it.
-- A tree on a tile beside the engine blocks a swing over that side, and nothing else: the boom reaches over trees to lift and lay. Track can't go on water, trees, houses or other track.
+- **Unlay** is only for made and received landscapes. It takes the piece at the head of the line onto the hook, in the shape that the driver saw it in, so a Lay puts it back exactly. A loose piece stays where it lies, but one that has joined the line is taken like any other. The hook must be empty, the crane must point ahead, and the engine mustn't be standing on that piece. If more than one of those is wrong, the news names the first.
+- A tree on a tile beside the engine blocks a swing over that side, and nothing else: the boom reaches over trees to lift, lay and unlay. Track can't go on water, trees, houses or other track.
 - On later landscapes a card can have a condition, such as "if dead end". Lamps show what the crew sees, above the loop or, in one column, below it.
 - Whenever the engine is stepped, wound, paused or stranded, the current card scrolls into view. The list is left alone during a run. In one column, at 940 px or less, playing scrolls nothing, since that would move the window.
 - A card that can't be played strands the engine. A dotted trail shows its route and a tag names the card, and both stay on the map while you mend the loop, even if you wind back first.
@@ -37,6 +38,7 @@ If the logbook can't be read when the page opens, the game starts afresh, and sa
 - On the keyboard, the arrows choose a tile, Enter or Space uses the tool, and Shift with an arrow paints on the way. The chosen tile's column and row are counted from 1 at the top left.
 - The title and the station's name have 1 to 30 characters, counted as Unicode code points. While a field holds more or none, the last name that fitted stays.
 - The rest of the desk sets each piece's shape, the headings, the engine's piece, where piece 7 starts, and which cards (one at least) and conditions are offered.
+- A new blank landscape offers all eight cards. The twelve don't offer Unlay, and neither does a copy of one, or a landscape or link from before there was such a card. A maker can offer it or withdraw it like any other, and a link carries that choice.
 - A landscape is **sound** when every piece on the ground has a tile of grass or bridge to itself. An unsound one is saved, but can't be run, and the news names the first piece at fault. Of two pieces on one tile, that's the later one.
 - Any change, even to a name, sends the engine to the start and clears the trail. A card that's no longer offered, or whose condition isn't, leaves the loop. Undo brings it back too, unless the loop has been edited since. The loop's own undo steps are forgotten when the offer changes.
 - The station's sign stays on the map, on the side where it hides least, and a bridge turns to lie along its piece or across its water.
