@@ -1,0 +1,62 @@
+// What the page saved and sent before there was an Unlay card. The texts were taken from that
+// build, so they mustn't be made afresh from today's types.
+import test_tabs { BrowserTab, css, open_tab }
+import ./helpers { listed, par_and_stars, saved_shelf, wind_to_the_end }
+
+with test_tabs
+
+// A maker crossed a blank landscape with P, and a friend opened its link and crossed it too.
+const old_link = "/#gv4-teGK4gYtDmwtXGvEgoCQl5-lwEnJ0fN5OwE"
+  + "A".repeat(419)
+  + "DAiylNTmV3IGxhbmRzY2FwZYJdiHjVAILfJ3VZAQeC3yd1WRMHZ8C4oMC4oMC4oMC4oMC4oMC4oMC4oEhOZXcgSG"
+  + "FsdGfAuKDAhn3AYRHAlBvAiW_AJkDA_J8DZ8C7rMCdFcBtuMCxpsCj48CFPMDZ-aUCrCib6sDSyMC7rMDSyMCdFcDSyMCFPMDSyMCdFcDSyMDZ-ap41P0"
+
+const old_design = `{"title":"New landscape","station_name":"New Halt","chart":[`
+  + "0,".repeat(314)
+  + `0],"station":{"column":19,"row":7},"rear":{"spot":{"column":1,"row":7},"heading":0},`
+  + `"shapes":["straight","straight","straight","straight","straight","straight","straight"],`
+  + `"engine_at":3,"seventh":"in_line",`
+  + `"actions":["lift","swing_left","swing_right","flip","swap","lay","drive"],`
+  + `"signs":["straight","left_curve","right_curve","dead_end","tree_left","tree_right",`
+  + `"rail_behind"]}`
+
+const old_loop = `[{"action":"lift","condition":"always"},`
+  + `{"action":"swing_left","condition":"always"},{"action":"lay","condition":"always"},`
+  + `{"action":"swing_left","condition":"always"},{"action":"drive","condition":"always"}]`
+
+const makers_entry = `"design":` + old_design + `,"cards":` + old_loop + `,"best":` + old_loop
+const friends_entry = makers_entry + `,"senders_loop":` + old_loop
+
+fn open_old(entry: Str, browser: Str) -> BrowserTab {
+  tab = open_tab("/", browser: browser)
+  tab.store(:local, "shelf", `{"landscapes":{"old":{` + entry + `}}}`)
+  tab.store(:local, "logbook", `{"open":"old","loops":{},"best":{},"best_loops":{}}`)
+  tab.reload()
+  tab
+}
+
+const tray = css(".tray button")
+
+const seven_cards: List<Text> = [
+  "Lift", "Swing left", "Swing right", "Flip", "Swap", "Lay", "Drive",
+]
+
+test "an old landscape opens with the same cards, par, loop and stars" {
+  tab = open_old(each(makers_entry, friends_entry), "tab")
+  expect tab.texts(tray) == seven_cards and par_and_stars(tab) == ("par 5", 3)
+  expect tab.texts(css(".ticket b")) == ["Lift", "Swing left", "Lay", "Swing left", "Drive"]
+  wind_to_the_end(tab)
+  expect tab.is_visible("15 tiles on seven rails, with 5 cards. That’s par.")
+}
+
+test "an old link opens the landscape that it gave before, or else adds it as it was" {
+  friend = open_old(friends_entry, "friend")
+  before = saved_shelf(friend)
+  friend.click(css(".halt", text: "2"))
+  friend.visit(old_link)
+  expect par_and_stars(friend) == ("par 5", 3) and listed(friend) == ["New landscape, par 5"]
+  expect saved_shelf(friend) == before
+
+  third = open_tab(old_link, browser: "third")
+  expect par_and_stars(third) == ("par 5", 0) and third.texts(tray) == seven_cards
+}
