@@ -44,3 +44,7 @@ test "every level has a whole map, one station and seven pieces on firm ground o
 test "par earns three stars, and up to two cards more earns two" {
   expect [4, 5, 6, 7, 8].map(count => stars_for(count, meadow.par)) == [3, 3, 2, 2, 1]
 }
+
+test "none of the twelve offers Unlay" {
+  expect levels.all(puzzle => not puzzle.actions.has(:unlay))
+}

@@ -10,6 +10,7 @@ pub table Action | label: Str    | help: Str {
   flip           | "Flip"        | "Turn over the piece on the hook, so that a curve bends the other way."
   swap           | "Swap"        | "Trade what’s on the hook for what’s aboard. One of them may be empty."
   lay            | "Lay"         | "Set the piece down at the head of the line. The crane must point ahead."
+  unlay          | "Unlay"       | "Take back the piece at the head of the line. The crane must point ahead."
   drive          | "Drive"       | "Roll forward by one piece."
 }
 
@@ -101,6 +102,7 @@ pub fn Action.perform(self, edit railway: Railway, land: Land) {
     :flip => railway.flip()
     :swap => railway.swap()
     :lay => railway.lay(land)
+    :unlay => railway.unlay()
     :drive => railway.drive()
   }
 }

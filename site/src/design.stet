@@ -222,7 +222,7 @@ pub fn Design.move_station(edit self, spot: Spot) {
 pub fn Design.offer_action(edit self, action: Action, is_offered: Bool) {
   chosen = Action.all.filter(it => if it == action { is_offered } else { @actions.has(it) })
 
-  // allow(slow-guard): There are only seven cards.
+  // allow(slow-guard): There are only eight cards.
   if not chosen.is_empty() { @actions = chosen }
 }
 

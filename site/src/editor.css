@@ -1,4 +1,4 @@
-.does-lift, .does-lay { --tint: #7db7e0 }
+.does-lift, .does-lay, .does-unlay { --tint: #7db7e0 }
 .does-swing_left, .does-swing_right { --tint: #f0c24f }
 .does-flip { --tint: #b9a0ea }
 .does-swap { --tint: #74cba4 }

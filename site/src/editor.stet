@@ -14,6 +14,7 @@ pub table icon_for(action: Action) -> icons.Drawing {
   :flip        => icons.flip_vertical_2
   :swap        => icons.arrow_left_right
   :lay         => icons.arrow_down_to_line
+  :unlay       => icons.arrow_big_up_dash
   :drive       => icons.train_front
 }
 

@@ -1,6 +1,8 @@
 // What the page saved and sent before there was an Unlay card. The texts were taken from that
 // build, so they mustn't be made afresh from today's types.
+import json
 import test_tabs { BrowserTab, css, open_tab }
+import ./shelf { Shelf }
 import ./helpers { listed, par_and_stars, saved_shelf, wind_to_the_end }
 
 with test_tabs
@@ -11,12 +13,16 @@ const old_link = "/#gv4-teGK4gYtDmwtXGvEgoCQl5-lwEnJ0fN5OwE"
   + "DAiylNTmV3IGxhbmRzY2FwZYJdiHjVAILfJ3VZAQeC3yd1WRMHZ8C4oMC4oMC4oMC4oMC4oMC4oMC4oEhOZXcgSG"
   + "FsdGfAuKDAhn3AYRHAlBvAiW_AJkDA_J8DZ8C7rMCdFcBtuMCxpsCj48CFPMDZ-aUCrCib6sDSyMC7rMDSyMCdFcDSyMCFPMDSyMCdFcDSyMDZ-ap41P0"
 
+const old_actions = `["lift","swing_left","swing_right","flip","swap","lay","drive"]`
+
 const old_design = `{"title":"New landscape","station_name":"New Halt","chart":[`
   + "0,".repeat(314)
   + `0],"station":{"column":19,"row":7},"rear":{"spot":{"column":1,"row":7},"heading":0},`
   + `"shapes":["straight","straight","straight","straight","straight","straight","straight"],`
   + `"engine_at":3,"seventh":"in_line",`
-  + `"actions":["lift","swing_left","swing_right","flip","swap","lay","drive"],`
+  + `"actions":`
+  + old_actions
+  + `,`
   + `"signs":["straight","left_curve","right_curve","dead_end","tree_left","tree_right",`
   + `"rail_behind"]}`
 
@@ -27,9 +33,11 @@ const old_loop = `[{"action":"lift","condition":"always"},`
 const makers_entry = `"design":` + old_design + `,"cards":` + old_loop + `,"best":` + old_loop
 const friends_entry = makers_entry + `,"senders_loop":` + old_loop
 
+fn old_shelf(entry: Str) -> Text { `{"landscapes":{"old":{` + entry + `}}}` }
+
 fn open_old(entry: Str, browser: Str) -> BrowserTab {
   tab = open_tab("/", browser: browser)
-  tab.store(:local, "shelf", `{"landscapes":{"old":{` + entry + `}}}`)
+  tab.store(:local, "shelf", old_shelf(entry))
   tab.store(:local, "logbook", `{"open":"old","loops":{},"best":{},"best_loops":{}}`)
   tab.reload()
   tab
@@ -59,4 +67,18 @@ test "an old link opens the landscape that it gave before, or else adds it as it
 
   third = open_tab(old_link, browser: "third")
   expect par_and_stars(third) == ("par 5", 0) and third.texts(tray) == seven_cards
+}
+
+// A design's offers have to be in the order of the cards, and Unlay went into the middle of that.
+test "every choice of cards that could be saved is still read as it was" {
+  names = json.decode<List<Text>>(old_actions)
+  for choice in 1..128 {
+    var chosen = List<Text>()
+    for i, name in names {
+      if (choice >> i) % 2 == 1 { chosen.push(name) }
+    }
+
+    kept = json.decode<Shelf>(old_shelf(makers_entry.replace(old_actions, json.encode(chosen))))
+    expect kept.landscapes.get("old")?.design.actions.map(action => Text(action.name)) == chosen
+  }
 }

@@ -20,7 +20,8 @@ pub data Level {
   // The number of cards in the loop that the hint leads to. A shorter loop may cross it too. A
   // made landscape has no par until its maker has crossed it.
   par: Int?,
-  actions: List<Action> = Action.all,
+  // Unlay is only for made and received landscapes.
+  actions: List<Action> = [:lift, :swing_left, :swing_right, :flip, :swap, :lay, :drive],
   signs: List<Sign> = Sign.all,
   // The loop that the player is given to improve on.
   first_actions: List<Action> = [:lift, :swing_left, :lay, :swing_left, :drive],

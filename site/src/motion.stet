@@ -64,6 +64,7 @@ fn acting(action: Action, before: Railway, after: Railway, time: F64) -> Scene {
     :swing_right => resting_grip(before, engine, -over_the_left)
     :lift => rest.lowered(middle(before.line[0]), 1.0, effort)
     :lay => rest.lowered(middle(after.line[before.line.size]), 1.0, effort)
+    :unlay => rest.lowered(middle(before.line[before.line.size - 1]), 1.0, effort)
     :swap => rest.lowered(deck_pose(engine), deck_scale, effort)
     :flip => Grip { ..rest, breadth: 1.0 - effort }
     :drive => rest

@@ -19,9 +19,9 @@ pub data Playback {
 }
 
 table seconds_for(action: Action, is_skipped: Bool) -> F64 {
-  _                      | true  => 0.1
-  :lift or :lay or :swap | false => 0.55
-  _                      | false => 0.35
+  _                                | true  => 0.1
+  :lift or :lay or :unlay or :swap | false => 0.55
+  _                                | false => 0.35
 }
 
 // A step that has begun counts as shown, even if it isn't done.

@@ -15,7 +15,9 @@ pub type Snag =
   | nothing_to_swap
   | facing_ahead
   | facing_behind
+  | facing_behind_to_unlay
   | under_wheels
+  | head_under_wheels
   | tree_in_the_way(Tile)
   | bad_ground(Ground, Tile)
   | track_in_the_way(Tile)
@@ -200,6 +202,23 @@ pub spec fn Railway.joins_stray_if_met(self, before: Railway) -> Bool {
   } else {
     @stray == before.stray and @line.size == laid_at + 1
   }
+}
+
+// Takes back the piece at the head of the line.
+pub fn Railway.unlay(edit self) {
+  claim @under_wheels() == old @under_wheels()
+  claim succeeds == old (@hook is none and @crane == :ahead and @engine_at < @line.size - 1)
+  claim if succeeds { @hook == old @line[@line.size - 1].piece }
+  claim identical(self, Railway { ..old self, line: @line, stray: @stray, hook: @hook })
+  claim if fails { identical(self, old self) }
+
+  if @hook is not none { fail Snag.hook_full }
+  if @crane == :behind { fail Snag.facing_behind_to_unlay }
+  if @engine_at == @line.size - 1 { fail Snag.head_under_wheels }
+  @hook = @line.remove(@line.size - 1).piece
+
+  // The new head can meet the stray only if that shared the piece's tile, on an unsound landscape.
+  join_stray(edit @line, edit @stray)
 }
 
 // The stray piece becomes part of the line when either of its ends matches the railhead.

@@ -134,3 +134,41 @@ test "track goes on grass, a bridge or a station, and on nothing else" {
     expect railway.lay(strip) succeeds
   }
 }
+
+test "the head of the line is taken back piece by piece, but never from under the wheels" {
+  var railway = Railway(rear, straights, 4)
+  railway.swing(:left, field)
+  railway.unlay()
+  railway.swap()
+  railway.unlay()
+  expect numbers(railway) == [1, 2, 3, 4, 5] and railway.crane == :ahead
+  expect (railway.hook?.number, railway.deck?.number) == (some(6), some(7))
+  railway.lay(field)
+  railway.drive()
+  before = copy railway
+  expect railway.unlay() fails Snag.head_under_wheels
+  expect railway == before
+}
+
+test "an unlay's first fault is named: the hook, then the crane, then the wheels" {
+  var railway = Railway(rear, straights, 5)
+  railway.drive()
+  expect railway.unlay() fails Snag.facing_behind_to_unlay
+  railway.lift()
+  expect railway.unlay() fails Snag.hook_full
+  railway.swing(:left, field)
+  expect railway.unlay() fails Snag.hook_full
+}
+
+test "a stray piece that a lay has joined is the next to be taken back" {
+  lying = Seventh.lying(Joint { tile: Tile.at(7, 2), heading: 2 })
+  var railway = Railway(rear, straights[..6] + [Shape.right], 5, seventh: lying)
+  railway.lift()
+  railway.swing(:left, field)
+  railway.lay(field)
+  joined_up = copy railway
+  railway.unlay()
+  expect railway.hook == Piece { number: 7, shape: :left } and railway.stray is none
+  railway.lay(field)
+  expect railway == joined_up
+}

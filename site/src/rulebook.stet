@@ -20,6 +20,7 @@ pub spec fn allows(action: Action, railway: Railway, land: Land) -> Bool {
         and land.at(target).is_firm()
         and not has_track(railway, target)
     }
+    :unlay => railway.hook is none and railway.crane == :ahead and not stands_on_head(railway)
     :drive => railway.engine_at < railway.line.size - 1
   }
 }
@@ -29,12 +30,18 @@ pub spec fn allows(action: Action, railway: Railway, land: Land) -> Bool {
 pub spec fn is_reason(snag: Snag, action: Action, railway: Railway, land: Land) -> Bool {
   target = head(railway).tile
   match snag {
-    :hook_full => action == :lift and railway.hook is not none
+    :hook_full => action is :lift | :unlay and railway.hook is not none
     :hook_empty => action is :flip | :lay and railway.hook is none
     :nothing_to_swap => action == :swap and railway.hook is none and railway.deck is none
     :facing_ahead => action == :lift and railway.crane == :ahead
     :facing_behind => action == :lay and railway.crane == :behind
+    :facing_behind_to_unlay =>
+      action == :unlay and railway.hook is none and railway.crane == :behind
     :under_wheels => action == :lift and railway.engine_at == 0
+    :head_under_wheels => action == :unlay
+      and railway.hook is none
+      and railway.crane == :ahead
+      and stands_on_head(railway)
     :tree_in_the_way(tile) => land.at(tile) == :tree
       and ((action == :swing_left and alongside(railway, :left).has(tile))
         or (action == :swing_right and alongside(railway, :right).has(tile)))
@@ -74,6 +81,8 @@ pub spec fn shows(sign: Sign, railway: Railway, land: Land) -> Bool {
 }
 
 spec fn head(railway: Railway) -> Joint { railway.line[railway.line.size - 1].exit() }
+
+spec fn stands_on_head(railway: Railway) -> Bool { railway.engine_at + 1 == railway.line.size }
 
 spec fn alongside(railway: Railway, side: Side) -> [Tile] {
   railway.line[railway.engine_at].beside(side)
@@ -120,6 +129,18 @@ pub spec fn leads(action: Action, from: Railway, to: Railway) -> Bool {
       and to.joins_stray_if_met(from)
       and now.line[..was.line.size] == was.line
       and now.line[was.line.size].piece == was.hook
+    :unlay => {
+      (rest, taken) = (was.line[..was.line.size - 1], was.line[was.line.size - 1])
+      if was.stray is some(stray) and stray.has_end_at(taken.entry) {
+        // The two pieces were on one tile, which no sound landscape allows.
+        now == Layout { ..was, line: now.line, stray: none, hook: taken.piece }
+          and now.line.size == was.line.size
+          and now.line[..rest.size] == rest
+          and now.line[rest.size].lies_like(stray)
+      } else {
+        now == Layout { ..was, line: rest, hook: taken.piece }
+      }
+    }
     :drive => now == Layout { ..was, engine_at: was.engine_at + 1 }
   }
 }

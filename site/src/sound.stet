@@ -13,6 +13,7 @@ table note_for(action: Action) -> Note {
   :flip                       => Note { from: 600.0, to: 1100.0, seconds: 0.1 }
   :swap                       => Note { from: 520.0, to: 390.0, seconds: 0.14 }
   :lay                        => Note { from: 900.0, to: 860.0, seconds: 0.22 }
+  :unlay                      => Note { from: 440.0, to: 690.0, seconds: 0.14 }
   :drive                      => Note { from: 150.0, to: 60.0, seconds: 0.2 }
 }
 

@@ -68,7 +68,10 @@ fn explain_snag(snag: Snag) -> Text {
     :nothing_to_swap => "There’s nothing on the hook, and nothing aboard."
     :facing_ahead => "The crane is pointing ahead. It has to swing back before it can lift."
     :facing_behind => "The crane is pointing behind. It has to swing ahead before it can lay."
+    :facing_behind_to_unlay =>
+      "The crane is pointing behind. It has to swing ahead before it can unlay."
     :under_wheels => "The last piece is under the wheels. Drive off it first."
+    :head_under_wheels => "The piece at the head of the line is under the wheels."
     :tree_in_the_way(_) => "A tree blocks the crane on that side."
     :bad_ground(:water, _) => "The line has run into water."
     :bad_ground(:tree, _) => "The line has run into a tree."
