@@ -43,6 +43,10 @@ pub const loop_c = "Lift, Flip if left curve, Swing right, Lay, Swing right, Dri
 pub const loop_p = solution("meadow")
 pub const loop_q = solution("orchard")
 
+// U takes back piece 7, and S puts it aboard if it's a left curve.
+pub const loop_u = "Swing left, Unlay"
+pub const loop_s = "{loop_u}, Swap if left curve, Lay if straight, Swing left, {loop_p}"
+
 // Columns and rows count from 1 here, as they do on the page.
 pub fn spot_at(column: Int, row: Int) -> Spot { Spot { column: column - 1, row: row - 1 } }
 
@@ -50,6 +54,12 @@ pub fn with_trees() -> Design {
   var wooded = copy blank
   for spot in [spot_at(10, 7), spot_at(14, 9)] { wooded.paint(spot, :tree) }
   wooded
+}
+
+pub fn with_bent_head() -> Design {
+  var bent = copy blank
+  bent.shapes[6] = :left
+  bent
 }
 
 // Opens the page as someone would find it who had left this loop on this level.
@@ -138,6 +148,14 @@ pub fn arrive_with(tab: BrowserTab, cards: Str) {
 pub fn par_and_stars(tab: BrowserTab) -> (Text, Int) {
   (_, par) = tab.texts(css(".tally"))[0].cut_text(" · ")
   (par else panic("there's no par"), tab.count(css(".brief .earned")))
+}
+
+// The part of the link that follows the site's name.
+pub fn copied_link(tab: BrowserTab) -> Text {
+  tab.click("Copy link")
+  whole = tab.copied() else panic("nothing was copied")
+  expect whole.starts_with("http") and whole.size < 2000
+  whole[whole.find_bytes("/#") else panic("it has no fragment")..]
 }
 
 pub fn listed(tab: BrowserTab) -> List<Text> {

@@ -3,7 +3,7 @@
 import json
 import test_tabs { BrowserTab, css, open_tab }
 import ./shelf { Shelf }
-import ./helpers { listed, par_and_stars, saved_shelf, wind_to_the_end }
+import ./helpers { copied_link, listed, par_and_stars, saved_shelf, wind_to_the_end }
 
 with test_tabs
 
@@ -81,4 +81,18 @@ test "every choice of cards that could be saved is still read as it was" {
     kept = json.decode<Shelf>(old_shelf(makers_entry.replace(old_actions, json.encode(chosen))))
     expect kept.landscapes.get("old")?.design.actions.map(action => Text(action.name)) == chosen
   }
+}
+
+test "offering Unlay on an old landscape keeps its par, and its link gives a second landscape" {
+  maker = open_old(makers_entry, "maker")
+  expect copied_link(maker) == old_link
+  maker.click("Build")
+  maker.click("Unlay")
+  maker.click("Loop")
+  expect par_and_stars(maker) == ("par 5", 3)
+
+  friend = open_old(friends_entry, "friend")
+  friend.visit(copied_link(maker))
+  expect friend.count(tray) == 8 and par_and_stars(friend) == ("par 5", 0)
+  expect listed(friend) == ["New landscape, par 5", "New landscape, par 5"]
 }

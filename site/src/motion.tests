@@ -1,5 +1,5 @@
 import ./atlas { levels }
-import ./helpers { loop_of, solution }
+import ./helpers { loop_of, loop_s, solution, with_bent_head }
 import ./journey { travel }
 
 fn landmarks(scene: Scene) -> List<Point> {
@@ -17,8 +17,10 @@ fn look_alike(one: Scene, other: Scene) -> Bool {
 }
 
 test "all seven pieces are drawn at every moment, and nothing jumps" {
-  level = levels[each(0..levels.size)]
-  crossing = travel(level.start, loop_of(solution(level.id)), level.land)
+  puzzles = levels.map(it => (it, loop_of(solution(it.id))))
+    + [(with_bent_head().level("mine", none), loop_of(loop_s))]
+  (level, cards) = puzzles[each(0..puzzles.size)]
+  crossing = travel(level.start, cards, level.land)
   for i, step in crossing.steps {
     before = crossing.railway_after(i)
     scenes = [0.0, 0.49999, 0.5, 1.0].map(time => scene_at(crossing, i, time))

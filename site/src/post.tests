@@ -2,20 +2,12 @@ import json
 import test_tabs { BrowserTab, css, open_tab, wait }
 import ./design { Design, blank }
 import ./helpers {
-  arrive_with, listed, loop_of, loop_p, loop_q, make_blank, open_made, open_shelf, par_and_stars,
-  saved_shelf, spot_at, with_trees,
+  arrive_with, copied_link, listed, loop_of, loop_p, loop_q, make_blank, open_made, open_shelf,
+  par_and_stars, saved_shelf, spot_at, with_trees,
 }
 import ./shelf { Shelf }
 
 with test_tabs
-
-// The part of the link that follows the site's name.
-fn copied_link(tab: BrowserTab) -> Text {
-  tab.click("Copy link")
-  whole = tab.copied() else panic("nothing was copied")
-  expect whole.starts_with("http") and whole.size < 2000
-  whole[whole.find_bytes("/#") else panic("it has no fragment")..]
-}
 
 fn link_to(design: Design, cards: Str) -> Text {
   "/#{pack(Parcel { design, cards: loop_of(cards) })}"
