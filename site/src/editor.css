@@ -129,6 +129,10 @@ option { background: var(--cream); color: var(--ink) }
 .tray :global(svg) { width: 20px; height: 20px }
 .tray button:hover:enabled { translate: 0 -3px }
 
+/* Eight cards still make one row, so a long label takes the room that a short one can spare. */
+.tray:has(> :nth-child(8)) { gap: 3px }
+.tray:has(> :nth-child(8)) button { min-width: min-content; padding-inline: 2px }
+
 @media (max-width: 600px) {
   header { margin-bottom: -6px }
 }

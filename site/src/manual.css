@@ -6,6 +6,7 @@ h3 { margin: 14px 0 6px; font-size: 1.15rem }
 dl { display: grid; grid-template-columns: max-content 1fr; gap: 6px 14px; margin: 0; line-height: 1.3 }
 dt { display: flex; align-items: center; align-self: start; gap: 6px; color: var(--cream); font: inherit; font-weight: 700 }
 dd { margin: 0; color: var(--faded) }
+.aside { margin-top: 10px }
 
 /* If the crib has no room, it wraps into a second column, out of sight, and so is never cut in half. */
 .crib { display: flex; flex: 1 1 0; flex-flow: column wrap; overflow: hidden }

@@ -25,6 +25,10 @@ pub view Manual(on.close) {
     <p>"Match par for three stars, or come within two cards of it for two."</p>
     <h3>"Cards"</h3>
     <Actions actions={Action.all}/>
+    <p class="aside">
+      "Unlay is only for made and received landscapes. It needs an empty hook, and never takes the "
+      "piece under the wheels. A loose piece stays where it lies, unless it has joined the line."
+    </p>
     <h3>"Conditions"</h3>
     <p>
       "From the fifth landscape on, a card can be played only if, or unless, the crew sees one of these."

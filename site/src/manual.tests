@@ -75,3 +75,11 @@ test "the lamps show what the crew sees" {
   expect tab.texts(css(".lit")) == ["left curve", "dead end", "tree on left", "rail behind"]
   expect tab.count(css(".footprint.bad")) == 1
 }
+
+test "the manual explains Unlay, even from a landscape that doesn't offer it" {
+  tab = open_tab("/")
+  expect not tab.is_visible(Action.unlay.help)
+  tab.click("How to play")
+  expect tab.is_visible(Action.unlay.help)
+  expect tab.has_text(css("dialog"), "Unlay is only for made and received landscapes.")
+}

@@ -266,3 +266,36 @@ test "on a phone, a made landscape shows the map, Run and its first card, with t
   expect is_within(tab.bounding_box(css("h1")), phone) and shows_first_screen(tab, phone)
   expect not tab.overflows_horizontally(css("html, .news, .brief"))
 }
+
+// No label spills over the edge of its card, or comes right up to it.
+fn has_whole_labels(tab: BrowserTab) -> Bool {
+  cards = tab.bounding_boxes(css(".tray button"))
+  for i, label in tab.bounding_boxes(css(".tray span")) {
+    inside = BoundingBox { ..cards[i], x: cards[i].x + 1.0, width: cards[i].width - 2.0 }
+    if not is_within(label, inside) { return false }
+  }
+
+  not tab.overflows_horizontally(css("html, .tray, .tray button, .tray span"))
+}
+
+test "eight cards fit in the room that seven take, and each label is whole" {
+  set_time_limit(120s)
+  tab = open_on_a_phone()
+  for window in [laptop, phone, BoundingBox { ..phone, width: 360.0 }] {
+    fit(tab, window)
+    tab.click(css(".halt", text: "12"))
+    room = tab.bounding_box(css(".tray"))
+    make_blank(tab)
+    tray = tab.bounding_box(css(".tray"))
+    expect (tray.width, tray.height) == (room.width, room.height)
+    expect tab.count(css(".tray button")) == 8 and has_whole_labels(tab)
+  }
+}
+
+test "on a laptop, every card on offer is in view at the workbench" {
+  tab = open_made(blank, loop_p)
+  fit(tab, laptop)
+  tab.click("Build")
+  cards = tab.bounding_boxes(css(".offers"))[0]
+  expect is_within(cards, laptop) and is_within(cards, tab.bounding_box(css(".settings")))
+}
