@@ -94,6 +94,9 @@ pub fn Action.perform(self, edit railway: Railway, land: Land) {
   // Whatever the rulebook allows, no card may do these harms.
   claim rulebook.has_same_pieces(old railway, railway)
   claim if rulebook.is_well_laid(old railway, land) { rulebook.is_well_laid(railway, land) }
+  claim if self == :unlay and rulebook.is_well_laid(old railway, land) {
+    railway.stray == old railway.stray
+  }
 
   match self {
     :lift => railway.lift()

@@ -167,3 +167,13 @@ pub spec fn is_well_laid(railway: Railway, land: Land) -> Bool {
         and every earlier in 0..i { railway.line[earlier].entry.tile != laid.entry.tile }
     }
 }
+
+// After an Unlay, a Lay is always allowed, and it leaves the railway exactly as it was.
+pub proof fn a_lay_undoes_an_unlay(start: Railway, between: Railway, end: Railway, land: Land) {
+  require is_well_laid(start, land)
+    and allows(:unlay, start, land)
+    and leads(:unlay, start, between)
+
+  claim allows(:lay, between, land)
+  claim if leads(:lay, between, end) { end == start }
+}
