@@ -52,7 +52,7 @@ A link to a landscape that's already received opens that one. If it differs at a
 
 **Two tabs.** If another tab changes the open landscape, this one follows at once, even during a run, and forgets its undo steps. If that tab deletes it, this one goes to the first landscape and says so. An edit to a landscape that's out of date is refused with a notice.
 
-Made and received landscapes are saved apart from the logbook, as `shelf`, so that neither can spoil the other. If they can't be read, the page says so until that's dismissed, and sets the text aside as `shelf.unread`.
+Made and received landscapes are saved apart from the logbook, as `shelf`, so that neither can spoil the other. If they can't be read, the page says so until that's dismissed, and sets the text aside as `shelf.unread`. That's also what a build from before Unlay makes of a shelf that has the card anywhere on it, and such a build takes a link that offers it for damaged.
 
 ## The rules
 
@@ -64,7 +64,9 @@ These are **proved** for every railway and every card:
 - **The crane never lifts a piece from under the wheels.** There's always a piece there, and no card but Drive changes it. Lift works exactly when the hook is empty, the crane points behind and there's a piece behind the engine.
 - **The engine advances only when the next piece's end matches in position and heading.** The line never has a gap or a kink, and Drive works exactly when the line goes on.
 - Lay works exactly when the hook has a piece, the crane points ahead, and the tile at the head of the line is on the map and free of water, trees, houses and track.
-- A loose piece joins the line exactly when the line's head meets either of its ends, and its rails don't move until it's lifted.
+- Unlay works exactly when the hook is empty, the crane points ahead and there's a piece ahead of the engine. It takes the head of the line in the shape that it had there. If it's refused, the hook is named before the crane, and the crane before the wheels.
+- **After an Unlay, a Lay always works, and leaves the railway exactly as it was.** Nor does Unlay touch a loose piece. Both ask that the track is on firm ground with no piece across another, as it is on any landscape that can be run.
+- A loose piece joins the line exactly when the line's head meets either of its ends, and its rails don't move until the crane takes it up.
 - A swing is refused exactly when one of the tiles on its side has a tree. Those are the tiles that touch the engine's piece on that side, between its two ends.
 - A card that's played makes its own change and no other. A refused card changes nothing, its reason is true, and any tile that it blames is the one at fault.
 - Each condition holds exactly when the manual says that it does.
@@ -108,13 +110,14 @@ These are **only tested**:
 - Noticing that another tab has changed the loop. It's proved that a loop is saved exactly when no such change is noticed.
 - That every landscape can be crossed at par. Par is the length of the loop that the hint leads to, and isn't always the shortest. `app.tests` has loops that beat it: 5 cards for The Orchard, 6 for The Causeway, The Trestle and Twin Woods, and 7 for The Long Way Home.
 - In the workshop: turning a design into a map and its track, copying one of the twelve, finding the tile under the pointer, Undo and Redo, and following another tab. Also that the page hands the shelf what's on the screen, and leaves the twelve's progress alone.
+- That the twelve and their copies don't offer Unlay, and that a landscape or link from before that card opens as it did. `legacy.tests` has a shelf and a link that the earlier build wrote.
 - That a link is under 2,000 characters, given a site's address of under 500, and that one which is damaged, or breaks a limit such as a name's length, can't be read. Showing a link that the browser won't copy was only tried by hand.
-- What's in view without scrolling, at 1366 by 650 and at 390 by 700, with this Chromium's fonts. Also held keys, and the notice of an unreadable logbook.
+- What's in view without scrolling, at 1366 by 650 and at 390 by 700, with this Chromium's fonts, and that the tray's eight labels are whole. Also held keys, and the notice of an unreadable logbook.
 - Everything that's drawn, said and kept in the browser, including the trail's dots, its tag and the outline round an obstacle. The sounds are only tested not to break a run, and nobody has listened to them.
 
 ## The code
 
-It's all in `site/src`. Tests and styles sit beside the file that they're for, `helpers.tests` has the solutions, and `sight.tests` checks what's in view.
+It's all in `site/src`. Tests and styles sit beside the file that they're for, `helpers.tests` has the solutions, `sight.tests` checks what's in view, `unlay.tests` plays that card on the page, and `legacy.tests` opens what an earlier build saved.
 
 | | Files |
 |-|-|
