@@ -56,7 +56,9 @@ Made and received landscapes are saved apart from the logbook, as `shelf`, so th
 
 ## The rules
 
-A proof says nothing about a call that panics, and none here says that the page never does.
+Two gaps apply throughout. No proof says that the page never panics, or what happens when it does. And the proofs end where the browser's storage begins: a change that they accept can still be lost if the storage is full, if two tabs save at once, or if the browser is killed.
+
+Below, **firm ground** is grass, a bridge or the station. The **logbook** holds your progress on the twelve, where a **record** is the fewest cards that you've crossed one with. The **shelf** holds made and received landscapes.
 
 These are **proved** for every railway and every card:
 
@@ -65,7 +67,7 @@ These are **proved** for every railway and every card:
 - **The engine advances only when the next piece's end matches in position and heading.** The line never has a gap or a kink, and Drive works exactly when the line goes on.
 - Lay works exactly when the hook has a piece, the crane points ahead, and the tile at the head of the line is on the map and free of water, trees, houses and track.
 - Unlay works exactly when the hook is empty, the crane points ahead and there's a piece ahead of the engine. It takes the head of the line in the shape that it had there. If it's refused, the hook is named before the crane, and the crane before the wheels.
-- **After an Unlay, a Lay always works, and leaves the railway exactly as it was.** Nor does Unlay touch a loose piece. Both ask that the track is on firm ground with no piece across another, as it is on any landscape that can be run.
+- **After an Unlay, a Lay always works, and leaves the railway exactly as it was.** Nor does Unlay touch a loose piece. Both hold when the track is on firm ground with no piece across another, as it is on any landscape that can be run.
 - A loose piece joins the line exactly when the line's head meets either of its ends, and its rails don't move until the crane takes it up.
 - A swing is refused exactly when one of the tiles on its side has a tree. Those are the tiles that touch the engine's piece on that side, between its two ends.
 - A card that's played makes its own change and no other. A refused card changes nothing, its reason is true, and any tile that it blames is the one at fault.
@@ -76,38 +78,42 @@ These are **proved** for every loop of one card or more, on any landscape:
 - The cards are played by those rules, from top to bottom, lap after lap. One is skipped exactly when its condition doesn't hold.
 - The engine is stranded exactly when a card is refused, and nothing is played after that.
 - If the line doesn't reach the station at the start, the engine arrives exactly when the line gets there. No card is played after that, and the engine ends up standing in the station.
-- No journey runs more laps than it has coal for. It's out of coal only once it has finished them all, and going in circles only if it's about to repeat a lap.
+- No journey goes past the limit on laps. A loop is stopped for getting nowhere only if it has finished the last lap, or is about to repeat an earlier one.
 - If the track starts on firm ground, with no piece across another, it stays that way.
 - The trail's route is each piece that the engine has stood on, in order. It names a card exactly when the engine is stranded, and that's the refused card, with its lap and its condition.
 
-It's also **proved** that a loop never has more than 14 cards, and that reordering it neither loses nor repeats one. Noting a crossing never loses, worsens or makes up a record, saving a loop leaves the rest of the logbook alone, and a record earns the stars given above.
+It's also **proved** that a loop never has more than 14 cards, and that reordering it neither loses nor repeats one. An arrival never loses, worsens or makes up a record, and a record earns the stars given above. Editing a loop changes no record, and no loop that's saved for another landscape.
 
-These are **proved** of best loops:
+These are **proved** of best loops on the twelve:
 
 - A best loop that's read from the logbook crosses its landscape, and has at most 14 cards.
-- Noting a crossing replaces the best loop exactly when there's none or the new one is shorter, whatever the record is. It leaves the other landscapes' best loops alone, and saving an edit changes none.
-- Once a loop of up to 14 of the landscape's own cards has been noted, the logbook gives back either that loop, conditions included, or an earlier best that's at least as short.
+- An arrival replaces the best loop exactly when there's none or the new one is shorter, whatever the record is. It leaves the other landscapes' best loops alone, and saving an edit changes none.
+- After an arrival with up to 14 of the cards on offer, the best loop is either that one, conditions included, or an earlier one that's at least as short.
 
-That only a loop which crosses is noted is checked on every call.
+That a loop really crosses is checked on every call that puts an arrival in the logbook.
 
 These are **proved** of the workshop:
 
-- A landscape has a journey to play only if it's sound, and then it's played by the rules above, from a start on firm ground. The piece that's named is the first at fault. It does lie on the ground that's named, or on the named piece's tile.
+- Only a sound landscape can be run, and it's played by the rules above, from a start on firm ground. On an unsound one, the piece that's blamed is the first at fault, and the reason is true.
 - Painting changes the one tile, unless that's the station's. Moving the station leaves grass behind, and changes no third tile.
-- A made landscape has a par and stars exactly when its best loop counts. An arrival replaces that loop exactly when it counts on the landscape as saved, and there's no loop as short that does. Changing the landscape keeps the best loop, so changing it back restores par.
+- A made landscape has a par and stars exactly when its best loop counts: the landscape is sound, offers the loop's cards and conditions, and is crossed by it.
+- A loop that arrives becomes the best exactly when it counts on the landscape as saved, and the old best is longer, missing or no longer counts.
+- Changing a landscape keeps its best loop. So changing it back restores par, unless another loop has become the best in between.
 - What goes into a link is a sound landscape, with a loop of exactly par cards, all on offer, that crosses it. A link reads back as just what went into it.
-- Whatever a link is read as, it's received exactly when it's like that too, and either there's room or it's already there. A refused link, or one that's already there, leaves the shelf as it was. A new one has the sender's par, and no loop or best loop of its own.
+- A link that can be read is accepted exactly when it holds such a landscape and loop, and the shelf either has room or has already received it.
+- A link that's refused, or already received, leaves the shelf as it was. A new one adds a landscape with the sender's par, an empty loop and no best loop.
 - A received landscape can't be changed, and no arrival or edit moves its par.
 - Making, receiving, changing, crossing or deleting a landscape, or saving its loop, leaves all the others on the shelf as they were. None is added once there are 30.
-- A change to a made landscape is saved exactly when the saved landscape is the one that the tab saw. So is a change to a loop on the shelf, if the saved loop is the one that it saw too.
+- A change to a made landscape is accepted exactly when the tab had the latest landscape. An edit to a loop on the shelf is accepted exactly when the tab had the latest landscape and the latest loop. This doesn't protect the loop from a change to the landscape: withdrawing a card also takes it out of a loop that the tab hasn't seen, and Undo then fails to bring it back (see REVIEWS.md).
 
 These are **only tested**:
 
 - Which tile lies in each direction, and what ground a chart puts on each tile. The proofs take these as given.
 - That each landscape starts with the pieces that its entry in the atlas lists, on firm ground, and no piece across another.
-- That the coal is for 120 laps, and that a loop is stopped at its first repeat.
-- That the page hands the rules the loop and the landscape that are on the screen, and notes a crossing only on arrival. Also pausing, winding, undo, removing a card, picking a condition, where a dragged card lands, reading the edited loop back, the logbook's trip through JSON, offering and bringing back the best loop, and which attempt's trail stays on the map.
-- Noticing that another tab has changed the loop. It's proved that a loop is saved exactly when no such change is noticed.
+- That the limit is 120 laps, and that a loop is stopped at its first repeat.
+- On the twelve, listing the cards on offer, and asking whether a loop crosses. The proofs about best loops take these as given too.
+- That the page hands the rules the loop and the landscape that are on the screen, and records an arrival only when there is one. Also pausing, winding, undo, removing a card, picking a condition, where a dragged card lands, reading the edited loop back, the logbook's trip through JSON, offering and bringing back the best loop, and which attempt's trail stays on the map.
+- Noticing that another tab has changed the loop. It's proved that an edit to the loop is accepted exactly when no such change is noticed.
 - That every landscape can be crossed at par. Par is the length of the loop that the hint leads to, and isn't always the shortest. `app.tests` has loops that beat it: 5 cards for The Orchard, 6 for The Causeway, The Trestle and Twin Woods, and 7 for The Long Way Home.
 - In the workshop: turning a design into a map and its track, copying one of the twelve, finding the tile under the pointer, Undo and Redo, and following another tab. Also that the page hands the shelf what's on the screen, and leaves the twelve's progress alone.
 - That the twelve and their copies don't offer Unlay, and that a landscape or link from before that card opens as it did. `legacy.tests` has a shelf and a link that the earlier build wrote.
