@@ -30,3 +30,40 @@ README.md names or implies each of these, but they could hurt a user.
 - **Trying out a change can cost a maker their best loop.** Cross a blank landscape with five cards. Put piece 7 aboard and the station at (8, 8), and arrive with Swap, Swing left, Lay. Undo both changes: there's no par, no link and no best loop to bring back.
 - **A killed browser loses the latest work.** A landscape that was made two seconds before was gone, with no notice.
 - **The key for Step back can erase a condition.** While a card's condition has the focus, R and S do nothing, and A changes it to "always". That's how the browser's own `<select>` works, and Undo mends it.
+
+## 2027-01-08, of 088404c
+
+The code is as it was for the review above, so I looked elsewhere, and drove the site from `stet release` in Chromium. I tried zooming, fingers, dragging cards, double presses, held keys, typing through an input method, Back and Forward, blocked storage, plain HTTP, 16 window sizes and the shorelines of 40 random maps. After 2,244 random presses, keys and drags there had been no panic, and at every sixtieth a new tab opened with the same loop, par and stars. I found three small bugs. Undo mends the first two, if they're noticed, and the third only affects the picture.
+
+### Bug: on a zoomed map, a stroke paints tiles that are out of sight
+
+**Input.** At 1366 by 650, make a blank landscape and paint a house at (16, 8). Pick Choose, and press Zoom in twice, so that row 8 ends at column 13. Pick Water, press (13, 8), and drag east, off the map and across the desk.
+
+**The right answer** is water on (13, 8) alone. README.md says to "press the map", and the rest of the stroke is over the desk. A maker wouldn't expect to paint over work that they can't see.
+
+**What happened.** Columns 14 to 17 became water too, and the house was gone. The map didn't move to show it. Undo brings the house back, but only until the maker reloads or opens another landscape.
+
+- With the Station tool, letting go over the desk put the station on (16, 8), out of sight, and erased the house. Without zoom, letting go there does nothing.
+- At 390 by 700, a finger that slid 180 px past the bottom of the zoomed map painted three hidden tiles.
+
+### Bug: a card in hand turns into another card when a second tab edits the loop
+
+**Input.** In tab A, write Lift, Flip, Swap, Lay, Drive on a blank landscape, and click Lay's handle to pick it up. In tab B, remove Lift. Go back to A, and click the first card's handle to put Lay there.
+
+**The right answer** is Lay, Flip, Swap, Drive, since Lay is the card that was picked up. Canceling the move would also do.
+
+**What happened.** Tab A was now holding Drive, and the loop became Drive, Flip, Swap, Lay, with no notice. Picking the card up with Space goes wrong in the same way.
+
+### Bug: a sign with wide letters covers a house when its other side is empty
+
+**Input.** On a blank landscape, paint a house at (17, 7), and name the station 東京ディズニーランド・ステーション, which has 17 characters.
+
+**The right answer** is a sign below the station, where there's only grass. README.md says that it goes "on the side where it hides least".
+
+**What happened.** The sign stayed above, and covered all but a corner of the house. A house at (18, 7) does send it below.
+
+### For the owner to decide
+
+- **The keys for playing can change the landscape.** The review above saw this on a card's condition, and Build's choices do it too. With the focus on Piece 7's shape, R runs nothing: it makes the piece a right curve, and a crossed blank landscape loses its par. On Piece 1's heading, W turns the line west.
+- **With a tool in hand, trying to zoom or scroll paints.** A pinch painted three trees. On a phone held sideways, at 844 by 390, the map can fill the window above the controls, with the tools and Undo out of sight. A swipe toward them painted seven tiles and scrolled nothing.
+- **Only the last unreadable shelf is kept.** A second one replaces the first in `shelf.unread`, without a word. So a second rollback could destroy the landscapes that the first one set aside.
