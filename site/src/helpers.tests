@@ -107,6 +107,10 @@ pub fn saved_shelf(tab: BrowserTab) -> Shelf {
   json.decode<Shelf>(tab.stored(:local, "shelf") else panic("nothing is saved"))
 }
 
+pub fn all_saved(tab: BrowserTab) -> Map<Text, Text> {
+  Map.of(tab.stored_keys(:local), name => (name, tab.stored(:local, name) else panic("it's gone")))
+}
+
 pub fn make_blank(tab: BrowserTab) {
   tab.click("Workshop")
   tab.click("New blank landscape")
@@ -144,6 +148,14 @@ pub fn arrive_with(tab: BrowserTab, cards: Str) {
   expect tab.has_text(css(".news h3"), "Arrived at")
 }
 
+pub fn make_crossed(tab: BrowserTab, title: Str) {
+  make_blank(tab)
+  tab.click("Build")
+  tab.type("Title", title)
+  tab.click("Loop")
+  arrive_with(tab, loop_p)
+}
+
 // The tally above the loop ends with par.
 pub fn par_and_stars(tab: BrowserTab) -> (Text, Int) {
   (_, par) = tab.texts(css(".tally"))[0].cut_text(" · ")
@@ -163,6 +175,11 @@ pub fn listed(tab: BrowserTab) -> List<Text> {
   rows = tab.texts(css(".listing :is(b, small)")).chunks(2).map(row => row.join(", "))
   tab.click("Close")
   rows
+}
+
+pub fn open_listed(tab: BrowserTab, title: Str) {
+  tab.click("Workshop")
+  tab.click(css(".listing", showing: title))
 }
 
 // The design of the newest landscape.

@@ -2,7 +2,7 @@ import json
 import test_tabs { BrowserTab, css, open_tab, wait }
 import ./design { Design, blank }
 import ./helpers {
-  arrive_with, copied_link, listed, loop_of, loop_p, loop_q, make_blank, open_made, open_shelf,
+  all_saved, arrive_with, copied_link, listed, loop_of, loop_p, loop_q, make_blank, open_made, open_shelf,
   par_and_stars, saved_shelf, spot_at, with_trees,
 }
 import ./shelf { Shelf }
@@ -11,10 +11,6 @@ with test_tabs
 
 fn link_to(design: Design, cards: Str) -> Text {
   "/#{pack(Parcel { design, cards: loop_of(cards) })}"
-}
-
-fn all_saved(tab: BrowserTab) -> List<(Text, Text?)> {
-  tab.stored_keys(:local).map(name => (name, tab.stored(:local, name)))
 }
 
 test "a friend gets the landscape and its par, and each new par is a new landscape" {

@@ -1,0 +1,95 @@
+// Saved text that can't be read. These tests look for a text under every key, so they hold however
+// the landscapes are laid out in the browser.
+import json
+import test_tabs { BrowserTab, css, open_tab }
+import ./design { Design, Name, blank }
+import ./helpers {
+  all_saved, copied_link, listed, loop_of, loop_p, make_crossed, open_listed, par_and_stars,
+  use_tool_at,
+}
+import ./shelf { Kept, Shelf }
+
+with test_tabs
+
+const notice = css(".alert p")
+
+fn crossed(title: Str) -> Kept {
+  Kept { design: Design { ..blank, title }, cards: loop_of(loop_p), best: loop_of(loop_p) }
+}
+
+fn shelf_of(titles: [Text]) -> Shelf {
+  Shelf { landscapes: Map.of(titles, title => (title, crossed(title))) }
+}
+
+// The text that a landscape is saved as.
+fn text_of(kept: Kept) -> Text {
+  whole = json.encode(Shelf { landscapes: Map.of([kept], it => ("it", it)) })
+  json.parse(whole).at("landscapes").at("it").json()
+}
+
+fn is_in_browser(tab: BrowserTab, text: Str) -> Bool {
+  all_saved(tab).any((_, saved) => saved.contains(text))
+}
+
+fn replace_saved(tab: BrowserTab, from: Str, to: Str, is_heard: Bool = true) {
+  expect is_in_browser(tab, from)
+  for name, saved in all_saved(tab) {
+    if saved.contains(from) {
+      tab.store(:local, name, saved.replace(from, to), is_heard: is_heard)
+    }
+  }
+}
+
+// Has a landscape offer a card that this build doesn't know, and returns its text.
+fn offer_hoist(tab: BrowserTab, title: Str) -> Text {
+  sound = text_of(crossed(title))
+  damaged = sound.replace(`"flip"`, `"hoist"`)
+  replace_saved(tab, sound, damaged)
+  damaged
+}
+
+test "a landscape that can't be read costs no other, and its text outlasts later damage" {
+  set_time_limit(120s)
+  tab = open_tab("/")
+  if each(false, true) {
+    tab.store(:local, "shelf", json.encode(shelf_of(["One", "Two"])))
+  } else {
+    for title in ["One", "Two"] { make_crossed(tab, title) }
+  }
+
+  open_listed(tab, "One")
+  address = copied_link(tab)
+  open_listed(tab, "Two")
+  two = offer_hoist(tab, "Two")
+  tab.reload()
+  expect listed(tab) == ["One, par 5"]
+  expect tab.texts(notice) == ["1 landscape in your workshop couldn’t be read."]
+  tab.click("Dismiss")
+  open_listed(tab, "One")
+  expect par_and_stars(tab) == ("par 5", 3) and tab.count(css(".ticket")) == 5
+  expect copied_link(tab) == address
+  tab.click("Build")
+  use_tool_at(tab, "Tree", 3, 3)
+  tab.reload()
+  expect tab.count(notice) == 0 and tab.count(css(".tree")) == 1 and is_in_browser(tab, two)
+
+  make_crossed(tab, "Three")
+  three = offer_hoist(tab, "Three")
+  tab.reload()
+  expect tab.texts(notice) == ["1 landscape in your workshop couldn’t be read."]
+  tab.click("Dismiss")
+  expect listed(tab) == ["One, par 5"] and is_in_browser(tab, two) and is_in_browser(tab, three)
+}
+
+test "a shelf or a logbook that can't be read doesn't take the place of an earlier one" {
+  name = each("shelf", "logbook")
+  texts = ["the first damage", "the second damage", "the third damage"]
+  tab = open_tab("/")
+  for text in texts {
+    tab.store(:local, name, text)
+    tab.reload()
+    tab.click("Dismiss")
+  }
+
+  for text in texts { expect is_in_browser(tab, text) }
+}
