@@ -1,12 +1,14 @@
 // Saved text that can't be read. These tests look for a text under every key, so they hold however
 // the landscapes are laid out in the browser.
 import json
+import random
 import test_tabs { BrowserTab, css, open_tab }
-import ./design { Design, Name, blank }
+import ./design { Design, blank }
 import ./helpers {
-  all_saved, copied_link, listed, loop_of, loop_p, make_crossed, open_listed, par_and_stars,
-  use_tool_at,
+  all_saved, copied_link, delete_listed, link_to, listed, loop_of, loop_p, make_crossed,
+  open_listed, par_and_stars, use_tool_at, write_loop,
 }
+import ./level { par_label }
 import ./shelf { Kept, Shelf }
 
 with test_tabs
@@ -92,4 +94,77 @@ test "a shelf or a logbook that can't be read doesn't take the place of an earli
   }
 
   for text in texts { expect is_in_browser(tab, text) }
+}
+
+// Each of these leaves the text around the landscape as it was.
+table Flaw  | sound: Str      | damaged: Str {
+  card      | `"flip"`        | `"hoist"`
+  condition | `"dead_end"`    | `"uphill"`
+  ground    | `"chart":[0`    | `"chart":[9`
+  limit     | `"column":19`   | `"column":99`
+  kind      | `"engine_at":3` | `"engine_at":null`
+  missing   | `"shapes"`      | `"forms"`
+  repeat    | `"engine_at":3` | `"engine_at":3,"engine_at":3`
+}
+
+type Deed = spoil | cut_short | dismiss | rewrite | make | receive | delete
+
+// Opening a tab is slow, so this takes a few long walks in place of many short ones.
+test "whatever is damaged or saved, what can be read is listed, and what can't is never lost" {
+  set_time_limit(120s)
+  var dice = random.new(each(1, 2, 3))
+  first = shelf_of(["A", "B", "C", "D", "E", "F"])
+  var readable = first.landscapes.values(), unread = List<Text>()
+  tab = open_tab("/")
+  tab.store(:local, "shelf", json.encode(first))
+  tab.reload()
+  for turn in 0..25 {
+    deed = if readable.is_empty() { Deed.make } else { Deed.all[dice.below(Deed.all.size)] }
+    at = dice.below(max(readable.size, 1))
+    fresh = Design { ..blank, title: "No. {turn}." }
+    match deed {
+      :spoil => {
+        (sound, flaw) = (text_of(readable.remove(at)), Flaw.all[dice.below(Flaw.all.size)])
+        damaged = sound.replace(flaw.sound, flaw.damaged)
+        replace_saved(tab, sound, damaged)
+        unread.push(damaged)
+      }
+      // This takes every landscape that shares the text.
+      :cut_short => {
+        sound = text_of(readable[at])
+        whole =
+          all_saved(tab).values().first_where(it => it.contains(sound)) else panic("it's gone")
+        damaged = Text(whole[..whole.size - 9])
+        replace_saved(tab, whole, damaged)
+        readable.retain(kept => not whole.contains(text_of(kept)))
+        unread.push(damaged)
+      }
+      :dismiss => if tab.count(notice) > 0 { tab.click("Dismiss") }
+      :rewrite => {
+        open_listed(tab, readable[at].design.title)
+        write_loop(tab, "Drive")
+        readable[at].cards = loop_of("Drive")
+      }
+      :make => {
+        tab.click("Workshop")
+        tab.click("New blank landscape")
+        tab.type("Title", fresh.title)
+        readable.push(Kept { design: fresh })
+      }
+      :receive => {
+        tab.visit(link_to(fresh, loop_p))
+        readable.push(Kept { design: fresh, senders_loop: loop_of(loop_p) })
+      }
+      :delete => delete_listed(tab, readable.remove(at).design.title)
+    }
+
+    had_notice = tab.count(notice) > 0
+    tab.reload()
+    expect (tab.count(notice) > 0) == (had_notice or deed is :spoil | :cut_short)
+    expect listed(tab) == readable
+      .sorted_by(kept => kept.is_received())
+      .map(kept => "{kept.design.title}, {par_label(kept.par())}")
+    saved = all_saved(tab).values()
+    for text in unread + readable.map(text_of) { expect saved.any(it => it.contains(text)) }
+  }
 }

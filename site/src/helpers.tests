@@ -2,6 +2,7 @@ import json
 import test_tabs { BrowserTab, css, open_tab, wait }
 import ./cards { Action, Card, Sign, conditions }
 import ./design { Design, Spot, blank }
+import ./link { Parcel, pack }
 import ./logbook { Logbook }
 import ./plane { center }
 import ./shelf { Kept, Shelf }
@@ -162,6 +163,10 @@ pub fn par_and_stars(tab: BrowserTab) -> (Text, Int) {
   (par else panic("there's no par"), tab.count(css(".brief .earned")))
 }
 
+pub fn link_to(design: Design, cards: Str) -> Text {
+  "/#{pack(Parcel { design, cards: loop_of(cards) })}"
+}
+
 // The part of the link that follows the site's name.
 pub fn copied_link(tab: BrowserTab) -> Text {
   tab.click("Copy link")
@@ -180,6 +185,13 @@ pub fn listed(tab: BrowserTab) -> List<Text> {
 pub fn open_listed(tab: BrowserTab, title: Str) {
   tab.click("Workshop")
   tab.click(css(".listing", showing: title))
+}
+
+pub fn delete_listed(tab: BrowserTab, title: Str) {
+  tab.click("Workshop")
+  tab.click("Delete {title}")
+  tab.click("Delete")
+  tab.click("Close")
 }
 
 // The design of the newest landscape.

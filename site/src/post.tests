@@ -2,16 +2,12 @@ import json
 import test_tabs { BrowserTab, css, open_tab, wait }
 import ./design { Design, blank }
 import ./helpers {
-  all_saved, arrive_with, copied_link, listed, loop_of, loop_p, loop_q, make_blank, open_made, open_shelf,
+  all_saved, arrive_with, copied_link, link_to, listed, loop_of, loop_p, loop_q, make_blank, open_made, open_shelf,
   par_and_stars, saved_shelf, spot_at, with_trees,
 }
 import ./shelf { Shelf }
 
 with test_tabs
-
-fn link_to(design: Design, cards: Str) -> Text {
-  "/#{pack(Parcel { design, cards: loop_of(cards) })}"
-}
 
 test "a friend gets the landscape and its par, and each new par is a new landscape" {
   set_time_limit(120s)
