@@ -3,7 +3,7 @@
 import json
 import test_tabs { BrowserTab, css, open_tab }
 import ./design { Design, blank }
-import ./helpers { all_saved, delete_listed, link_to, listed, loop_p, par_and_stars }
+import ./helpers { all_saved, delete_listed, link_to, listed, loop_p, open_listed, par_and_stars }
 import ./shelf { Shelf }
 
 with test_tabs
@@ -82,4 +82,60 @@ test "tabs that race for the last place, with one link, each keep theirs" {
   receive(tabs[0], "Another")
   expect tabs[0].has_text(css("body"), "There’s room for 30 landscapes.")
   expect listed(tabs[0]).size == 31
+}
+
+type Deed = make | receive | rename(id: Text) | delete(id: Text)
+
+const deeds: List<Deed> = [
+  :make, :receive, :rename("Old"), :rename("New"), :delete("Old"), :delete("New"),
+]
+
+fn act(tab: BrowserTab, deed: Deed, title: Str) {
+  match deed {
+    :make => make(tab, title)
+    :receive => receive(tab, title)
+    :rename(id) => {
+      open_listed(tab, id)
+      tab.click("Build")
+      tab.type("Title", title)
+    }
+    :delete(id) => delete_listed(tab, id)
+  }
+}
+
+// The model has each landscape's row in the list.
+fn act_on_model(edit rows: Map<Text, Text>, deed: Deed, title: Str) {
+  match deed {
+    :make => rows[title] = "{title}, no par"
+    :receive => rows[title] = "{title}, par 5"
+    :rename(id) => if rows.has(id) { rows[id] = "{title}, no par" }
+    :delete(id) => _ = rows.swap_remove(id)
+  }
+}
+
+// Old was saved by an earlier build, and New by this one.
+test "whatever two tabs do at once, the workshop is as if they had taken turns" {
+  set_time_limit(120s)
+  tabs = open_apart(2)
+  var earlier = Shelf {}
+  earlier.add("old", Design { ..blank, title: "Old" })
+  tabs[0].store(:local, "shelf", json.encode(earlier))
+  make(tabs[0], "New")
+  start = all_saved(tabs[0])
+  first = deeds[each(0..deeds.size)]
+  for second in deeds {
+    for tab in tabs {
+      store_all(tab, start)
+      tab.reload()
+    }
+
+    var rows = Map.of(["Old", "New"], id => (Text(id), "{id}, no par"))
+    turns = [(tabs[0], first, "First"), (tabs[1], second, "Second")]
+    at_once(tabs, () => for (tab, deed, title) in turns { act(tab, deed, title) })
+    for (_, deed, title) in turns { act_on_model(edit rows, deed, title) }
+    for (tab, deed, title) in turns {
+      expect listed(tab).sorted() == rows.values().sorted()
+      if deed is :make | :receive { expect tab.texts(heading) == [title] }
+    }
+  }
 }
