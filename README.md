@@ -26,7 +26,7 @@ Each landscape also keeps its **best loop**, conditions included. A loop that ar
 
 If another tab changes the loop, this one follows as soon as its engine is at the start, and forgets its undo steps. An edit that's made before then is refused with a notice, so that it can't erase the other tab's work. The browser itself can still lose a save, if two tabs make one within a few milliseconds, or if it's killed within a minute of one.
 
-If the logbook can't be read when the page opens, the game starts afresh, and says so until you dismiss that or make an edit. The next save sets the old text aside in the browser, as `logbook.unread`. Opening another landscape is a save too, so the notice won't come back on a reload after that.
+If the logbook can't be read when the page opens, the game starts afresh, and says so until you dismiss that or make an edit. The next save sets the old text aside in the browser, as `logbook.unread`, and any text that was there before is kept as `logbook.earlier`. Opening another landscape is a save too, so the notice won't come back on a reload after that.
 
 ## The workshop
 
@@ -52,11 +52,17 @@ A link to a landscape that's already received opens that one. If it differs at a
 
 **Two tabs.** If another tab changes the open landscape, this one follows at once, even during a run, and forgets its undo steps. If that tab deletes it, this one goes to the first landscape and says so. An edit to a landscape that's out of date is refused with a notice.
 
-Made and received landscapes are saved apart from the logbook, as `shelf`, so that neither can spoil the other. If they can't be read, the page says so until that's dismissed, and sets the text aside as `shelf.unread`. That's also what a build from before Unlay makes of a shelf that has the card anywhere on it, and such a build takes a link that offers it for damaged.
+**Tabs that add a landscape at the same moment each keep their own,** and stay on it. That holds even if they race for the last place, or open the same link. So there may be more than 30, and then no other is added until there are fewer, and a link may be listed twice, and then either can be deleted. A deletion always wins over another tab's save. If two tabs change one landscape within a few milliseconds, the later save wins.
+
+**Saving.** Made and received landscapes are saved apart from the logbook, so that neither can spoil the other. Each has a key of its own, `landscape/ID`, and one that's deleted leaves an empty `deleted/ID`. Those that an earlier build saved stay together under `shelf`, where that build can still use them, so they count as one landscape when two tabs change them at once. An earlier build doesn't see the newer ones, and leaves them alone. If the browser won't take a change, the page says so, goes on with it, and tries again at the workshop's next save.
+
+**A landscape that can't be read** is left out of the list, takes none of the 30 places, and costs no other. When the page opens it says how many there are, until that's dismissed, and a later notice counts only the new ones. If `shelf` is so damaged that its landscapes can't be told apart, the notice has no number. A tab that's open when the damage is done goes on with the landscape as it had it.
+
+Text that can't be read stays where it is, for a build that can read it. It's also copied when the page opens, and before any save that would replace it, to `unread/ID` or `shelf.unread`. A copy never replaces another: the next gets `.2` after its name, and so on. A build from before Unlay can't read a `shelf` that has the card anywhere on it, and takes a link that offers it for damaged. What such a build has moved to `shelf.unread` is kept, but isn't listed.
 
 ## The rules
 
-Two gaps apply throughout. No proof says that the page never panics, or what happens when it does. And the proofs end where the browser's storage begins: a change that they accept can still be lost if the storage is full, if two tabs save at once, or if the browser is killed.
+Two gaps apply throughout. No proof says that the page never panics, or what happens when it does. And the proofs end where the browser's storage begins: a change that they accept can still be lost if the storage is full, if two tabs save the same thing at once, or if the browser is killed.
 
 Below, **firm ground** is grass, a bridge or the station. The **logbook** holds your progress on the twelve, where a **record** is the fewest cards that you've crossed one with. The **shelf** holds made and received landscapes.
 
@@ -123,7 +129,7 @@ These are **only tested**:
 
 ## The code
 
-It's all in `site/src`. Tests and styles sit beside the file that they're for, `helpers.tests` has the solutions, `sight.tests` checks what's in view, `unlay.tests` plays that card on the page, and `legacy.tests` opens what an earlier build saved.
+It's all in `site/src`. Tests and styles sit beside the file that they're for, `helpers.tests` has the solutions, `sight.tests` checks what's in view, `unlay.tests` plays that card on the page, `legacy.tests` opens what an earlier build saved, `damage.tests` spoils what's saved, and `race.tests` has tabs save at the same moment.
 
 | | Files |
 |-|-|
@@ -133,8 +139,9 @@ It's all in `site/src`. Tests and styles sit beside the file that they're for, `
 | The workshop's rules | `design`, `survey`, `shelf`, `link` |
 | Plain values for the page | `program`, `playback`, `trail`, `logbook`, `plane`, `shoreline`, `signboard`, `motion` |
 | State | `game`, `keys`, `sound` |
+| Keeping the shelf in the browser | `storeroom`, `unread` |
 | The map | `landscape`, `scenery`, `stock`, `marks` |
 | The workshop's views | `catalog`, `workbench`, `easel`, `post` |
 | The rest of the page | `app`, `guide`, `editor`, `controls`, `report`, `manual` |
 
-It uses Stet's look, icons, tabs, dialog, tooltips, toasts, shortcuts, extra/sortable, extra/zoomable and extra/undo. A run's result isn't a toast, since it should stay until the loop changes. Nor is the notice of an unreadable logbook, which would sit over the tray or the controls for as long as it stayed. A card's condition is the browser's own `<select>` and not a menu or a combobox, since its choices are a few plain words. The same goes for the workbench's choices. The list of landscapes isn't extra/data_table, since it has at most 30 titles to open and nothing to sort or filter. Painting doesn't use extra/gestures, which reports how far a drag has gone, where a stroke needs each tile from the first press on. Build and Loop are the look's segmented buttons and not tabs, since in one column the desk's parts are spread among the others and make no single panel.
+It uses Stet's look, icons, tabs, dialog, tooltips, toasts, shortcuts, extra/sortable, extra/zoomable and extra/undo. A run's result isn't a toast, since it should stay until the loop changes. Nor is the notice of an unreadable logbook, which would sit over the tray or the controls for as long as it stayed. A card's condition is the browser's own `<select>` and not a menu or a combobox, since its choices are a few plain words. The same goes for the workbench's choices. The list of landscapes isn't extra/data_table, since it has at most 30 titles to open and nothing to sort or filter. Painting doesn't use extra/gestures, which reports how far a drag has gone, where a stroke needs each tile from the first press on. Build and Loop are the look's segmented buttons and not tabs, since in one column the desk's parts are spread among the others and make no single panel. The shelf isn't `storage.records`, which loads after the page has opened, where an edit has to be checked at once against what other tabs have saved.

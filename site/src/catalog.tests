@@ -1,8 +1,7 @@
-import json
 import test_tabs { css, open_tab, wait }
 import ./helpers {
   arrive_with, listed, loop_p, loop_q, make_blank, open_made, open_shelf, open_with, par_and_stars,
-  saved_shelf, spot_at, wind_to_the_end, with_trees,
+  saved_shelf, spot_at, store_shelf, wind_to_the_end, with_trees,
 }
 import ./shelf { Shelf }
 
@@ -93,7 +92,7 @@ test "tabs that each make a landscape keep them all, even if they haven't heard 
   tab = open_made(blank, loop_p)
   var newer = saved_shelf(tab)
   newer.add("theirs", with_trees())
-  tab.store(:local, "shelf", json.encode(newer), is_heard: each(true, false))
+  store_shelf(tab, newer, is_heard: each(true, false))
   make_blank(tab)
   expect saved_shelf(tab).landscapes.size == 3
 }

@@ -5,8 +5,8 @@ import random
 import test_tabs { BrowserTab, css, open_tab }
 import ./design { Design, blank }
 import ./helpers {
-  all_saved, copied_link, delete_listed, link_to, listed, loop_of, loop_p, make_crossed,
-  open_listed, par_and_stars, use_tool_at, write_loop,
+  all_saved, copied_link, delete_listed, link_to, listed, loop_of, loop_p, make_blank, make_crossed,
+  open_listed, open_shelf, par_and_stars, use_tool_at, write_loop,
 }
 import ./level { par_label }
 import ./shelf { Kept, Shelf }
@@ -19,14 +19,20 @@ fn crossed(title: Str) -> Kept {
   Kept { design: Design { ..blank, title }, cards: loop_of(loop_p), best: loop_of(loop_p) }
 }
 
+// These ids sort before any that the page gives out, as those of earlier landscapes do.
 fn shelf_of(titles: [Text]) -> Shelf {
-  Shelf { landscapes: Map.of(titles, title => (title, crossed(title))) }
+  Shelf { landscapes: Map.of(titles, title => ("0-{title}", crossed(title))) }
 }
 
-// The text that a landscape is saved as.
-fn text_of(kept: Kept) -> Text {
-  whole = json.encode(Shelf { landscapes: Map.of([kept], it => ("it", it)) })
-  json.parse(whole).at("landscapes").at("it").json()
+// Earlier builds saved all the landscapes under one key.
+type Saver = earlier_build | this_build
+
+fn open_saved_by(saver: Saver, titles: [Text]) -> BrowserTab {
+  if saver == :this_build { return open_shelf(shelf_of(titles)) }
+  tab = open_tab("/")
+  tab.store(:local, "shelf", json.encode(shelf_of(titles)))
+  tab.reload()
+  tab
 }
 
 fn is_in_browser(tab: BrowserTab, text: Str) -> Bool {
@@ -44,7 +50,7 @@ fn replace_saved(tab: BrowserTab, from: Str, to: Str, is_heard: Bool = true) {
 
 // Has a landscape offer a card that this build doesn't know, and returns its text.
 fn offer_hoist(tab: BrowserTab, title: Str) -> Text {
-  sound = text_of(crossed(title))
+  sound = json.encode(crossed(title))
   damaged = sound.replace(`"flip"`, `"hoist"`)
   replace_saved(tab, sound, damaged)
   damaged
@@ -65,7 +71,7 @@ test "a landscape that can't be read costs no other, and its text outlasts later
   two = offer_hoist(tab, "Two")
   tab.reload()
   expect listed(tab) == ["One, par 5"]
-  expect tab.texts(notice) == ["1 landscape in your workshop couldn’t be read."]
+  expect tab.texts(notice) == ["In your workshop, 1 landscape couldn’t be read."]
   tab.click("Dismiss")
   open_listed(tab, "One")
   expect par_and_stars(tab) == ("par 5", 3) and tab.count(css(".ticket")) == 5
@@ -78,7 +84,7 @@ test "a landscape that can't be read costs no other, and its text outlasts later
   make_crossed(tab, "Three")
   three = offer_hoist(tab, "Three")
   tab.reload()
-  expect tab.texts(notice) == ["1 landscape in your workshop couldn’t be read."]
+  expect tab.texts(notice) == ["In your workshop, 1 landscape couldn’t be read."]
   tab.click("Dismiss")
   expect listed(tab) == ["One, par 5"] and is_in_browser(tab, two) and is_in_browser(tab, three)
 }
@@ -124,19 +130,19 @@ test "whatever is damaged or saved, what can be read is listed, and what can't i
     fresh = Design { ..blank, title: "No. {turn}." }
     match deed {
       :spoil => {
-        (sound, flaw) = (text_of(readable.remove(at)), Flaw.all[dice.below(Flaw.all.size)])
+        (sound, flaw) = (json.encode(readable.remove(at)), Flaw.all[dice.below(Flaw.all.size)])
         damaged = sound.replace(flaw.sound, flaw.damaged)
         replace_saved(tab, sound, damaged)
         unread.push(damaged)
       }
       // This takes every landscape that shares the text.
       :cut_short => {
-        sound = text_of(readable[at])
+        sound = json.encode(readable[at])
         whole =
           all_saved(tab).values().first_where(it => it.contains(sound)) else panic("it's gone")
         damaged = Text(whole[..whole.size - 9])
         replace_saved(tab, whole, damaged)
-        readable.retain(kept => not whole.contains(text_of(kept)))
+        readable.retain(kept => not whole.contains(json.encode(kept)))
         unread.push(damaged)
       }
       :dismiss => if tab.count(notice) > 0 { tab.click("Dismiss") }
@@ -165,6 +171,58 @@ test "whatever is damaged or saved, what can be read is listed, and what can't i
       .sorted_by(kept => kept.is_received())
       .map(kept => "{kept.design.title}, {par_label(kept.par())}")
     saved = all_saved(tab).values()
-    for text in unread + readable.map(text_of) { expect saved.any(it => it.contains(text)) }
+    for text in unread + readable.map(kept => json.encode(kept)) {
+      expect saved.any(it => it.contains(text))
+    }
   }
+}
+
+test "the notice counts the landscapes, and stays until it's dismissed" {
+  tab = open_saved_by(each(Saver.all), ["One", "Two", "Three"])
+  for title in ["One", "Three"] { _ = offer_hoist(tab, title) }
+  tab.reload()
+  make_blank(tab)
+  tab.reload()
+  expect tab.texts(notice) == ["In your workshop, 2 landscapes couldn’t be read."]
+  tab.click("Dismiss")
+  expect tab.count(notice) == 0
+
+  // A build that knows the card finds them where they were.
+  replace_saved(tab, `"hoist"`, `"flip"`)
+  expect listed(tab).size == 4
+}
+
+test "a tab that's open when its landscape is damaged goes on, and keeps what it saves over" {
+  set_time_limit(120s)
+  tab = open_saved_by(each(Saver.all), ["One", "Two"])
+  open_listed(tab, "One")
+  sound = json.encode(crossed("One"))
+  damaged = each(
+    sound.replace(`"flip"`, `"hoist"`),
+    sound.replace(`"engine_at"`, `"weather":"snow","engine_at"`),
+    Text(sound[..99]),
+  )
+  replace_saved(tab, sound, damaged, is_heard: each(true, false))
+  tab.click("Add Lay")
+  tab.reload()
+  expect tab.count(notice) == 0 and tab.count(css(".ticket")) == 6
+  expect listed(tab) == ["One, par 5", "Two, par 5"] and is_in_browser(tab, damaged)
+}
+
+test "with no room in the browser, the workshop goes on, says so, and saves once there's room" {
+  warning = "Your workshop’s changes couldn’t be saved on this device."
+  tab = open_saved_by(each(Saver.all), ["One", "Two"])
+  two = offer_hoist(tab, "Two")
+  tab.set_storage_full(true)
+  tab.reload()
+  tab.click("Dismiss")
+  expect tab.count(notice) == 0 and not tab.is_visible(warning)
+  make_blank(tab)
+  tab.click("Add Lay")
+  expect tab.is_visible(warning) and listed(tab) == ["One, par 5", "New landscape, no par"]
+  tab.set_storage_full(false)
+  open_listed(tab, "One")
+  tab.click("Add Lay")
+  tab.reload()
+  expect listed(tab) == ["One, par 5", "New landscape, no par"] and is_in_browser(tab, two)
 }

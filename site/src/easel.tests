@@ -1,9 +1,9 @@
-import json
 import test_tabs { BrowserTab, css, open_blank_tab, open_tab, wait }
 import ./design { blank }
 import ./helpers {
-  arrive_with, listed, loop_of, loop_p, loop_q, make_blank, open_made, par_and_stars, point_to,
-  run_to_the_end, saved_design, saved_shelf, spot_at, use_tool_at, wind_to_the_end, with_trees,
+  arrive_with, listed, loop_of, loop_p, loop_q, make_blank, mine, open_made, par_and_stars,
+  point_to, run_to_the_end, saved_design, saved_shelf, spot_at, store_shelf, use_tool_at,
+  wind_to_the_end, with_trees,
 }
 import ./land { Ground }
 
@@ -180,7 +180,7 @@ test "a tab that's paused on a landscape doesn't undo another tab's trees or bes
     expect tab.count(css(".tree")) == 2 and par_and_stars(tab) == ("par 7", 3)
   }
 
-  expect saved_shelf(first).landscapes.get("mine")?.best_loop() == loop_of(loop_q)
+  expect saved_shelf(first).landscapes.get(mine)?.best_loop() == loop_of(loop_q)
   for tab in [first, second] { make_blank(tab) }
   first.reload()
   expect listed(first).size == 3
@@ -189,9 +189,9 @@ test "a tab that's paused on a landscape doesn't undo another tab's trees or bes
 test "an arrival on a landscape that has changed unheard doesn't set its par" {
   tab = open_made(blank, loop_p)
   var newer = saved_shelf(tab)
-  expect newer.redesign("mine", with_trees(), blank)
-  newer.note_crossing("mine", loop_of(loop_q))
-  tab.store(:local, "shelf", json.encode(newer), is_heard: false)
+  expect newer.redesign(mine, with_trees(), blank)
+  newer.note_crossing(mine, loop_of(loop_q))
+  store_shelf(tab, newer, is_heard: false)
   wind_to_the_end(tab)
   expect saved_shelf(tab) == newer and par_and_stars(tab) == ("par 7", 3)
 }

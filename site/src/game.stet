@@ -1,5 +1,4 @@
 // The state of the puzzle that's on the screen.
-import page
 import storage
 import extra/sortable
 import extra/undo { History }
@@ -12,19 +11,19 @@ import ./logbook { Logbook }
 import ./motion
 import ./playback { Mode, Playback, Speed }
 import ./program { Program }
-import ./shelf { Refusal, Shelf }
+import ./shelf { Refusal }
+import ./storeroom
 import ./survey { first_fault }
 import ./trail { Trail }
+import ./unread { set_aside }
 
 live saved = storage.slot("logbook", Logbook {})
 pub live book = @saved.value
 
-live saved_shelf = storage.slot("shelf", Shelf {})
-pub live landscapes = @saved_shelf.value.landscapes
+pub live landscapes = storeroom.kept.landscapes
 
 // Any save makes the logbook readable again, but the player is told until they dismiss it or edit.
 pub var has_started_afresh = @saved.is_unreadable
-pub var has_lost_shelf = @saved_shelf.is_unreadable
 
 // One of the twelve, or a landscape from the shelf as this tab last saw it.
 pub type Place = numbered(Int) | kept(id: Text, design: Design)
@@ -102,9 +101,9 @@ task note_arrival {
 
   (puzzle, crossing) = (@level, @loop_cards)
   if @place is :numbered(_) {
-    @saved.change(it => it.note_crossing(puzzle, crossing))
+    change_logbook(it => it.note_crossing(puzzle, crossing))
   } else {
-    @saved_shelf.change(it => it.note_crossing(puzzle.id, crossing))
+    storeroom.change(it => it.note_crossing(puzzle.id, crossing))
   }
 }
 
@@ -163,8 +162,8 @@ fn set_place(take new_place: Place) {
 
 // Puts a new landscape on the shelf, and opens it. Returns false if that's refused.
 pub fn make(design: Design) -> Bool {
-  id = page.uuid()
-  @saved_shelf.change(it => it.add(id, design)) catch refusal {
+  id = storeroom.new_id()
+  storeroom.change(it => it.add(id, design)) catch refusal {
     toasts.show(refusal.text(), kind: :warning)
     return false
   }
@@ -176,10 +175,10 @@ pub fn make(design: Design) -> Bool {
 
 // A link may be opened in a tab that nobody is looking at, so its notice stays until dismissed.
 pub fn receive(text: Str) {
-  new_id = page.uuid()
+  new_id = storeroom.new_id()
   id = {
     parcel = link.unpack(text) else fail Refusal.damaged
-    @saved_shelf.change(it => it.receive(new_id, parcel))
+    storeroom.change(it => it.receive(new_id, parcel))
   } catch refusal {
     toasts.show(refusal.text(), kind: :warning, duration: 0s)
     return
@@ -190,29 +189,25 @@ pub fn receive(text: Str) {
 
 pub fn delete(id: Str) {
   if id == @level.id { open_level(0) }
-  @saved_shelf.change(it => it.remove(id))
+  storeroom.change(it => it.remove(id))
 }
 
 // A save sets the unreadable text aside, so that the notice doesn't come back on a reload.
 pub fn accept_fresh_start() {
   if @has_started_afresh { save_place() }
-  if @has_lost_shelf { set_shelf_aside() }
   @has_started_afresh = false
-  @has_lost_shelf = false
+  storeroom.dismiss_losses()
 }
 
-// A slot would skip a save that changes nothing, so this does by hand what its next save would.
-fn set_shelf_aside() {
-  @saved_shelf.read_again()
-  if not @saved_shelf.is_unreadable { return }
-  if Storage.set(:local, "shelf.unread", Storage.get(:local, "shelf")) {
-    _ = Storage.set(:local, "shelf", none)
-  }
+// The slot puts any text that it can't read under one key, so what's there already is copied first.
+fn change_logbook<R: Owned>(make_change: pure fn(edit Logbook) -> R) -> R {
+  if Storage.get(:local, "logbook.unread") is some(text) { _ = set_aside("logbook.earlier", text) }
+  @saved.change(make_change)
 }
 
 fn save_place() {
   level_id = @level.id
-  @saved.change(it => it.open = copy level_id)
+  change_logbook(it => it.open = copy level_id)
 }
 
 pub fn set_building(is_on: Bool) { @is_building = is_on }
@@ -255,7 +250,7 @@ fn return_to(draft: Draft) {
 // If this is refused, follow_other_makers brings in what the other tab has saved.
 fn save_design(changed: Design, seen: Design) -> Bool {
   id = copy @level.id
-  if not @saved_shelf.change(it => it.redesign(id, changed, seen)) {
+  if not storeroom.change(it => it.redesign(id, changed, seen)) {
     toasts.show("Another tab had changed this landscape, so your last edit wasn’t made.")
     return false
   }
@@ -336,8 +331,8 @@ fn switch_to(take changed: Program) {
 fn save_loop(cards: [Card]) -> Bool {
   (puzzle, seen) = (@level, @loop_cards)
   match @place {
-    :numbered(_) => @saved.change(it => it.keep_loop(puzzle, cards, seen))
-    :kept(id, design) => @saved_shelf.change(it => it.keep_loop(id, design, cards, seen))
+    :numbered(_) => change_logbook(it => it.keep_loop(puzzle, cards, seen))
+    :kept(id, design) => storeroom.change(it => it.keep_loop(id, design, cards, seen))
   }
 }
 

@@ -4,6 +4,7 @@ import ./atlas { levels }
 import ./game
 import ./post { CopyLink }
 import ./shelf { Kept }
+import ./storeroom
 
 pub view LevelPicker() {
   <div class="levels">
@@ -33,13 +34,22 @@ pub view Stars(count: Int) {
 }
 
 pub view FreshStart() {
-  if game.has_started_afresh or game.has_lost_shelf {
+  live unread_count = storeroom.losses.count(loss => not loss.is_whole_shelf)
+
+  if game.has_started_afresh or not storeroom.losses.is_empty() {
     <div class="alert warning" role="alert">
       <div>
         if game.has_started_afresh {
           <p>"Your saved progress couldn’t be read, so the game has started afresh."</p>
         }
-        if game.has_lost_shelf { <p>"Your workshop’s landscapes couldn’t be read."</p> }
+        if storeroom.losses.any(loss => loss.is_whole_shelf) {
+          <p>"Your workshop’s landscapes couldn’t be read."</p>
+        }
+        if @unread_count > 0 {
+          <p>
+            "In your workshop, {@unread_count.with_noun("landscape", "landscapes")} couldn’t be read."
+          </p>
+        }
       </div>
       <button class="small" on.click={game.accept_fresh_start()}>"Dismiss"</button>
     </div>

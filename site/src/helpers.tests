@@ -89,23 +89,40 @@ pub fn wind_to_the_end(tab: BrowserTab) {
   tab.type("Journey", tab.attribute("Journey", "max") else panic("the slider has no end"))
 }
 
+// This id sorts before any that the page gives out, so it's first in the list.
+pub const mine = "0-mine"
+
 // Opens the page on a landscape that the player has made, and left this loop on.
 pub fn open_made(made: Design, cards: Str) -> BrowserTab {
   var kept = Shelf {}
-  kept.landscapes["mine"] = Kept { design: made, cards: loop_of(cards) }
+  kept.landscapes[mine] = Kept { design: made, cards: loop_of(cards) }
   open_shelf(kept)
 }
 
 pub fn open_shelf(kept: Shelf) -> BrowserTab {
   tab = open_tab("/")
-  tab.store(:local, "shelf", json.encode(kept))
-  tab.store(:local, "logbook", json.encode(Logbook { open: "mine" }))
+  store_shelf(tab, kept)
+  tab.store(:local, "logbook", json.encode(Logbook { open: mine }))
   tab.reload()
   tab
 }
 
+// Saves these landscapes as another tab would.
+pub fn store_shelf(tab: BrowserTab, shelf: Shelf, is_heard: Bool = true) {
+  for id, kept in shelf.landscapes {
+    tab.store(:local, "landscape/{id}", json.encode(kept), is_heard: is_heard)
+  }
+}
+
 pub fn saved_shelf(tab: BrowserTab) -> Shelf {
-  json.decode<Shelf>(tab.stored(:local, "shelf") else panic("nothing is saved"))
+  var shelf = json.decode<Shelf>(tab.stored(:local, "shelf") else "\{}")
+  for name, text in all_saved(tab) {
+    if name.strip_prefix("landscape/") is some(id) {
+      shelf.landscapes[id] = json.decode<Kept>(text)
+    }
+  }
+
+  shelf
 }
 
 pub fn all_saved(tab: BrowserTab) -> Map<Text, Text> {

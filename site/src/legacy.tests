@@ -2,8 +2,11 @@
 // build, so they mustn't be made afresh from today's types.
 import json
 import test_tabs { BrowserTab, css, open_tab }
+import ./design { blank }
 import ./shelf { Shelf }
-import ./helpers { copied_link, listed, par_and_stars, saved_shelf, wind_to_the_end }
+import ./helpers {
+  copied_link, link_to, listed, loop_p, par_and_stars, saved_shelf, wind_to_the_end,
+}
 
 with test_tabs
 
@@ -95,4 +98,33 @@ test "offering Unlay on an old landscape keeps its par, and its link gives a sec
   friend.visit(copied_link(maker))
   expect friend.count(tray) == 8 and par_and_stars(friend) == ("par 5", 0)
   expect listed(friend) == ["New landscape, par 5", "New landscape, par 5"]
+}
+
+test "an old logbook and shelf open as they were, and an old landscape that's deleted stays so" {
+  set_time_limit(120s)
+  unlaying =
+    `[{"action":"swing_left","condition":"always"},{"action":"unlay","condition":"always"}]`
+  offering = old_design.replace(`"lay",`, `"lay","unlay",`)
+  received = `"design":` + offering + `,"cards":` + unlaying + `,"senders_loop":` + old_loop
+  shelf = `{"landscapes":{"made":{` + makers_entry + `},"got":{` + received + `}}}`
+  tab = open_tab("/")
+  tab.store(:local, "shelf", shelf)
+  tab.store(:local, "logbook", `{"open":"made","loops":{},"best":{"meadow":7},"best_loops":{}}`)
+  tab.reload()
+  expect tab.count(css(".levels .earned")) == 2
+  expect par_and_stars(tab) == ("par 5", 3) and tab.count(css(".ticket")) == 5
+  tab.visit(link_to(blank, loop_p))
+  expect par_and_stars(tab) == ("par 5", 0)
+    and tab.texts(css(".ticket b")) == ["Swing left", "Unlay"]
+  expect listed(tab).size == 2 and tab.stored(:local, "shelf") == shelf
+
+  // What's changed stays where an earlier build can read it.
+  tab.click("Add Lay")
+  tab.click("Workshop")
+  tab.click(css("[aria-label='Made by you'] .icon"))
+  tab.click("Delete")
+  tab.reload()
+  expect listed(tab).size == 1 and tab.texts(css(".ticket b")) == ["Swing left", "Unlay", "Lay"]
+  left = json.decode<Shelf>(tab.stored(:local, "shelf") else panic("it's gone")).landscapes
+  expect left.keys() == ["got"] and left.values()[0].cards.size == 3
 }

@@ -1,9 +1,8 @@
-import json
 import test_tabs { BrowserTab, css, open_tab, wait }
 import ./design { Design, blank }
 import ./helpers {
-  all_saved, arrive_with, copied_link, link_to, listed, loop_of, loop_p, loop_q, make_blank, open_made, open_shelf,
-  par_and_stars, saved_shelf, spot_at, with_trees,
+  all_saved, arrive_with, copied_link, link_to, listed, loop_of, loop_p, loop_q, make_blank,
+  open_made, open_shelf, par_and_stars, saved_shelf, spot_at, store_shelf, with_trees,
 }
 import ./shelf { Shelf }
 
@@ -106,7 +105,7 @@ test "a link opens a landscape that another tab has received, even unheard" {
   tab = open_made(blank, loop_p)
   var newer = saved_shelf(tab)
   _ = newer.receive("theirs", Parcel { design: with_trees(), cards: loop_of(loop_q) })
-  tab.store(:local, "shelf", json.encode(newer), is_heard: false)
+  store_shelf(tab, newer, is_heard: false)
   tab.visit(link_to(with_trees(), loop_q))
   expect par_and_stars(tab) == ("par 7", 0) and saved_shelf(tab) == newer
 }

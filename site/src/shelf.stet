@@ -19,6 +19,8 @@ pub data Kept {
   senders_loop: List<Card>? = none,
 }
 
+pub Kept is Json { is_saved = true }
+
 pub fn Kept.is_received(self) -> Bool { @senders_loop is not none }
 
 pub fn Kept.loop_cards(self) -> List<Card> {
@@ -87,6 +89,33 @@ pub fn Refusal.text(self) -> Text {
 spec fn spares_others(before: Shelf, after: Shelf, id: Str) -> Bool {
   every other: Text {
     other == id or after.landscapes.get(other) == before.landscapes.get(other)
+  }
+}
+
+// Follows each landscape's saved text, by id, from what it was to what it is now. If the new text
+// can't be read, the landscape stays as this tab had it.
+pub fn Shelf.take_in(edit self, earlier: Map<Text, Text>, now: Map<Text, Text>) {
+  // What becomes of a landscape depends on its own text, and on no other's.
+  claim every id: Text {
+    @landscapes.get(id)
+      == if now.get(id) == earlier.get(id) {
+        (old @landscapes).get(id)
+      } else if now.get(id) is some(text) {
+        if json.try_decode<Kept>(text) is some(kept) {
+          some(kept)
+        } else {
+          (old @landscapes).get(id)
+        }
+      } else {
+        none
+      }
+  }
+
+  @landscapes.retain((id, _) => now.has(id) or not earlier.has(id))
+  for id, text in now {
+    if earlier.get(id) != text and json.try_decode<Kept>(text) is some(kept) {
+      @landscapes[id] = kept
+    }
   }
 }
 

@@ -1,10 +1,9 @@
-import json
 import test_tabs { BrowserTab, css, open_tab }
 import ./atlas { levels }
 import ./design { blank }
 import ./helpers {
-  arrive_with, loop_a, loop_p, open_made, open_with, par_and_stars, saved_design, saved_shelf,
-  wind_to_the_end, with_trees,
+  arrive_with, loop_a, loop_p, mine, open_made, open_with, par_and_stars, saved_design, saved_shelf,
+  store_shelf, wind_to_the_end, with_trees,
 }
 
 with test_tabs
@@ -128,8 +127,8 @@ test "neither an edit nor an undo erases a change that this tab hasn't heard of"
   tab = open_bench()
   tab.click("Swap")
   var newer = saved_shelf(tab)
-  expect newer.redesign("mine", with_trees(), saved_design(tab))
-  tab.store(:local, "shelf", json.encode(newer), is_heard: false)
+  expect newer.redesign(mine, with_trees(), saved_design(tab))
+  store_shelf(tab, newer, is_heard: false)
   tab.click(each("Flip", "Undo"))
   expect tab.is_visible("Another tab had changed this landscape, so your last edit wasn’t made.")
   expect saved_shelf(tab) == newer and tab.count(css(".tree")) == 2
