@@ -1,9 +1,10 @@
 import test_tabs { BrowserTab, css, open_tab }
 import ./atlas { levels }
+import ./cards { Card }
 import ./design { blank }
 import ./helpers {
-  arrive_with, loop_a, loop_p, mine, open_made, open_with, par_and_stars, saved_design, saved_shelf,
-  store_shelf, wind_to_the_end, with_trees,
+  arrive_with, loop_a, loop_of, loop_p, loop_s, loop_u, mine, open_made, open_with, par_and_stars,
+  saved_design, saved_shelf, store_shelf, wind_to_the_end, with_trees, write_loop,
 }
 
 with test_tabs
@@ -142,4 +143,54 @@ test "pressing things at random in the workshop never breaks the page" {
   tab.click("Build")
   tab.run_random_steps(40)
   expect tab.count(css(".piece")) == 7
+}
+
+// The loop on the screen, conditions included.
+fn shown_loop(tab: BrowserTab) -> List<Card> {
+  was_building = tab.count(css(".workbench")) > 0
+  if was_building { tab.click("Loop") }
+  var labels = tab.texts(css(".ticket b"))
+  for i, edit label in labels {
+    picker = css("[aria-label='When to play card {i + 1}']")
+    if tab.count(picker) > 0 and tab.value(picker) != "always" { label.add(" {tab.value(picker)}") }
+  }
+
+  if was_building { tab.click("Build") }
+  labels.flat_map(label => loop_of(label))
+}
+
+test "undoing a withdrawal brings back another tab's cards, though this engine has arrived" {
+  set_time_limit(120s)
+  tab = open_made(blank, loop_p)
+  wind_to_the_end(tab)
+  other = open_tab("/")
+  write_loop(other, loop_s)
+  for press in ["Build", "Unlay", "Undo"] { tab.click(press) }
+  for either in [tab, other] { expect shown_loop(either) == loop_of(loop_s) }
+  tab.reload()
+  expect shown_loop(tab) == loop_of(loop_s)
+}
+
+test "undoing a withdrawal doesn't put back a card that another tab removed" {
+  tab = open_made(blank, "Lift, Flip, Swing left, Lay, Swing left, Drive")
+  tab.type("Journey", "1")
+  other = open_tab("/")
+  other.click("Remove card 2")
+  for press in ["Build", "Flip", "Undo"] { tab.click(press) }
+  for either in [tab, other] { expect shown_loop(either) == loop_of(loop_p) }
+}
+
+test "redoing an offer brings back the cards that another tab wrote with it" {
+  set_time_limit(120s)
+  tab = open_tab("/")
+  for press in ["Workshop", "Copy “Open Meadow”", "Unlay", "Loop"] { tab.click(press) }
+  write_loop(tab, loop_p)
+  tab.type("Journey", "1")
+  other = open_tab("/")
+  write_loop(other, loop_u)
+  tab.click("Build")
+  for (press, cards) in [("Undo", "Swing left"), ("Redo", loop_u)] {
+    tab.click(press)
+    for either in [tab, other] { expect shown_loop(either) == loop_of(cards) }
+  }
 }
