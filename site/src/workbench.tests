@@ -1,7 +1,8 @@
+import random
 import test_tabs { BrowserTab, css, open_tab }
 import ./atlas { levels }
 import ./cards { Card }
-import ./design { blank }
+import ./design { Design, blank }
 import ./helpers {
   arrive_with, loop_a, loop_of, loop_p, loop_s, loop_u, mine, open_made, open_with, par_and_stars,
   saved_design, saved_shelf, store_shelf, wind_to_the_end, with_trees, write_loop,
@@ -192,5 +193,86 @@ test "redoing an offer brings back the cards that another tab wrote with it" {
   for (press, cards) in [("Undo", "Swing left"), ("Redo", loop_u)] {
     tab.click(press)
     for either in [tab, other] { expect shown_loop(either) == loop_of(cards) }
+  }
+}
+
+data Version { design: Design, cards: List<Card> }
+
+// What's saved, and the steps that Undo and Redo go to. It knows nothing of the engine.
+data Model { now: Version, earlier: List<Version> = [], later: List<Version> = [] }
+
+fn Model.change_to(edit self, design: Design) {
+  @now = Version { design, cards: @now.cards.filter(card => design.offers(card)) }
+}
+
+// Cards come back with their offer, unless the loop has been edited since they left.
+fn Model.return_to(edit self, version: Version) {
+  is_unedited = @now.cards == version.cards.filter(card => @now.design.offers(card))
+  if is_unedited { @now = version } else { @change_to(version.design) }
+}
+
+test "offers, Undo and Redo leave the same loop wherever the engine is, and whoever wrote it" {
+  set_time_limit(120s)
+  var dice = random.new(each(1, 2))
+  var model = Model { now: Version { design: blank, cards: loop_of(loop_p) } }
+  spares = loop_of("Flip, Unlay, Swap if straight, Drive")
+  tab = open_bench()
+  for _ in 0..40 {
+    match dice.below(3) {
+      0 => tab.press_in("Choose", "w")
+      1 => tab.type("Journey", "1")
+      else => wind_to_the_end(tab)
+    }
+
+    if dice.below(2) == 0 {
+      more = List.filled_by(dice.below(4), _ => spares[dice.below(spares.size)])
+      model.now.cards = loop_of("Lift") + more.filter(card => model.now.design.offers(card))
+      var newer = saved_shelf(tab)
+      newer.landscapes[mine].cards = copy model.now.cards
+      store_shelf(tab, newer, is_heard: dice.below(2) == 0)
+    }
+
+    label = ["Flip", "Unlay", "straight"][dice.below(3)]
+    before = copy model.now
+    match dice.below(3) {
+      0 => {
+        tab.click(label)
+        (model.earlier, model.later) = (model.earlier + [before], [])
+        model.change_to(saved_design(tab))
+      }
+      1 => {
+        version = model.earlier.pop() else continue
+        tab.click("Undo")
+        model.later.push(before)
+        model.return_to(version)
+      }
+      else => {
+        version = model.later.pop() else continue
+        tab.click("Redo")
+        model.earlier.push(before)
+        model.return_to(version)
+      }
+    }
+
+    expect saved_design(tab) == model.now.design and shown_loop(tab) == model.now.cards
+    expect saved_shelf(tab).landscapes[mine].cards == model.now.cards
+  }
+}
+
+test "withdrawing any card or condition, and undoing that, leaves the latest loop as it was" {
+  set_time_limit(120s)
+  (step, is_heard) = (each("0", "1"), each(true, false))
+  tab = open_bench()
+  for card in loop_of("Flip, Unlay, Swap if straight, Lay unless dead end") {
+    tab.type("Journey", step)
+    var newer = saved_shelf(tab)
+    newer.landscapes[mine].cards = [card] + loop_of(loop_p) + [card]
+    store_shelf(tab, newer, is_heard: is_heard)
+    tab.click(
+      if card.condition is :when(sign) | :unless(sign) { sign.label } else { card.action.label }
+    )
+    expect shown_loop(tab) == loop_of(loop_p)
+    tab.click("Undo")
+    expect saved_shelf(tab) == newer
   }
 }
