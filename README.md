@@ -40,7 +40,7 @@ If the logbook can't be read when the page opens, the game starts afresh, and sa
 - The rest of the desk sets each piece's shape, the headings, the engine's piece, where piece 7 starts, and which cards (one at least) and conditions are offered.
 - A new blank landscape offers all eight cards. The twelve don't offer Unlay, and neither does a copy of one, or a landscape or link from before there was such a card. A maker can offer it or withdraw it like any other, and a link carries that choice.
 - A landscape is **sound** when every piece on the ground has a tile of grass or bridge to itself. An unsound one is saved, but can't be run, and the news names the first piece at fault. Of two pieces on one tile, that's the later one.
-- Any change, even to a name, sends the engine to the start and clears the trail. A card that's no longer offered, or whose condition isn't, leaves the loop. Undo brings it back too, unless the loop has been edited since. The loop's own undo steps are forgotten when the offer changes.
+- Any change, even to a name, sends the engine to the start and clears the trail. A card that's no longer offered, or whose condition isn't, leaves the loop. Undo brings it back too, unless the loop has been edited since. Both act on the latest loop, whichever tab wrote it and wherever this tab's engine is. The loop's own undo steps are forgotten when the offer changes.
 - The station's sign stays on the map, on the side where it hides least, and a bridge turns to lie along its piece or across its water.
 - A copy keeps the title and the station's name. It has no brief, hint or fog, since the workshop can't change those.
 
@@ -110,7 +110,7 @@ These are **proved** of the workshop:
 - A link that's refused, or already received, leaves the shelf as it was. A new one adds a landscape with the sender's par, an empty loop and no best loop.
 - A received landscape can't be changed, and no arrival or edit moves its par.
 - Making, receiving, changing, crossing or deleting a landscape, or saving its loop, leaves all the others on the shelf as they were. None is added once there are 30.
-- A change to a made landscape is accepted exactly when the tab had the latest landscape. An edit to a loop on the shelf is accepted exactly when the tab had the latest landscape and the latest loop. This doesn't protect the loop from a change to the landscape: withdrawing a card also takes it out of a loop that the tab hasn't seen, and Undo then fails to bring it back (see REVIEWS.md).
+- A change to a made landscape is accepted exactly when the tab had the latest landscape. An edit to a loop on the shelf is accepted exactly when the tab had the latest landscape and the latest loop. Withdrawing a card also takes it out of a loop that the tab hasn't seen. That Undo brings it back is only tested.
 
 These are **only tested**:
 

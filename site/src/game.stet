@@ -212,9 +212,11 @@ fn save_place() {
 
 pub fn set_building(is_on: Bool) { @is_building = is_on }
 
+// A change to the offer acts on the saved loop, which may be newer than the one on the screen.
 fn current_draft() -> Draft? {
   :kept(_, design) = @place else return none
-  Draft { design, cards: @loop_cards }
+  storeroom.read_again()
+  Draft { design, cards: newest_loop() }
 }
 
 // Changes that follow each other in one gesture, such as a stroke of paint, are undone together.
