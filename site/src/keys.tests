@@ -1,6 +1,8 @@
 import test_tabs { BrowserTab, css, wait }
-import ./design { blank }
-import ./helpers { loop_b, loop_p, open_made, open_with, saved_design, wind_to_the_end }
+import ./design { Design, Placing, blank }
+import ./helpers {
+  all_saved, loop_b, loop_p, open_made, open_with, saved_design, spot_at, wind_to_the_end,
+}
 
 with test_tabs
 
@@ -39,4 +41,36 @@ test "with the focus on one of Build's choices the keys play, and in a name they
     wait(1s)
     expect tab.value(field) == "Strawr" and tab.is_visible("Run") and tab.value("Journey") == "0"
   }
+}
+
+// Each key, and what the Run button and the slider then show. Shift with a letter plays nothing.
+const presses: List<(Text, Text, Text)> = [
+  ("r", "Pause", "0"), ("w", "Run", "0"), ("s", "Run", "0"), ("s", "Run", "1"), ("s", "Run", "2"),
+  ("a", "Run", "1"), ("shift+r", "Run", "1"), ("shift+s", "Run", "1"),
+  ("shift+a", "Run", "1"), ("shift+w", "Run", "1"), ("w", "Run", "0"),
+]
+
+test "on every control of a desk but the names, the keys play and change nothing" {
+  set_time_limit(120s)
+  loose = Design { ..blank, seventh: :loose(Placing { spot: spot_at(12, 3), heading: 0 }) }
+  tab = open_made(loose, "Lift, Swing left if straight, Lay")
+  tab.click(each("Loop", "Build"))
+  before = all_saved(tab)
+  var choices = 0
+  tab.focus(css(".desk :is([aria-label='Clear the loop'], .tool-seventh)"))
+  while tab.count(css(".desk :focus")) > 0 {
+    choices += tab.count(css("select:focus"))
+    if tab.count(css(".names :focus")) == 0 {
+      for (letter, label, step) in presses {
+        tab.press(letter)
+        expect tab.texts(css(".run")) == [label] and tab.value("Journey") == step
+      }
+
+      expect all_saved(tab) == before and tab.is_disabled("Undo")
+    }
+
+    tab.press("tab")
+  }
+
+  expect choices == tab.count(css("select")) and choices >= 3
 }
