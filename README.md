@@ -10,7 +10,7 @@ It's HTML and SVG, written in Stet. Stet's pages are experimental, and this one 
 
 ## How to play
 
-Pick cards to add them to the loop, drag them into order, and press **Run**. You can pause, step either way, or slide to any moment. The **?** button explains every card and key, and each landscape has a hint. A held **R** counts as one press, while the keys for stepping repeat.
+Pick cards to add them to the loop, drag them into order, and press **Run**. You can pause, step either way, or slide to any moment. The **?** button explains every card and key, and each landscape has a hint. A held **R** counts as one press, while the keys for stepping repeat. **R**, **S**, **A** and **W** also play while a condition or one of Build's choices has the focus, and never change it. The arrows do that, an open list is left to the browser, and letters type in the two name fields.
 
 - **Lift** takes the rearmost piece, **Swing** turns the crane end for end over one side, **Flip** mirrors a curve, **Swap** trades the hook's piece for the one aboard, **Lay** extends the line, and **Drive** moves one piece along it.
 - **Unlay** is only for made and received landscapes. It takes the piece at the head of the line onto the hook, in the shape that the driver saw it in, so a Lay puts it back exactly. A loose piece stays where it lies, but one that has joined the line is taken like any other. The hook must be empty, the crane must point ahead, and the engine mustn't be standing on that piece. If more than one of those is wrong, the news names the first.

@@ -24,7 +24,7 @@ view Page() {
   <div
     class="page dark"
     on.keydown={
-      if @listener.press(event, keys.commands) is some(shortcut) {
+      if @listener.press(keys.taken_from_choice(event), keys.commands) is some(shortcut) {
         keys.obey(shortcut, event.repeat)
       }
     }

@@ -1,4 +1,5 @@
 // The keyboard's shortcuts.
+import page
 import widgets/shortcuts { Command }
 import ./game
 
@@ -12,6 +13,20 @@ pub const commands: List<Command<Shortcut>> = [
   Command { id: :undo, label: "Undo", keys: "mod+z" },
   Command { id: :redo, label: "Redo", keys: "mod+shift+z" },
 ]
+
+// A select counts as a text field, where a letter picks the choice that starts with it. Until its
+// list is opened, our letters are kept from it, even with Shift, and act as they do elsewhere.
+pub fn taken_from_choice(event: KeyEvent) -> KeyEvent {
+  if not is_on_closed_choice() { return event }
+  is_ours = commands.any(command => command.keys == event.key.lower_ascii())
+  if is_ours and not (event.ctrl or event.meta or event.alt) { event.prevent_default() }
+  KeyEvent { ..event, in_text_field: false }
+}
+
+// Inside `:is`, a browser that doesn't know `:open` ignores it.
+fn is_on_closed_choice() -> Bool {
+  page.exists("select:focus") and not page.exists("select:is(:open)")
+}
 
 // Run is a switch, so a held key's repeats would flick it on and off.
 pub fn obey(shortcut: Shortcut, is_repeat: Bool) {

@@ -74,3 +74,11 @@ test "on every control of a desk but the names, the keys play and change nothing
 
   expect choices == tab.count(css("select")) and choices >= 3
 }
+
+test "an open list is left to the browser" {
+  tab = open_made(blank, loop_p)
+  tab.click("Build")
+  tab.press_in("Piece 7’s shape", "space")
+  for letter in ["r", "enter"] { tab.press(letter) }
+  expect saved_design(tab).shapes[6] == :right and tab.is_visible("Run")
+}
