@@ -195,3 +195,56 @@ test "an arrival on a landscape that has changed unheard doesn't set its par" {
   wind_to_the_end(tab)
   expect saved_shelf(tab) == newer and par_and_stars(tab) == ("par 7", 3)
 }
+
+// The frame's right edge then cuts (14, 7) and (14, 9) in half, and the house is beyond it.
+fn open_zoomed() -> BrowserTab {
+  tab = open_easel()
+  tab.resize(1366, 650)
+  use_tool_at(tab, "House", 16, 7)
+  tab.click("Choose")
+  for _ in 0..2 { tab.click("Zoom in") }
+  wait(1s)
+  tab
+}
+
+fn drag_through(tab: BrowserTab, points: [Point], by_finger: Bool) {
+  if by_finger {
+    tab.finger_down(sheet, points[0].x, points[0].y)
+    for at in points[1..] { tab.finger_move(sheet, at.x, at.y) }
+    tab.finger_up()
+  } else {
+    tab.point_at(sheet, points[0].x, points[0].y)
+    tab.pointer_down()
+    for at in points[1..] { tab.point_at(sheet, at.x, at.y) }
+    tab.pointer_up()
+  }
+}
+
+fn centers(tiles: [(Int, Int)]) -> List<Point> {
+  tiles.map(((column, row)) => center(spot_at(column, row).tile()))
+}
+
+test "a stroke that leaves a zoomed map paints only what's in the frame, and is one step" {
+  set_time_limit(120s)
+  tab = open_zoomed()
+  before = saved_design(tab)
+  tab.click("Water")
+  drag_through(tab, centers([(13, 7), (17, 7), (17, 9), (13, 9)]), each(false, true))
+  expect has_only(tab, :water, [(13, 7), (14, 7), (13, 9), (14, 9)])
+  expect has_only(tab, :house, [(16, 7)])
+  tab.click("Undo")
+  expect saved_design(tab) == before
+}
+
+test "letting go outside a zoomed map's frame moves neither the station nor a piece" {
+  set_time_limit(120s)
+  tab = open_zoomed()
+  before = saved_design(tab)
+  for label in ["Station", "Piece 1", "Piece 7"] {
+    tab.click(label)
+    for by_finger in [false, true] {
+      drag_through(tab, centers([(13, 7), (16, 7)]), by_finger)
+      expect saved_design(tab) == before
+    }
+  }
+}
