@@ -1,11 +1,14 @@
-import test_tabs { BrowserTab, css, open_blank_tab, open_tab, wait }
+import random
+import test_tabs { BoundingBox, BrowserTab, css, open_blank_tab, open_tab, wait }
 import ./design { blank }
 import ./helpers {
   arrive_with, listed, loop_of, loop_p, loop_q, make_blank, mine, open_made, par_and_stars,
   point_to, run_to_the_end, saved_design, saved_shelf, spot_at, store_shelf, use_tool_at,
   wind_to_the_end, with_trees,
 }
+import ./grid { Tile }
 import ./land { Ground }
+import ./plane { polar }
 
 with test_tabs
 
@@ -245,6 +248,64 @@ test "letting go outside a zoomed map's frame moves neither the station nor a pi
     for by_finger in [false, true] {
       drag_through(tab, centers([(13, 7), (16, 7)]), by_finger)
       expect saved_design(tab) == before
+    }
+  }
+}
+
+fn is_inside(box: BoundingBox, pixel: Point, margin: F64) -> Bool {
+  box.x - margin <= pixel.x <= box.x + box.width + margin
+    and box.y - margin <= pixel.y <= box.y + box.height + margin
+}
+
+// The point of the map that's drawn at this pixel of the window, whether or not it's hidden.
+fn on_map(picture: BoundingBox, pixel: Point) -> Point {
+  map_corner + Point {
+    x: (pixel.x - picture.x) / picture.width * map_size.x,
+    y: (pixel.y - picture.y) / picture.height * map_size.y,
+  }
+}
+
+// A tile that the stroke only grazes, by a tenth of its width, may go either way.
+test "at any zoom, a stroke paints the tiles that it passes over in the frame, and no others" {
+  set_time_limit(120s)
+  (width, height, by_finger) = each((1366, 650, false), (390, 700, true))
+  var dice = random.new(1)
+  tab = open_easel()
+  tab.resize(width, height)
+  for scale in [1, 2, 4] {
+    tab.click("Choose")
+    if scale > 1 { tab.click("Zoom in") }
+    tab.click("Water")
+    for _ in 0..5 {
+      // The view follows the chosen tile.
+      tab.press_in(sheet, ["left", "right", "up", "down"][dice.below(4)])
+      wait(1s)
+      (frame, picture) = (tab.bounding_box(css(".landscape")), tab.bounding_box(sheet))
+      pixels = [0.8, 1.3, 1.3, 1.3].map(spread => Point {
+        x: frame.x + frame.width * (0.5 + spread * (dice.float() - 0.5)),
+        y: frame.y + frame.height * (0.5 + spread * (dice.float() - 0.5)),
+      })
+
+      var surely = Set<Tile>(), perhaps = Set<Tile>()
+      for leg in 1..pixels.size {
+        for i in 0..=1000 {
+          pixel = pixels[leg - 1] + (pixels[leg] - pixels[leg - 1]) * (F64(i) / 1000.0)
+          at = on_map(picture, pixel)
+          near = Set.of(List.filled_by(6, side => tile_at(at + polar(6.0, 60.0 * F64(side)))))
+          if is_inside(frame, pixel, 1.0) {
+            for tile in near { perhaps.add(tile) }
+          }
+
+          if is_inside(frame, pixel, -1.0) and near.size == 1 { surely.add(tile_at(at)) }
+        }
+      }
+
+      drag_through(tab, pixels.map(pixel => on_map(picture, pixel)), by_finger)
+      painted = saved_design(tab).land()
+      expect painted.tiles_of(:water).filter(tile => not perhaps.has(tile)) == []
+      expect surely.keys().filter(tile => painted.at(tile) == :grass) == []
+      tab.click("Undo")
+      expect saved_design(tab) == blank and tab.is_disabled("Undo")
     }
   }
 }
