@@ -34,7 +34,7 @@ If the logbook can't be read when the page opens, the game starts afresh, and sa
 
 **Making.** A landscape of your own has two desks, **Build** and **Loop**, each with its own Undo and Redo.
 
-- Pick a tool and press the map. With **Choose**, a press only chooses a tile, and the map can be zoomed and panned. Grass, water, bridge, tree and house can be dragged, and a stroke is one step to undo. The station, piece 1 and a loose piece 7 go where the press ends. The station leaves grass behind, and can't be painted over.
+- Pick a tool and press the map. With **Choose**, a press only chooses a tile, and the map can be zoomed and panned. Grass, water, bridge, tree and house can be dragged, and a stroke is one step to undo. The station, piece 1 and a loose piece 7 go where the press ends. Only what's within the map's frame counts, however it's zoomed: a stroke paints a tile that's partly in view, and paints again if it leaves and comes back, and a press that ends outside moves nothing. The station leaves grass behind, and can't be painted over.
 - On the keyboard, the arrows choose a tile, Enter or Space uses the tool, and Shift with an arrow paints on the way. The chosen tile's column and row are counted from 1 at the top left.
 - The title and the station's name have 1 to 30 characters, counted as Unicode code points. While a field holds more or none, the last name that fitted stays.
 - The rest of the desk sets each piece's shape, the headings, the engine's piece, where piece 7 starts, and which cards (one at least) and conditions are offered.

@@ -3,7 +3,7 @@ import icons { Icon }
 import page
 import ./design { Design, Paint, Placing, Spot }
 import ./game
-import ./plane { Point, center, hexagon, map_corner, map_size, tile_at, tiles_between }
+import ./plane { Area, Point, center, hexagon, map_corner, map_size, tile_at, tiles_between }
 import ./scenery
 
 table Tool | label: Str | paint: Paint? | icon: icons.Drawing {
@@ -75,9 +75,24 @@ pub view Tools(design: Design) {
 // A pointer that's down, and where it was last.
 data Stroke { pointer: Int, gesture: Text, at: Point }
 
-fn point_of(event: PointerEvent) -> Point {
+fn point_of(event: PointerEvent) -> Point { point_at_pixel(event, event.client_x, event.client_y) }
+
+// The point of the map at a pixel of the window, as the sheet lay when it had this event.
+fn point_at_pixel(event: PointerEvent, x: F64, y: F64) -> Point {
+  (left, top) = (event.client_x - event.x, event.client_y - event.y)
   map_corner
-    + Point { x: map_size.x * event.x / event.width, y: map_size.y * event.y / event.height }
+    + Point { x: map_size.x * (x - left) / event.width, y: map_size.y * (y - top) / event.height }
+}
+
+// The id of the frame round the map. When that's zoomed in, the sheet goes on beyond it, unseen.
+pub const frame_id = "map-frame"
+
+fn area_in_view(event: PointerEvent) -> Area {
+  frame = page.rect(page.id_selector(frame_id)) else panic("the sheet has no frame")
+  Area {
+    top_left: point_at_pixel(event, frame.x, frame.y),
+    bottom_right: point_at_pixel(event, frame.x + frame.width, frame.y + frame.height),
+  }
 }
 
 table step_for(key: Str) -> (Int, Int)? {
@@ -111,7 +126,8 @@ pub view Easel(on.reach: Point) {
     held = copy @stroke else return
     if held.pointer != event.id { return }
     @stroke = Stroke { ..held, at: point_of(event) }
-    spots = tiles_between(held.at, point_of(event)).filter_map(tile => Spot.of(tile))
+    (from, to) = area_in_view(event).clip(held.at, point_of(event)) else return
+    spots = tiles_between(from, to).filter_map(tile => Spot.of(tile))
     @chosen = spots.last() else return
     if @tool.paint is not none { use_tool(spots, gesture: held.gesture) }
   }
@@ -120,7 +136,7 @@ pub view Easel(on.reach: Point) {
   fn release(event: PointerEvent) {
     if @stroke?.pointer != event.id { return }
     @stroke = none
-    if @tool.paint is not none { return }
+    if @tool.paint is not none or not area_in_view(event).has(point_of(event)) { return }
     use_tool([Spot.of(tile_at(point_of(event))) else return])
   }
 

@@ -281,9 +281,17 @@ test "at any zoom, a stroke paints the tiles that it passes over in the frame, a
       tab.press_in(sheet, ["left", "right", "up", "down"][dice.below(4)])
       wait(1s)
       (frame, picture) = (tab.bounding_box(css(".landscape")), tab.bounding_box(sheet))
+
+      // A stroke starts in the frame, and may go beyond it, as far as the window's edge.
       pixels = [0.8, 1.3, 1.3, 1.3].map(spread => Point {
-        x: frame.x + frame.width * (0.5 + spread * (dice.float() - 0.5)),
-        y: frame.y + frame.height * (0.5 + spread * (dice.float() - 0.5)),
+        x: (frame.x + frame.width * (0.5 + spread * (dice.float() - 0.5))).clamp(
+          1.0,
+          F64(width - 1),
+        ),
+        y: (frame.y + frame.height * (0.5 + spread * (dice.float() - 0.5))).clamp(
+          1.0,
+          F64(height - 1),
+        ),
       })
 
       var surely = Set<Tile>(), perhaps = Set<Tile>()

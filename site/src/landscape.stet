@@ -1,7 +1,7 @@
 // The map, with everything on it, from the ground up.
 import extra/zoomable { Zoom, Zoomable }
 import ./cards { is_dead_end }
-import ./easel { Easel }
+import ./easel { Easel, frame_id }
 import ./game
 import ./marks
 import ./plane { Point, map_corner, map_size, middle }
@@ -23,7 +23,7 @@ pub view Landscape() {
     @zoom = centered_on(game.scene.engine.at, @zoom.scale)
   }
 
-  <Zoomable class="landscape" label="The landscape" zoom={edit @zoom} most={4.0}>
+  <Zoomable id={frame_id} class="landscape" label="The landscape" zoom={edit @zoom} most={4.0}>
     <svg viewBox={scenery.view_box} role="img" aria-label="A map of {game.level.title}">
       <scenery.Terrain land={game.level.land} track={game.level.start.on_ground()}/>
       if game.level.is_foggy { <scenery.Fog/> }

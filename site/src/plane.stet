@@ -50,6 +50,28 @@ pub fn tiles_between(from: Point, to: Point) -> List<Tile> {
   Set.of(List.filled_by(hops + 1, i => tile_at(from + (to - from) * (F64(i) / F64(hops))))).keys()
 }
 
+pub data Area { top_left: Point, bottom_right: Point }
+
+pub fn Area.has(self, point: Point) -> Bool {
+  @top_left.x <= point.x <= @bottom_right.x and @top_left.y <= point.y <= @bottom_right.y
+}
+
+// The ends of the part of a straight way that's in the area, if any of it is.
+pub fn Area.clip(self, from: Point, to: Point) -> (Point, Point)? {
+  across = try share_within(from.x, to.x, @top_left.x, @bottom_right.x)
+  down = try share_within(from.y, to.y, @top_left.y, @bottom_right.y)
+  (enters, leaves) = (max(across.0, down.0), min(across.1, down.1))
+  if enters > leaves { return none }
+  (from + (to - from) * enters, from + (to - from) * leaves)
+}
+
+// The fractions of the way at which a number comes between these limits, and leaves them.
+fn share_within(from: F64, to: F64, low: F64, high: F64) -> (F64, F64)? {
+  if max(from, to) < low or min(from, to) > high { return none }
+  if from == to { return (0.0, 1.0) }
+  ((from.clamp(low, high) - from) / (to - from), (to.clamp(low, high) - from) / (to - from))
+}
+
 pub fn hexagon(tile: Tile) -> Text {
   radius = tile_width / 3.0.sqrt()
   corners = List.filled_by(6, i => center(tile) + polar(radius, 30.0 + 60.0 * F64(i)))

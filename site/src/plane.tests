@@ -33,3 +33,17 @@ test "a point is in the tile whose hexagon is drawn round it" (q: i8, r: i8, deg
   expect tile_at(center(tile) + polar(34.0, 30.0 + 60.0 * F64(degrees))) == tile
   expect tile_at(center(tile) + polar(30.1, 60.0 * F64(degrees))) == tile.neighbor(degrees % 6)
 }
+
+fn at(x: F64, y: F64) -> Point { Point { x, y } }
+
+test "a way is clipped to the part of it that's in an area" {
+  area = Area { top_left: at(0.0, 0.0), bottom_right: at(8.0, 4.0) }
+  (inside, edge, outside) = (at(2.0, 2.0), at(8.0, 2.0), at(18.0, 2.0))
+  expect area.clip(inside, inside) == (inside, inside) and area.clip(outside, outside) is none
+  expect area.clip(inside, outside) == (inside, edge)
+  expect area.clip(outside, inside) == (edge, inside)
+
+  // The first cuts across a corner, and the second passes it by.
+  expect area.clip(at(5.0, -1.0), at(9.0, 3.0)) == (at(6.0, 0.0), edge)
+  expect area.clip(at(6.0, -2.0), at(14.0, 2.0)) is none
+}
