@@ -13,7 +13,9 @@ data Bundle { landscapes: Map<Text, RawJson> = Map() }
 
 Bundle is Json { is_saved = true }
 
-// The last bundle that could be read, and each landscape's text as it was last found.
+// What was last found under that key, the last bundle that could be read, and each landscape's
+// text.
+var bundle_text = Storage.get(:local, "shelf")
 var bundle = read_bundle() else Bundle {}
 var texts = read_texts()
 
@@ -27,9 +29,7 @@ pub var losses = find_losses()
 
 live other_tabs = storage.watch("", on.outside_change: read_again())
 
-fn read_bundle() -> Bundle? {
-  json.try_decode<Bundle>(Storage.get(:local, "shelf") else return Bundle {})
-}
+fn read_bundle() -> Bundle? { json.try_decode<Bundle>(@bundle_text else return Bundle {}) }
 
 // What follows the prefix in each key that has it, in sorted order.
 fn ids_under(prefix: Str) -> List<Text> {
@@ -61,7 +61,12 @@ fn first_shelf() -> Shelf {
 }
 
 pub fn read_again() {
-  if read_bundle() is some(newer) { @bundle = newer }
+  found = Storage.get(:local, "shelf")
+  if found != @bundle_text {
+    @bundle_text = found
+    if read_bundle() is some(newer) { @bundle = newer }
+  }
+
   newest = read_texts()
   if newest == @texts { return }
   @kept.take_in(@texts, newest)
@@ -90,7 +95,11 @@ action warn_of_failure() {
 }
 
 fn save(id: Str) -> Bool {
-  if not may_replace<Kept>(@texts.get(id), "unread/{id}") { return false }
+  if @texts.get(id) is some(text) {
+    as_read = json.try_decode<Kept>(text).map(it => json.encode(it))
+    if not may_replace(text, as_read, "unread/{id}") { return false }
+  }
+
   landscape = copy @kept.landscapes.get(id)
   is_saved = if @bundle.landscapes.has(id) {
     save_in_bundle(id, landscape)
@@ -105,6 +114,10 @@ fn save(id: Str) -> Bool {
 }
 
 fn save_in_bundle(id: Str, landscape: Kept?) -> Bool {
+  if @bundle_text is some(text) and not may_replace(text, json.encode(@bundle), "shelf.unread") {
+    return false
+  }
+
   var changed = copy @bundle
   if landscape is some(it) {
     changed.landscapes[id] = json.encode_raw(it)
@@ -112,15 +125,16 @@ fn save_in_bundle(id: Str, landscape: Kept?) -> Bool {
     changed.landscapes.retain((other, _) => other != id)
   }
 
-  may_replace<Bundle>(Storage.get(:local, "shelf"), "shelf.unread")
-    and Storage.set(:local, "shelf", json.encode(changed))
+  written = json.encode(changed)
+  if not Storage.set(:local, "shelf", written) { return false }
+  @bundle_text = written
+  @bundle = changed
+  true
 }
 
-// A text with anything in it that this build can't read, even one field, is set aside first.
-fn may_replace<T: Json + Owned>(text: Text?, aside: Str) -> Bool {
-  saved = text else return true
-  _ = json.decode_saved<T>(saved) catch _ { return set_aside(aside, saved) is not none }
-  true
+// If anything in a text was lost in the reading, even one field, the text is set aside first.
+fn may_replace(text: Str, as_read: Text?, aside: Str) -> Bool {
+  as_read == text or set_aside(aside, text) is not none
 }
 
 // `aside` is the key of the text's copy, unless there was no room for one.
@@ -129,7 +143,7 @@ pub data Loss { is_whole_shelf: Bool, aside: Text? }
 // The text also stays where it is, for a build that can read it.
 fn find_losses() -> List<Loss> {
   var found = List<Loss>()
-  if read_bundle() is none and Storage.get(:local, "shelf") is some(text) {
+  if read_bundle() is none and @bundle_text is some(text) {
     found.push(Loss { is_whole_shelf: true, aside: set_aside("shelf.unread", text) })
   }
 
