@@ -2,7 +2,7 @@
 // the landscapes are laid out in the browser.
 import json
 import random
-import test_tabs { BrowserTab, css, open_tab }
+import test_tabs { BrowserTab, css, open_tab, wait }
 import ./design { Design, blank }
 import ./helpers {
   all_saved, copied_link, delete_listed, link_to, listed, loop_of, loop_p, make_blank, make_crossed,
@@ -223,6 +223,8 @@ test "with no room in the browser, the workshop goes on, says so, and saves once
   tab.set_storage_full(false)
   open_listed(tab, "One")
   tab.click("Add Lay")
+  wait(1s)
+  expect not tab.is_visible(warning)
   tab.reload()
   expect listed(tab) == ["One, par 5", "New landscape, no par"] and is_in_browser(tab, two)
 }

@@ -83,7 +83,7 @@ pub fn change<R: Owned, E>(make_change: pure fn(edit Shelf) -> R fails E) -> R f
   }
 
   @unsaved = Set.of(@unsaved.keys().filter(id => not save(id)))
-  if not @unsaved.is_empty() { warn_of_failure() }
+  if @unsaved.is_empty() { warn_of_failure.stop() } else { warn_of_failure() }
   answer
 }
 
