@@ -30,7 +30,7 @@ If the logbook can't be read when the page opens, the game starts afresh, and sa
 
 ## The workshop
 
-**Workshop**, at the top of the page, lists the landscapes that you've made or received, apart from the twelve. It starts a new one, blank or as a copy of any other, without its loops, par or stars. Up to 30 are kept in the browser, with their loops. Another is refused with a notice, and deleting one asks first.
+**Workshop**, at the top of the page, lists the landscapes that you've made or received, apart from the twelve. It starts a new one, blank or as a copy of any other, without its loops, par or stars. They're kept in the browser, with their loops. Once there are 30, another is refused with a notice, and deleting one asks first.
 
 **Making.** A landscape of your own has two desks, **Build** and **Loop**, each with its own Undo and Redo.
 
@@ -109,7 +109,9 @@ These are **proved** of the workshop:
 - A link that can be read is accepted exactly when it holds such a landscape and loop, and the shelf either has room or has already received it.
 - A link that's refused, or already received, leaves the shelf as it was. A new one adds a landscape with the sender's par, an empty loop and no best loop.
 - A received landscape can't be changed, and no arrival or edit moves its par.
-- Making, receiving, changing, crossing or deleting a landscape, or saving its loop, leaves all the others on the shelf as they were. None is added once there are 30.
+- Making, receiving, changing, crossing or deleting a landscape, or saving its loop, leaves all the others on the shelf as they were. A tab adds none once it knows of 30.
+- What a tab makes of a landscape's saved text depends on that text alone, so one that can't be read neither hides nor changes another. Finding each landscape's text in the browser is only tested.
+- A text is only set aside under a key that was just found to be free. That every text which needs it is set aside is only tested.
 - A change to a made landscape is accepted exactly when the tab had the latest landscape. An edit to a loop on the shelf is accepted exactly when the tab had the latest landscape and the latest loop. Withdrawing a card also takes it out of a loop that the tab hasn't seen. That Undo brings it back is only tested.
 
 These are **only tested**:
@@ -121,10 +123,11 @@ These are **only tested**:
 - That the page hands the rules the loop and the landscape that are on the screen, and records an arrival only when there is one. Also pausing, winding, undo, removing a card, picking a condition, where a dragged card lands, reading the edited loop back, the logbook's trip through JSON, offering and bringing back the best loop, and which attempt's trail stays on the map.
 - Noticing that another tab has changed the loop. It's proved that an edit to the loop is accepted exactly when no such change is noticed.
 - That every landscape can be crossed at par. Par is the length of the loop that the hint leads to, and isn't always the shortest. `app.tests` has loops that beat it: 5 cards for The Orchard, 6 for The Causeway, The Trestle and Twin Woods, and 7 for The Long Way Home.
-- In the workshop: turning a design into a map and its track, copying one of the twelve, finding the tile under the pointer, Undo and Redo, and following another tab. Also that the page hands the shelf what's on the screen, and leaves the twelve's progress alone.
+- In the workshop: turning a design into a map and its track, copying one of the twelve, finding the tiles under the pointer and within the frame, Undo and Redo, and following another tab. Also that the page hands the shelf what's on the screen, and leaves the twelve's progress alone.
+- Writing landscapes to the browser, tabs that save at the same moment, and the notice of what can't be read. The tests merge the saves of separate browsers, and links were opened together in real tabs only by hand.
 - That the twelve and their copies don't offer Unlay, and that a landscape or link from before that card opens as it did. `legacy.tests` has a shelf and a link that the earlier build wrote.
 - That a link is under 2,000 characters, given a site's address of under 500, and that one which is damaged, or breaks a limit such as a name's length, can't be read. Showing a link that the browser won't copy was only tried by hand.
-- What's in view without scrolling, at 1366 by 650 and at 390 by 700, with this Chromium's fonts, and that the tray's eight labels are whole. Also held keys, and the notice of an unreadable logbook.
+- What's in view without scrolling, at 1366 by 650 and at 390 by 700, with this Chromium's fonts, and that the tray's eight labels are whole. Also held keys, the keys while a choice has the focus, and the notice of an unreadable logbook.
 - Everything that's drawn, said and kept in the browser, including the trail's dots, its tag and the outline round an obstacle. The sounds are only tested not to break a run, and nobody has listened to them.
 
 ## The code

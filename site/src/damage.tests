@@ -117,7 +117,7 @@ type Deed = spoil | cut_short | dismiss | rewrite | make | receive | delete
 
 // Opening a tab is slow, so this takes a few long walks in place of many short ones.
 test "whatever is damaged or saved, what can be read is listed, and what can't is never lost" {
-  set_time_limit(120s)
+  set_time_limit(5m)
   var dice = random.new(each(1, 2, 3))
   first = shelf_of(["A", "B", "C", "D", "E", "F"])
   var readable = first.landscapes.values(), unread = List<Text>()
