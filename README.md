@@ -60,6 +60,14 @@ A link to a landscape that's already received opens that one. If it differs at a
 
 Text that can't be read stays where it is, for a build that can read it. It's also copied when the page opens, and before any save that would replace it, to `unread/ID` or `shelf.unread`. A copy never replaces another: the next gets `.2` after its name, and so on. A build from before Unlay can't read a `shelf` that has the card anywhere on it, and takes a link that offers it for damaged. What such a build has moved to `shelf.unread` is kept, but isn't listed.
 
+## Known limits
+
+- A card that you've picked up can turn into another if a second tab removes an earlier card.
+- A station's name in wide letters can put its sign over a house.
+- With a tool in hand, a pinch or a swipe on the map paints. On a phone held sideways, the map can hide the tools and Undo.
+- What an earlier build moved to `shelf.unread` isn't listed again.
+- If two tabs save the same thing within a few milliseconds, the later save wins.
+
 ## The rules
 
 Two gaps apply throughout. No proof says that the page never panics, or what happens when it does. And the proofs end where the browser's storage begins: a change that they accept can still be lost if the storage is full, if two tabs save the same thing at once, or if the browser is killed.
