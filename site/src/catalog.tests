@@ -1,7 +1,7 @@
 import test_tabs { css, open_tab, wait }
 import ./helpers {
-  arrive_with, listed, loop_p, loop_q, make_blank, open_made, open_shelf, open_with, par_and_stars,
-  saved_shelf, spot_at, store_shelf, wind_to_the_end, with_trees,
+  arrive_with, listed, make_blank, open_made, open_shelf, open_with, par_and_stars, plain_loop,
+  saved_shelf, spot_at, store_shelf, tree_dodging_loop, wind_to_the_end, with_trees,
 }
 import ./shelf { Shelf }
 
@@ -9,15 +9,15 @@ with test_tabs
 
 test "a blank landscape gets its par from its maker's best loop, and keeps it" {
   set_time_limit(120s)
-  tab = open_with("meadow", loop_p)
+  tab = open_with("meadow", plain_loop)
   wind_to_the_end(tab)
   make_blank(tab)
   expect par_and_stars(tab) == ("no par", 0) and tab.count(css(".ticket")) == 0
   expect tab.is_disabled("Copy link")
-  arrive_with(tab, loop_q)
+  arrive_with(tab, tree_dodging_loop)
   expect par_and_stars(tab) == ("par 7", 3) and tab.is_enabled("Copy link")
   expect tab.is_visible("15 tiles on seven rails, with 7 cards. That’s par.")
-  arrive_with(tab, loop_p)
+  arrive_with(tab, plain_loop)
   tab.reload()
   expect tab.texts(css("h2")) == ["New landscape"] and par_and_stars(tab) == ("par 5", 3)
   expect tab.count(css(".ticket")) == 5 and tab.count(css(".levels .earned")) == 3
@@ -27,7 +27,7 @@ test "a blank landscape gets its par from its maker's best loop, and keeps it" {
 }
 
 test "the twelve can still be reached by keyboard from a made landscape" {
-  tab = open_made(blank, loop_p)
+  tab = open_made(blank, plain_loop)
   expect tab.count(css("[role=tab][aria-selected=true]")) == 0
   tab.press("tab")
   tab.press("enter")
@@ -35,7 +35,7 @@ test "the twelve can still be reached by keyboard from a made landscape" {
 }
 
 test "a copy of a made landscape has its design, but no loop, par or stars" {
-  tab = open_made(with_trees(), loop_q)
+  tab = open_made(with_trees(), tree_dodging_loop)
   wind_to_the_end(tab)
   tab.click("Workshop")
   tab.click("Copy “New landscape”")
@@ -51,7 +51,7 @@ test "a copy of a made landscape has its design, but no loop, par or stars" {
 test "an unsound landscape can't be run by any button or key" {
   var flooded = copy blank
   flooded.paint(spot_at(2, 8), :water)
-  tab = open_made(flooded, loop_p)
+  tab = open_made(flooded, plain_loop)
   expect ["Run", "Step", "Journey"].all(control => tab.is_disabled(control))
   for key in ["r", "s", "a"] { tab.press(key) }
   wait(1s)
@@ -63,7 +63,7 @@ test "an unsound landscape can't be run by any button or key" {
 }
 
 test "deleting asks first, and a tab that has the landscape open lets it go" {
-  tab = open_made(blank, loop_p)
+  tab = open_made(blank, plain_loop)
   other = open_tab("/")
   other.type("Journey", "9")
   tab.click("Workshop")
@@ -89,7 +89,7 @@ test "with thirty kept, another is refused with a notice" {
 }
 
 test "tabs that each make a landscape keep them all, even if they haven't heard of the others" {
-  tab = open_made(blank, loop_p)
+  tab = open_made(blank, plain_loop)
   var newer = saved_shelf(tab)
   newer.add("theirs", with_trees())
   store_shelf(tab, newer, is_heard: each(true, false))
@@ -99,7 +99,7 @@ test "tabs that each make a landscape keep them all, even if they haven't heard 
 
 test "a shelf that can't be read is set aside with a notice, and costs the twelve nothing" {
   notice = "Your workshop’s landscapes couldn’t be read."
-  tab = open_with("meadow", loop_p)
+  tab = open_with("meadow", plain_loop)
   wind_to_the_end(tab)
   tab.store(:local, "shelf", "not a shelf")
   tab.reload()

@@ -5,8 +5,8 @@ import random
 import test_tabs { BrowserTab, css, open_tab, wait }
 import ./design { Design, blank }
 import ./helpers {
-  all_saved, copied_link, delete_listed, link_to, listed, loop_of, loop_p, make_blank, make_crossed,
-  open_listed, open_shelf, par_and_stars, use_tool_at, write_loop,
+  all_saved, copied_link, delete_listed, link_to, listed, loop_of, make_blank, make_crossed,
+  open_listed, open_shelf, par_and_stars, plain_loop, use_tool_at, write_loop,
 }
 import ./level { par_label }
 import ./shelf { Kept, Shelf }
@@ -16,7 +16,7 @@ with test_tabs
 const notice = css(".alert p")
 
 fn crossed(title: Str) -> Kept {
-  Kept { design: Design { ..blank, title }, cards: loop_of(loop_p), best: loop_of(loop_p) }
+  Kept { design: Design { ..blank, title }, cards: loop_of(plain_loop), best: loop_of(plain_loop) }
 }
 
 // These ids sort before any that the page gives out, as those of earlier landscapes do.
@@ -158,8 +158,8 @@ test "whatever is damaged or saved, what can be read is listed, and what can't i
         readable.push(Kept { design: fresh })
       }
       :receive => {
-        tab.visit(link_to(fresh, loop_p))
-        readable.push(Kept { design: fresh, senders_loop: loop_of(loop_p) })
+        tab.visit(link_to(fresh, plain_loop))
+        readable.push(Kept { design: fresh, senders_loop: loop_of(plain_loop) })
       }
       :delete => delete_listed(tab, readable.remove(at).design.title)
     }

@@ -1,5 +1,5 @@
 import ./atlas { levels }
-import ./helpers { loop_p, loop_of, loop_q, spot_at, with_trees }
+import ./helpers { loop_of, plain_loop, spot_at, tree_dodging_loop, with_trees }
 import ./journey { travel }
 import ./motion
 import ./shoreline
@@ -9,16 +9,16 @@ import ./trail { Trail, explain }
 
 fn fault(design: Design) -> Text? { first_fault(design.start(), design.land())?.text() }
 
-// How P ends, and on which lap and card.
+// How the plain loop ends, and on which lap and card.
 fn outcome(design: Design) -> (Text, Int, Int) {
-  trip = travel(design.start(), loop_of(loop_p), design.land())
+  trip = travel(design.start(), loop_of(plain_loop), design.land())
   last = trip.steps.last_where(step => step.card is not none) else panic("no card was played")
   (explain(trip.ending), last.lap, (last.card else -1) + 1)
 }
 
 const arrival = ("The engine is in the station.", 12, 3)
 
-test "a blank landscape is all grass, and P crosses it in twelve laps" {
+test "a blank landscape is all grass, and the plain loop crosses it in twelve laps" {
   expect blank.land().tiles_of(:grass).size == 21 * 15 - 1
   expect blank.land().tiles_of(:station) == [spot_at(20, 8).tile()]
   expect blank.start().line.map(laid => laid.tile())
@@ -112,7 +112,7 @@ test "any track on any ground can be run and drawn, or else has a piece at fault
   var design = Design { ..blank, rear, seventh, engine_at, station, shapes }
   for (spot, paint) in strokes { design.paint(spot, paint) }
   level = design.level("mine", none)
-  cards = extra[..min(extra.size, 2)] + loop_of(loop_q)
+  cards = extra[..min(extra.size, 2)] + loop_of(tree_dodging_loop)
   trip = level.journey(cards)
   expect trip.steps.is_empty() == (fault(design) is not none)
   expect level.land.tiles_of(:station) == [station.tile()] and level.land.tiles.size == 21 * 15

@@ -2,8 +2,8 @@ import random
 import test_tabs { BoundingBox, BrowserTab, css, open_blank_tab, open_tab, wait }
 import ./design { blank }
 import ./helpers {
-  arrive_with, listed, loop_of, loop_p, loop_q, make_blank, mine, open_made, par_and_stars,
-  point_to, run_to_the_end, saved_design, saved_shelf, spot_at, store_shelf, use_tool_at,
+  arrive_with, listed, loop_of, make_blank, mine, open_made, par_and_stars, plain_loop, point_to,
+  run_to_the_end, saved_design, saved_shelf, spot_at, store_shelf, tree_dodging_loop, use_tool_at,
   wind_to_the_end, with_trees,
 }
 import ./grid { Tile }
@@ -15,7 +15,7 @@ with test_tabs
 const sheet = css(".easel")
 
 fn open_easel() -> BrowserTab {
-  tab = open_made(blank, loop_p)
+  tab = open_made(blank, plain_loop)
   tab.click("Build")
   tab
 }
@@ -53,11 +53,11 @@ test "par goes when trees stop the best loop, and comes back when they're undone
   expect standing(tab) == ("par 5", 3) and has_only(tab, :water, [(3, 2)])
   for _ in 0..2 { tab.click("Redo") }
   tab.click("Loop")
-  arrive_with(tab, loop_q)
+  arrive_with(tab, tree_dodging_loop)
   plant_trees(tab, label: "Grass")
   expect standing(tab) == ("par 7", 3) and tab.count(css(".tree")) == 0
   tab.click("Loop")
-  arrive_with(tab, loop_p)
+  arrive_with(tab, plain_loop)
   expect par_and_stars(tab) == ("par 5", 3)
 }
 
@@ -76,7 +76,7 @@ test "a quick drag paints every tile on its way but the station, and is one step
 }
 
 test "the station and the pieces go where a press ends, and disturb nothing on the way" {
-  tab = open_made(with_trees(), loop_p)
+  tab = open_made(with_trees(), plain_loop)
   tab.click("Build")
   tab.click("Station")
   point_to(tab, 10, 7)
@@ -170,30 +170,30 @@ test "on a phone a finger paints, into the corner and when zoomed in, and nothin
 
 test "a tab that's paused on a landscape doesn't undo another tab's trees or best loop" {
   set_time_limit(120s)
-  first = open_made(blank, loop_p)
+  first = open_made(blank, plain_loop)
   first.type("Journey", "12")
   second = open_tab("/")
   plant_trees(second)
   expect first.value("Journey") == "0" and first.count(css(".tree")) == 2
   second.click("Loop")
-  arrive_with(second, loop_q)
+  arrive_with(second, tree_dodging_loop)
   run_to_the_end(first)
   for tab in [first, second] {
     tab.reload()
     expect tab.count(css(".tree")) == 2 and par_and_stars(tab) == ("par 7", 3)
   }
 
-  expect saved_shelf(first).landscapes.get(mine)?.best_loop() == loop_of(loop_q)
+  expect saved_shelf(first).landscapes.get(mine)?.best_loop() == loop_of(tree_dodging_loop)
   for tab in [first, second] { make_blank(tab) }
   first.reload()
   expect listed(first).size == 3
 }
 
 test "an arrival on a landscape that has changed unheard doesn't set its par" {
-  tab = open_made(blank, loop_p)
+  tab = open_made(blank, plain_loop)
   var newer = saved_shelf(tab)
   expect newer.redesign(mine, with_trees(), blank)
-  newer.note_crossing(mine, loop_of(loop_q))
+  newer.note_crossing(mine, loop_of(tree_dodging_loop))
   store_shelf(tab, newer, is_heard: false)
   wind_to_the_end(tab)
   expect saved_shelf(tab) == newer and par_and_stars(tab) == ("par 7", 3)

@@ -1,5 +1,8 @@
 import test_tabs { BrowserTab, css, open_tab, wait }
-import ./helpers { loop_a, loop_b, loop_c, open_with, run_to_the_end, wind_to_the_end, write_loop }
+import ./helpers {
+  lake_loop, mirrored_lake_loop, open_with, padded_lake_loop, run_to_the_end, wind_to_the_end,
+  write_loop,
+}
 
 with test_tabs
 
@@ -102,7 +105,7 @@ test "a loop is kept once it has arrived, and bringing it back is one edit" {
   set_time_limit(120s)
   shorter = "Lift, Swing left, Lay, Swing left, Drive"
   tab = open_horseshoe()
-  write_loop(tab, loop_b)
+  write_loop(tab, lake_loop)
   wind_to_the_last_step(tab)
   tab.click("Remove card 2")
   expect tab.count(offer) == 0
@@ -116,12 +119,12 @@ test "a loop is kept once it has arrived, and bringing it back is one edit" {
   tab.reload()
   tab.type("Journey", "3")
   tab.click(six_cards)
-  expect shown_loop(tab) == loop_b and tab.value("Journey") == "0" and tab.count(offer) == 0
+  expect shown_loop(tab) == lake_loop and tab.value("Journey") == "0" and tab.count(offer) == 0
   tab.click("Undo")
   expect shown_loop(tab) == shorter and tab.is_disabled("Undo") and tab.is_visible(six_cards)
   tab.click("Redo")
   tab.reload()
-  expect shown_loop(tab) == loop_b
+  expect shown_loop(tab) == lake_loop
 }
 
 fn wind_to_the_last_step(tab: BrowserTab) {
@@ -132,7 +135,12 @@ fn wind_to_the_last_step(tab: BrowserTab) {
 test "only a shorter crossing replaces the best loop" {
   set_time_limit(120s)
   tab = open_horseshoe()
-  for (cards, is_best) in [(loop_a, true), (loop_b, true), (loop_c, false), (loop_a, false)] {
+  for (cards, is_best) in [
+    (padded_lake_loop, true),
+    (lake_loop, true),
+    (mirrored_lake_loop, false),
+    (padded_lake_loop, false),
+  ] {
     write_loop(tab, cards)
     wind_to_the_end(tab)
     expect tab.is_visible("Next landscape") and (tab.count(offer) == 0) == is_best
@@ -143,12 +151,12 @@ test "only a shorter crossing replaces the best loop" {
   expect tab.texts(css("h2")) == ["Open Meadow"] and tab.count(offer) == 0
   tab.click(css(".halt", text: "5"))
   tab.click(six_cards)
-  expect shown_loop(tab) == loop_b
+  expect shown_loop(tab) == lake_loop
   expect tab.attribute(open_levels_stars, "aria-label") == "3 of 3 stars"
 }
 
 test "the best loop is offered when only a condition differs" {
-  tab = open_with("horseshoe", loop_b)
+  tab = open_with("horseshoe", lake_loop)
   wind_to_the_end(tab)
   tab.type("When to play card 2", "always")
   tab.click(six_cards)
@@ -167,7 +175,7 @@ test "an older logbook keeps its record, and takes the next arrival as its best 
       """,
   )
   tab.reload()
-  expect shown_loop(tab) == loop_a and tab.count(offer) == 0
+  expect shown_loop(tab) == padded_lake_loop and tab.count(offer) == 0
   expect tab.attribute(open_levels_stars, "aria-label") == "3 of 3 stars"
   wind_to_the_end(tab)
   tab.click("Clear the loop")
@@ -178,34 +186,34 @@ test "an older logbook keeps its record, and takes the next arrival as its best 
 test "a longer loop that arrives later in another tab doesn't replace the best" {
   set_time_limit(120s)
   first = open_horseshoe()
-  write_loop(first, loop_a)
+  write_loop(first, padded_lake_loop)
   first.type("Journey", "20")
   second = open_tab("/")
   second.click("Remove card 7")
   wind_to_the_end(second)
   run_to_the_end(first)
-  expect shown_loop(first) == loop_a and first.is_visible("Next landscape")
+  expect shown_loop(first) == padded_lake_loop and first.is_visible("Next landscape")
 
   tab = each(first, second)
   tab.reload()
   tab.click("Clear the loop")
   tab.click(six_cards)
-  expect shown_loop(tab) == loop_b
+  expect shown_loop(tab) == lake_loop
 }
 
 test "an arrival is judged against a best loop that this tab hasn't heard of" {
-  other = open_with("horseshoe", loop_b)
+  other = open_with("horseshoe", lake_loop)
   wind_to_the_end(other)
   newer = other.stored(:local, "logbook")
   other.close()
-  tab = open_with("horseshoe", loop_a)
+  tab = open_with("horseshoe", padded_lake_loop)
   tab.store(:local, "logbook", newer, is_heard: false)
   wind_to_the_end(tab)
-  expect shown_loop(tab) == loop_a and tab.texts(offer) == [six_cards]
+  expect shown_loop(tab) == padded_lake_loop and tab.texts(offer) == [six_cards]
 }
 
 test "bringing back the best loop doesn't erase another tab's change" {
-  first = open_with("horseshoe", loop_b)
+  first = open_with("horseshoe", lake_loop)
   wind_to_the_end(first)
   first.click("Remove card 2")
   first.type("Journey", "2")

@@ -35,18 +35,23 @@ pub table solution(level_id: Str) -> Str {
   else        => ""
 }
 
-// Each of these crosses Horseshoe Lake. The first has seven cards, and the others have six.
-pub const loop_a = "Lift, Flip if left curve, Swing left, Lay, Swing left, Drive, Flip if straight"
-pub const loop_b = "Lift, Flip if left curve, Swing left, Lay, Swing left, Drive"
-pub const loop_c = "Lift, Flip if left curve, Swing right, Lay, Swing right, Drive"
+// Each of these crosses Horseshoe Lake. The padded one has seven cards, and the others have six.
+pub const padded_lake_loop =
+  "Lift, Flip if left curve, Swing left, Lay, Swing left, Drive, Flip if straight"
 
-// Both of these cross a blank landscape, but only Q gets past the two trees.
-pub const loop_p = solution("meadow")
-pub const loop_q = solution("orchard")
+pub const lake_loop = "Lift, Flip if left curve, Swing left, Lay, Swing left, Drive"
+pub const mirrored_lake_loop = "Lift, Flip if left curve, Swing right, Lay, Swing right, Drive"
 
-// U takes back piece 7, and S puts it aboard if it's a left curve.
-pub const loop_u = "Swing left, Unlay"
-pub const loop_s = "{loop_u}, Swap if left curve, Lay if straight, Swing left, {loop_p}"
+// Both of these cross a blank landscape, but only the second gets past those of `with_trees`.
+pub const plain_loop = solution("meadow")
+pub const tree_dodging_loop = solution("orchard")
+
+// The first takes back piece 7. The second goes on to put it aboard if it's a left curve, as it is
+// in `with_bent_head`, and then crosses.
+pub const unlaying_loop = "Swing left, Unlay"
+
+pub const head_mending_loop =
+  "{unlaying_loop}, Swap if left curve, Lay if straight, Swing left, {plain_loop}"
 
 // Columns and rows count from 1 here, as they do on the page.
 pub fn spot_at(column: Int, row: Int) -> Spot { Spot { column: column - 1, row: row - 1 } }
@@ -171,7 +176,7 @@ pub fn make_crossed(tab: BrowserTab, title: Str) {
   tab.click("Build")
   tab.type("Title", title)
   tab.click("Loop")
-  arrive_with(tab, loop_p)
+  arrive_with(tab, plain_loop)
 }
 
 // The tally above the loop ends with par.

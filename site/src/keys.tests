@@ -1,14 +1,14 @@
 import test_tabs { BrowserTab, css, wait }
 import ./design { Design, Placing, blank }
 import ./helpers {
-  all_saved, loop_b, loop_p, open_made, open_with, saved_design, spot_at, wind_to_the_end,
+  all_saved, lake_loop, open_made, open_with, plain_loop, saved_design, spot_at, wind_to_the_end,
 }
 
 with test_tabs
 
 test "with the focus on a condition, the keys play, and only an arrow changes it" {
   picker = "When to play card 2"
-  tab = open_with("horseshoe", loop_b)
+  tab = open_with("horseshoe", lake_loop)
   tab.set_frame_rate(10)
   tab.type("Journey", "3")
   tab.focus(picker)
@@ -25,7 +25,7 @@ test "with the focus on a condition, the keys play, and only an arrow changes it
 }
 
 test "with the focus on one of Build's choices the keys play, and in a name they type" {
-  tab = open_made(blank, loop_p)
+  tab = open_made(blank, plain_loop)
   wind_to_the_end(tab)
   tab.click("Build")
   tab.press_in("Piece 7’s shape", "r")
@@ -76,7 +76,7 @@ test "on every control of a desk but the names, the keys play and change nothing
 }
 
 test "an open list is left to the browser" {
-  tab = open_made(blank, loop_p)
+  tab = open_made(blank, plain_loop)
   tab.click("Build")
   tab.press_in("Piece 7’s shape", "space")
   for letter in ["r", "enter"] { tab.press(letter) }

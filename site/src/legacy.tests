@@ -5,12 +5,13 @@ import test_tabs { BrowserTab, css, open_tab }
 import ./design { blank }
 import ./shelf { Shelf }
 import ./helpers {
-  copied_link, link_to, listed, loop_p, par_and_stars, saved_shelf, wind_to_the_end,
+  copied_link, link_to, listed, par_and_stars, plain_loop, saved_shelf, wind_to_the_end,
 }
 
 with test_tabs
 
-// A maker crossed a blank landscape with P, and a friend opened its link and crossed it too.
+// A maker crossed a blank landscape with the plain loop, and a friend opened its link and crossed
+// it too.
 const old_link = "/#gv4-teGK4gYtDmwtXGvEgoCQl5-lwEnJ0fN5OwE"
   + "A".repeat(419)
   + "DAiylNTmV3IGxhbmRzY2FwZYJdiHjVAILfJ3VZAQeC3yd1WRMHZ8C4oMC4oMC4oMC4oMC4oMC4oMC4oEhOZXcgSG"
@@ -113,7 +114,7 @@ test "an old logbook and shelf open as they were, and an old landscape that's de
   tab.reload()
   expect tab.count(css(".levels .earned")) == 2
   expect par_and_stars(tab) == ("par 5", 3) and tab.count(css(".ticket")) == 5
-  tab.visit(link_to(blank, loop_p))
+  tab.visit(link_to(blank, plain_loop))
   expect par_and_stars(tab) == ("par 5", 0)
     and tab.texts(css(".ticket b")) == ["Swing left", "Unlay"]
   expect listed(tab).size == 2 and tab.stored(:local, "shelf") == shelf

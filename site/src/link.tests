@@ -1,10 +1,10 @@
 import ./atlas { levels }
 import ./cards { Action, Sign }
 import ./design { Berth, Placing, blank }
-import ./helpers { loop_of, loop_p, solution, spot_at }
+import ./helpers { loop_of, plain_loop, solution, spot_at }
 import ./track { Shape }
 
-const plain = Parcel { design: blank, cards: loop_of(loop_p) }
+const plain = Parcel { design: blank, cards: loop_of(plain_loop) }
 
 test "a copy of each of the twelve comes back from its link" {
   level = levels[each(0..levels.size)]

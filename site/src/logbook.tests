@@ -1,5 +1,5 @@
 import ./atlas { levels }
-import ./helpers { loop_a, loop_b, loop_c, loop_of, solution }
+import ./helpers { lake_loop, loop_of, mirrored_lake_loop, padded_lake_loop, solution }
 
 const horseshoe = levels[4]
 
@@ -42,7 +42,7 @@ test "each level's best loop comes back as it crossed, and is that level's alone
 }
 
 test "the best loop is the first of the shortest to arrive, whatever the old record was" {
-  loops = [loop_a, loop_b, loop_c].map(loop_of)
+  loops = [padded_lake_loop, lake_loop, mirrored_lake_loop].map(loop_of)
   arrivals = [loops[each(0..3)], loops[each(0..3)], loops[each(0..3)]]
   old_record = each(5, 6, 7, 8)
   var book = json.decode<Logbook>("\{\"best\": \{\"horseshoe\": {old_record}}}")
@@ -58,6 +58,6 @@ test "a saved best loop that doesn't cross counts as none, and gives way to one 
     each("[]", `["Lift"]`, `["Lift", "Somersault", "Swing left", "Lay", "Swing left", "Drive"]`)
   var book = json.decode<Logbook>("\{\"best_loops\": \{\"horseshoe\": {labels}}}")
   expect book.best_loop(horseshoe) is none
-  book.note_crossing(horseshoe, loop_of(loop_a))
-  expect book.best_loop(horseshoe) == loop_of(loop_a)
+  book.note_crossing(horseshoe, loop_of(padded_lake_loop))
+  expect book.best_loop(horseshoe) == loop_of(padded_lake_loop)
 }

@@ -1,5 +1,5 @@
 import ./atlas { levels }
-import ./helpers { loop_of, loop_s, solution, with_bent_head }
+import ./helpers { head_mending_loop, loop_of, solution, with_bent_head }
 import ./journey { travel }
 
 fn landmarks(scene: Scene) -> List<Point> {
@@ -18,7 +18,7 @@ fn look_alike(one: Scene, other: Scene) -> Bool {
 
 test "all seven pieces are drawn at every moment, and nothing jumps" {
   puzzles = levels.map(it => (it, loop_of(solution(it.id))))
-    + [(with_bent_head().level("mine", none), loop_of(loop_s))]
+    + [(with_bent_head().level("mine", none), loop_of(head_mending_loop))]
   (level, cards) = puzzles[each(0..puzzles.size)]
   crossing = travel(level.start, cards, level.land)
   for i, step in crossing.steps {

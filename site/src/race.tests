@@ -3,7 +3,9 @@
 import json
 import test_tabs { BrowserTab, css, open_tab }
 import ./design { Design, blank }
-import ./helpers { all_saved, delete_listed, link_to, listed, loop_p, open_listed, par_and_stars }
+import ./helpers {
+  all_saved, delete_listed, link_to, listed, open_listed, par_and_stars, plain_loop,
+}
 import ./shelf { Shelf }
 
 with test_tabs
@@ -37,7 +39,9 @@ fn at_once(tabs: [BrowserTab], steps: fn()) {
   for tab in tabs { store_all(tab, merged) }
 }
 
-fn receive(tab: BrowserTab, title: Str) { tab.visit(link_to(Design { ..blank, title }, loop_p)) }
+fn receive(tab: BrowserTab, title: Str) {
+  tab.visit(link_to(Design { ..blank, title }, plain_loop))
+}
 
 fn make(tab: BrowserTab, title: Str) {
   tab.click("Workshop")

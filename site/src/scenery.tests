@@ -1,7 +1,7 @@
 import test_tabs { css, open_tab }
 import ./atlas { levels }
 import ./design { Design, Placing, blank }
-import ./helpers { loop_p, open_made, open_with, solution, spot_at, wind_to_the_end }
+import ./helpers { open_made, open_with, plain_loop, solution, spot_at, wind_to_the_end }
 import ./land { Ground }
 
 test "the map shows the chart's trees, houses and station" with test_tabs {
@@ -65,7 +65,7 @@ test "the longest name stays on its sign and on the map, wherever the station is
   (column, row, letter) = each((1, 1, "W"), (21, 15, "🚂"), (21, 2, "Ж"))
   tab = open_made(
     Design { ..blank, station: spot_at(column, row), station_name: letter.repeat(30) },
-    loop_p,
+    plain_loop,
   )
   (name, board) = (tab.bounding_box(css(".sign text")), tab.bounding_box(css(".sign rect")))
   map = tab.bounding_box(css(".landscape"))
@@ -78,7 +78,7 @@ test "a made landscape's sign keeps clear of the track, and no tree is painted o
     with test_tabs {
   var wooded = Design { ..blank, station: spot_at(5, 9) }
   for column in [4, 5, 6, 15] { wooded.paint(spot_at(column, 10), :tree) }
-  tab = open_made(wooded, loop_p)
+  tab = open_made(wooded, plain_loop)
   expect tab.attribute(css(".sign"), "transform") == "translate(240.0 473.7)"
 
   // The trees in columns 4 and 5 are right under the name, and the other two are clear of it.

@@ -3,7 +3,7 @@ import test_tabs { BoundingBox, BrowserTab, css, open_blank_tab, wait }
 import ./atlas { levels }
 import ./design { Design, blank }
 import ./helpers {
-  loop_of, loop_p, make_blank, open_logbook, open_made, open_with, run_to_the_end, solution,
+  loop_of, make_blank, open_logbook, open_made, open_with, plain_loop, run_to_the_end, solution,
   wind_to_the_end, write_loop,
 }
 import ./logbook { Logbook }
@@ -144,7 +144,7 @@ test "on a laptop, the lamps show with the map wherever there are conditions, wh
 
 test "the map fills its frame, and the workshop's sheet lies exactly over it" {
   set_time_limit(120s)
-  tab = open_made(blank, loop_p)
+  tab = open_made(blank, plain_loop)
   tab.click("Build")
   for window in [laptop, phone] {
     fit(tab, window)
@@ -198,7 +198,7 @@ fn arrive_over_par(tab: BrowserTab) {
 test "on a laptop, the news and the tray stay in view with the longest names" {
   set_time_limit(120s)
   name = longest_names[each(0..3)]
-  tab = open_made(Design { ..blank, title: name, station_name: name }, loop_p)
+  tab = open_made(Design { ..blank, title: name, station_name: name }, plain_loop)
   fit(tab, laptop)
   arrive_over_par(tab)
   expect shows_news_and_tray(tab) and shows_lamps_and_map(tab, 7)
@@ -260,7 +260,7 @@ test "on a phone, a made landscape shows the map, Run and its first card, with t
   tab.click("Build")
   for field in ["Title", "Station’s name"] { tab.type(field, name) }
   tab.click("Loop")
-  write_loop(tab, loop_p)
+  write_loop(tab, plain_loop)
   arrive_over_par(tab)
   tab.scroll_by(css(".rack"), 0.0, -2000.0)
   expect is_within(tab.bounding_box(css("h1")), phone) and shows_first_screen(tab, phone)
@@ -293,7 +293,7 @@ test "eight cards fit in the room that seven take, and each label is whole" {
 }
 
 test "on a laptop, every card on offer is in view at the workbench" {
-  tab = open_made(blank, loop_p)
+  tab = open_made(blank, plain_loop)
   fit(tab, laptop)
   tab.click("Build")
   cards = tab.bounding_boxes(css(".offers"))[0]

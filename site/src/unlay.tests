@@ -2,8 +2,8 @@
 import test_tabs { BrowserTab, css, open_tab, wait }
 import ./design { Design, Placing, blank }
 import ./helpers {
-  arrive_with, copied_link, loop_p, loop_s, loop_u, make_blank, open_made, open_with, par_and_stars,
-  solution, spot_at, wind_to_the_end, with_bent_head,
+  arrive_with, copied_link, head_mending_loop, make_blank, open_made, open_with, par_and_stars,
+  plain_loop, solution, spot_at, unlaying_loop, wind_to_the_end, with_bent_head,
 }
 import ./plane { center }
 
@@ -28,7 +28,7 @@ fn track_on(tab: BrowserTab, column: Int, row: Int) -> List<Text> {
 test "Unlay takes the head of the line over trees, and a step back returns it" {
   var wooded = copy blank
   for row in [7, 9] { wooded.paint(spot_at(8, row), :tree) }
-  tab = open_made(wooded, loop_u)
+  tab = open_made(wooded, unlaying_loop)
   step(tab, 2)
   expect tab.texts(css(".on-hook text")) == ["7"] and track_on(tab, 8, 8).is_empty()
   expect tab.texts(css(".lit")) == ["straight", "rail behind"]
@@ -75,13 +75,13 @@ fn with_loose(design: Design, column: Int, heading: Int) -> Design {
 }
 
 test "a loose piece stays where it lies" {
-  tab = open_made(with_loose(blank, 12, 0), loop_u)
+  tab = open_made(with_loose(blank, 12, 0), unlaying_loop)
   step(tab, 2)
   expect tab.texts(roster)[5..] == ["6 hook", "7 loose"] and track_on(tab, 12, 8) == ["7"]
 }
 
 test "a loose piece that has joined the line is taken, in the shape that the driver saw" {
-  tab = open_made(with_loose(with_bent_head(), 8, 4), loop_u)
+  tab = open_made(with_loose(with_bent_head(), 8, 4), unlaying_loop)
   step(tab, 2)
   expect tab.texts(roster).last() == "7 hook"
   expect tab.texts(css(".lit")) == ["right curve", "rail behind"]
@@ -89,11 +89,11 @@ test "a loose piece that has joined the line is taken, in the shape that the dri
 
 test "a line that starts out bent the wrong way is mended at the front" {
   set_time_limit(120s)
-  tab = open_made(with_bent_head(), loop_p)
+  tab = open_made(with_bent_head(), plain_loop)
   wind_to_the_end(tab)
   expect tab.texts(news)
     == ["Stranded on lap 8, card 3", "The line has run to the edge of the map."]
-  arrive_with(tab, loop_s)
+  arrive_with(tab, head_mending_loop)
   expect tab.is_visible("15 tiles on seven rails, with 10 cards. That’s par.")
   expect tab.texts(roster).last() == "7 aboard" and par_and_stars(tab) == ("par 10", 3)
 
@@ -107,12 +107,12 @@ test "a line that starts out bent the wrong way is mended at the front" {
 
 test "a link carries Unlay, and withdrawing it takes the card, par and the link until an Undo" {
   set_time_limit(120s)
-  maker = open_made(with_bent_head(), loop_s)
+  maker = open_made(with_bent_head(), head_mending_loop)
   wind_to_the_end(maker)
   address = copied_link(maker)
   friend = open_tab(address, browser: "friend")
   expect par_and_stars(friend) == ("par 10", 0) and friend.texts(tray).has("Unlay")
-  arrive_with(friend, loop_s)
+  arrive_with(friend, head_mending_loop)
   expect par_and_stars(friend) == ("par 10", 3)
 
   for (press, cards, standing) in [("Unlay", 9, ("no par", 0)), ("Undo", 10, ("par 10", 3))] {

@@ -4,14 +4,15 @@ import ./atlas { levels }
 import ./cards { Card }
 import ./design { Design, blank }
 import ./helpers {
-  arrive_with, loop_a, loop_of, loop_p, loop_s, loop_u, mine, open_made, open_with, par_and_stars,
-  saved_design, saved_shelf, store_shelf, wind_to_the_end, with_trees, write_loop,
+  arrive_with, head_mending_loop, loop_of, mine, open_made, open_with, padded_lake_loop,
+  par_and_stars, plain_loop, saved_design, saved_shelf, store_shelf, unlaying_loop, wind_to_the_end,
+  with_trees, write_loop,
 }
 
 with test_tabs
 
 fn open_bench() -> BrowserTab {
-  tab = open_made(blank, loop_p)
+  tab = open_made(blank, plain_loop)
   tab.click("Build")
   tab
 }
@@ -62,7 +63,7 @@ test "a name is saved as it's typed, if it has 1 to 30 characters" {
 }
 
 test "a change sends the engine to the start and clears the trail" {
-  tab = open_made(with_trees(), loop_p)
+  tab = open_made(with_trees(), plain_loop)
   wind_to_the_end(tab)
   if each(false, true) { tab.click("Add Lift") }
   expect tab.count(css(".stop")) == 1
@@ -81,7 +82,7 @@ test "the last card on offer can't be withdrawn" {
 
 test "a copy of Horseshoe Lake loses a card and its par with a condition, and the lake doesn't" {
   set_time_limit(120s)
-  tab = open_with("horseshoe", loop_a)
+  tab = open_with("horseshoe", padded_lake_loop)
   wind_to_the_end(tab)
   logbook = tab.stored(:local, "logbook")
   tab.click("Workshop")
@@ -90,7 +91,7 @@ test "a copy of Horseshoe Lake loses a card and its par with a condition, and th
   tab.click("Loop")
   expect tab.texts(css(".lamps li")) == ["straight", "left curve", "right curve"]
   expect par_and_stars(tab) == ("no par", 0) and tab.count(css(".ticket")) == 0
-  arrive_with(tab, loop_a)
+  arrive_with(tab, padded_lake_loop)
   expect par_and_stars(tab) == ("par 7", 3)
 
   for (press, cards, standing) in [
@@ -162,14 +163,14 @@ fn shown_loop(tab: BrowserTab) -> List<Card> {
 
 test "undoing a withdrawal brings back another tab's cards, though this engine has arrived" {
   set_time_limit(120s)
-  tab = open_made(blank, loop_p)
+  tab = open_made(blank, plain_loop)
   wind_to_the_end(tab)
   other = open_tab("/")
-  write_loop(other, loop_s)
+  write_loop(other, head_mending_loop)
   for press in ["Build", "Unlay", "Undo"] { tab.click(press) }
-  for either in [tab, other] { expect shown_loop(either) == loop_of(loop_s) }
+  for either in [tab, other] { expect shown_loop(either) == loop_of(head_mending_loop) }
   tab.reload()
-  expect shown_loop(tab) == loop_of(loop_s)
+  expect shown_loop(tab) == loop_of(head_mending_loop)
 }
 
 test "undoing a withdrawal doesn't put back a card that another tab removed" {
@@ -178,19 +179,19 @@ test "undoing a withdrawal doesn't put back a card that another tab removed" {
   other = open_tab("/")
   other.click("Remove card 2")
   for press in ["Build", "Flip", "Undo"] { tab.click(press) }
-  for either in [tab, other] { expect shown_loop(either) == loop_of(loop_p) }
+  for either in [tab, other] { expect shown_loop(either) == loop_of(plain_loop) }
 }
 
 test "redoing an offer brings back the cards that another tab wrote with it" {
   set_time_limit(120s)
   tab = open_tab("/")
   for press in ["Workshop", "Copy “Open Meadow”", "Unlay", "Loop"] { tab.click(press) }
-  write_loop(tab, loop_p)
+  write_loop(tab, plain_loop)
   tab.type("Journey", "1")
   other = open_tab("/")
-  write_loop(other, loop_u)
+  write_loop(other, unlaying_loop)
   tab.click("Build")
-  for (press, cards) in [("Undo", "Swing left"), ("Redo", loop_u)] {
+  for (press, cards) in [("Undo", "Swing left"), ("Redo", unlaying_loop)] {
     tab.click(press)
     for either in [tab, other] { expect shown_loop(either) == loop_of(cards) }
   }
@@ -214,7 +215,7 @@ fn Model.return_to(edit self, version: Version) {
 test "offers, Undo and Redo leave the same loop wherever the engine is, and whoever wrote it" {
   set_time_limit(120s)
   var dice = random.new(each(1, 2))
-  var model = Model { now: Version { design: blank, cards: loop_of(loop_p) } }
+  var model = Model { now: Version { design: blank, cards: loop_of(plain_loop) } }
   spares = loop_of("Flip, Unlay, Swap if straight, Drive")
   tab = open_bench()
   for _ in 0..40 {
@@ -266,12 +267,12 @@ test "withdrawing any card or condition, and undoing that, leaves the latest loo
   for card in loop_of("Flip, Unlay, Swap if straight, Lay unless dead end") {
     tab.type("Journey", step)
     var newer = saved_shelf(tab)
-    newer.landscapes[mine].cards = [card] + loop_of(loop_p) + [card]
+    newer.landscapes[mine].cards = [card] + loop_of(plain_loop) + [card]
     store_shelf(tab, newer, is_heard: is_heard)
     tab.click(
       if card.condition is :when(sign) | :unless(sign) { sign.label } else { card.action.label }
     )
-    expect shown_loop(tab) == loop_of(loop_p)
+    expect shown_loop(tab) == loop_of(plain_loop)
     tab.click("Undo")
     expect saved_shelf(tab) == newer
   }
