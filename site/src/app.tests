@@ -1,32 +1,29 @@
 import test_tabs { css, open_tab, wait }
 import ./atlas { levels }
-import ./helpers { open_logbook, open_with, run_to_the_end, solution, wind_to_the_end }
+import ./helpers {
+  card_names, go_to_level, news_body, news_heading, open_levels_stars, open_logbook, open_title,
+  open_with, roster, run_to_the_end, solution, wind_to_the_end,
+}
 import ./logbook { Logbook }
 
 with test_tabs
-
-const names = css(".ticket b")
-const open_levels_stars = css("[aria-selected=true] .stars")
 
 test "a newcomer finishes the first loop, crosses the meadow and goes on" {
   tab = open_tab("/")
   tab.click("Add Swing left")
   tab.click("Add Drive")
-  expect tab.attribute(open_levels_stars, "aria-label") == "0 of 3 stars"
-  always(
-    () => tab.count(css(".piece")) == 7 and tab.count(css(".roster li")) == 7,
-    () => run_to_the_end(tab),
-  )
+  expect open_levels_stars(tab) == "0 of 3 stars"
+  always(() => tab.count(css(".piece")) == 7 and tab.count(roster) == 7, () => run_to_the_end(tab))
   expect tab.is_visible("17 tiles on seven rails, with 5 cards. That’s par.")
   expect tab.attribute(css(".engine"), "transform")?.starts_with("translate(1080.0 207.8)") == true
-  expect tab.attribute(open_levels_stars, "aria-label") == "3 of 3 stars"
+  expect open_levels_stars(tab) == "3 of 3 stars"
 
   tab.click("Next landscape")
-  expect tab.texts(css("h2")) == ["The Hedgerow"] and tab.is_disabled("Undo")
-  expect tab.attribute(open_levels_stars, "aria-label") == "0 of 3 stars"
+  expect tab.texts(open_title) == ["The Hedgerow"] and tab.is_disabled("Undo")
+  expect open_levels_stars(tab) == "0 of 3 stars"
   run_to_the_end(tab)
   expect tab.is_visible("A tree blocks the crane on that side.")
-  expect tab.attribute(open_levels_stars, "aria-label") == "0 of 3 stars"
+  expect open_levels_stars(tab) == "0 of 3 stars"
 }
 
 test "every landscape can be played through to its station" {
@@ -34,7 +31,7 @@ test "every landscape can be played through to its station" {
   level = levels[each(0..levels.size)]
   tab = open_with(level.id, solution(level.id))
   run_to_the_end(tab)
-  expect tab.has_text(css(".news h3"), "Arrived at {level.station}")
+  expect tab.has_text(news_heading, "Arrived at {level.station}")
 }
 
 test "a longer loop earns fewer stars, but doesn't spoil the record" {
@@ -46,7 +43,7 @@ test "a longer loop earns fewer stars, but doesn't spoil the record" {
   expect tab.is_visible("17 tiles on seven rails, with {5 + swings} cards. It can be done with 5.")
   expect tab.attribute(css(".news .stars"), "aria-label") == stars
   tab.reload()
-  expect tab.attribute(open_levels_stars, "aria-label") == "3 of 3 stars"
+  expect open_levels_stars(tab) == "3 of 3 stars"
 }
 
 test "a loop that's one card under par is told that it beats par" {
@@ -63,8 +60,8 @@ test "a loop that's one card under par is told that it beats par" {
   tab = open_with(level_id, cards)
   wind_to_the_end(tab)
   expect tab.is_visible("6 cards · par 7")
-  expect tab.texts(css(".news p"))[0].ends_with("with 6 cards. That beats par!")
-  expect tab.attribute(open_levels_stars, "aria-label") == "3 of 3 stars"
+  expect tab.texts(news_body)[0].ends_with("with 6 cards. That beats par!")
+  expect open_levels_stars(tab) == "3 of 3 stars"
 }
 
 test "a loop that's two cards under par beats it too" {
@@ -84,17 +81,17 @@ test "a loop that's two cards under par beats it too" {
   )
   tab = open_with(level_id, cards)
   wind_to_the_end(tab)
-  count = tab.count(names)
+  count = tab.count(card_names)
   expect tab.is_visible("{count} cards · par {count + 2}")
-  expect tab.texts(css(".news p"))[0].ends_with("with {count} cards. That beats par!")
+  expect tab.texts(news_body)[0].ends_with("with {count} cards. That beats par!")
 }
 
 test "a loop that's one card over par is told what par is, and lights two stars" {
   tab = open_with("horseshoe", solution("horseshoe") + ", Flip if straight")
   wind_to_the_end(tab)
-  expect tab.texts(css(".news p"))[0].ends_with("with 7 cards. It can be done with 6.")
+  expect tab.texts(news_body)[0].ends_with("with 7 cards. It can be done with 6.")
   expect tab.count(css(".news .earned")) == 2
-  expect tab.attribute(open_levels_stars, "aria-label") == "2 of 3 stars"
+  expect open_levels_stars(tab) == "2 of 3 stars"
 }
 
 test "a condition is picked on its card, is kept, and skips the card when it doesn't hold" {
@@ -118,14 +115,14 @@ test "each level keeps its own loop, and leaving one stops its run" {
   expect tab.is_visible(levels[0].hint)
   tab.click("Run")
   wait(1s)
-  tab.click(css(".halt", text: "4"))
+  go_to_level(tab, 4)
   wait(1s)
   expect tab.is_visible("Ready to leave") and tab.count(css(".clue")) == 0
   expect tab.texts(css(".roster .apart")) == ["7 aboard"] and tab.texts(css(".on-deck")) == ["7"]
   tab.reload()
-  expect tab.texts(css("h2")) == ["The Spare"] and tab.count(names) == 5
-  tab.click(css("[role=tab]:first-child"))
-  expect tab.texts(names) == ["Lift", "Swing left", "Lay", "Drive"]
+  expect tab.texts(open_title) == ["The Spare"] and tab.count(card_names) == 5
+  go_to_level(tab, 1)
+  expect tab.texts(card_names) == ["Lift", "Swing left", "Lay", "Drive"]
 }
 
 test "the last landscape leads back to one that was passed over, if there is one" {
@@ -138,15 +135,15 @@ test "the last landscape leads back to one that was passed over, if there is one
   expect tab.is_visible("You’ve crossed them all!") == skipped.is_empty()
   if skipped.is_empty() { return }
   tab.click("Next landscape")
-  expect tab.texts(css("h2")) == ["Reed Marsh"]
+  expect tab.texts(open_title) == ["Reed Marsh"]
 }
 
 test "a saved card that the level doesn't offer is dropped, and a broken save is ignored" {
   tab = open_with("fog", "Lift, Flip if dead end, Drive")
-  expect tab.texts(names) == ["Lift", "Drive"] and tab.count(css("select")) == 0
+  expect tab.texts(card_names) == ["Lift", "Drive"] and tab.count(css("select")) == 0
   tab.store(:local, "logbook", "not a logbook")
   tab.reload()
-  expect tab.texts(css("h2")) == ["Open Meadow"]
+  expect tab.texts(open_title) == ["Open Meadow"]
 }
 
 test "a second tab neither disturbs a run nor loses its result" {
@@ -160,7 +157,7 @@ test "a second tab neither disturbs a run nor loses its result" {
   second.click("Add Drive")
   expect first.is_visible("Next landscape")
   first.reload()
-  expect first.attribute(open_levels_stars, "aria-label") == "3 of 3 stars"
+  expect open_levels_stars(first) == "3 of 3 stars"
 }
 
 test "a tab that was left open doesn't save its old loop over another tab's work" {
@@ -172,14 +169,14 @@ test "a tab that was left open doesn't save its old loop over another tab's work
   busy.click("Add Drive")
   forgotten.press("ctrl+z")
   busy.reload()
-  expect busy.texts(names) == ["Lift", "Swing left", "Lay", "Swing left", "Drive"]
+  expect busy.texts(card_names) == ["Lift", "Swing left", "Lay", "Swing left", "Drive"]
 }
 
 test "on a phone, the map and Run stay in sight while the loop is edited" {
   tab = open_with("home", solution("home"))
   tab.resize(360, 740)
   tab.click("Add Drive")
-  expect tab.count(names) == 10 and not tab.overflows_horizontally(css("html"))
+  expect tab.count(card_names) == 10 and not tab.overflows_horizontally(css("html"))
   for target in [css(".landscape"), css(".run")] {
     box = tab.bounding_box(target)
     expect box.y >= 0.0 and box.y + box.height <= 740.0

@@ -1,7 +1,8 @@
 import test_tabs { css, open_tab, wait }
 import ./helpers {
-  arrive_with, listed, make_blank, open_made, open_shelf, open_with, par_and_stars, plain_loop,
-  saved_shelf, spot_at, store_shelf, tree_dodging_loop, wind_to_the_end, with_trees,
+  arrive_with, listed, loop_cards, make_blank, news, open_made, open_shelf, open_title, open_with,
+  par_and_stars, plain_loop, saved_shelf, spot_at, stars_on_the_twelve, store_shelf,
+  tree_dodging_loop, wind_to_the_end, with_trees,
 }
 import ./shelf { Shelf }
 
@@ -12,15 +13,15 @@ test "a blank landscape gets its par from its maker's best loop, and keeps it" {
   tab = open_with("meadow", plain_loop)
   wind_to_the_end(tab)
   make_blank(tab)
-  expect par_and_stars(tab) == ("no par", 0) and tab.count(css(".ticket")) == 0
+  expect par_and_stars(tab) == ("no par", 0) and tab.count(loop_cards) == 0
   expect tab.is_disabled("Copy link")
   arrive_with(tab, tree_dodging_loop)
   expect par_and_stars(tab) == ("par 7", 3) and tab.is_enabled("Copy link")
   expect tab.is_visible("15 tiles on seven rails, with 7 cards. That’s par.")
   arrive_with(tab, plain_loop)
   tab.reload()
-  expect tab.texts(css("h2")) == ["New landscape"] and par_and_stars(tab) == ("par 5", 3)
-  expect tab.count(css(".ticket")) == 5 and tab.count(css(".levels .earned")) == 3
+  expect tab.texts(open_title) == ["New landscape"] and par_and_stars(tab) == ("par 5", 3)
+  expect tab.count(loop_cards) == 5 and tab.count(stars_on_the_twelve) == 3
   tab.click("Add Lay")
   expect tab.is_visible("Bring back your best loop (5 cards)")
   expect listed(tab) == ["New landscape, par 5"]
@@ -31,7 +32,7 @@ test "the twelve can still be reached by keyboard from a made landscape" {
   expect tab.count(css("[role=tab][aria-selected=true]")) == 0
   tab.press("tab")
   tab.press("enter")
-  expect tab.texts(css("h2")) == ["Open Meadow"]
+  expect tab.texts(open_title) == ["Open Meadow"]
 }
 
 test "a copy of a made landscape has its design, but no loop, par or stars" {
@@ -45,7 +46,7 @@ test "a copy of a made landscape has its design, but no loop, par or stars" {
   expect listed(tab) == ["New landscape, par 7", "New landscape, no par"]
   tab.click("Workshop")
   tab.click(css("li:first-child .listing"))
-  expect par_and_stars(tab) == ("par 7", 3) and tab.count(css(".ticket")) == 7
+  expect par_and_stars(tab) == ("par 7", 3) and tab.count(loop_cards) == 7
 }
 
 test "an unsound landscape can't be run by any button or key" {
@@ -56,7 +57,7 @@ test "an unsound landscape can't be run by any button or key" {
   for key in ["r", "s", "a"] { tab.press(key) }
   wait(1s)
   expect tab.value("Journey") == "0"
-    and tab.texts(css(".news h3, .news p")) == [
+    and tab.texts(news) == [
       "This landscape can’t be run",
       "Piece 1 is on water. Each piece needs grass or a bridge to itself.",
     ]
@@ -75,7 +76,7 @@ test "deleting asks first, and a tab that has the landscape open lets it go" {
   expect tab.is_visible("You haven’t made any yet.") and saved_shelf(tab).landscapes.is_empty()
   expect other.is_visible("Another tab has deleted “New landscape”.")
   tab.click("Close")
-  for either in [tab, other] { expect either.texts(css("h2")) == ["Open Meadow"] }
+  for either in [tab, other] { expect either.texts(open_title) == ["Open Meadow"] }
 }
 
 test "with thirty kept, another is refused with a notice" {
@@ -103,7 +104,7 @@ test "a shelf that can't be read is set aside with a notice, and costs the twelv
   wind_to_the_end(tab)
   tab.store(:local, "shelf", "not a shelf")
   tab.reload()
-  expect tab.is_visible(notice) and tab.count(css(".levels .earned")) == 3
+  expect tab.is_visible(notice) and tab.count(stars_on_the_twelve) == 3
   tab.click("Dismiss")
   tab.reload()
   expect not tab.is_visible(notice) and tab.stored(:local, "shelf.unread") == "not a shelf"

@@ -5,8 +5,8 @@ import random
 import test_tabs { BrowserTab, css, open_tab, wait }
 import ./design { Design, blank }
 import ./helpers {
-  all_saved, copied_link, delete_listed, link_to, listed, loop_of, make_blank, make_crossed,
-  open_listed, open_shelf, par_and_stars, plain_loop, use_tool_at, write_loop,
+  all_saved, copied_link, delete_listed, link_to, listed, loop_cards, loop_of, make_blank,
+  make_crossed, open_listed, open_shelf, par_and_stars, plain_loop, use_tool_at, write_loop,
 }
 import ./level { par_label }
 import ./shelf { Kept, Shelf }
@@ -74,7 +74,7 @@ test "a landscape that can't be read costs no other, and its text outlasts later
   expect tab.texts(notice) == ["In your workshop, 1 landscape couldn’t be read."]
   tab.click("Dismiss")
   open_listed(tab, "One")
-  expect par_and_stars(tab) == ("par 5", 3) and tab.count(css(".ticket")) == 5
+  expect par_and_stars(tab) == ("par 5", 3) and tab.count(loop_cards) == 5
   expect copied_link(tab) == address
   tab.click("Build")
   use_tool_at(tab, "Tree", 3, 3)
@@ -205,7 +205,7 @@ test "a tab that's open when its landscape is damaged goes on, and keeps what it
   replace_saved(tab, sound, damaged, is_heard: each(true, false))
   tab.click("Add Lay")
   tab.reload()
-  expect tab.count(notice) == 0 and tab.count(css(".ticket")) == 6
+  expect tab.count(notice) == 0 and tab.count(loop_cards) == 6
   expect listed(tab) == ["One, par 5", "Two, par 5"] and is_in_browser(tab, damaged)
 }
 

@@ -1,5 +1,5 @@
 import ./atlas { levels }
-import ./helpers { loop_of, plain_loop, spot_at, tree_dodging_loop, with_trees }
+import ./helpers { loop_of, plain_loop, spot_at, tree_dodging_loop, with_loose, with_trees }
 import ./journey { travel }
 import ./motion
 import ./shoreline
@@ -54,21 +54,18 @@ test "the first piece at fault is named, with the reason" {
     == "Piece 7 is on piece 1’s tile."
 }
 
-fn with_loose(column: Int, heading: Heading) -> Design {
-  Design { ..blank, seventh: :loose(Placing { spot: spot_at(column, 8), heading }) }
-}
-
 test "piece 7 needs a tile when it's loose, and none when it's aboard" {
-  expect fault(with_loose(5, 1)) == "Piece 7 is on piece 4’s tile."
-  expect fault(with_loose(20, 0)) == "Piece 7 is on the station."
+  expect fault(with_loose(blank, spot_at(5, 8), 1)) == "Piece 7 is on piece 4’s tile."
+  expect fault(with_loose(blank, spot_at(20, 8), 0)) == "Piece 7 is on the station."
   expect fault(Design { ..blank, station: spot_at(8, 8), seventh: :aboard }) is none
 }
 
 test "a loose piece joins the line only by one of its ends" {
-  expect outcome(with_loose(12, 1))
+  expect outcome(with_loose(blank, spot_at(12, 8), 1))
     == ("The next piece points another way, so the ends don’t meet.", 5, 3)
-  expect outcome(with_loose(12, 3)) == arrival and outcome(with_loose(8, 3)) == arrival
-  expect with_loose(8, 3).start() == blank.start()
+  expect outcome(with_loose(blank, spot_at(12, 8), 3)) == arrival
+    and outcome(with_loose(blank, spot_at(8, 8), 3)) == arrival
+  expect with_loose(blank, spot_at(8, 8), 3).start() == blank.start()
 }
 
 test "the station can't be painted over, and leaves grass behind" {

@@ -2,23 +2,15 @@ import random
 import test_tabs { BoundingBox, BrowserTab, css, open_blank_tab, open_tab, wait }
 import ./design { blank }
 import ./helpers {
-  arrive_with, listed, loop_of, make_blank, mine, open_made, par_and_stars, plain_loop, point_to,
-  run_to_the_end, saved_design, saved_shelf, spot_at, store_shelf, tree_dodging_loop, use_tool_at,
-  wind_to_the_end, with_trees,
+  arrive_with, listed, loop_of, make_blank, mine, news, open_at_build_desk, open_made,
+  par_and_stars, plain_loop, point_to, run_to_the_end, saved_design, saved_shelf, sheet, spot_at,
+  store_shelf, tree_dodging_loop, use_tool_at, wind_to_the_end, with_trees,
 }
 import ./grid { Tile }
 import ./land { Ground }
 import ./plane { polar }
 
 with test_tabs
-
-const sheet = css(".easel")
-
-fn open_easel() -> BrowserTab {
-  tab = open_made(blank, plain_loop)
-  tab.click("Build")
-  tab
-}
 
 fn has_only(tab: BrowserTab, ground: Ground, tiles: [(Int, Int)]) -> Bool {
   saved_design(tab).land().tiles_of(ground)
@@ -41,7 +33,7 @@ fn plant_trees(tab: BrowserTab, label: Str = "Tree") {
 
 test "par goes when trees stop the best loop, and comes back when they're undone" {
   set_time_limit(120s)
-  tab = open_easel()
+  tab = open_at_build_desk()
   wind_to_the_end(tab)
   use_tool_at(tab, "Water", 3, 2)
   expect tab.is_visible("Column 3, row 2: water") and standing(tab) == ("par 5", 3)
@@ -62,7 +54,7 @@ test "par goes when trees stop the best loop, and comes back when they're undone
 }
 
 test "a quick drag paints every tile on its way but the station, and is one step" {
-  tab = open_easel()
+  tab = open_at_build_desk()
   tab.click("House")
   point_to(tab, 17, 8)
   tab.pointer_down()
@@ -91,7 +83,7 @@ test "the station and the pieces go where a press ends, and disturb nothing on t
 test "water under a piece, or the station, makes it unsound until that's mended" {
   (label, column, fault) =
     each(("Water", 4, "Piece 3 is on water."), ("Station", 8, "Piece 7 is on the station."))
-  tab = open_easel()
+  tab = open_at_build_desk()
   use_tool_at(tab, label, column, 8)
   expect tab.attribute(css(".fault"), "d") == hexagon(spot_at(column, 8).tile())
   tab.reload()
@@ -102,12 +94,12 @@ test "water under a piece, or the station, makes it unsound until that's mended"
 }
 
 test "piece 7 is put loose on any tile, and keeps its heading when it's moved" {
-  tab = open_easel()
+  tab = open_at_build_desk()
   use_tool_at(tab, "Choose", 12, 8)
   tab.type("Piece 7 starts", "loose")
   tab.type("Piece 7 heads", "southeast")
   wind_to_the_end(tab)
-  expect tab.texts(css(".news h3, .news p"))
+  expect tab.texts(news)
     == ["Stranded on lap 5, card 3", "The next piece points another way, so the ends don’t meet."]
   tab.type("Piece 7 heads", "west")
   wind_to_the_end(tab)
@@ -120,7 +112,7 @@ test "piece 7 is put loose on any tile, and keeps its heading when it's moved" {
 }
 
 test "the keys choose a tile, stop at the edge, and paint" {
-  tab = open_easel()
+  tab = open_at_build_desk()
   tab.press_in("Tree", "enter")
   tab.focus(sheet)
   for _ in 0..9 { tab.press("up") }
@@ -201,7 +193,7 @@ test "an arrival on a landscape that has changed unheard doesn't set its par" {
 
 // The frame's right edge then cuts (14, 7) and (14, 9) in half, and the house is beyond it.
 fn open_zoomed() -> BrowserTab {
-  tab = open_easel()
+  tab = open_at_build_desk()
   tab.resize(1366, 650)
   use_tool_at(tab, "House", 16, 7)
   tab.click("Choose")
@@ -270,7 +262,7 @@ test "at any zoom, a stroke paints the tiles that it passes over in the frame, a
   set_time_limit(120s)
   (width, height, by_finger) = each((1366, 650, false), (390, 700, true))
   var dice = random.new(1)
-  tab = open_easel()
+  tab = open_at_build_desk()
   tab.resize(width, height)
   for scale in [1, 2, 4] {
     tab.click("Choose")

@@ -1,19 +1,17 @@
 import test_tabs { BrowserTab, css, open_tab, wait }
 import ./helpers {
-  lake_loop, mirrored_lake_loop, open_with, padded_lake_loop, run_to_the_end, wind_to_the_end,
-  write_loop,
+  best_loop_offer, card_names, go_to_level, lake_loop, mirrored_lake_loop, open_levels_stars,
+  open_title, open_with, padded_lake_loop, run_to_the_end, wind_to_the_end, write_loop,
 }
 
 with test_tabs
-
-const names = css(".ticket b")
 
 test "cards are added at the end, removed and renumbered" {
   tab = open_tab("/")
   tab.click("Add Drive")
   tab.click("Add Drive")
   tab.click("Remove card 2")
-  expect tab.texts(names) == ["Lift", "Lay", "Drive", "Drive"]
+  expect tab.texts(card_names) == ["Lift", "Lay", "Drive", "Drive"]
   expect tab.texts(css(".position")) == ["1", "2", "3", "4"]
   expect tab.is_visible("4 cards · par 5")
 }
@@ -23,7 +21,7 @@ test "a card is dragged to a new place, and is played there" {
   tab.click("Add Drive")
   tab.drag(css(".ticket b", text: "Drive"), css(".ticket b", text: "Lift"))
   wait(1s)
-  expect tab.texts(names) == ["Drive", "Lift", "Swing left", "Lay"]
+  expect tab.texts(card_names) == ["Drive", "Lift", "Swing left", "Lay"]
   tab.click("Step")
   wait(1s)
   expect tab.texts(css("[aria-current=step] b")) == ["Drive"]
@@ -35,9 +33,9 @@ test "an empty loop can't be run, and clearing can be undone and redone" {
   expect tab.is_visible("The loop is empty. Pick a card below to start it.")
   expect tab.is_disabled("Run") and tab.is_disabled("Step")
   tab.click("Undo")
-  expect tab.texts(names) == ["Lift", "Swing left", "Lay"] and tab.is_disabled("Undo")
+  expect tab.texts(card_names) == ["Lift", "Swing left", "Lay"] and tab.is_disabled("Undo")
   tab.click("Redo")
-  expect tab.count(names) == 0
+  expect tab.count(card_names) == 0
 }
 
 test "a full loop takes no more cards" {
@@ -68,34 +66,32 @@ test "a redo sends the engine back to the start too, and is saved" {
   tab.click("Redo")
   expect tab.value("Journey") == "0"
   tab.reload()
-  expect tab.texts(names) == ["Lift", "Swing left", "Lay", "Drive"]
+  expect tab.texts(card_names) == ["Lift", "Swing left", "Lay", "Drive"]
 }
 
 test "picking the landscape or the condition that's already picked changes nothing" {
   tab = open_tab("/")
-  tab.click(css(".halt", text: "5"))
+  go_to_level(tab, 5)
   tab.type("Journey", "2")
-  tab.click(css(".halt", text: "5"))
+  go_to_level(tab, 5)
   tab.type("When to play card 1", "always")
   tab.fire_event("When to play card 1", "change")
   expect tab.value("Journey") == "2" and tab.is_disabled("Undo")
 }
 
-const offer = css(".recall")
 const six_cards = "Bring back your best loop (6 cards)"
 const seven_cards = "Bring back your best loop (7 cards)"
-const open_levels_stars = css("[aria-selected=true] .stars")
 
 fn open_horseshoe() -> BrowserTab {
   tab = open_tab("/")
-  tab.click(css(".halt", text: "5"))
+  go_to_level(tab, 5)
   tab
 }
 
 // Each card's handle is named for its action and its condition.
 fn shown_loop(tab: BrowserTab) -> Text {
   List
-    .filled_by(tab.count(names), position => {
+    .filled_by(tab.count(card_names), position => {
       tab.name_of(css(".rack li:nth-child({position + 1}) > button")).replace("Move ", "")
     })
     .join(", ")
@@ -108,10 +104,10 @@ test "a loop is kept once it has arrived, and bringing it back is one edit" {
   write_loop(tab, lake_loop)
   wind_to_the_last_step(tab)
   tab.click("Remove card 2")
-  expect tab.count(offer) == 0
+  expect tab.count(best_loop_offer) == 0
   tab.click("Undo")
   run_to_the_end(tab)
-  expect tab.is_visible("Next landscape") and tab.count(offer) == 0
+  expect tab.is_visible("Next landscape") and tab.count(best_loop_offer) == 0
   tab.click("Remove card 2")
   run_to_the_end(tab)
   expect tab.is_visible("Stranded on lap 6, card 3")
@@ -119,7 +115,9 @@ test "a loop is kept once it has arrived, and bringing it back is one edit" {
   tab.reload()
   tab.type("Journey", "3")
   tab.click(six_cards)
-  expect shown_loop(tab) == lake_loop and tab.value("Journey") == "0" and tab.count(offer) == 0
+  expect shown_loop(tab) == lake_loop
+    and tab.value("Journey") == "0"
+    and tab.count(best_loop_offer) == 0
   tab.click("Undo")
   expect shown_loop(tab) == shorter and tab.is_disabled("Undo") and tab.is_visible(six_cards)
   tab.click("Redo")
@@ -143,16 +141,16 @@ test "only a shorter crossing replaces the best loop" {
   ] {
     write_loop(tab, cards)
     wind_to_the_end(tab)
-    expect tab.is_visible("Next landscape") and (tab.count(offer) == 0) == is_best
+    expect tab.is_visible("Next landscape") and (tab.count(best_loop_offer) == 0) == is_best
   }
 
   tab.click("Clear the loop")
-  tab.click(css("[role=tab]:first-child"))
-  expect tab.texts(css("h2")) == ["Open Meadow"] and tab.count(offer) == 0
-  tab.click(css(".halt", text: "5"))
+  go_to_level(tab, 1)
+  expect tab.texts(open_title) == ["Open Meadow"] and tab.count(best_loop_offer) == 0
+  go_to_level(tab, 5)
   tab.click(six_cards)
   expect shown_loop(tab) == lake_loop
-  expect tab.attribute(open_levels_stars, "aria-label") == "3 of 3 stars"
+  expect open_levels_stars(tab) == "3 of 3 stars"
 }
 
 test "the best loop is offered when only a condition differs" {
@@ -175,12 +173,12 @@ test "an older logbook keeps its record, and takes the next arrival as its best 
       """,
   )
   tab.reload()
-  expect shown_loop(tab) == padded_lake_loop and tab.count(offer) == 0
-  expect tab.attribute(open_levels_stars, "aria-label") == "3 of 3 stars"
+  expect shown_loop(tab) == padded_lake_loop and tab.count(best_loop_offer) == 0
+  expect open_levels_stars(tab) == "3 of 3 stars"
   wind_to_the_end(tab)
   tab.click("Clear the loop")
-  expect tab.texts(offer) == [seven_cards]
-  expect tab.attribute(open_levels_stars, "aria-label") == "3 of 3 stars"
+  expect tab.texts(best_loop_offer) == [seven_cards]
+  expect open_levels_stars(tab) == "3 of 3 stars"
 }
 
 test "a longer loop that arrives later in another tab doesn't replace the best" {
@@ -209,7 +207,7 @@ test "an arrival is judged against a best loop that this tab hasn't heard of" {
   tab = open_with("horseshoe", padded_lake_loop)
   tab.store(:local, "logbook", newer, is_heard: false)
   wind_to_the_end(tab)
-  expect shown_loop(tab) == padded_lake_loop and tab.texts(offer) == [six_cards]
+  expect shown_loop(tab) == padded_lake_loop and tab.texts(best_loop_offer) == [six_cards]
 }
 
 test "bringing back the best loop doesn't erase another tab's change" {

@@ -2,12 +2,15 @@ import json
 import random
 import test_tabs { BrowserTab, css, open_tab, wait }
 import ./design { blank }
-import ./helpers { open_made, open_with, solution, wind_to_the_end }
+import ./helpers {
+  card_names, go_to_level, open_made, open_title, open_with, solution, stars_on_the_twelve,
+  wind_to_the_end,
+}
 import ./logbook { Logbook }
 
 with test_tabs
 
-fn shown_loop(tab: BrowserTab) -> List<Text> { tab.texts(css(".ticket b")) }
+fn shown_loop(tab: BrowserTab) -> List<Text> { tab.texts(card_names) }
 
 fn saved_loop(tab: BrowserTab) -> List<Text> {
   text = tab.stored(:local, "logbook") else panic("nothing is saved")
@@ -26,8 +29,8 @@ fn act(tab: BrowserTab, deed: Deed) {
     :wind_on => if tab.is_enabled("Journey") { tab.type("Journey", "1") }
     :rewind => tab.press("w")
     :look_elsewhere => {
-      tab.click(css(".halt", text: "4"))
-      tab.click(css("[role=tab]:first-child"))
+      go_to_level(tab, 4)
+      go_to_level(tab, 1)
     }
     :reload => tab.reload()
   }
@@ -155,7 +158,7 @@ fn open_saved(text: Str) -> BrowserTab {
 
 test "a logbook that can't be read is set aside, and the page says so until an edit" {
   tab = open_saved(broken_logbook)
-  expect tab.texts(css("h2")) == ["Open Meadow"] and tab.count(css(".earned")) == 0
+  expect tab.texts(open_title) == ["Open Meadow"] and tab.count(css(".earned")) == 0
   expect tab.is_visible(fresh_start)
   tab.click("Add Drive")
   expect not tab.is_visible(fresh_start)
@@ -194,10 +197,10 @@ test "a page that's open when the logbook is damaged loses nothing, and so has n
   tab = open_with("meadow", solution("meadow"))
   wind_to_the_end(tab)
   tab.store(:local, "logbook", broken_logbook, is_heard: each(true, false))
-  expect not tab.is_visible(fresh_start) and tab.count(css(".levels .earned")) == 3
+  expect not tab.is_visible(fresh_start) and tab.count(stars_on_the_twelve) == 3
   tab.click("Add Lay")
   tab.reload()
-  expect not tab.is_visible(fresh_start) and tab.count(css(".levels .earned")) == 3
+  expect not tab.is_visible(fresh_start) and tab.count(stars_on_the_twelve) == 3
   expect tab.is_visible("Bring back your best loop (5 cards)")
   expect tab.stored(:local, "logbook.unread") == broken_logbook
 }

@@ -1,11 +1,25 @@
 import json
 import test_tabs { BrowserTab, css, open_tab, wait }
 import ./cards { Action, Card, Sign, conditions }
-import ./design { Design, Spot, blank }
+import ./design { Design, Placing, Spot, blank }
+import ./grid { Heading }
 import ./link { Parcel, pack }
 import ./logbook { Logbook }
 import ./plane { center }
 import ./shelf { Kept, Shelf }
+
+// What the tests look for on the page.
+pub const open_title = css("h2")
+pub const stars_on_the_twelve = css(".levels .earned")
+pub const loop_cards = css(".ticket")
+pub const card_names = css(".ticket b")
+pub const tray_cards = css(".tray button")
+pub const best_loop_offer = css(".recall")
+pub const news = css(".news h3, .news p")
+pub const news_heading = css(".news h3")
+pub const news_body = css(".news p")
+pub const roster = css(".roster li")
+pub const sheet = css(".easel")
 
 pub fn every_card() -> List<Card> {
   Action.all.flat_map(action => conditions(Sign.all).map(condition => Card { action, condition }))
@@ -68,6 +82,10 @@ pub fn with_bent_head() -> Design {
   bent
 }
 
+pub fn with_loose(design: Design, spot: Spot, heading: Heading) -> Design {
+  Design { ..design, seventh: :loose(Placing { spot, heading }) }
+}
+
 // Opens the page as someone would find it who had left this loop on this level.
 pub fn open_with(level_id: Str, cards: Str) -> BrowserTab {
   var book = Logbook { open: level_id }
@@ -80,6 +98,15 @@ pub fn open_logbook(book: Logbook) -> BrowserTab {
   tab.store(:local, "logbook", json.encode(book))
   tab.reload()
   tab
+}
+
+// The twelve are numbered from 1, as they are on the page.
+pub fn go_to_level(tab: BrowserTab, number: Int) {
+  tab.click(css("[role=tab]:nth-child({number}) .halt", text: "{number}"))
+}
+
+pub fn open_levels_stars(tab: BrowserTab) -> Text? {
+  tab.attribute(css("[aria-selected=true] .stars"), "aria-label")
 }
 
 pub fn run_to_the_end(tab: BrowserTab) {
@@ -102,6 +129,12 @@ pub fn open_made(made: Design, cards: Str) -> BrowserTab {
   var kept = Shelf {}
   kept.landscapes[mine] = Kept { design: made, cards: loop_of(cards) }
   open_shelf(kept)
+}
+
+pub fn open_at_build_desk() -> BrowserTab {
+  tab = open_made(blank, plain_loop)
+  tab.click("Build")
+  tab
 }
 
 pub fn open_shelf(kept: Shelf) -> BrowserTab {
@@ -150,12 +183,10 @@ pub fn write_loop(tab: BrowserTab, cards: Str) {
   }
 }
 
-const easel = css(".easel")
-
 // Moves the pointer to the middle of a tile, on a landscape that's being built.
 pub fn point_to(tab: BrowserTab, column: Int, row: Int) {
   at = center(spot_at(column, row).tile())
-  tab.point_at(easel, at.x, at.y)
+  tab.point_at(sheet, at.x, at.y)
 }
 
 pub fn use_tool_at(tab: BrowserTab, tool: Str, column: Int, row: Int) {
@@ -168,7 +199,7 @@ pub fn use_tool_at(tab: BrowserTab, tool: Str, column: Int, row: Int) {
 pub fn arrive_with(tab: BrowserTab, cards: Str) {
   write_loop(tab, cards)
   wind_to_the_end(tab)
-  expect tab.has_text(css(".news h3"), "Arrived at")
+  expect tab.has_text(news_heading, "Arrived at")
 }
 
 pub fn make_crossed(tab: BrowserTab, title: Str) {

@@ -1,7 +1,8 @@
 import test_tabs { BrowserTab, css, wait }
-import ./design { Design, Placing, blank }
+import ./design { blank }
 import ./helpers {
   all_saved, lake_loop, open_made, open_with, plain_loop, saved_design, spot_at, wind_to_the_end,
+  with_loose,
 }
 
 with test_tabs
@@ -52,7 +53,7 @@ const presses: List<(Text, Text, Text)> = [
 
 test "on every control of a desk but the names, the keys play and change nothing" {
   set_time_limit(120s)
-  loose = Design { ..blank, seventh: :loose(Placing { spot: spot_at(12, 3), heading: 0 }) }
+  loose = with_loose(blank, spot_at(12, 3), 0)
   tab = open_made(loose, "Lift, Swing left if straight, Lay")
   tab.click(each("Loop", "Build"))
   before = all_saved(tab)

@@ -5,7 +5,8 @@ import test_tabs { BrowserTab, css, open_tab }
 import ./design { blank }
 import ./shelf { Shelf }
 import ./helpers {
-  copied_link, link_to, listed, par_and_stars, plain_loop, saved_shelf, wind_to_the_end,
+  card_names, copied_link, go_to_level, link_to, listed, loop_cards, par_and_stars, plain_loop,
+  saved_shelf, stars_on_the_twelve, tray_cards, wind_to_the_end,
 }
 
 with test_tabs
@@ -47,16 +48,14 @@ fn open_old(entry: Str, browser: Str) -> BrowserTab {
   tab
 }
 
-const tray = css(".tray button")
-
 const seven_cards: List<Text> = [
   "Lift", "Swing left", "Swing right", "Flip", "Swap", "Lay", "Drive",
 ]
 
 test "an old landscape opens with the same cards, par, loop and stars" {
   tab = open_old(each(makers_entry, friends_entry), "tab")
-  expect tab.texts(tray) == seven_cards and par_and_stars(tab) == ("par 5", 3)
-  expect tab.texts(css(".ticket b")) == ["Lift", "Swing left", "Lay", "Swing left", "Drive"]
+  expect tab.texts(tray_cards) == seven_cards and par_and_stars(tab) == ("par 5", 3)
+  expect tab.texts(card_names) == ["Lift", "Swing left", "Lay", "Swing left", "Drive"]
   wind_to_the_end(tab)
   expect tab.is_visible("15 tiles on seven rails, with 5 cards. That’s par.")
 }
@@ -64,13 +63,13 @@ test "an old landscape opens with the same cards, par, loop and stars" {
 test "an old link opens the landscape that it gave before, or else adds it as it was" {
   friend = open_old(friends_entry, "friend")
   before = saved_shelf(friend)
-  friend.click(css(".halt", text: "2"))
+  go_to_level(friend, 2)
   friend.visit(old_link)
   expect par_and_stars(friend) == ("par 5", 3) and listed(friend) == ["New landscape, par 5"]
   expect saved_shelf(friend) == before
 
   third = open_tab(old_link, browser: "third")
-  expect par_and_stars(third) == ("par 5", 0) and third.texts(tray) == seven_cards
+  expect par_and_stars(third) == ("par 5", 0) and third.texts(tray_cards) == seven_cards
 }
 
 // A design's offers have to be in the order of the cards, and Unlay went into the middle of that.
@@ -97,7 +96,7 @@ test "offering Unlay on an old landscape keeps its par, and its link gives a sec
 
   friend = open_old(friends_entry, "friend")
   friend.visit(copied_link(maker))
-  expect friend.count(tray) == 8 and par_and_stars(friend) == ("par 5", 0)
+  expect friend.count(tray_cards) == 8 and par_and_stars(friend) == ("par 5", 0)
   expect listed(friend) == ["New landscape, par 5", "New landscape, par 5"]
 }
 
@@ -112,11 +111,10 @@ test "an old logbook and shelf open as they were, and an old landscape that's de
   tab.store(:local, "shelf", shelf)
   tab.store(:local, "logbook", `{"open":"made","loops":{},"best":{"meadow":7},"best_loops":{}}`)
   tab.reload()
-  expect tab.count(css(".levels .earned")) == 2
-  expect par_and_stars(tab) == ("par 5", 3) and tab.count(css(".ticket")) == 5
+  expect tab.count(stars_on_the_twelve) == 2
+  expect par_and_stars(tab) == ("par 5", 3) and tab.count(loop_cards) == 5
   tab.visit(link_to(blank, plain_loop))
-  expect par_and_stars(tab) == ("par 5", 0)
-    and tab.texts(css(".ticket b")) == ["Swing left", "Unlay"]
+  expect par_and_stars(tab) == ("par 5", 0) and tab.texts(card_names) == ["Swing left", "Unlay"]
   expect listed(tab).size == 2 and tab.stored(:local, "shelf") == shelf
 
   // What's changed stays where an earlier build can read it.
@@ -125,7 +123,7 @@ test "an old logbook and shelf open as they were, and an old landscape that's de
   tab.click(css("[aria-label='Made by you'] .icon"))
   tab.click("Delete")
   tab.reload()
-  expect listed(tab).size == 1 and tab.texts(css(".ticket b")) == ["Swing left", "Unlay", "Lay"]
+  expect listed(tab).size == 1 and tab.texts(card_names) == ["Swing left", "Unlay", "Lay"]
   left = json.decode<Shelf>(tab.stored(:local, "shelf") else panic("it's gone")).landscapes
   expect left.keys() == ["got"] and left.values()[0].cards.size == 3
 }

@@ -1,8 +1,9 @@
 import test_tabs { BrowserTab, css, open_tab, wait }
 import ./design { Design, blank }
 import ./helpers {
-  all_saved, arrive_with, copied_link, link_to, listed, loop_of, make_blank, open_made, open_shelf,
-  par_and_stars, plain_loop, saved_shelf, spot_at, store_shelf, tree_dodging_loop, with_trees,
+  all_saved, arrive_with, copied_link, go_to_level, link_to, listed, loop_cards, loop_of,
+  make_blank, open_made, open_shelf, open_title, par_and_stars, plain_loop, saved_shelf, spot_at,
+  store_shelf, tree_dodging_loop, with_trees,
 }
 import ./shelf { Shelf }
 
@@ -20,16 +21,16 @@ test "a friend gets the landscape and its par, and each new par is a new landsca
   first_link = copied_link(maker)
 
   friend = open_tab(first_link, browser: "friend")
-  expect friend.texts(css("h2")) == [title] and par_and_stars(friend) == ("par 7", 0)
+  expect friend.texts(open_title) == [title] and par_and_stars(friend) == ("par 7", 0)
   expect friend.count(css(".ticket, .recall")) == 0 and friend.address() == "/"
   expect maker.is_visible("Build") and not friend.is_visible("Build")
   arrive_with(friend, plain_loop)
   expect friend.is_visible("15 tiles on seven rails, with 5 cards. That beats par!")
   expect par_and_stars(friend) == ("par 7", 3) and copied_link(friend) == first_link
 
-  friend.click(css(".halt", text: "2"))
+  go_to_level(friend, 2)
   friend.visit(first_link)
-  expect par_and_stars(friend) == ("par 7", 3) and friend.count(css(".ticket")) == 5
+  expect par_and_stars(friend) == ("par 7", 3) and friend.count(loop_cards) == 5
   expect listed(friend) == ["{title}, par 7"]
 
   arrive_with(maker, plain_loop)
@@ -53,7 +54,7 @@ test "a link that's damaged or untrue is refused, and nothing saved changes" {
   damaged = "That link is damaged or incomplete, so no landscape was added."
   untrue = "That link’s landscape is unsound, or can’t be crossed at its par, so it wasn’t added."
   tab = if each(false, true) { open_made(blank, plain_loop) } else { open_tab("/") }
-  (before, title) = (all_saved(tab), tab.texts(css("h2")))
+  (before, title) = (all_saved(tab), tab.texts(open_title))
   for (address, notice) in [
     (Text(good[..good.size - 10]), damaged),
     ("/#%E5%zz", damaged),
@@ -62,7 +63,7 @@ test "a link that's damaged or untrue is refused, and nothing saved changes" {
   ] {
     tab.visit(address)
     wait(1m)
-    expect tab.is_visible(notice) and all_saved(tab) == before and tab.texts(css("h2")) == title
+    expect tab.is_visible(notice) and all_saved(tab) == before and tab.texts(open_title) == title
     tab.click("Dismiss")
   }
 }

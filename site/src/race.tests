@@ -4,13 +4,11 @@ import json
 import test_tabs { BrowserTab, css, open_tab }
 import ./design { Design, blank }
 import ./helpers {
-  all_saved, delete_listed, link_to, listed, open_listed, par_and_stars, plain_loop,
+  all_saved, delete_listed, link_to, listed, open_listed, open_title, par_and_stars, plain_loop,
 }
 import ./shelf { Shelf }
 
 with test_tabs
-
-const heading = css(".brief h2")
 
 fn open_apart(count: Int) -> List<BrowserTab> {
   List.filled_by(count, i => open_tab("/", browser: "browser {i}"))
@@ -55,7 +53,7 @@ test "links that are opened together are all kept, and one that's deleted stays 
   tabs = open_apart(4)
   at_once(tabs, () => for i, title in titles { receive(tabs[i], title) })
   for i, title in titles {
-    expect tabs[i].texts(heading) == [title] and not tabs[i].screen().contains("deleted")
+    expect tabs[i].texts(open_title) == [title] and not tabs[i].screen().contains("deleted")
     expect par_and_stars(tabs[i]) == ("par 5", 0)
   }
 
@@ -64,7 +62,7 @@ test "links that are opened together are all kept, and one that's deleted stays 
   expect tabs[3].count(css("[aria-label=Received] li")) == 3
   tabs[3].click("Close")
   at_once(tabs, () => delete_listed(tabs[3], "Two"))
-  expect tabs[1].texts(heading) == ["Open Meadow"]
+  expect tabs[1].texts(open_title) == ["Open Meadow"]
   expect tabs[1].is_visible("Another tab has deleted “Two”.")
   for tab in tabs {
     tab.reload()
@@ -80,7 +78,7 @@ test "tabs that race for the last place, with one link, each keep theirs" {
   for tab in tabs { tab.store(:local, "shelf", json.encode(nearly_full)) }
   at_once(tabs, () => for tab in tabs { receive(tab, "Last") })
   for tab in tabs {
-    expect tab.texts(heading) == ["Last"] and listed(tab)[29..] == ["Last, par 5", "Last, par 5"]
+    expect tab.texts(open_title) == ["Last"] and listed(tab)[29..] == ["Last, par 5", "Last, par 5"]
   }
 
   receive(tabs[0], "Another")
@@ -139,7 +137,7 @@ test "whatever two tabs do at once, the workshop is as if they had taken turns" 
     for (_, deed, title) in turns { act_on_model(edit rows, deed, title) }
     for (tab, deed, title) in turns {
       expect listed(tab).sorted() == rows.values().sorted()
-      if deed is :make | :receive { expect tab.texts(heading) == [title] }
+      if deed is :make | :receive { expect tab.texts(open_title) == [title] }
     }
   }
 }

@@ -1,11 +1,11 @@
 import test_tabs { css, open_tab, wait }
 import ./grid { Tile }
-import ./helpers { open_with, run_to_the_end, wind_to_the_end }
+import ./helpers {
+  go_to_level, news, news_body, open_with, roster, run_to_the_end, wind_to_the_end,
+}
 import ./plane { hexagon }
 
 with test_tabs
-
-const news = css(".news h3, .news p")
 
 test "a stranded engine names its card on the map, in the loop and in words" {
   tab = open_tab("/")
@@ -30,13 +30,13 @@ test "a loop that never drives stops at the piece under the wheels" {
   expect tab.texts(news)
     == ["Stranded on lap 4, card 1", "The last piece is under the wheels. Drive off it first."]
   expect tab.texts(css(".roster b")) == ["4", "5", "6", "7", "1", "2", "3"]
-  expect tab.texts(css(".roster li"))[0] == "4 engine"
+  expect tab.texts(roster)[0] == "4 engine"
 }
 
 test "the roster lists the pieces in the order that they come free" {
   tab = open_tab("/")
   tab.type("Journey", "1")
-  expect tab.texts(css(".roster li")) == ["2 next", "3", "4 engine", "5", "6", "7", "1 hook"]
+  expect tab.texts(roster) == ["2 next", "3", "4 engine", "5", "6", "7", "1 hook"]
   expect tab.attribute(css(".roster li:nth-child(2) svg"), "aria-label") == "left curve"
   expect tab.attribute(css(".roster li:nth-child(4) svg"), "aria-label") == "right curve"
 }
@@ -63,7 +63,7 @@ test "the trail follows the engine, and stays with its tag while the loop is men
   expect tab.attribute(css(".route:not(.old)"), "d") == "M 210.0 467.7 h 0"
   expect tab.count(css(".culprit")) == 0
 
-  tab.click(css(".halt", text: "4"))
+  go_to_level(tab, 4)
   expect tab.count(css(".old")) == 0
 }
 
@@ -104,7 +104,7 @@ test "each way of being stranded has its own words" {
   )
   tab = open_with(level_id, cards)
   run_to_the_end(tab)
-  expect tab.texts(css(".news p")) == [words]
+  expect tab.texts(news_body) == [words]
 }
 
 test "a loop can meet a house, meet its own track or run out of coal on a real map" {
@@ -164,6 +164,6 @@ test "the tree or the ground that stranded the engine is outlined" {
 
 test "the piece on the bridge is drawn there, and is listed as loose" {
   tab = open_with("trestle", "Drive")
-  expect tab.texts(css(".roster li")) == ["1 next", "2", "3", "4 engine", "5", "6", "7 loose"]
+  expect tab.texts(roster) == ["1 next", "2", "3", "4 engine", "5", "6", "7 loose"]
   expect tab.attribute(css(".on-ground", text: "7"), "transform") == "translate(780.0 415.7)"
 }

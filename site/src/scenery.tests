@@ -1,7 +1,9 @@
 import test_tabs { css, open_tab }
 import ./atlas { levels }
-import ./design { Design, Placing, blank }
-import ./helpers { open_made, open_with, plain_loop, solution, spot_at, wind_to_the_end }
+import ./design { Design, blank }
+import ./helpers {
+  go_to_level, open_made, open_with, plain_loop, solution, spot_at, wind_to_the_end, with_loose,
+}
 import ./land { Ground }
 
 test "the map shows the chart's trees, houses and station" with test_tabs {
@@ -53,7 +55,7 @@ test "the trees, which hang over the engine, are clear of every station's name" 
   set_time_limit(120s)
   tab = open_tab("/")
   for index, level in levels {
-    tab.click(css("[role=tab]:nth-child({index + 1})"))
+    go_to_level(tab, index + 1)
     expect tab.texts(css(".sign text")) == [level.station]
     name = tab.bounding_box(css(".sign text"))
     expect not tab.bounding_boxes(css(".tree")).any(tree => tree.overlaps(name))
@@ -89,7 +91,7 @@ test "a made landscape's sign keeps clear of the track, and no tree is painted o
 }
 
 test "a bridge lies along its piece, or else crosses the water" {
-  var river = Design { ..blank, seventh: :loose(Placing { spot: spot_at(3, 3), heading: 2 }) }
+  var river = with_loose(blank, spot_at(3, 3), 2)
   for column in 1..=21 { river.paint(spot_at(column, 3), :water) }
   for (column, row) in [(3, 3), (9, 3), (15, 12)] { river.paint(spot_at(column, row), :bridge) }
   expect [spot_at(3, 3), spot_at(9, 3), spot_at(15, 12)].map(

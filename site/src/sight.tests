@@ -3,8 +3,9 @@ import test_tabs { BoundingBox, BrowserTab, css, open_blank_tab, wait }
 import ./atlas { levels }
 import ./design { Design, blank }
 import ./helpers {
-  loop_of, make_blank, open_logbook, open_made, open_with, plain_loop, run_to_the_end, solution,
-  wind_to_the_end, write_loop,
+  best_loop_offer, card_names, go_to_level, loop_cards, loop_of, make_blank, news_body,
+  news_heading, open_logbook, open_made, open_title, open_with, plain_loop, run_to_the_end, sheet,
+  solution, tray_cards, wind_to_the_end, write_loop,
 }
 import ./logbook { Logbook }
 
@@ -136,9 +137,9 @@ test "on a laptop, the lamps show with the map wherever there are conditions, wh
   tab.click("Hint")
   wind_to_the_end(tab)
   expect shows_lamps_and_map(tab, level.signs.size)
-  for _ in tab.count(css(".ticket"))..14 { tab.click("Add Lift") }
+  for _ in tab.count(loop_cards)..14 { tab.click("Add Lift") }
   wind_to_the_end(tab)
-  expect tab.count(css(".recall")) == 1 and shows_lamps_and_map(tab, level.signs.size)
+  expect tab.count(best_loop_offer) == 1 and shows_lamps_and_map(tab, level.signs.size)
   expect shows_card(tab, current_card(tab), laptop)
 }
 
@@ -150,16 +151,16 @@ test "the map fills its frame, and the workshop's sheet lies exactly over it" {
     fit(tab, window)
     map = tab.bounding_box(css("[aria-label^='A map of']"))
     expect is_within(tab.bounding_box(css(".landscape")), map)
-    expect tab.bounding_box(css(".easel")) == map
+    expect tab.bounding_box(sheet) == map
   }
 }
 
 fn shows_news_and_tray(tab: BrowserTab) -> Bool {
-  news = tab.bounding_box(css(".news"))
+  panel = tab.bounding_box(css(".news"))
   [".landscape", ".controls", ".news", ".roster", ".desk", ".tray"].all(
     part => is_within(tab.bounding_box(css(part)), laptop)
   )
-    and tab.bounding_boxes(css(".news :is(h3, p, button, strong)")).all(it => is_within(it, news))
+    and tab.bounding_boxes(css(".news :is(h3, p, button, strong)")).all(it => is_within(it, panel))
     and not tab.overflows_horizontally(css(".news, .brief, .roster li"))
 }
 
@@ -177,10 +178,10 @@ test "on a laptop, no arrival pushes the news or the tray out of view" {
   tab = open_logbook(book)
   fit(tab, laptop)
   for index, level in levels {
-    tab.click(css("[role=tab]:nth-child({index + 1})"))
+    go_to_level(tab, index + 1)
     tab.click("Hint")
     wind_to_the_end(tab)
-    expect tab.has_text(css(".news h3"), "Arrived at {level.station}") and shows_news_and_tray(tab)
+    expect tab.has_text(news_heading, "Arrived at {level.station}") and shows_news_and_tray(tab)
   }
 }
 
@@ -192,7 +193,7 @@ fn arrive_over_par(tab: BrowserTab) {
   wind_to_the_end(tab)
   for _ in 0..2 { tab.click("Add Swing right") }
   wind_to_the_end(tab)
-  expect tab.has_text(css(".news p"), "It can be done with 5.") and tab.count(css(".recall")) == 1
+  expect tab.has_text(news_body, "It can be done with 5.") and tab.count(best_loop_offer) == 1
 }
 
 test "on a laptop, the news and the tray stay in view with the longest names" {
@@ -222,34 +223,34 @@ fn shows_first_screen(tab: BrowserTab, window: BoundingBox) -> Bool {
 
 test "on a phone, a first visit shows the map, Run and the card Lift" {
   tab = open_on_a_phone()
-  expect tab.texts(css(".ticket b"))[0] == "Lift" and shows_first_screen(tab, phone)
+  expect tab.texts(card_names)[0] == "Lift" and shows_first_screen(tab, phone)
 }
 
 test "every landscape opens on a phone with the map, Run and its first card in view" {
   set_time_limit(120s)
   tab = open_on_a_phone()
   for index, level in levels {
-    tab.click(css("[role=tab]:nth-child({index + 1})"))
-    expect tab.texts(css("h2")) == [level.title] and shows_first_screen(tab, phone)
+    go_to_level(tab, index + 1)
+    expect tab.texts(open_title) == [level.title] and shows_first_screen(tab, phone)
   }
 }
 
 test "on a phone, neither the news nor the offer of a best loop pushes the first card away" {
   set_time_limit(120s)
   tab = open_on_a_phone()
-  first_card = tab.bounding_boxes(css(".ticket"))[0]
+  first_card = tab.bounding_boxes(loop_cards)[0]
   tab.click("Add Swing left")
   tab.click("Add Drive")
   tab.scroll_by(css(".rack"), 0.0, -2000.0)
   wind_to_the_end(tab)
   expect tab.is_visible("Next landscape") and shows_first_screen(tab, phone)
-  expect tab.bounding_boxes(css(".ticket"))[0] == first_card
+  expect tab.bounding_boxes(loop_cards)[0] == first_card
 
   tab.click("Remove card 4")
   tab.scroll_by(css(".rack"), 0.0, -2000.0)
   wind_to_the_end(tab)
   expect tab.count(css(".failed, .recall")) == 2 and shows_first_screen(tab, phone)
-  expect tab.bounding_boxes(css(".ticket"))[0] == first_card
+  expect tab.bounding_boxes(loop_cards)[0] == first_card
 }
 
 test "on a phone, a made landscape shows the map, Run and its first card, with the longest names" {
@@ -269,7 +270,7 @@ test "on a phone, a made landscape shows the map, Run and its first card, with t
 
 // No label spills over the edge of its card, or comes right up to it.
 fn has_whole_labels(tab: BrowserTab) -> Bool {
-  cards = tab.bounding_boxes(css(".tray button"))
+  cards = tab.bounding_boxes(tray_cards)
   for i, label in tab.bounding_boxes(css(".tray span")) {
     inside = BoundingBox { ..cards[i], x: cards[i].x + 1.0, width: cards[i].width - 2.0 }
     if not is_within(label, inside) { return false }
@@ -283,12 +284,12 @@ test "eight cards fit in the room that seven take, and each label is whole" {
   tab = open_on_a_phone()
   for window in [laptop, phone, BoundingBox { ..phone, width: 360.0 }] {
     fit(tab, window)
-    tab.click(css(".halt", text: "12"))
+    go_to_level(tab, 12)
     room = tab.bounding_box(css(".tray"))
     make_blank(tab)
     tray = tab.bounding_box(css(".tray"))
     expect (tray.width, tray.height) == (room.width, room.height)
-    expect tab.count(css(".tray button")) == 8 and has_whole_labels(tab)
+    expect tab.count(tray_cards) == 8 and has_whole_labels(tab)
   }
 }
 

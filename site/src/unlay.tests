@@ -1,17 +1,14 @@
 // The Unlay card, as a maker and a friend meet it on the page.
 import test_tabs { BrowserTab, css, open_tab, wait }
-import ./design { Design, Placing, blank }
+import ./design { blank }
 import ./helpers {
-  arrive_with, copied_link, head_mending_loop, make_blank, open_made, open_with, par_and_stars,
-  plain_loop, solution, spot_at, unlaying_loop, wind_to_the_end, with_bent_head,
+  arrive_with, copied_link, go_to_level, head_mending_loop, loop_cards, make_blank, news, open_made,
+  open_with, par_and_stars, plain_loop, roster, solution, spot_at, tray_cards, unlaying_loop,
+  wind_to_the_end, with_bent_head, with_loose,
 }
 import ./plane { center }
 
 with test_tabs
-
-const news = css(".news h3, .news p")
-const roster = css(".roster li")
-const tray = css(".tray button")
 
 fn step(tab: BrowserTab, count: Int) {
   tab.set_frame_rate(10)
@@ -70,18 +67,14 @@ test "Unlay and then Lay gets nowhere" {
   for number in 1..=7 { expect track_on(tab, number + 1, 8) == ["{number}"] }
 }
 
-fn with_loose(design: Design, column: Int, heading: Int) -> Design {
-  Design { ..design, seventh: :loose(Placing { spot: spot_at(column, 8), heading }) }
-}
-
 test "a loose piece stays where it lies" {
-  tab = open_made(with_loose(blank, 12, 0), unlaying_loop)
+  tab = open_made(with_loose(blank, spot_at(12, 8), 0), unlaying_loop)
   step(tab, 2)
   expect tab.texts(roster)[5..] == ["6 hook", "7 loose"] and track_on(tab, 12, 8) == ["7"]
 }
 
 test "a loose piece that has joined the line is taken, in the shape that the driver saw" {
-  tab = open_made(with_loose(with_bent_head(), 8, 4), unlaying_loop)
+  tab = open_made(with_loose(with_bent_head(), spot_at(8, 8), 4), unlaying_loop)
   step(tab, 2)
   expect tab.texts(roster).last() == "7 hook"
   expect tab.texts(css(".lit")) == ["right curve", "rail behind"]
@@ -111,7 +104,7 @@ test "a link carries Unlay, and withdrawing it takes the card, par and the link 
   wind_to_the_end(maker)
   address = copied_link(maker)
   friend = open_tab(address, browser: "friend")
-  expect par_and_stars(friend) == ("par 10", 0) and friend.texts(tray).has("Unlay")
+  expect par_and_stars(friend) == ("par 10", 0) and friend.texts(tray_cards).has("Unlay")
   arrive_with(friend, head_mending_loop)
   expect par_and_stars(friend) == ("par 10", 3)
 
@@ -119,7 +112,7 @@ test "a link carries Unlay, and withdrawing it takes the card, par and the link 
     maker.click("Build")
     maker.click(press)
     maker.click("Loop")
-    expect maker.count(css(".ticket")) == cards and par_and_stars(maker) == standing
+    expect maker.count(loop_cards) == cards and par_and_stars(maker) == standing
     expect maker.is_enabled("Copy link") == (press == "Undo")
   }
 
@@ -130,23 +123,23 @@ test "a new blank landscape offers Unlay, just after Lay" {
   tab = open_tab("/")
   make_blank(tab)
   eight: List<Text> = ["Lift", "Swing left", "Swing right", "Flip", "Swap", "Lay", "Unlay", "Drive"]
-  expect tab.texts(tray) == eight
+  expect tab.texts(tray_cards) == eight
   tab.click("Build")
   expect tab.texts(css(".offers label"))[..8] == eight and tab.is_checked("Unlay")
 }
 
 test "a copy of one of the twelve has Unlay only once it's offered, and the original never does" {
   tab = open_with("home", solution("home"))
-  seven = tab.texts(tray)
+  seven = tab.texts(tray_cards)
   expect seven.size == 7 and not seven.has("Unlay")
   tab.click("Workshop")
   tab.click("Copy “The Long Way Home”")
   tab.click("Loop")
-  expect tab.texts(tray) == seven
+  expect tab.texts(tray_cards) == seven
   tab.click("Build")
   tab.click("Unlay")
   tab.click("Loop")
-  expect tab.count(tray) == 8
-  tab.click(css(".halt", text: "12"))
-  expect tab.texts(tray) == seven
+  expect tab.count(tray_cards) == 8
+  go_to_level(tab, 12)
+  expect tab.texts(tray_cards) == seven
 }

@@ -4,26 +4,21 @@ import ./atlas { levels }
 import ./cards { Card }
 import ./design { Design, blank }
 import ./helpers {
-  arrive_with, head_mending_loop, loop_of, mine, open_made, open_with, padded_lake_loop,
-  par_and_stars, plain_loop, saved_design, saved_shelf, store_shelf, unlaying_loop, wind_to_the_end,
-  with_trees, write_loop,
+  arrive_with, best_loop_offer, card_names, go_to_level, head_mending_loop, loop_cards, loop_of,
+  mine, open_at_build_desk, open_made, open_with, padded_lake_loop, par_and_stars, plain_loop,
+  roster, saved_design, saved_shelf, store_shelf, unlaying_loop, wind_to_the_end, with_trees,
+  write_loop,
 }
 
 with test_tabs
 
-fn open_bench() -> BrowserTab {
-  tab = open_made(blank, plain_loop)
-  tab.click("Build")
-  tab
-}
-
 test "the track is set at the workbench, and each setting is one step to undo and redo" {
-  tab = open_bench()
+  tab = open_at_build_desk()
   tab.type("Piece 7’s shape", "right curve")
   tab.type("Engine on", "piece 6")
   tab.type("Piece 1 heads", "northeast")
   tab.type("Piece 7 starts", "aboard")
-  expect tab.texts(css(".roster li")) == ["1 next", "2", "3", "4", "5", "6 engine", "7 aboard"]
+  expect tab.texts(roster) == ["1 next", "2", "3", "4", "5", "6 engine", "7 aboard"]
   expect tab.attribute(css(".roster .apart svg"), "aria-label") == "right curve"
   changed = saved_design(tab)
   expect changed.rear.heading == 5
@@ -34,7 +29,7 @@ test "the track is set at the workbench, and each setting is one step to undo an
 }
 
 test "track that leaves the map or meets itself is saved, but can't be run" {
-  tab = open_bench()
+  tab = open_at_build_desk()
   fault = each("Piece 3 is off the map.", "Piece 7 is on piece 1’s tile.")
   if fault.contains("map") {
     tab.type("Piece 1 heads", "west")
@@ -49,7 +44,7 @@ test "track that leaves the map or meets itself is saved, but can't be run" {
 }
 
 test "a name is saved as it's typed, if it has 1 to 30 characters" {
-  tab = open_bench()
+  tab = open_at_build_desk()
   tab.type("Title", "🚂".repeat(30))
   tab.type("Station’s name", "Far Halt")
   expect tab.texts(css("h2, .sign text")) == ["🚂".repeat(30), "Far Halt"]
@@ -73,7 +68,7 @@ test "a change sends the engine to the start and clears the trail" {
 }
 
 test "the last card on offer can't be withdrawn" {
-  tab = open_bench()
+  tab = open_at_build_desk()
   for kind in Action.all.filter(it => it != :lay) { tab.click(kind.label) }
   expect tab.is_disabled("Lay")
   tab.click("Loop")
@@ -90,7 +85,7 @@ test "a copy of Horseshoe Lake loses a card and its par with a condition, and th
   expect saved_design(tab).land() == levels[4].land
   tab.click("Loop")
   expect tab.texts(css(".lamps li")) == ["straight", "left curve", "right curve"]
-  expect par_and_stars(tab) == ("no par", 0) and tab.count(css(".ticket")) == 0
+  expect par_and_stars(tab) == ("no par", 0) and tab.count(loop_cards) == 0
   arrive_with(tab, padded_lake_loop)
   expect par_and_stars(tab) == ("par 7", 3)
 
@@ -102,18 +97,18 @@ test "a copy of Horseshoe Lake loses a card and its par with a condition, and th
     tab.click("Build")
     tab.click(press)
     tab.click("Loop")
-    expect tab.count(css(".ticket")) == cards and par_and_stars(tab) == standing
-    expect tab.count(css(".recall")) == 0 and tab.is_disabled("Undo")
+    expect tab.count(loop_cards) == cards and par_and_stars(tab) == standing
+    expect tab.count(best_loop_offer) == 0 and tab.is_disabled("Undo")
   }
 
   wind_to_the_end(tab)
   expect par_and_stars(tab) == ("par 6", 3)
-  tab.click(css(".halt", text: "5"))
+  go_to_level(tab, 5)
   expect tab.stored(:local, "logbook") == logbook and tab.count(css(".lamps li")) == 3
 }
 
 test "undoing a change to the landscape leaves a later edit of the loop, from either tab" {
-  tab = open_bench()
+  tab = open_at_build_desk()
   tab.click("Drive")
   tab.type("Journey", "2")
   editor = each(tab, open_tab("/"))
@@ -123,11 +118,11 @@ test "undoing a change to the landscape leaves a later edit of the loop, from ei
   tab.click("Undo")
   tab.click("Loop")
   expect saved_design(tab) == blank
-  expect tab.texts(css(".ticket b")) == ["Lift", "Swing left", "Lay", "Swing left", "Swap"]
+  expect tab.texts(card_names) == ["Lift", "Swing left", "Lay", "Swing left", "Swap"]
 }
 
 test "neither an edit nor an undo erases a change that this tab hasn't heard of" {
-  tab = open_bench()
+  tab = open_at_build_desk()
   tab.click("Swap")
   var newer = saved_shelf(tab)
   expect newer.redesign(mine, with_trees(), saved_design(tab))
@@ -151,7 +146,7 @@ test "pressing things at random in the workshop never breaks the page" {
 fn shown_loop(tab: BrowserTab) -> List<Card> {
   was_building = tab.count(css(".workbench")) > 0
   if was_building { tab.click("Loop") }
-  var labels = tab.texts(css(".ticket b"))
+  var labels = tab.texts(card_names)
   for i, edit label in labels {
     picker = css("[aria-label='When to play card {i + 1}']")
     if tab.count(picker) > 0 and tab.value(picker) != "always" { label.add(" {tab.value(picker)}") }
@@ -217,7 +212,7 @@ test "offers, Undo and Redo leave the same loop wherever the engine is, and whoe
   var dice = random.new(each(1, 2))
   var model = Model { now: Version { design: blank, cards: loop_of(plain_loop) } }
   spares = loop_of("Flip, Unlay, Swap if straight, Drive")
-  tab = open_bench()
+  tab = open_at_build_desk()
   for _ in 0..40 {
     match dice.below(3) {
       0 => tab.press_in("Choose", "w")
@@ -263,7 +258,7 @@ test "offers, Undo and Redo leave the same loop wherever the engine is, and whoe
 test "withdrawing any card or condition, and undoing that, leaves the latest loop as it was" {
   set_time_limit(120s)
   (step, is_heard) = (each("0", "1"), each(true, false))
-  tab = open_bench()
+  tab = open_at_build_desk()
   for card in loop_of("Flip, Unlay, Swap if straight, Lay unless dead end") {
     tab.type("Journey", step)
     var newer = saved_shelf(tab)
