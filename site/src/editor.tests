@@ -1,7 +1,8 @@
 import test_tabs { BrowserTab, css, open_tab, wait }
 import ./helpers {
-  best_loop_offer, card_names, go_to_level, lake_loop, mirrored_lake_loop, open_levels_stars,
-  open_title, open_with, padded_lake_loop, run_to_the_end, wind_to_the_end, write_loop,
+  best_loop_offer, card_names, go_to_level, lake_loop, loop_of, mirrored_lake_loop,
+  open_levels_stars, open_title, open_with, padded_lake_loop, run_to_the_end, shown_loop,
+  wind_to_the_end, write_loop,
 }
 
 with test_tabs
@@ -88,15 +89,6 @@ fn open_horseshoe() -> BrowserTab {
   tab
 }
 
-// Each card's handle is named for its action and its condition.
-fn shown_loop(tab: BrowserTab) -> Text {
-  List
-    .filled_by(tab.count(card_names), position => {
-      tab.name_of(css(".rack li:nth-child({position + 1}) > button")).replace("Move ", "")
-    })
-    .join(", ")
-}
-
 test "a loop is kept once it has arrived, and bringing it back is one edit" {
   set_time_limit(120s)
   shorter = "Lift, Swing left, Lay, Swing left, Drive"
@@ -115,14 +107,16 @@ test "a loop is kept once it has arrived, and bringing it back is one edit" {
   tab.reload()
   tab.type("Journey", "3")
   tab.click(six_cards)
-  expect shown_loop(tab) == lake_loop
+  expect shown_loop(tab) == loop_of(lake_loop)
     and tab.value("Journey") == "0"
     and tab.count(best_loop_offer) == 0
   tab.click("Undo")
-  expect shown_loop(tab) == shorter and tab.is_disabled("Undo") and tab.is_visible(six_cards)
+  expect shown_loop(tab) == loop_of(shorter)
+    and tab.is_disabled("Undo")
+    and tab.is_visible(six_cards)
   tab.click("Redo")
   tab.reload()
-  expect shown_loop(tab) == lake_loop
+  expect shown_loop(tab) == loop_of(lake_loop)
 }
 
 fn wind_to_the_last_step(tab: BrowserTab) {
@@ -149,7 +143,7 @@ test "only a shorter crossing replaces the best loop" {
   expect tab.texts(open_title) == ["Open Meadow"] and tab.count(best_loop_offer) == 0
   go_to_level(tab, 5)
   tab.click(six_cards)
-  expect shown_loop(tab) == lake_loop
+  expect shown_loop(tab) == loop_of(lake_loop)
   expect open_levels_stars(tab) == "3 of 3 stars"
 }
 
@@ -173,7 +167,7 @@ test "an older logbook keeps its record, and takes the next arrival as its best 
       """,
   )
   tab.reload()
-  expect shown_loop(tab) == padded_lake_loop and tab.count(best_loop_offer) == 0
+  expect shown_loop(tab) == loop_of(padded_lake_loop) and tab.count(best_loop_offer) == 0
   expect open_levels_stars(tab) == "3 of 3 stars"
   wind_to_the_end(tab)
   tab.click("Clear the loop")
@@ -190,13 +184,13 @@ test "a longer loop that arrives later in another tab doesn't replace the best" 
   second.click("Remove card 7")
   wind_to_the_end(second)
   run_to_the_end(first)
-  expect shown_loop(first) == padded_lake_loop and first.is_visible("Next landscape")
+  expect shown_loop(first) == loop_of(padded_lake_loop) and first.is_visible("Next landscape")
 
   tab = each(first, second)
   tab.reload()
   tab.click("Clear the loop")
   tab.click(six_cards)
-  expect shown_loop(tab) == lake_loop
+  expect shown_loop(tab) == loop_of(lake_loop)
 }
 
 test "an arrival is judged against a best loop that this tab hasn't heard of" {
@@ -207,7 +201,7 @@ test "an arrival is judged against a best loop that this tab hasn't heard of" {
   tab = open_with("horseshoe", padded_lake_loop)
   tab.store(:local, "logbook", newer, is_heard: false)
   wind_to_the_end(tab)
-  expect shown_loop(tab) == padded_lake_loop and tab.texts(best_loop_offer) == [six_cards]
+  expect shown_loop(tab) == loop_of(padded_lake_loop) and tab.texts(best_loop_offer) == [six_cards]
 }
 
 test "bringing back the best loop doesn't erase another tab's change" {
@@ -221,6 +215,6 @@ test "bringing back the best loop doesn't erase another tab's change" {
   expect first.is_visible("Another tab had changed this loop. Here it is, without your last edit.")
   second.reload()
   for tab in [first, second] {
-    expect shown_loop(tab) == "Lift, Swing left, Lay, Swing left, Drive, Lay"
+    expect shown_loop(tab) == loop_of("Lift, Swing left, Lay, Swing left, Drive, Lay")
   }
 }

@@ -3,18 +3,17 @@ import random
 import test_tabs { BrowserTab, css, open_tab, wait }
 import ./design { blank }
 import ./helpers {
-  card_names, go_to_level, open_made, open_title, open_with, solution, stars_on_the_twelve,
+  go_to_level, loop_of, open_made, open_title, open_with, shown_loop, solution, stars_on_the_twelve,
   wind_to_the_end,
 }
 import ./logbook { Logbook }
 
 with test_tabs
 
-fn shown_loop(tab: BrowserTab) -> List<Text> { tab.texts(card_names) }
-
-fn saved_loop(tab: BrowserTab) -> List<Text> {
+fn saved_loop(tab: BrowserTab) -> List<Card> {
   text = tab.stored(:local, "logbook") else panic("nothing is saved")
-  json.decode<Logbook>(text).loops.get("meadow") else panic("the loop isn't saved")
+  labels = json.decode<Logbook>(text).loops.get("meadow") else panic("the loop isn't saved")
+  labels.flat_map(label => loop_of(label))
 }
 
 type Deed = add_drive | add_lay | clear | undo | redo | wind_on | rewind | look_elsewhere | reload
@@ -48,7 +47,7 @@ test "two tabs only ever save over a loop that the player could see" {
     act(tab, deed)
     expect saved_loop(tab) == if seen == kept { shown_loop(tab) } else { kept }
     if seen == kept and deed == :add_drive and seen.size < 14 {
-      expect saved_loop(tab) == seen + ["Drive"]
+      expect saved_loop(tab) == seen + loop_of("Drive")
     }
 
     // Only a journey that's on the screen holds back the newest loop.
@@ -70,9 +69,9 @@ test "an edit to a loop that's out of date brings in the newer one, and says so"
   tab.store(:local, "logbook", `{"loops": {"meadow": ["Lay"]}}`, is_heard: each(true, false))
   expect not tab.is_visible(notice)
   tab.click("Add Lift")
-  expect shown_loop(tab) == ["Lay"] and tab.is_visible(notice) and tab.is_disabled("Undo")
+  expect shown_loop(tab) == loop_of("Lay") and tab.is_visible(notice) and tab.is_disabled("Undo")
   tab.click("Add Lift")
-  expect saved_loop(tab) == ["Lay", "Lift"]
+  expect saved_loop(tab) == loop_of("Lay, Lift")
 }
 
 test "a saved loop that opens with fewer cards than it has can still be edited" {
@@ -93,7 +92,7 @@ test "the loop on the screen outlasts a logbook that's erased, broken or can't b
   for _ in 0..2 { tab.click("Add Lift") }
   tab.set_storage_full(false)
   tab.click("Add Lay")
-  expect saved_loop(tab) == ["Lift", "Swing left", "Lay", "Drive", "Lift", "Lift", "Lay"]
+  expect saved_loop(tab) == loop_of("Lift, Swing left, Lay, Drive, Lift, Lift, Lay")
 }
 
 data Marks { dots: Text?, tag: List<Text> }
@@ -143,7 +142,7 @@ test "the trail of a rewound journey stays when another tab's loop comes in" {
   wind_to_the_end(tab)
   tab.store(:local, "logbook", `{"loops": {"meadow": ["Lay"]}}`)
   tab.click("Rewind")
-  expect shown_loop(tab) == ["Lay"] and marks(tab, ".old").tag == ["Card 2: Lift"]
+  expect shown_loop(tab) == loop_of("Lay") and marks(tab, ".old").tag == ["Card 2: Lift"]
 }
 
 const fresh_start = "Your saved progress couldn’t be read, so the game has started afresh."

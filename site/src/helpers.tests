@@ -183,6 +183,23 @@ pub fn write_loop(tab: BrowserTab, cards: Str) {
   }
 }
 
+// The loop on the screen, conditions included. Each card's handle has to be named for what it
+// shows.
+pub fn shown_loop(tab: BrowserTab) -> List<Card> {
+  was_building = tab.count(css(".workbench")) > 0
+  if was_building { tab.click("Loop") }
+  has_conditions = tab.count(css(".ticket select")) > 0
+  var labels = tab.texts(card_names)
+  for i, edit label in labels {
+    condition = if has_conditions { tab.value("When to play card {i + 1}") } else { "always" }
+    if condition != "always" { label.add(" {condition}") }
+    expect tab.name_of(css(".rack li:nth-child({i + 1}) > button")) == "Move {label}"
+  }
+
+  if was_building { tab.click("Build") }
+  labels.flat_map(label => loop_of(label))
+}
+
 // Moves the pointer to the middle of a tile, on a landscape that's being built.
 pub fn point_to(tab: BrowserTab, column: Int, row: Int) {
   at = center(spot_at(column, row).tile())

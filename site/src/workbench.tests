@@ -6,8 +6,8 @@ import ./design { Design, blank }
 import ./helpers {
   arrive_with, best_loop_offer, card_names, go_to_level, head_mending_loop, loop_cards, loop_of,
   mine, open_at_build_desk, open_made, open_with, padded_lake_loop, par_and_stars, plain_loop,
-  roster, saved_design, saved_shelf, store_shelf, unlaying_loop, wind_to_the_end, with_trees,
-  write_loop,
+  roster, saved_design, saved_shelf, shown_loop, store_shelf, unlaying_loop, wind_to_the_end,
+  with_trees, write_loop,
 }
 
 with test_tabs
@@ -140,20 +140,6 @@ test "pressing things at random in the workshop never breaks the page" {
   tab.click("Build")
   tab.run_random_steps(40)
   expect tab.count(css(".piece")) == 7
-}
-
-// The loop on the screen, conditions included.
-fn shown_loop(tab: BrowserTab) -> List<Card> {
-  was_building = tab.count(css(".workbench")) > 0
-  if was_building { tab.click("Loop") }
-  var labels = tab.texts(card_names)
-  for i, edit label in labels {
-    picker = css("[aria-label='When to play card {i + 1}']")
-    if tab.count(picker) > 0 and tab.value(picker) != "always" { label.add(" {tab.value(picker)}") }
-  }
-
-  if was_building { tab.click("Build") }
-  labels.flat_map(label => loop_of(label))
 }
 
 test "undoing a withdrawal brings back another tab's cards, though this engine has arrived" {
