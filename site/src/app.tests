@@ -138,14 +138,6 @@ test "the last landscape leads back to one that was passed over, if there is one
   expect tab.texts(open_title) == ["Reed Marsh"]
 }
 
-test "a saved card that the level doesn't offer is dropped, and a broken save is ignored" {
-  tab = open_with("fog", "Lift, Flip if dead end, Drive")
-  expect tab.texts(card_names) == ["Lift", "Drive"] and tab.count(css("select")) == 0
-  tab.store(:local, "logbook", "not a logbook")
-  tab.reload()
-  expect tab.texts(open_title) == ["Open Meadow"]
-}
-
 test "a second tab neither disturbs a run nor loses its result" {
   first = open_with("meadow", solution("meadow"))
   second = open_tab("/")

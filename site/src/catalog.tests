@@ -97,15 +97,3 @@ test "tabs that each make a landscape keep them all, even if they haven't heard 
   make_blank(tab)
   expect saved_shelf(tab).landscapes.size == 3
 }
-
-test "a shelf that can't be read is set aside with a notice, and costs the twelve nothing" {
-  notice = "Your workshop’s landscapes couldn’t be read."
-  tab = open_with("meadow", plain_loop)
-  wind_to_the_end(tab)
-  tab.store(:local, "shelf", "not a shelf")
-  tab.reload()
-  expect tab.is_visible(notice) and tab.count(stars_on_the_twelve) == 3
-  tab.click("Dismiss")
-  tab.reload()
-  expect not tab.is_visible(notice) and tab.stored(:local, "shelf.unread") == "not a shelf"
-}

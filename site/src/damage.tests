@@ -1,12 +1,13 @@
-// Saved text that can't be read. These tests look for a text under every key, so they hold however
-// the landscapes are laid out in the browser.
+// Saved text that's damaged or can't be written, first the workshop's and then the logbook's.
 import json
 import random
 import test_tabs { BrowserTab, css, open_tab, wait }
 import ./design { Design, blank }
 import ./helpers {
-  all_saved, copied_link, delete_listed, link_to, listed, loop_cards, loop_of, make_blank,
-  make_crossed, open_listed, open_shelf, par_and_stars, plain_loop, use_tool_at, write_loop,
+  all_saved, card_names, copied_link, delete_listed, go_to_level, link_to, listed, loop_cards,
+  loop_of, make_blank, make_crossed, open_listed, open_made, open_shelf, open_title, open_with,
+  par_and_stars, plain_loop, saved_meadow_loop, shown_loop, solution, stars_on_the_twelve,
+  use_tool_at, wind_to_the_end, write_loop,
 }
 import ./level { par_label }
 import ./shelf { Kept, Shelf }
@@ -14,6 +15,8 @@ import ./shelf { Kept, Shelf }
 with test_tabs
 
 const notice = css(".alert p")
+const fresh_start = "Your saved progress couldn’t be read, so the game has started afresh."
+const whole_shelf_lost = "Your workshop’s landscapes couldn’t be read."
 
 fn crossed(title: Str) -> Kept {
   Kept { design: Design { ..blank, title }, cards: loop_of(plain_loop), best: loop_of(plain_loop) }
@@ -35,6 +38,7 @@ fn open_saved_by(saver: Saver, titles: [Text]) -> BrowserTab {
   tab
 }
 
+// This looks under every key, so it holds however the landscapes are laid out in the browser.
 fn is_in_browser(tab: BrowserTab, text: Str) -> Bool {
   all_saved(tab).any((_, saved) => saved.contains(text))
 }
@@ -227,4 +231,124 @@ test "with no room in the browser, the workshop goes on, says so, and saves once
   expect not tab.is_visible(warning)
   tab.reload()
   expect listed(tab) == ["One, par 5", "New landscape, no par"] and is_in_browser(tab, two)
+}
+
+test "a shelf that can't be read is set aside with a notice, and costs the twelve nothing" {
+  tab = open_with("meadow", plain_loop)
+  wind_to_the_end(tab)
+  tab.store(:local, "shelf", "not a shelf")
+  tab.reload()
+  expect tab.is_visible(whole_shelf_lost) and tab.count(stars_on_the_twelve) == 3
+  tab.click("Dismiss")
+  tab.reload()
+  expect not tab.is_visible(whole_shelf_lost)
+    and tab.stored(:local, "shelf.unread") == "not a shelf"
+}
+
+const broken_logbook = `{"open":"ponds","loops":{},"best":{"meadow":5,"ponds":"x"}}`
+
+fn open_with_logbook_text(text: Str) -> BrowserTab {
+  tab = open_tab("/")
+  tab.store(:local, "logbook", text)
+  tab.reload()
+  tab
+}
+
+test "a logbook that can't be read is set aside, and the page says so until an edit" {
+  tab = open_with_logbook_text(broken_logbook)
+  expect tab.texts(open_title) == ["Open Meadow"] and tab.count(css(".earned")) == 0
+  expect tab.is_visible(fresh_start)
+  tab.click("Add Drive")
+  expect not tab.is_visible(fresh_start)
+  expect tab.stored(:local, "logbook.unread") == broken_logbook
+  tab.reload()
+  expect not tab.is_visible(fresh_start) and shown_loop(tab).size == 4
+}
+
+test "whatever is wrong with the logbook, the notice stays until it's dismissed" {
+  set_time_limit(120s)
+  text = each("", "not a logbook", "[]", `{"loops":{"meadow":["Li`, `{"best_loops":{"meadow":5}}`)
+  tab = open_with_logbook_text(text)
+  expect tab.is_visible(fresh_start)
+
+  // None of these is an edit, though some of them save.
+  wind_to_the_end(tab)
+  tab.press("ctrl+z")
+  for number in [4, 1] { go_to_level(tab, number) }
+  wait(1m)
+  expect tab.is_visible(fresh_start)
+  tab.click("Dismiss")
+  expect not tab.is_visible(fresh_start) and tab.stored(:local, "logbook.unread") == text
+}
+
+test "dismissing the notice, or any edit, ends it for good and keeps the old text" {
+  tab = open_with_logbook_text(broken_logbook)
+  tab.reload()
+  expect tab.is_visible(fresh_start)
+  tab.click(each("Dismiss", "Add Lay", "Remove card 1", "Clear the loop"))
+  expect not tab.is_visible(fresh_start)
+  tab.reload()
+  expect not tab.is_visible(fresh_start) and tab.stored(:local, "logbook.unread") == broken_logbook
+}
+
+test "a page that's open when the logbook is damaged loses nothing, and so has no notice" {
+  tab = open_with("meadow", solution("meadow"))
+  wind_to_the_end(tab)
+  tab.store(:local, "logbook", broken_logbook, is_heard: each(true, false))
+  expect not tab.is_visible(fresh_start) and tab.count(stars_on_the_twelve) == 3
+  tab.click("Add Lay")
+  tab.reload()
+  expect not tab.is_visible(fresh_start) and tab.count(stars_on_the_twelve) == 3
+  expect tab.is_visible("Bring back your best loop (5 cards)")
+  expect tab.stored(:local, "logbook.unread") == broken_logbook
+}
+
+test "a first visit gets no notice, and nor does a logbook that can be read" {
+  tab = open_tab("/")
+  expect not tab.is_visible(fresh_start)
+  tab.store(:local, "logbook", each("\{}", `{"open":"ponds","loops":{},"best":{"meadow":5}}`))
+  tab.reload()
+  expect not tab.is_visible(fresh_start)
+}
+
+test "made landscapes outlast a logbook that can't be read, and editing one ends the notice" {
+  tab = open_made(blank, solution("meadow"))
+  wind_to_the_end(tab)
+  tab.store(:local, "logbook", broken_logbook)
+  tab.reload()
+  tab.click("Workshop")
+  tab.click(css(".listing"))
+  tab.click("Build")
+  expect tab.is_visible(fresh_start) and tab.count(css(".brief .earned")) == 3
+  tab.click("Swap")
+  expect not tab.is_visible(fresh_start)
+}
+
+test "a saved card that the level doesn't offer is dropped, and a broken save is ignored" {
+  tab = open_with("fog", "Lift, Flip if dead end, Drive")
+  expect tab.texts(card_names) == ["Lift", "Drive"] and tab.count(css("select")) == 0
+  tab.store(:local, "logbook", "not a logbook")
+  tab.reload()
+  expect tab.texts(open_title) == ["Open Meadow"]
+}
+
+test "a saved loop that opens with fewer cards than it has can still be edited" {
+  tab = open_with("meadow", each("Lift, Flip, Drive", "Drive, ".repeat(14) + "Lift"))
+  tab.click("Clear the loop")
+  expect saved_meadow_loop(tab).is_empty()
+}
+
+test "the loop on the screen outlasts a logbook that's erased, broken or can't be written" {
+  tab = open_tab("/")
+  tab.click("Add Drive")
+  match each(0..3) {
+    0 => tab.store(:local, "logbook", none)
+    1 => tab.store(:local, "logbook", "not a logbook")
+    else => tab.set_storage_full(true)
+  }
+
+  for _ in 0..2 { tab.click("Add Lift") }
+  tab.set_storage_full(false)
+  tab.click("Add Lay")
+  expect saved_meadow_loop(tab) == loop_of("Lift, Swing left, Lay, Drive, Lift, Lift, Lay")
 }

@@ -152,6 +152,12 @@ pub fn store_shelf(tab: BrowserTab, shelf: Shelf, is_heard: Bool = true) {
   }
 }
 
+pub fn saved_meadow_loop(tab: BrowserTab) -> List<Card> {
+  text = tab.stored(:local, "logbook") else panic("nothing is saved")
+  labels = json.decode<Logbook>(text).loops.get("meadow") else panic("the loop isn't saved")
+  labels.flat_map(label => loop_of(label))
+}
+
 pub fn saved_shelf(tab: BrowserTab) -> Shelf {
   var shelf = json.decode<Shelf>(tab.stored(:local, "shelf") else "\{}")
   for name, text in all_saved(tab) {
