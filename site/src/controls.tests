@@ -1,5 +1,4 @@
-import test_tabs { BrowserTab, css, open_tab, wait }
-import ./helpers { open_with, solution }
+import test_tabs { css, open_tab, wait }
 
 with test_tabs
 
@@ -55,43 +54,4 @@ test "moving the slider stops the run at that step" {
   expect tab.attribute(css(".footprint"), "transform") == "translate(420.0 415.7) rotate(0.0)"
   tab.click("Rewind")
   expect tab.count(css(".on-hook")) == 0 and tab.count(css(".footprint")) == 0
-}
-
-test "a held R counts as one press" {
-  tab = open_with("meadow", solution("meadow"))
-  tab.key_down("r")
-  expect tab.is_visible("Pause")
-  for _ in 0..3 {
-    tab.key_repeat("r")
-    expect tab.is_visible("Pause")
-  }
-
-  tab.key_up("r")
-  tab.press("r")
-  expect tab.is_visible("Run")
-}
-
-fn hold(tab: BrowserTab, key: Str, repeats: Int) {
-  tab.key_down(key)
-  for _ in 0..repeats { tab.key_repeat(key) }
-  tab.key_up(key)
-}
-
-test "any key that works Run starts or pauses the engine once, however long it's held" {
-  (key, repeats) = (each("r", "enter", "space"), each(0..4))
-  tab = open_with("meadow", solution("meadow"))
-  tab.focus("Run")
-  for label in ["Pause", "Run"] {
-    hold(tab, key, repeats)
-    expect tab.texts(css(".run")) == [label]
-  }
-}
-
-test "the keys for Step and Step back repeat while they're held" {
-  tab = open_with("meadow", solution("meadow"))
-  hold(tab, "s", 4)
-  wait(1s)
-  expect tab.value("Journey") == "5"
-  hold(tab, "a", 2)
-  expect tab.value("Journey") == "2"
 }

@@ -1,11 +1,82 @@
-import test_tabs { BrowserTab, css, wait }
+import test_tabs { BrowserTab, css, open_tab, wait }
 import ./design { blank }
 import ./helpers {
-  all_saved, lake_loop, open_made, open_with, plain_loop, saved_design, spot_at, wind_to_the_end,
-  with_loose,
+  all_saved, lake_loop, open_made, open_with, plain_loop, saved_design, solution, spot_at,
+  wind_to_the_end, with_loose,
 }
 
 with test_tabs
+
+test "the keys do what the manual says" {
+  tab = open_tab("/")
+  tab.press("s")
+  tab.press("s")
+  wait(1s)
+  expect tab.value("Journey") == "2"
+  tab.press("a")
+  expect tab.value("Journey") == "1"
+  tab.press("r")
+  wait(3s)
+  expect tab.value("Journey") == "4"
+  tab.press("w")
+  expect tab.value("Journey") == "0"
+  tab.click("Add Drive")
+  tab.press("ctrl+z")
+  expect tab.is_visible("3 cards · par 5")
+  tab.press("ctrl+shift+z")
+  expect tab.is_visible("4 cards · par 5")
+}
+
+test "a key does nothing when its button would be disabled" {
+  tab = open_tab("/")
+  tab.type("Journey", "4")
+  for key in ["ctrl+z", "ctrl+shift+z", "s"] { tab.press(key) }
+  wait(1s)
+  expect tab.value("Journey") == "4"
+  tab.click("Clear the loop")
+  for key in ["r", "s", "a"] { tab.press(key) }
+  wait(1s)
+  expect tab.is_visible("Ready to leave")
+}
+
+test "a held R counts as one press" {
+  tab = open_with("meadow", solution("meadow"))
+  tab.key_down("r")
+  expect tab.is_visible("Pause")
+  for _ in 0..3 {
+    tab.key_repeat("r")
+    expect tab.is_visible("Pause")
+  }
+
+  tab.key_up("r")
+  tab.press("r")
+  expect tab.is_visible("Run")
+}
+
+fn hold(tab: BrowserTab, key: Str, repeats: Int) {
+  tab.key_down(key)
+  for _ in 0..repeats { tab.key_repeat(key) }
+  tab.key_up(key)
+}
+
+test "any key that works Run starts or pauses the engine once, however long it's held" {
+  (key, repeats) = (each("r", "enter", "space"), each(0..4))
+  tab = open_with("meadow", solution("meadow"))
+  tab.focus("Run")
+  for label in ["Pause", "Run"] {
+    hold(tab, key, repeats)
+    expect tab.texts(css(".run")) == [label]
+  }
+}
+
+test "the keys for Step and Step back repeat while they're held" {
+  tab = open_with("meadow", solution("meadow"))
+  hold(tab, "s", 4)
+  wait(1s)
+  expect tab.value("Journey") == "5"
+  hold(tab, "a", 2)
+  expect tab.value("Journey") == "2"
+}
 
 test "with the focus on a condition, the keys play, and only an arrow changes it" {
   picker = "When to play card 2"

@@ -33,38 +33,6 @@ test "one Escape closes the manual, wherever the focus or the pointer rests" {
   expect not tab.is_visible(Sign.dead_end.help)
 }
 
-test "the keys do what the manual says" {
-  tab = open_tab("/")
-  tab.press("s")
-  tab.press("s")
-  wait(1s)
-  expect tab.value("Journey") == "2"
-  tab.press("a")
-  expect tab.value("Journey") == "1"
-  tab.press("r")
-  wait(3s)
-  expect tab.value("Journey") == "4"
-  tab.press("w")
-  expect tab.value("Journey") == "0"
-  tab.click("Add Drive")
-  tab.press("ctrl+z")
-  expect tab.is_visible("3 cards · par 5")
-  tab.press("ctrl+shift+z")
-  expect tab.is_visible("4 cards · par 5")
-}
-
-test "a key does nothing when its button would be disabled" {
-  tab = open_tab("/")
-  tab.type("Journey", "4")
-  for key in ["ctrl+z", "ctrl+shift+z", "s"] { tab.press(key) }
-  wait(1s)
-  expect tab.value("Journey") == "4"
-  tab.click("Clear the loop")
-  for key in ["r", "s", "a"] { tab.press(key) }
-  wait(1s)
-  expect tab.is_visible("Ready to leave")
-}
-
 test "the lamps show what the crew sees" {
   tab = open_with("orchard", "Lift, Swap, Lift, Drive, Drive")
   expect tab.texts(css(".lit")) == ["rail behind"]

@@ -1,7 +1,6 @@
 const spot = Tile.at(3, 2)
 
-// report.tests reads the snags off the page, apart from ends that differ. The only loose piece is
-// on a bridge that can't be reached from the side.
+// These snags are met on the page too, the first two in report.tests and the last in easel.tests.
 test "a rare snag has its own words too, and marks its tile" {
   (snag, words) = each(
     (Snag.bad_ground(:house, spot), "The line has run into somebody’s house."),
