@@ -1,8 +1,8 @@
 import test_tabs { css, open_tab, wait }
 import ./helpers {
-  arrive_with, listed, loop_cards, make_blank, news, open_made, open_shelf, open_title, open_with,
-  par_and_stars, plain_loop, saved_shelf, spot_at, stars_on_the_twelve, store_shelf,
-  tree_dodging_loop, wind_to_the_end, with_trees,
+  arrive_with, go_to_level, listed, loop_cards, make_blank, news, open_listed, open_made,
+  open_shelf, open_title, open_with, par_and_stars, plain_loop, saved_shelf, spot_at,
+  stars_on_the_twelve, store_shelf, tree_dodging_loop, wind_to_the_end, with_trees,
 }
 import ./shelf { Shelf }
 
@@ -96,4 +96,18 @@ test "tabs that each make a landscape keep them all, even if they haven't heard 
   store_shelf(tab, newer, is_heard: each(true, false))
   make_blank(tab)
   expect saved_shelf(tab).landscapes.size == 3
+}
+
+test "the speed and the tool outlast a change of landscape, but the desk doesn't" {
+  tab = open_tab("/")
+  for press in ["10×", "Workshop", "New blank landscape", "Tree"] { tab.click(press) }
+  go_to_level(tab, 2)
+  expect tab.texts(open_title) == ["The Hedgerow"]
+    and tab.attribute("10×", "aria-pressed") == "true"
+  open_listed(tab, "New landscape")
+  expect tab.attribute("Loop", "aria-pressed") == "true"
+  tab.click("Build")
+  expect tab.attribute("Tree", "aria-pressed") == "true"
+  tab.reload()
+  expect tab.attribute("1×", "aria-pressed") == "true"
 }

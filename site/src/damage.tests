@@ -5,9 +5,9 @@ import test_tabs { BrowserTab, css, open_tab, wait }
 import ./design { Design, blank }
 import ./helpers {
   all_saved, card_names, copied_link, delete_listed, go_to_level, link_to, listed, loop_cards,
-  loop_of, make_blank, make_crossed, open_listed, open_made, open_shelf, open_title, open_with,
-  par_and_stars, plain_loop, saved_meadow_loop, shown_loop, solution, stars_on_the_twelve,
-  use_tool_at, wind_to_the_end, write_loop,
+  loop_of, make_blank, make_crossed, make_titled, open_listed, open_made, open_shelf, open_title,
+  open_with, par_and_stars, plain_loop, saved_meadow_loop, shown_loop, solution,
+  stars_on_the_twelve, use_tool_at, wind_to_the_end, write_loop,
 }
 import ./level { par_label }
 import ./shelf { Kept, Shelf }
@@ -16,6 +16,7 @@ with test_tabs
 
 const notice = css(".alert p")
 const fresh_start = "Your saved progress couldn’t be read, so the game has started afresh."
+const one_landscape_lost = "In your workshop, 1 landscape couldn’t be read."
 const whole_shelf_lost = "Your workshop’s landscapes couldn’t be read."
 
 fn crossed(title: Str) -> Kept {
@@ -75,7 +76,7 @@ test "a landscape that can't be read costs no other, and its text outlasts later
   two = offer_hoist(tab, "Two")
   tab.reload()
   expect listed(tab) == ["One, par 5"]
-  expect tab.texts(notice) == ["In your workshop, 1 landscape couldn’t be read."]
+  expect tab.texts(notice) == [one_landscape_lost]
   tab.click("Dismiss")
   open_listed(tab, "One")
   expect par_and_stars(tab) == ("par 5", 3) and tab.count(loop_cards) == 5
@@ -88,7 +89,7 @@ test "a landscape that can't be read costs no other, and its text outlasts later
   make_crossed(tab, "Three")
   three = offer_hoist(tab, "Three")
   tab.reload()
-  expect tab.texts(notice) == ["In your workshop, 1 landscape couldn’t be read."]
+  expect tab.texts(notice) == [one_landscape_lost]
   tab.click("Dismiss")
   expect listed(tab) == ["One, par 5"] and is_in_browser(tab, two) and is_in_browser(tab, three)
 }
@@ -104,6 +105,28 @@ test "a shelf or a logbook that can't be read doesn't take the place of an earli
   }
 
   for text in texts { expect is_in_browser(tab, text) }
+}
+
+test "each new damage to the shelf or the logbook is copied to the next key, and only once" {
+  set_time_limit(120s)
+  name = each("shelf", "logbook")
+  tab = open_tab("/")
+  for text in ["first", "second", "third"] {
+    tab.store(:local, name, text)
+    tab.reload()
+    tab.click("Dismiss")
+  }
+
+  // The shelf's text stays where it is, so a dismissal has to last. A save replaces the logbook's.
+  tab.store(:local, name, "first")
+  tab.reload()
+  expect tab.texts(notice) == if name == "shelf" { [] } else { [fresh_start] }
+  tab.click("Add Drive")
+  copies = all_saved(tab).map((key, text) => "{key}: {text}")
+  expect copies
+      .filter(it => it.starts_with("{name}."))
+      .filter(it => not it.starts_with("logbook.earlier"))
+    == ["{name}.unread: first", "{name}.unread.2: second", "{name}.unread.3: third"]
 }
 
 // Each of these leaves the text around the landscape as it was.
@@ -156,9 +179,7 @@ test "whatever is damaged or saved, what can be read is listed, and what can't i
         readable[at].cards = loop_of("Drive")
       }
       :make => {
-        tab.click("Workshop")
-        tab.click("New blank landscape")
-        tab.type("Title", fresh.title)
+        make_titled(tab, fresh.title)
         readable.push(Kept { design: fresh })
       }
       :receive => {
@@ -351,4 +372,25 @@ test "the loop on the screen outlasts a logbook that's erased, broken or can't b
   tab.set_storage_full(false)
   tab.click("Add Lay")
   expect saved_meadow_loop(tab) == loop_of("Lift, Swing left, Lay, Drive, Lift, Lift, Lay")
+}
+
+test "one notice has a line for each kind of loss, and an edit ends only the logbook's" {
+  set_time_limit(120s)
+  tab = open_tab("/")
+  make_crossed(tab, "One")
+  _ = offer_hoist(tab, "One")
+  tab.store(:local, "shelf", "x")
+  tab.store(:local, "logbook", "y")
+  tab.reload()
+  expect tab.texts(notice) == [fresh_start, whole_shelf_lost, one_landscape_lost]
+  tab.click("Add Drive")
+  for _ in 0..2 {
+    expect tab.texts(notice) == [whole_shelf_lost, one_landscape_lost]
+    tab.reload()
+  }
+
+  tab.click("Dismiss")
+  expect tab.count(notice) == 0
+  tab.reload()
+  expect tab.count(notice) == 0
 }

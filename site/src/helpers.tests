@@ -179,6 +179,13 @@ pub fn make_blank(tab: BrowserTab) {
   tab.click("Loop")
 }
 
+// This leaves the Build desk open.
+pub fn make_titled(tab: BrowserTab, title: Str) {
+  tab.click("Workshop")
+  tab.click("New blank landscape")
+  tab.type("Title", title)
+}
+
 pub fn write_loop(tab: BrowserTab, cards: Str) {
   if tab.is_enabled("Clear the loop") { tab.click("Clear the loop") }
   for position, card in loop_of(cards) {
@@ -226,9 +233,7 @@ pub fn arrive_with(tab: BrowserTab, cards: Str) {
 }
 
 pub fn make_crossed(tab: BrowserTab, title: Str) {
-  make_blank(tab)
-  tab.click("Build")
-  tab.type("Title", title)
+  make_titled(tab, title)
   tab.click("Loop")
   arrive_with(tab, plain_loop)
 }

@@ -1,12 +1,13 @@
-// What the page saved and sent before there was an Unlay card. The texts were taken from that
-// build, so they mustn't be made afresh from today's types.
+// What earlier builds saved and sent, starting with one from before there was an Unlay card. The
+// texts were taken from those builds, so they mustn't be made afresh from today's types.
 import json
 import test_tabs { BrowserTab, css, open_tab }
 import ./design { blank }
 import ./shelf { Shelf }
 import ./helpers {
-  card_names, copied_link, go_to_level, link_to, listed, loop_cards, par_and_stars, plain_loop,
-  saved_shelf, stars_on_the_twelve, tray_cards, wind_to_the_end,
+  all_saved, card_names, copied_link, go_to_level, link_to, listed, loop_cards, make_titled,
+  open_listed, par_and_stars, plain_loop, roster, saved_shelf, stars_on_the_twelve, tray_cards,
+  wind_to_the_end,
 }
 
 with test_tabs
@@ -126,4 +127,55 @@ test "an old logbook and shelf open as they were, and an old landscape that's de
   expect listed(tab).size == 1 and tab.texts(card_names) == ["Swing left", "Unlay", "Lay"]
   left = json.decode<Shelf>(tab.stored(:local, "shelf") else panic("it's gone")).landscapes
   expect left.keys() == ["got"] and left.values()[0].cards.size == 3
+}
+
+// The rest is from the first build that gave each landscape a key of its own.
+fn keyed_entry(title: Str) -> Text {
+  entry =
+    makers_entry.replace("New landscape", title).replace(`"lay","drive"`, `"lay","unlay","drive"`)
+  "\{{entry}}"
+}
+
+test "what was made, deleted, damaged and dismissed under its own key opens as it was" {
+  set_time_limit(120s)
+  one = "000000-6710f3b8-e556-41bf-a378-bdfb1a4e904f"
+  two = "000001-94b28e9e-05d0-425e-b687-b1317acc4af0"
+  three = "000002-23142b47-1385-492b-901d-f68ea2f791bd"
+  damaged = keyed_entry("Three").replace(`"flip"`, `"hoist"`)
+  tab = open_tab("/")
+  tab.store(:local, "landscape/{one}", keyed_entry("One"))
+  tab.store(:local, "deleted/{two}", "")
+  tab.store(:local, "landscape/{three}", damaged)
+  tab.store(:local, "unread/{three}", damaged)
+  tab.store(:local, "dismissed/unread/{three}", "")
+  tab.store(:local, "logbook", `{"open":"` + three + `","loops":{},"best":{},"best_loops":{}}`)
+  before = all_saved(tab)
+  tab.reload()
+  expect tab.count(css(".alert")) == 0 and listed(tab) == ["One, par 5"]
+  expect all_saved(tab) == before
+
+  make_titled(tab, "Four")
+  expect listed(tab) == ["One, par 5", "Four, no par"]
+  tab.reload()
+  expect listed(tab) == ["One, par 5", "Four, no par"]
+  tab.click("Workshop")
+  expect tab.is_visible("2 of 30 kept") and tab.stored(:local, "landscape/{three}") == damaged
+}
+
+// These follow the chart, for a blank landscape with piece 7 aboard, or loose at (12, 8) facing
+// west.
+const aboard_link_end = "DAvhJNTmV3IGxhbmRzY2FwZYJdiHjVAILfJ3VZAQeC3yd1WRMHZ8C4oMC4oMC4oMC4oMC4oMC4oMC4oEhOZXcgSGFsdGfAuKDAhn3AYRHAlBvAiW_AJkDA_J8DaMC7rMCdFcBtuMCxpsCj48CFPMA52cDZ-aUCrCib6sDSyMC7rMDSyMCdFcDSyMCFPMDSyMCdFcDSyMDZ-ezJUVg"
+const loose_link_end = "DBsVKCXYh41QOC3yd1WQsHTU5ldyBsYW5kc2NhcGWCXYh41QCC3yd1WQEHgt8ndVkTB2fAuKDAuKDAuKDAuKDAuKDAuKDAuKBITmV3IEhhbHRnwLigwIZ9wGERwJQbwIlvwCZAwPyfA2jAu6zAnRXAbbjAsabAo-PAhTzAOdnA2fmlAqwom-rA0sjAu6zA0sjAnRXA0sjAhTzA0sjAnRXA0sjA2fkqlXrw"
+
+test "wherever piece 7 starts, an old landscape opens and gives the link that it gave" {
+  (seventh, note, link_end) = each(
+    (`"aboard"`, "7 aboard", aboard_link_end),
+    (`{"loose":{"spot":{"column":11,"row":7},"heading":3}}`, "7 loose", loose_link_end),
+  )
+  tab = open_tab("/")
+  tab.store(:local, "landscape/old", keyed_entry("New landscape").replace(`"in_line"`, seventh))
+  open_listed(tab, "New landscape")
+  expect tab.texts(roster).last() == note
+  expect copied_link(tab)
+    == "/#gv4-teGK4gYtDmwtXGvEgoCQl5-lwEnJ0fN5OwE" + "A".repeat(419) + link_end
 }

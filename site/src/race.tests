@@ -4,7 +4,8 @@ import json
 import test_tabs { BrowserTab, css, open_tab }
 import ./design { Design, blank }
 import ./helpers {
-  all_saved, delete_listed, link_to, listed, open_listed, open_title, par_and_stars, plain_loop,
+  all_saved, delete_listed, link_to, listed, make_titled, open_listed, open_title, par_and_stars,
+  plain_loop,
 }
 import ./shelf { Shelf }
 
@@ -39,12 +40,6 @@ fn at_once(tabs: [BrowserTab], steps: fn()) {
 
 fn receive(tab: BrowserTab, title: Str) {
   tab.visit(link_to(Design { ..blank, title }, plain_loop))
-}
-
-fn make(tab: BrowserTab, title: Str) {
-  tab.click("Workshop")
-  tab.click("New blank landscape")
-  tab.type("Title", title)
 }
 
 test "links that are opened together are all kept, and one that's deleted stays deleted" {
@@ -94,7 +89,7 @@ const deeds: List<Deed> = [
 
 fn act(tab: BrowserTab, deed: Deed, title: Str) {
   match deed {
-    :make => make(tab, title)
+    :make => make_titled(tab, title)
     :receive => receive(tab, title)
     :rename(id) => {
       open_listed(tab, id)
@@ -122,7 +117,7 @@ test "whatever two tabs do at once, the workshop is as if they had taken turns" 
   var earlier = Shelf {}
   earlier.add("old", Design { ..blank, title: "Old" })
   tabs[0].store(:local, "shelf", json.encode(earlier))
-  make(tabs[0], "New")
+  make_titled(tabs[0], "New")
   start = all_saved(tabs[0])
   first = deeds[each(0..deeds.size)]
   for second in deeds {

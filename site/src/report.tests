@@ -1,7 +1,8 @@
 import test_tabs { css, open_tab, wait }
 import ./grid { Tile }
 import ./helpers {
-  go_to_level, news, news_body, open_with, roster, run_to_the_end, wind_to_the_end,
+  best_loop_offer, go_to_level, news, news_body, news_heading, open_at_build_desk, open_with,
+  par_and_stars, roster, run_to_the_end, use_tool_at, wind_to_the_end,
 }
 import ./plane { hexagon }
 
@@ -166,4 +167,27 @@ test "the piece on the bridge is drawn there, and is listed as loose" {
   tab = open_with("trestle", "Drive")
   expect tab.texts(roster) == ["1 next", "2", "3", "4 engine", "5", "6", "7 loose"]
   expect tab.attribute(css(".on-ground", text: "7"), "transform") == "translate(780.0 415.7)"
+}
+
+test "an unsound landscape has its news and no par, with any loop or none, until it's mended" {
+  set_time_limit(120s)
+  unsound: List<Text> = [
+    "This landscape can’t be run",
+    "Piece 1 is on water. Each piece needs grass or a bridge to itself.",
+  ]
+  tab = open_at_build_desk()
+  wind_to_the_end(tab)
+  use_tool_at(tab, "Water", 2, 8)
+  tab.click("Loop")
+  expect tab.texts(news) == unsound and tab.count(css(".news.failed")) == 1
+  expect par_and_stars(tab) == ("no par", 0) and tab.is_disabled("Copy link")
+  tab.click("Clear the loop")
+  expect tab.texts(news) == unsound and tab.count(best_loop_offer) == 0
+
+  tab.click("Build")
+  use_tool_at(tab, "Bridge", 2, 8)
+  tab.click("Loop")
+  expect tab.texts(news_heading) == ["Ready to leave"] and tab.count(css(".news.failed")) == 0
+  expect par_and_stars(tab) == ("par 5", 3) and tab.is_disabled("Run")
+  expect tab.texts(best_loop_offer) == ["Bring back your best loop (5 cards)"]
 }

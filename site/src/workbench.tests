@@ -5,9 +5,9 @@ import ./cards { Card }
 import ./design { Design, blank }
 import ./helpers {
   arrive_with, best_loop_offer, card_names, go_to_level, head_mending_loop, loop_cards, loop_of,
-  mine, open_at_build_desk, open_made, open_with, padded_lake_loop, par_and_stars, plain_loop,
-  roster, saved_design, saved_shelf, shown_loop, store_shelf, unlaying_loop, wind_to_the_end,
-  with_trees, write_loop,
+  make_blank, mine, news_body, open_at_build_desk, open_made, open_with, padded_lake_loop,
+  par_and_stars, plain_loop, roster, saved_design, saved_shelf, shown_loop, spot_at, store_shelf,
+  unlaying_loop, use_tool_at, wind_to_the_end, with_trees, write_loop,
 }
 
 with test_tabs
@@ -257,4 +257,49 @@ test "withdrawing any card or condition, and undoing that, leaves the latest loo
     tab.click("Undo")
     expect saved_shelf(tab) == newer
   }
+}
+
+test "each desk's Undo leaves the other's work alone, until a change of offer ends the loop's" {
+  set_time_limit(120s)
+  tab = open_tab("/")
+  make_blank(tab)
+  write_loop(tab, plain_loop)
+  tab.click("Build")
+  use_tool_at(tab, "Tree", 3, 3)
+  for (desk, keys, card_count, tree_count) in [
+    ("Loop", "ctrl+z", 4, 1),
+    ("Build", "ctrl+z", 4, 0),
+    ("Loop", "ctrl+shift+z", 5, 0),
+  ] {
+    tab.click(desk)
+    tab.press(keys)
+    expect shown_loop(tab) == loop_of(plain_loop)[..card_count]
+    expect tab.count(css(".tree")) == tree_count
+  }
+
+  for press in ["Build", "Swap", "Loop"] { tab.click(press) }
+  expect shown_loop(tab) == loop_of(plain_loop)
+  expect tab.is_disabled("Undo") and tab.is_disabled("Redo")
+}
+
+test "piece 7 goes aboard, comes loose on the chosen tile, and is put back by Undo" {
+  set_time_limit(120s)
+  tab = open_with("trestle", "Drive")
+  for press in ["Workshop", "Copy “The Trestle”"] { tab.click(press) }
+  expect saved_design(tab).seventh == :loose(Placing { spot: spot_at(14, 9), heading: 0 })
+  tab.type("Piece 7 heads", "west")
+  expect tab.is_visible("Piece 7 heads")
+  tab.type("Piece 7 starts", "aboard")
+  expect not tab.is_visible("Piece 7 heads")
+
+  use_tool_at(tab, "Choose", 10, 2)
+  tab.type("Piece 7 starts", "loose")
+  expect saved_design(tab).seventh == :loose(Placing { spot: spot_at(10, 2), heading: 0 })
+  expect tab.attribute("Piece 7", "aria-pressed") == "true"
+  expect tab.texts(news_body)
+    == ["Piece 7 is on a tree. Each piece needs grass or a bridge to itself."]
+  tab.click("Undo")
+  expect saved_design(tab).seventh == :aboard
+  tab.click("Undo")
+  expect saved_design(tab).seventh == :loose(Placing { spot: spot_at(14, 9), heading: 3 })
 }
