@@ -339,7 +339,7 @@ const trestle = Level {
     Joint { tile: Tile.at(1, 10), heading: 0 },
     [:left, :straight, :right, :left, :left, :right, :straight],
     3,
-    seventh: :lying(Joint { tile: Tile.at(13, 8), heading: 0 }),
+    seventh: :loose(Joint { tile: Tile.at(13, 8), heading: 0 }),
   ),
   land: Land("""
     . T . . . T T . . . T T T ~ ~ . . . . . .

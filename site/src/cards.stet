@@ -95,7 +95,7 @@ pub fn Action.perform(self, edit railway: Railway, land: Land) {
   claim rulebook.has_same_pieces(old railway, railway)
   claim if rulebook.is_well_laid(old railway, land) { rulebook.is_well_laid(railway, land) }
   claim if self == :unlay and rulebook.is_well_laid(old railway, land) {
-    railway.stray == old railway.stray
+    railway.loose == old railway.loose
   }
 
   match self {

@@ -51,9 +51,6 @@ fn Placing.of(joint: Joint) -> Placing {
   Placing { spot: Spot.of(joint.tile) else panic("it's off the map"), heading: joint.heading }
 }
 
-// Where piece 7 starts.
-pub type Berth = in_line | aboard | loose(Placing)
-
 pub type Chart = List<Paint> where it.size == columns * rows
 pub type Shapes = List<Shape> where it.size == piece_count
 pub type EnginePlace = Int where 0 <= it < piece_count - 1
@@ -68,7 +65,7 @@ pub data Design {
   rear: Placing,
   shapes: Shapes,
   engine_at: EnginePlace,
-  seventh: Berth,
+  seventh: Seventh<Placing>,
   actions: List<Action>,
   signs: List<Sign>,
 }
@@ -105,8 +102,8 @@ pub fn Design.of(level: Level) -> Design {
     rear: Placing.of(start.line[0].entry),
     shapes,
     engine_at: start.engine_at,
-    seventh: if start.stray is some(stray) {
-      :loose(Placing.of(stray.entry))
+    seventh: if start.loose is some(loose) {
+      :loose(Placing.of(loose.entry))
     } else if start.deck is none {
       :in_line
     } else {
@@ -126,10 +123,10 @@ pub fn Design.land(self) -> Land {
 }
 
 pub fn Design.start(self) -> Railway {
-  seventh: Seventh = match @seventh {
+  seventh: Seventh<Joint> = match @seventh {
     :in_line => :in_line
     :aboard => :aboard
-    :loose(placing) => :lying(placing.joint())
+    :loose(placing) => :loose(placing.joint())
   }
 
   Railway(@rear.joint(), @shapes, @engine_at, seventh: seventh)

@@ -98,7 +98,7 @@ test "a name has 1 to 30 characters, however many bytes they take" {
 // station.
 test "any track on any ground can be run and drawn, or else has a piece at fault" (
   rear: Placing,
-  seventh: Berth,
+  seventh: Seventh<Placing>,
   engine_at: EnginePlace,
   station: Spot,
   bends: [Shape],

@@ -1,7 +1,8 @@
 import ./atlas { levels }
 import ./cards { Action, Sign }
-import ./design { Berth, Placing, blank }
+import ./design { Placing, blank }
 import ./helpers { loop_of, plain_loop, solution, spot_at }
+import ./railway { Seventh }
 import ./track { Shape }
 
 const plain = Parcel { design: blank, cards: loop_of(plain_loop) }
@@ -50,7 +51,7 @@ data Forgery {
   rear: ForgedPlacing = ForgedPlacing {},
   shapes: List<Shape> = blank.shapes,
   engine_at: Int = 3,
-  seventh: Berth = :in_line,
+  seventh: Seventh<Placing> = :in_line,
   actions: List<Action> = Action.all,
   signs: List<Sign> = [],
 }

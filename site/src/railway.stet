@@ -24,8 +24,9 @@ pub type Snag =
   | end_of_line(Tile)
   | ends_differ(Tile)
 
-// Six pieces always start in the line. This says where the other one starts.
-pub type Seventh = in_line | aboard | lying(Joint)
+// Six pieces always start in the line. This says where the other one starts. A railway gives a
+// loose piece's position as a Joint, which may be anywhere, and a design as a Placing on the map.
+pub type Seventh<Position> = in_line | aboard | loose(Position)
 
 pub type Railway {
   // The joined track, from its rear to its head.
@@ -33,17 +34,17 @@ pub type Railway {
   // The position in the line of the piece under the wheels.
   pub readonly engine_at: Int,
   // A piece that lies by itself until the line meets one of its ends.
-  pub readonly stray: Laid? = none,
+  pub readonly loose: Laid? = none,
   pub readonly hook: Piece? = none,
   pub readonly deck: Piece? = none,
   pub readonly crane: Facing = :behind,
 }
   // There are exactly seven pieces, and each of them is in exactly one place.
-  claim @line.size + tally(@stray is not none) + tally(@hook is not none) + tally(@deck is not none)
+  claim @line.size + tally(@loose is not none) + tally(@hook is not none) + tally(@deck is not none)
     == 7
   claim every number in 1..=7 {
     @line.count(laid => laid.piece.number == number)
-        + tally(@stray?.piece.number == number)
+        + tally(@loose?.piece.number == number)
         + tally(@hook?.number == number)
         + tally(@deck?.number == number)
       == 1
@@ -53,7 +54,7 @@ pub type Railway {
   // The line has no gap and no kink.
   claim every i in 1..@line.size { @line[i].entry == @line[i - 1].exit() }
   // A piece whose end matches the head of the line is never left loose.
-  claim if @stray is some(stray) { not stray.has_end_at(@line[@line.size - 1].exit()) }
+  claim if @loose is some(loose) { not loose.has_end_at(@line[@line.size - 1].exit()) }
 
 spec fn tally(is_there: Bool) -> Int {
   if is_there { 1 } else { 0 }
@@ -64,7 +65,7 @@ pub fn Railway.new(
   rear: Joint,
   shapes: [Shape],
   engine_at: Int,
-  seventh: Seventh = :in_line,
+  seventh: Seventh<Joint> = :in_line,
 ) -> Railway {
   require shapes.size == piece_count and 0 <= engine_at < piece_count - 1
 
@@ -73,10 +74,10 @@ pub fn Railway.new(
   match seventh {
     :in_line => Railway { line, engine_at }
     :aboard => Railway { line, engine_at, deck: last }
-    :lying(entry) => {
-      var stray = some(Laid { piece: last, entry })
-      join_stray(edit line, edit stray)
-      Railway { line, engine_at, stray }
+    :loose(entry) => {
+      var loose = some(Laid { piece: last, entry })
+      join_loose(edit line, edit loose)
+      Railway { line, engine_at, loose }
     }
   }
 }
@@ -94,7 +95,7 @@ fn joined(rear: Joint, shapes: [Shape]) -> List<Laid> {
 pub fn Railway.under_wheels(self) -> Laid { @line[@engine_at] }
 
 pub fn Railway.on_ground(self) -> List<Laid> {
-  if @stray is some(stray) { @line + [stray] } else { @line }
+  if @loose is some(loose) { @line + [loose] } else { @line }
 }
 
 // Where the next piece will be laid.
@@ -112,7 +113,7 @@ pub fn Railway.tree_beside(self, side: Side, land: Land) -> Tile? {
 }
 
 fn Railway.has_track_on(self, tile: Tile) -> Bool {
-  @line.any(laid => laid.tile() == tile) or @stray?.entry.tile == tile
+  @line.any(laid => laid.tile() == tile) or @loose?.entry.tile == tile
 }
 
 // Takes up the rearmost piece.
@@ -171,15 +172,15 @@ pub fn Railway.lay(edit self, land: Land) {
   }
 
   claim @line[..old @line.size] == old @line
-  claim if succeeds { @joins_stray_if_met(old self) }
-  claim identical(self, Railway { ..old self, line: @line, stray: @stray, hook: @hook })
+  claim if succeeds { @joins_loose_if_met(old self) }
+  claim identical(self, Railway { ..old self, line: @line, loose: @loose, hook: @hook })
 
   // No piece is ever buried under another.
   claim if succeeds {
     every other in old @line { other.entry.tile != target }
   }
 
-  claim if succeeds { (old @stray)?.entry.tile != target }
+  claim if succeeds { (old @loose)?.entry.tile != target }
   claim if fails { identical(self, old self) }
 
   laid = @next_laid() else fail Snag.hook_empty
@@ -189,18 +190,18 @@ pub fn Railway.lay(edit self, land: Land) {
   if @has_track_on(laid.tile()) { fail @snag_at_railhead() }
   @line.push(laid)
   @hook = none
-  join_stray(edit @line, edit @stray)
+  join_loose(edit @line, edit @loose)
 }
 
-// Once a piece is laid, the line takes in the stray exactly if it leads to one of the stray's ends.
-// Either way, the stray's rails stay where they were.
-pub spec fn Railway.joins_stray_if_met(self, before: Railway) -> Bool {
+// Once a piece is laid, the line takes in the loose piece exactly if it leads to one of its ends.
+// Either way, that piece's rails stay where they were.
+pub spec fn Railway.joins_loose_if_met(self, before: Railway) -> Bool {
   laid_at = before.line.size
   laid = @line.get(laid_at) else return false
-  if before.stray is some(stray) and stray.has_end_at(laid.exit()) {
-    @stray is none and @line.size == laid_at + 2 and @line[laid_at + 1].lies_like(stray)
+  if before.loose is some(loose) and loose.has_end_at(laid.exit()) {
+    @loose is none and @line.size == laid_at + 2 and @line[laid_at + 1].lies_like(loose)
   } else {
-    @stray == before.stray and @line.size == laid_at + 1
+    @loose == before.loose and @line.size == laid_at + 1
   }
 }
 
@@ -209,7 +210,7 @@ pub fn Railway.unlay(edit self) {
   claim @under_wheels() == old @under_wheels()
   claim succeeds == old (@hook is none and @crane == :ahead and @engine_at < @line.size - 1)
   claim if succeeds { @hook == old @line[@line.size - 1].piece }
-  claim identical(self, Railway { ..old self, line: @line, stray: @stray, hook: @hook })
+  claim identical(self, Railway { ..old self, line: @line, loose: @loose, hook: @hook })
   claim if fails { identical(self, old self) }
 
   if @hook is not none { fail Snag.hook_full }
@@ -217,15 +218,15 @@ pub fn Railway.unlay(edit self) {
   if @engine_at == @line.size - 1 { fail Snag.head_under_wheels }
   @hook = @line.remove(@line.size - 1).piece
 
-  // The new head can meet the stray only if that shared the piece's tile, on an unsound landscape.
-  join_stray(edit @line, edit @stray)
+  // The new head can meet a loose piece only if it shared this one's tile, on an unsound landscape.
+  join_loose(edit @line, edit @loose)
 }
 
-// The stray piece becomes part of the line when either of its ends matches the railhead.
-fn join_stray(edit line: List<Laid>, edit loose: Laid?) {
-  stray = loose else return
+// The loose piece becomes part of the line when either of its ends matches the railhead.
+fn join_loose(edit line: List<Laid>, edit loose: Laid?) {
+  laid = loose else return
   railhead = line[line.size - 1].exit()
-  met = if stray.entry == railhead { stray } else { stray.reversed() }
+  met = if laid.entry == railhead { laid } else { laid.reversed() }
   if met.entry == railhead {
     line.push(met)
     loose = none
@@ -234,7 +235,7 @@ fn join_stray(edit line: List<Laid>, edit loose: Laid?) {
 
 fn Railway.snag_at_railhead(self) -> Snag {
   tile = @railhead().tile
-  if @stray?.entry.tile == tile { return :ends_differ(tile) }
+  if @loose?.entry.tile == tile { return :ends_differ(tile) }
   if @has_track_on(tile) { :track_in_the_way(tile) } else { :end_of_line(tile) }
 }
 

@@ -73,36 +73,36 @@ test "the engine stops at the end of the line" {
   expect railway.drive() fails Snag.end_of_line(_)
 }
 
-test "the engine rolls onto a stray piece only if an end matches in position and heading" {
+test "the engine rolls onto a loose piece only if an end matches in position and heading" {
   (row, heading) = (each(1, 2), each(0..6))
   var railway =
-    Railway(rear, straights, 5, seventh: :lying(Joint { tile: Tile.at(7, row), heading }))
+    Railway(rear, straights, 5, seventh: :loose(Joint { tile: Tile.at(7, row), heading }))
   carry_forward(edit railway)
   railway.drive()
   if row != 2 {
     expect railway.drive() fails Snag.end_of_line(_)
   } else if heading is 0 | 3 {
     railway.drive()
-    expect railway.under_wheels().piece.number == 7 and railway.stray is none
+    expect railway.under_wheels().piece.number == 7 and railway.loose is none
   } else {
     expect railway.drive() fails Snag.ends_differ(_)
     expect carry_forward(edit railway) fails Snag.ends_differ(_)
   }
 }
 
-test "a stray curve that's met at its far end bends the other way, so its rails don't move" {
+test "a loose curve that's met at its far end bends the other way, so its rails don't move" {
   // These are the same rails, from the west of their tile to its northeast, seen from either end.
   (shape, heading) = each((Shape.left, 0), (Shape.right, 2))
-  lying = Seventh.lying(Joint { tile: Tile.at(7, 2), heading })
-  var railway = Railway(rear, straights[..6] + [shape], 5, seventh: lying)
+  seventh: Seventh<Joint> = :loose(Joint { tile: Tile.at(7, 2), heading })
+  var railway = Railway(rear, straights[..6] + [shape], 5, seventh: seventh)
   carry_forward(edit railway)
   expect railway.line.last()?.piece == Piece { number: 7, shape: :left }
   expect railway.railhead() == Joint { tile: Tile.at(7, 1), heading: 5 }
 }
 
-test "a stray piece that meets the line from the start is part of it" {
-  lying = Seventh.lying(Joint { tile: Tile.at(6, 2), heading: each(0, 3) })
-  var railway = Railway(rear, straights, 5, seventh: lying)
+test "a loose piece that meets the line from the start is part of it" {
+  seventh: Seventh<Joint> = :loose(Joint { tile: Tile.at(6, 2), heading: each(0, 3) })
+  var railway = Railway(rear, straights, 5, seventh: seventh)
   expect railway.drive() succeeds
 }
 
@@ -160,15 +160,15 @@ test "an unlay's first fault is named: the hook, then the crane, then the wheels
   expect railway.unlay() fails Snag.hook_full
 }
 
-test "a stray piece that a lay has joined is the next to be taken back" {
-  lying = Seventh.lying(Joint { tile: Tile.at(7, 2), heading: 2 })
-  var railway = Railway(rear, straights[..6] + [Shape.right], 5, seventh: lying)
+test "a loose piece that a lay has joined is the next to be taken back" {
+  seventh: Seventh<Joint> = :loose(Joint { tile: Tile.at(7, 2), heading: 2 })
+  var railway = Railway(rear, straights[..6] + [Shape.right], 5, seventh: seventh)
   railway.lift()
   railway.swing(:left, field)
   railway.lay(field)
   joined_up = copy railway
   railway.unlay()
-  expect railway.hook == Piece { number: 7, shape: :left } and railway.stray is none
+  expect railway.hook == Piece { number: 7, shape: :left } and railway.loose is none
   railway.lay(field)
   expect railway == joined_up
 }

@@ -103,7 +103,7 @@ view Roster() {
     }
     if game.railway.hook is some(piece) { <Entry piece={piece} note="hook" is_apart/> }
     if game.railway.deck is some(piece) { <Entry piece={piece} note="aboard" is_apart/> }
-    if game.railway.stray is some(laid) { <Entry piece={laid.piece} note="loose" is_apart/> }
+    if game.railway.loose is some(laid) { <Entry piece={laid.piece} note="loose" is_apart/> }
   </ol>
 }
 

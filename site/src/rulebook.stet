@@ -53,9 +53,9 @@ pub spec fn is_reason(snag: Snag, action: Action, railway: Railway, land: Land) 
     :end_of_line(tile) => action == :drive and tile == target and not has_track(railway, tile)
     :ends_differ(tile) => action is :lay | :drive
       and tile == target
-      and railway.stray is some(stray)
-      and stray.entry.tile == tile
-      and not stray.has_end_at(head(railway))
+      and railway.loose is some(loose)
+      and loose.entry.tile == tile
+      and not loose.has_end_at(head(railway))
   }
 }
 
@@ -93,22 +93,22 @@ spec fn has_tree(railway: Railway, side: Side, land: Land) -> Bool {
 }
 
 spec fn has_track(railway: Railway, tile: Tile) -> Bool {
-  railway.stray?.entry.tile == tile or any laid in railway.line { laid.entry.tile == tile }
+  railway.loose?.entry.tile == tile or any laid in railway.line { laid.entry.tile == tile }
 }
 
 // All that there is to a Railway, in a form that this file can build.
 spec data Layout {
   line: [Laid],
   engine_at: Int,
-  stray: Laid?,
+  loose: Laid?,
   hook: Piece?,
   deck: Piece?,
   crane: Facing,
 }
 
 spec fn layout(railway: Railway) -> Layout {
-  Railway { line, engine_at, stray, hook, deck, crane } = railway
-  Layout { line, engine_at, stray, hook, deck, crane }
+  Railway { line, engine_at, loose, hook, deck, crane } = railway
+  Layout { line, engine_at, loose, hook, deck, crane }
 }
 
 // The action has made its own change, and no other.
@@ -125,18 +125,18 @@ pub spec fn leads(action: Action, from: Railway, to: Railway) -> Bool {
       and now == Layout { ..was, crane: now.crane }
     :flip => now == Layout { ..was, hook: was.hook.map(piece => piece.flipped()) }
     :swap => now == Layout { ..was, hook: was.deck, deck: was.hook }
-    :lay => now == Layout { ..was, line: now.line, stray: now.stray, hook: none }
-      and to.joins_stray_if_met(from)
+    :lay => now == Layout { ..was, line: now.line, loose: now.loose, hook: none }
+      and to.joins_loose_if_met(from)
       and now.line[..was.line.size] == was.line
       and now.line[was.line.size].piece == was.hook
     :unlay => {
       (rest, taken) = (was.line[..was.line.size - 1], was.line[was.line.size - 1])
-      if was.stray is some(stray) and stray.has_end_at(taken.entry) {
+      if was.loose is some(loose) and loose.has_end_at(taken.entry) {
         // The two pieces were on one tile, which no sound landscape allows.
-        now == Layout { ..was, line: now.line, stray: none, hook: taken.piece }
+        now == Layout { ..was, line: now.line, loose: none, hook: taken.piece }
           and now.line.size == was.line.size
           and now.line[..rest.size] == rest
-          and now.line[rest.size].lies_like(stray)
+          and now.line[rest.size].lies_like(loose)
       } else {
         now == Layout { ..was, line: rest, hook: taken.piece }
       }
@@ -154,16 +154,16 @@ spec fn has_straight(railway: Railway, number: Int) -> Bool {
   straight = Piece { number, shape: :straight }
   railway.hook == straight
     or railway.deck == straight
-    or railway.stray?.piece == straight
+    or railway.loose?.piece == straight
     or railway.line.count(laid => laid.piece == straight) > 0
 }
 
 // No piece lies in a pond, through a tree or a house, off the map or across another piece.
 pub spec fn is_well_laid(railway: Railway, land: Land) -> Bool {
-  (if railway.stray is some(stray) { land.at(stray.entry.tile).is_firm() })
+  (if railway.loose is some(loose) { land.at(loose.entry.tile).is_firm() })
     and every i, laid in railway.line {
       land.at(laid.entry.tile).is_firm()
-        and railway.stray?.entry.tile != laid.entry.tile
+        and railway.loose?.entry.tile != laid.entry.tile
         and every earlier in 0..i { railway.line[earlier].entry.tile != laid.entry.tile }
     }
 }

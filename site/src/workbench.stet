@@ -3,11 +3,11 @@ import icons
 import page
 import ./cards { Action, Sign }
 import ./controls { IconButton }
-import ./design { Berth, Design, Name, Placing }
+import ./design { Design, Name, Placing }
 import ./easel { Tools, loosen_seventh }
 import ./game
 import ./grid { Heading }
-import ./railway { piece_count }
+import ./railway { Seventh, piece_count }
 import ./track { Shape }
 
 pub view Workbench() {
@@ -71,20 +71,21 @@ view NameField(label: Str, name: Text, is_title: Bool = false) {
   </div>
 }
 
-table Start | label: Str {
-  in_line   | "in the line"
-  aboard    | "aboard"
-  loose     | "loose"
+// A select needs cases that hold nothing, so this is Seventh without the loose piece's position.
+table SeventhChoice | label: Str {
+  in_line           | "in the line"
+  aboard            | "aboard"
+  loose             | "loose"
 }
 
-table start_of(seventh: Berth) -> Start {
+table choice_for(seventh: Seventh<Placing>) -> SeventhChoice {
   :in_line  => :in_line
   :aboard   => :aboard
   :loose(_) => :loose
 }
 
-fn start_seventh(start: Start) {
-  match start {
+fn start_seventh(choice: SeventhChoice) {
+  match choice {
     :in_line => game.redesign(it => it.seventh = :in_line)
     :aboard => game.redesign(it => it.seventh = :aboard)
     :loose => loosen_seventh()
@@ -115,8 +116,8 @@ view Track(design: Design) {
     </label>
     <label>
       "Piece 7 starts"
-      <select value={start_of(design.seventh)} on.change={start_seventh(value)}>
-        for choice in Start.all { <option value={choice.name}>{choice.label}</option> }
+      <select value={choice_for(design.seventh)} on.change={start_seventh(value)}>
+        for choice in SeventhChoice.all { <option value={choice.name}>{choice.label}</option> }
       </select>
     </label>
     if design.seventh is :loose(placing) {
