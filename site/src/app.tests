@@ -31,7 +31,7 @@ test "every landscape can be played through to its station" {
   level = levels[each(0..levels.size)]
   tab = open_with(level.id, solution(level.id))
   run_to_the_end(tab)
-  expect tab.has_text(news_heading, "Arrived at {level.station}")
+  expect tab.has_text(news_heading, "Arrived at {level.station_name}")
 }
 
 test "a longer loop earns fewer stars, but doesn't spoil the record" {

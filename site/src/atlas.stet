@@ -23,7 +23,7 @@ pub const levels: List<Level> = [
 const meadow = Level {
   id: "meadow",
   title: "Open Meadow",
-  station: "Little Sleeper",
+  station_name: "Little Sleeper",
   brief: "There’s no more track than this. Finish the loop so that the crane keeps carrying "
     + "the last piece to the front, all the way to the station.",
   hint: "After laying a piece, the crane has to swing back for the next. And the engine has "
@@ -59,7 +59,7 @@ const meadow = Level {
 const hedgerow = Level {
   id: "hedgerow",
   title: "The Hedgerow",
-  station: "Hawthorn Halt",
+  station_name: "Hawthorn Halt",
   brief: "The engine fits under the branches, but the crane can’t swing past a tree on a "
     + "tile beside it.",
   hint: "The trees are all on the driver’s left. The crane can go round the other way, in "
@@ -94,7 +94,7 @@ const hedgerow = Level {
 const ponds = Level {
   id: "ponds",
   title: "Two Ponds",
-  station: "Mallard Road",
+  station_name: "Mallard Road",
   brief: "Both curves bend left, so the line will chase its own tail. A Flip turns over the "
     + "piece on the hook.",
   hint: "Flip every piece between lifting it and laying it. Each curve will then bend left "
@@ -129,7 +129,7 @@ const ponds = Level {
 const spare = Level {
   id: "spare",
   title: "The Spare",
-  station: "Fishplate",
+  station_name: "Fishplate",
   has_low_sign: true,
   brief: "The seventh piece is riding aboard. A Swap trades it for whatever is on the hook.",
   hint: "Swap after every lift, and each piece waits one turn aboard before it’s laid.",
@@ -163,7 +163,7 @@ const spare = Level {
 const horseshoe = Level {
   id: "horseshoe",
   title: "Horseshoe Lake",
-  station: "Farrier’s End",
+  station_name: "Farrier’s End",
   has_low_sign: true,
   brief: "One curve has to take you right round the lake. A card can now have a condition: "
     + "change its “always”.",
@@ -198,7 +198,7 @@ const horseshoe = Level {
 const marsh = Level {
   id: "marsh",
   title: "Reed Marsh",
-  station: "Bittern Bank",
+  station_name: "Bittern Bank",
   brief: "There’s water at every turn, so let the crew look ahead. A “dead end” is a piece "
     + "that would point where no track can go.",
   hint: "Lay each piece as it comes, and flip it only if it would lead to a dead end.",
@@ -231,7 +231,7 @@ const marsh = Level {
 const orchard = Level {
   id: "orchard",
   title: "The Orchard",
-  station: "Pippin Cross",
+  station_name: "Pippin Cross",
   brief: "The trees crowd in on one side, and then on the other. The crew can now look out "
     + "for them.",
   hint: "Replace each swing with a pair of them: one for when there’s a tree on the left, "
@@ -264,7 +264,7 @@ const orchard = Level {
 const fog = Level {
   id: "fog",
   title: "Sea Fog",
-  station: "Foghorn Quay",
+  station_name: "Foghorn Quay",
   brief: "Nobody can see a thing, so no card can have a condition. But a loop may carry more "
     + "than one piece in a lap.",
   hint: "Carry two pieces in each lap, and flip only the second.",
@@ -298,7 +298,7 @@ const fog = Level {
 const causeway = Level {
   id: "causeway",
   title: "The Causeway",
-  station: "Holy Island",
+  station_name: "Holy Island",
   brief: "The way over the water is dead straight, and one of your pieces isn’t.",
   hint: "Put the curve aboard when it comes up, and leave it there. That empties the hook, "
     + "so lift again unless it holds a straight.",
@@ -330,7 +330,7 @@ const causeway = Level {
 const trestle = Level {
   id: "trestle",
   title: "The Trestle",
-  station: "Overwater",
+  station_name: "Overwater",
   brief: "The seventh piece is already lying on the bridge. The line has to meet its end in "
     + "just the right place and direction.",
   hint: "Flip every piece, and then flip it back if that would lead to a dead end.",
@@ -363,7 +363,7 @@ const trestle = Level {
 const woods = Level {
   id: "woods",
   title: "Twin Woods",
-  station: "Charcoal Burn",
+  station_name: "Charcoal Burn",
   brief: "In the woods the crane can’t swing at all. The track has to be laid through before "
     + "the engine goes in.",
   hint: "Hang back: in the open, drive only when there’s no rail behind. Beside a tree, "
@@ -396,7 +396,7 @@ const woods = Level {
 const home = Level {
   id: "home",
   title: "The Long Way Home",
-  station: "Journey’s End",
+  station_name: "Journey’s End",
   has_low_sign: true,
   brief: "Ponds, trees and a piece aboard. This one takes nearly everything that you’ve "
     + "learned.",

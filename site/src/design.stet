@@ -94,7 +94,7 @@ pub fn Design.of(level: Level) -> Design {
   if start.deck is some(piece) { shapes.push(piece.shape) }
   Design {
     title: level.title,
-    station_name: level.station,
+    station_name: level.station_name,
     chart: spots.map(spot => {
       Paint.all.first_where(paint => paint.ground == level.land.at(spot.tile())) else :grass
     }),
@@ -139,7 +139,7 @@ pub fn Design.level(self, id: Str, par: Int?) -> Level {
   Level {
     id,
     title: @title,
-    station: @station_name,
+    station_name: @station_name,
     brief: "",
     hint: "",
     par,

@@ -97,7 +97,7 @@ view CardInLoop(line: Line) {
     id="card-{number}"
     class="ticket does-{line.card.action.name}"
     class.skipped={@is_current and game.current_step?.is_skipped == true}
-    class.culprit={game.record.stop?.position == @position}
+    class.culprit={game.trail.stop?.position == @position}
     aria-current={if @is_current { "step" } else { "false" }}
   >
     <span class="position">"{number}"</span>

@@ -70,16 +70,16 @@ pub live is_over = @steps_done > 0 and @steps_done == @trip.steps.size
 pub live has_arrived = @is_over and @trip.ending == :arrived
 pub live railway = @trip.railway_after(@steps_done)
 pub live scene = motion.scene_at(@trip, @shown.steps_done, @shown.fraction)
-pub live record = Trail(@trip, @loop_cards, @steps_done)
+pub live trail = Trail(@trip, @loop_cards, @steps_done)
 
 // The trail of the loop that was tried before this one stays on the map, to be compared with.
-var previous_record: Trail? = none
+var previous_trail: Trail? = none
 
 // While the engine waits at the start, the map has the last attempt, which may be of this loop.
-pub live old_record = if @is_waiting { last_attempt() } else { @previous_record }
+pub live old_trail = if @is_waiting { last_attempt() } else { @previous_trail }
 
 fn last_attempt() -> Trail? {
-  if @shown.furthest > 0 { Trail(@trip, @loop_cards, @shown.furthest) } else { @previous_record }
+  if @shown.furthest > 0 { Trail(@trip, @loop_cards, @shown.furthest) } else { @previous_trail }
 }
 
 task animate {
@@ -156,7 +156,7 @@ fn show(take shown_place: Place) {
 
 fn set_place(take new_place: Place) {
   @shown = Playback {}
-  @previous_record = none
+  @previous_trail = none
   @place = new_place
 }
 
@@ -340,7 +340,7 @@ fn save_loop(cards: [Card]) -> Bool {
 
 // A different loop makes a different journey, so the engine goes back to the start.
 fn abandon_trip() {
-  @previous_record = last_attempt()
+  @previous_trail = last_attempt()
   @shown = Playback {}
 }
 

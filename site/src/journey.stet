@@ -5,7 +5,8 @@ import ./land { Land }
 import ./railway { Railway, Snag }
 import ./rulebook
 import ./timetable {
-  begins_a_lap, stops_at_station, is_true_record, railway_at, reaches_station, runs_freely, turn_at,
+  begins_a_lap, stops_at_station, is_true_account, railway_at, reaches_station, runs_freely,
+  turn_at,
 }
 import ./track { Laid }
 
@@ -30,7 +31,7 @@ pub data Journey { start: Railway, steps: List<Step>, ending: Ending }
 pub fn travel(start: Railway, cards: [Card], land: Land, laps: Int = max_laps) -> Journey {
   spec count = result.steps.size
   spec end = railway_at(start, result.steps, count)
-  claim result.start == start and is_true_record(start, result.steps, cards, land)
+  claim result.start == start and is_true_account(start, result.steps, cards, land)
   claim every step in result.steps { step.lap <= laps }
 
   // The engine is stranded exactly when a card is refused, and that card is the last step.
@@ -106,7 +107,7 @@ spec fn is_under_way(
   laps: Int,
 ) -> Bool {
   railway == railway_at(start, steps, steps.size)
-    and is_true_record(start, steps, cards, land)
+    and is_true_account(start, steps, cards, land)
     and runs_freely(start, steps, steps.size, land)
     and stops_at_station(start, steps, land)
     and (reaches_station(start, land) or not reaches_station(railway, land))

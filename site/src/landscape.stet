@@ -27,11 +27,11 @@ pub view Landscape() {
     <svg viewBox={scenery.view_box} role="img" aria-label="A map of {game.level.title}">
       <scenery.Terrain land={game.level.land} track={game.level.start.on_ground()}/>
       if game.level.is_foggy { <scenery.Fog/> }
-      if game.old_record is some(trail) { <marks.DottedRoute trail={trail} is_old/> }
-      <marks.DottedRoute trail={game.record}/>
+      if game.old_trail is some(trail) { <marks.DottedRoute trail={trail} is_old/> }
+      <marks.DottedRoute trail={game.trail}/>
       <scenery.Trees tiles={@trees.filter(tile => @board.is_near(tile))}/>
       <scenery.StationSign
-        name={game.level.station}
+        name={game.level.station_name}
         board={@board}
         is_low={game.level.has_low_sign}
       />
@@ -50,10 +50,10 @@ pub view Landscape() {
       <stock.Pieces scene={game.scene} place={:hook}/>
       <stock.Crane scene={game.scene}/>
       if game.mode == :running { <stock.Smoke pose={game.scene.engine}/> }
-      if game.is_waiting and game.old_record is some(trail) {
+      if game.is_waiting and game.old_trail is some(trail) {
         <marks.StopTag trail={trail} is_old/>
       }
-      <marks.StopTag trail={game.record}/>
+      <marks.StopTag trail={game.trail}/>
       if game.has_arrived { <marks.Confetti at={game.scene.engine.at}/> }
     </svg>
     if game.is_building {

@@ -14,7 +14,7 @@ pub data Level {
   // The player's work is saved under this, so it mustn't change.
   key id: Text,
   title: Text,
-  station: Text,
+  station_name: Text,
   brief: Text,
   hint: Text,
   // The number of cards in the loop that the hint leads to. A shorter loop may cross it too. A

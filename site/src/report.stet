@@ -40,7 +40,7 @@ view Commentary() {
       </p>
     } else {
       <h3>"The line is open"</h3>
-      <p>"Full steam for {game.level.station}!"</p>
+      <p>"Full steam for {game.level.station_name}!"</p>
     }
   } else {
     <h3>"Ready to leave"</h3>
@@ -49,7 +49,7 @@ view Commentary() {
 }
 
 view Setback() {
-  if game.record.stop is some(stop) {
+  if game.trail.stop is some(stop) {
     <h3>"Stranded on lap {stop.lap}, card {stop.position + 1}"</h3>
   } else {
     <h3>"Getting nowhere"</h3>
@@ -60,11 +60,11 @@ view Setback() {
 view Welcome() {
   live count = game.loop_cards.size
 
-  <h3 class.long={is_long(game.level.station)}>
-    "Arrived at {game.level.station} " <Stars count={stars_for(@count, game.level.par)}/>
+  <h3 class.long={is_long(game.level.station_name)}>
+    "Arrived at {game.level.station_name} " <Stars count={stars_for(@count, game.level.par)}/>
   </h3>
   <p>
-    "{game.record.route.size - 1} tiles on seven rails, with {@count} cards. "
+    "{game.trail.route.size - 1} tiles on seven rails, with {@count} cards. "
     if game.level.par is some(par) {
       if @count < par {
         "That beats par!"

@@ -56,7 +56,7 @@ test "the trees, which hang over the engine, are clear of every station's name" 
   tab = open_tab("/")
   for index, level in levels {
     go_to_level(tab, index + 1)
-    expect tab.texts(css(".sign text")) == [level.station]
+    expect tab.texts(css(".sign text")) == [level.station_name]
     name = tab.bounding_box(css(".sign text"))
     expect not tab.bounding_boxes(css(".tree")).any(tree => tree.overlaps(name))
   }

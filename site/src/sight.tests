@@ -181,7 +181,8 @@ test "on a laptop, no arrival pushes the news or the tray out of view" {
     go_to_level(tab, index + 1)
     tab.click("Hint")
     wind_to_the_end(tab)
-    expect tab.has_text(news_heading, "Arrived at {level.station}") and shows_news_and_tray(tab)
+    expect tab.has_text(news_heading, "Arrived at {level.station_name}")
+      and shows_news_and_tray(tab)
   }
 }
 

@@ -18,8 +18,8 @@ table letter_width(letter: Char) -> F64 {
 
 pub fn Signboard.new(level: Level) -> Signboard {
   var text_width = 0.0
-  for letter in level.station.chars { text_width += letter_width(letter) }
-  width = 26.0 + max(text_width, 10.0 * F64(level.station.char_count()))
+  for letter in level.station_name.chars { text_width += letter_width(letter) }
+  width = 26.0 + max(text_width, 10.0 * F64(level.station_name.char_count()))
   post = center(level.land.tiles_of(:station)[0])
     + Point { y: if level.has_low_sign { 58.0 } else { -58.0 } }
   margin = width / 2.0 + 4.0

@@ -1,4 +1,4 @@
-// What makes a list of steps a true record of playing a loop. Only claims use these.
+// What makes a list of steps a true account of playing a loop. Only claims use these.
 import ./cards { Card }
 import ./journey { Step }
 import ./land { Land }
@@ -58,7 +58,7 @@ pub spec fn is_fair(step: Step, before: Railway, cards: [Card], land: Land) -> B
 }
 
 // Each step follows from the one before, and the cards come from top to bottom, lap after lap.
-pub spec fn is_true_record(start: Railway, steps: [Step], cards: [Card], land: Land) -> Bool {
+pub spec fn is_true_account(start: Railway, steps: [Step], cards: [Card], land: Land) -> Bool {
   every i, step in steps {
     is_fair(step, railway_at(start, steps, i), cards, land)
       and if step.card is some(position) { turn_at(steps, i, cards) == (step.lap, position) }
@@ -87,7 +87,7 @@ pub proof fn a_journey_does_no_harm(
   land: Land,
   count: Int,
 ) {
-  require is_true_record(start, steps, cards, land) and 0 <= count <= steps.size
+  require is_true_account(start, steps, cards, land) and 0 <= count <= steps.size
 
   claim is_unharmed(start, railway_at(start, steps, count), land)
 

@@ -1,4 +1,4 @@
-// The record of a journey, and the words that explain how it ended.
+// What a journey leaves on the map, and the words that explain how it ended.
 import ./cards { Card }
 import ./grid { Tile }
 import ./journey { Ending, Journey, max_laps }
