@@ -130,7 +130,7 @@ const spare = Level {
   id: "spare",
   title: "The Spare",
   station_name: "Fishplate",
-  has_low_sign: true,
+  sign_side: :below,
   brief: "The seventh piece is riding aboard. A Swap trades it for whatever is on the hook.",
   hint: "Swap after every lift, and each piece waits one turn aboard before it’s laid.",
   par: 6,
@@ -164,7 +164,7 @@ const horseshoe = Level {
   id: "horseshoe",
   title: "Horseshoe Lake",
   station_name: "Farrier’s End",
-  has_low_sign: true,
+  sign_side: :below,
   brief: "One curve has to take you right round the lake. A card can now have a condition: "
     + "change its “always”.",
   hint: "The curve has to be flipped once, and then left alone. Flip it only while it bends "
@@ -397,7 +397,7 @@ const home = Level {
   id: "home",
   title: "The Long Way Home",
   station_name: "Journey’s End",
-  has_low_sign: true,
+  sign_side: :below,
   brief: "Ponds, trees and a piece aboard. This one takes nearly everything that you’ve "
     + "learned.",
   hint: "At a dead end, try a flip. If it’s still a dead end, try the piece aboard. Swing "

@@ -33,7 +33,7 @@ pub fn Spot.at(column: Int, row: Int) -> Spot? {
   if 0 <= column < columns and 0 <= row < rows { Spot { column, row } } else { none }
 }
 
-pub fn Spot.of(tile: Tile) -> Spot? { Spot.at(tile.q + tile.r.floor_div(2), tile.r) }
+pub fn Spot.of(tile: Tile) -> Spot? { Spot.at(tile.column(), tile.r) }
 
 pub fn Spot.tile(self) -> Tile { Tile.at(@column, @row) }
 
@@ -146,26 +146,10 @@ pub fn Design.level(self, id: Str, par: Int?) -> Level {
     actions: @actions,
     signs: @signs,
     first_actions: [],
-    has_low_sign: @has_low_sign(),
+    sign_side: :clearest,
     start: @start(),
     land: @land(),
   }
-}
-
-// The station's sign stays on the map, and goes where it hides the least. If there's nothing to
-// choose, it keeps out of the way that the line is likely to come.
-fn Design.has_low_sign(self) -> Bool {
-  if @station.row == 0 or @station.row == rows - 1 { return @station.row == 0 }
-  (above, below) = (@clutter(@station.row - 1), @clutter(@station.row + 1))
-  if above == below { @rear.spot.row < @station.row } else { below < above }
-}
-
-// A piece of track counts for more than any scenery.
-fn Design.clutter(self, row: Int) -> Int {
-  reach = 1 + @station_name.char_count() / 10
-  near = spots.filter(spot => spot.row == row and (spot.column - @station.column).abs() <= reach)
-  near.count(spot => @ground_at(spot) != :grass)
-    + 10 * @start().on_ground().count(laid => near.any(spot => spot.tile() == laid.tile()))
 }
 
 pub fn Design.offers(self, card: Card) -> Bool {

@@ -12,6 +12,8 @@ pub data Tile { q: Int, r: Int }
 // Maps are written in columns and rows, with each odd row set half a tile to the east.
 pub fn Tile.at(column: Int, row: Int) -> Tile { Tile { q: column - row.floor_div(2), r: row } }
 
+pub fn Tile.column(self) -> Int { @q + @r.floor_div(2) }
+
 // The sums wrap, far beyond any map, so that every tile has neighbors and no claim needs an
 // exception for the edge of the world.
 pub fn Tile.neighbor(self, heading: Heading) -> Tile {

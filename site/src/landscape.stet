@@ -30,11 +30,7 @@ pub view Landscape() {
       if game.old_trail is some(trail) { <marks.DottedRoute trail={trail} is_old/> }
       <marks.DottedRoute trail={game.trail}/>
       <scenery.Trees tiles={@trees.filter(tile => @board.is_near(tile))}/>
-      <scenery.StationSign
-        name={game.level.station_name}
-        board={@board}
-        is_low={game.level.has_low_sign}
-      />
+      <scenery.StationSign name={game.level.station_name} board={@board}/>
       if game.railway.next_laid() is some(next) {
         <stock.Footprint
           shape={next.piece.shape}

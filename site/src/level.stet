@@ -10,6 +10,10 @@ import ./survey { first_fault, is_sound }
 pub const columns = 21
 pub const rows = 15
 
+// The side of the station that its sign is on. It's picked by eye for the twelve, and
+// signboard.stet finds the clearest for the others.
+pub type SignSide = above | below | clearest
+
 pub data Level {
   // The player's work is saved under this, so it mustn't change.
   key id: Text,
@@ -26,8 +30,7 @@ pub data Level {
   // The loop that the player is given to improve on.
   first_actions: List<Action> = [:lift, :swing_left, :lay, :swing_left, :drive],
   is_foggy: Bool = false,
-  // The station's sign hangs below it where the line comes in from above.
-  has_low_sign: Bool = false,
+  sign_side: SignSide = :above,
   start: Railway,
   land: Land,
 }

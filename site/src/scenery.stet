@@ -160,11 +160,11 @@ fn crown(tile: Tile, heart: Point, radius: F64) -> Text {
   "M " + notches.map(notch => notch.svg()).join(" A {lobe} {lobe} 0 0 1 ")
 }
 
-pub view StationSign(name: Str, board: Signboard, is_low: Bool) {
+pub view StationSign(name: Str, board: Signboard) {
   <g class="sign" transform="translate({board.middle.svg()})">
     <path
       d="M -7 -14 L 0 -23 L 7 -14 Z"
-      transform="translate({board.post.x - board.middle.x} 0) scale({if is_low { 1 } else { -1 }})"
+      transform="translate({board.post.x - board.middle.x} 0) scale({if board.is_below { 1 } else { -1 }})"
     />
     <rect x={-board.width / 2.0} y="-14.5" width={board.width} height="29" rx="14.5"/>
     <text y="6" textLength={board.text_width} lengthAdjust="spacingAndGlyphs">{name}</text>
