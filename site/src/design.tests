@@ -112,6 +112,7 @@ test "any track on any ground can be run and drawn, or else has a piece at fault
   cards = extra[..min(extra.size, 2)] + loop_of(tree_dodging_loop)
   trip = level.journey(cards)
   expect trip.steps.is_empty() == (fault(design) is not none)
+  expect (trip.ending is :unsound(_)) == (fault(design) is not none)
   expect level.land.tiles_of(:station) == [station.tile()] and level.land.tiles.size == 21 * 15
   _ = (shoreline.outline(level.land), Signboard(level), Trail(trip, cards, trip.steps.size))
   for done in 0..=trip.steps.size { expect motion.scene_at(trip, done, 0.6).sprites.size == 7 }

@@ -174,7 +174,7 @@ pub view Easel(on.reach: Point) {
     on.keydown={obey(event)}
     on.keyup={if event.key == "Shift" { @key_gesture = none }}
   >
-    if game.fault is some(fault) { <path class="fault" d={hexagon(fault.laid.tile())}/> }
+    if game.ending is some(:unsound(fault)) { <path class="fault" d={hexagon(fault.laid.tile())}/> }
     <path class="cursor-edge" d={hexagon(@chosen.tile())}/>
     <path class="cursor" d={hexagon(@chosen.tile())}/>
   </svg>

@@ -13,7 +13,6 @@ import ./playback { Mode, Playback, Speed }
 import ./program { Program }
 import ./shelf { Refusal }
 import ./storeroom
-import ./survey { first_fault }
 import ./trail { Trail }
 import ./unread { set_aside }
 
@@ -47,7 +46,6 @@ pub live level = match @place {
 pub var written = Program(newest_loop())
 pub var history = History<Program>.new()
 pub live loop_cards = @written.cards()
-pub live fault = first_fault(@level.start, @level.land)
 pub live trip = @level.journey(@loop_cards)
 pub live best_loop = if @own is some(kept) { kept.best_loop() } else { @book.best_loop(@level) }
 
@@ -67,7 +65,8 @@ pub live steps_begun = @shown.steps_begun()
 pub live is_waiting = @mode == :paused and @steps_begun == 0
 pub live current_step = @trip.steps.get(@steps_begun - 1)
 pub live is_over = @steps_done > 0 and @steps_done == @trip.steps.size
-pub live has_arrived = @is_over and @trip.ending == :arrived
+pub live ending = @trip.ending_after(@steps_done)
+pub live has_arrived = @ending == :arrived
 pub live railway = @trip.railway_after(@steps_done)
 pub live scene = motion.scene_at(@trip, @shown.steps_done, @shown.fraction)
 pub live trail = Trail(@trip, @loop_cards, @steps_done)

@@ -4,6 +4,7 @@ import ./cards { Action, Card }
 import ./land { Land }
 import ./railway { Railway, Snag }
 import ./rulebook
+import ./survey { Fault, first_fault }
 import ./timetable {
   begins_a_lap, stops_at_station, is_true_account, railway_at, reaches_station, runs_freely,
   turn_at,
@@ -23,16 +24,25 @@ pub data Step {
   after: Railway,
 }
 
-// When the engine is stranded, the last step is the card that it couldn't play.
-pub type Ending = arrived | stranded(Snag) | going_in_circles | out_of_coal
+// When the engine is stranded, the last step is the card that it couldn't play. On an unsound
+// landscape there are no steps.
+pub type Ending = arrived | stranded(Snag) | going_in_circles | out_of_coal | unsound(Fault)
 
 pub data Journey { start: Railway, steps: List<Step>, ending: Ending }
 
+// The engine only sets out on a sound landscape.
+pub fn set_out(start: Railway, cards: [Card], land: Land) -> Journey {
+  fault = first_fault(start, land) else return travel(start, cards, land)
+  Journey { start, steps: [], ending: :unsound(fault) }
+}
+
+// Plays the cards by the rules, without asking whether the landscape is sound.
 pub fn travel(start: Railway, cards: [Card], land: Land, laps: Int = max_laps) -> Journey {
   spec count = result.steps.size
   spec end = railway_at(start, result.steps, count)
   claim result.start == start and is_true_account(start, result.steps, cards, land)
   claim every step in result.steps { step.lap <= laps }
+  claim result.ending is not :unsound(_)
 
   // The engine is stranded exactly when a card is refused, and that card is the last step.
   claim runs_freely(start, result.steps, count - 1, land)
@@ -152,6 +162,15 @@ pub fn Journey.railway_after(self, step_count: Int) -> Railway {
   claim result == railway_at(@start, @steps, step_count)
 
   if step_count == 0 { @start } else { @steps[step_count - 1].after }
+}
+
+// The ending, once this many steps have led up to it. An empty loop never starts, so it has none.
+pub fn Journey.ending_after(self, step_count: Int) -> Ending? {
+  if @ending is :unsound(_) or (step_count > 0 and step_count == @steps.size) {
+    @ending
+  } else {
+    none
+  }
 }
 
 // Each piece that the engine has stood on, in order, as it lay at the time.

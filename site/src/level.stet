@@ -1,6 +1,6 @@
 // A puzzle: a landscape, a railway in it, and the cards that may be used to cross it.
 import ./cards { Action, Card, Sign, conditions }
-import ./journey { Journey, travel }
+import ./journey { Journey, set_out, travel }
 import ./land { Land }
 import ./railway { Railway }
 import ./rulebook
@@ -41,16 +41,16 @@ pub fn Level.offered_cards(self) -> List<Card> {
   @actions.flat_map(action => conditions(@signs).map(condition => Card { action, condition }))
 }
 
-// On an unsound landscape the engine is given no coal, so there's nothing to play.
 pub fn Level.journey(self, cards: [Card]) -> Journey {
   claim if is_sound(@start, @land) {
     result == travel(@start, cards, @land) and rulebook.is_well_laid(@start, @land)
   } else {
-    result.steps.is_empty() and result.ending != :arrived
+    result.steps.is_empty()
+      and result.ending is :unsound(fault)
+      and first_fault(@start, @land) == fault
   }
 
-  if first_fault(@start, @land) is none { return travel(@start, cards, @land) }
-  Journey { start: @start, steps: [], ending: :out_of_coal }
+  set_out(@start, cards, @land)
 }
 
 pub fn Level.is_crossed_by(self, cards: [Card]) -> Bool {

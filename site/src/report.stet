@@ -2,28 +2,26 @@
 import ./atlas { levels }
 import ./game
 import ./guide { Stars, is_long }
+import ./journey { Ending }
 import ./level { stars_for }
 import ./stock { Rails }
 import ./track { Piece }
 import ./trail { explain }
 
 pub view Report() {
-  live has_failed = game.fault is not none or (game.is_over and not game.has_arrived)
+  live has_failed = game.ending is not none and not game.has_arrived
 
   <div class="report">
     <div class="news" class.failed={@has_failed} class.won={game.has_arrived}>
       // Only the ending is announced, since a screen reader couldn't keep up with each step.
       <div role="status">
-        if game.fault is some(fault) {
-          <h3>"This landscape can’t be run"</h3>
-          <p>"{fault.text()} Each piece needs grass or a bridge to itself."</p>
-        } else if game.has_arrived {
+        if game.has_arrived {
           <Welcome/>
-        } else if game.is_over {
-          <Setback/>
+        } else if game.ending is some(ending) {
+          <Setback ending={ending}/>
         }
       </div>
-      if not game.is_over and game.fault is none { <div><Commentary/></div> }
+      if game.ending is none { <div><Commentary/></div> }
       if game.has_arrived and game.level_index is some(index) { <Onward from={index}/> }
     </div>
     <Roster/>
@@ -48,13 +46,15 @@ view Commentary() {
   }
 }
 
-view Setback() {
-  if game.trail.stop is some(stop) {
+view Setback(ending: Ending) {
+  if ending is :unsound(_) {
+    <h3>"This landscape can’t be run"</h3>
+  } else if game.trail.stop is some(stop) {
     <h3>"Stranded on lap {stop.lap}, card {stop.position + 1}"</h3>
   } else {
     <h3>"Getting nowhere"</h3>
   }
-  <p>{explain(game.trip.ending)}</p>
+  <p>{explain(ending)}</p>
 }
 
 view Welcome() {

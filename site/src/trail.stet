@@ -58,6 +58,7 @@ pub fn explain(ending: Ending) -> Text {
     :going_in_circles =>
       "Everything is back as it was on an earlier lap, so this would go on forever."
     :out_of_coal => "The engine carries coal for {max_laps} laps, and has burned it all."
+    :unsound(fault) => "{fault.text()} Each piece needs grass or a bridge to itself."
   }
 }
 
