@@ -48,6 +48,13 @@ pub fn Card.label(self) -> Text {
   if @condition == :always { @action.label } else { "{@action.label} {@condition.label()}" }
 }
 
+pub fn Card.is_offered(self, actions: [Action], signs: [Sign]) -> Bool {
+  actions.has(@action) and match @condition {
+    :always => true
+    :when(sign) | :unless(sign) => signs.has(sign)
+  }
+}
+
 pub fn Sign.is_seen(self, railway: Railway, land: Land) -> Bool {
   claim result == rulebook.shows(self, railway, land)
 

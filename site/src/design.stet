@@ -3,12 +3,12 @@ import bytes { Bytes }
 import json { Json }
 import ./cards { Action, Card, Sign }
 import ./grid { Heading, Tile }
-import ./journey { travel }
+import ./journey { set_out, travel }
 import ./land { Ground, Land }
 import ./level { Level, columns, rows }
-import ./program { max_cards }
+import ./program { can_be_written }
 import ./railway { Railway, Seventh, piece_count }
-import ./survey { first_fault, is_sound }
+import ./survey { is_sound }
 import ./track { Joint, Shape }
 
 pub type Name = Text where 1 <= it.char_count() <= 30
@@ -135,6 +135,7 @@ pub fn Design.start(self) -> Railway {
 pub fn Design.level(self, id: Str, par: Int?) -> Level {
   // What's played is what was designed.
   claim result.start == @start() and result.land == @land() and result.par == par
+  claim every cards: List<Card> { result.is_crossed_by(cards) == counts(cards, self) }
 
   Level {
     id,
@@ -152,12 +153,7 @@ pub fn Design.level(self, id: Str, par: Int?) -> Level {
   }
 }
 
-pub fn Design.offers(self, card: Card) -> Bool {
-  @actions.has(card.action) and match card.condition {
-    :always => true
-    :when(sign) | :unless(sign) => @signs.has(sign)
-  }
-}
+pub fn Design.offers(self, card: Card) -> Bool { card.is_offered(@actions, @signs) }
 
 // The landscape is sound, and this is a loop that a player could write there, which crosses it.
 pub spec fn counts(cards: [Card], design: Design) -> Bool {
@@ -170,12 +166,11 @@ pub spec fn counts(cards: [Card], design: Design) -> Bool {
     }
 }
 
+// This is Level.is_crossed_by, without the cost of making a level.
 pub fn Design.is_crossed_by(self, cards: [Card]) -> Bool {
   claim result == counts(cards, self)
 
-  if cards.size > max_cards or not cards.all(card => @offers(card)) { return false }
-  (start, land) = (@start(), @land())
-  first_fault(start, land) is none and travel(start, cards, land).ending == :arrived
+  can_be_written(cards, @actions, @signs) and set_out(@start(), cards, @land()).ending == :arrived
 }
 
 pub fn Design.paint(edit self, spot: Spot, paint: Paint) {

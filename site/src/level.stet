@@ -2,6 +2,7 @@
 import ./cards { Action, Card, Sign, conditions }
 import ./journey { Journey, set_out, travel }
 import ./land { Land }
+import ./program { can_be_written }
 import ./railway { Railway }
 import ./rulebook
 import ./survey { first_fault, is_sound }
@@ -38,6 +39,8 @@ pub data Level {
 pub fn Level.first_cards(self) -> List<Card> { @first_actions.map(action => Card { action }) }
 
 pub fn Level.offered_cards(self) -> List<Card> {
+  claim every card in result { card.is_offered(@actions, @signs) }
+
   @actions.flat_map(action => conditions(@signs).map(condition => Card { action, condition }))
 }
 
@@ -53,8 +56,15 @@ pub fn Level.journey(self, cards: [Card]) -> Journey {
   set_out(@start, cards, @land)
 }
 
+// Whether a player could write this loop here, run it and see it arrive.
 pub fn Level.is_crossed_by(self, cards: [Card]) -> Bool {
-  travel(@start, cards, @land).ending == :arrived
+  claim result
+    == (is_sound(@start, @land)
+      and cards.size <= 14
+      and travel(@start, cards, @land).ending == :arrived
+      and every card in cards { card.is_offered(@actions, @signs) })
+
+  can_be_written(cards, @actions, @signs) and @journey(cards).ending == :arrived
 }
 
 pub fn stars_for(card_count: Int, par: Int?) -> Int {

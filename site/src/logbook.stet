@@ -77,7 +77,7 @@ pub fn Logbook.keep_loop(edit self, level: Level, cards: [Card], seen: [Card]) -
 }
 
 pub fn Logbook.note_crossing(edit self, level: Level, cards: [Card]) {
-  require level.is_crossed_by(cards)
+  require level.journey(cards).ending == :arrived
 
   claim @best.get(level.id) is some(best) and best <= cards.size
   claim identical(self, Logbook { ..old self, best: @best, best_loops: @best_loops })

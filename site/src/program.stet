@@ -1,8 +1,13 @@
 // The loop as the player edits it.
 import extra/sortable/moves { Move }
-import ./cards { Card, Condition }
+import ./cards { Action, Card, Condition, Sign }
 
 pub const max_cards = 14
+
+// Whether a player who's offered these actions and signs could write this loop.
+pub fn can_be_written(cards: [Card], actions: [Action], signs: [Sign]) -> Bool {
+  cards.size <= max_cards and cards.all(card => card.is_offered(actions, signs))
+}
 
 // Two cards can be alike, so each is given an id to be dragged by.
 pub data Line { key id: Int, card: Card }

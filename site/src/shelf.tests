@@ -3,6 +3,7 @@ import ./design { blank }
 import ./helpers {
   lake_loop, loop_of, mine, padded_lake_loop, plain_loop, spot_at, tree_dodging_loop, with_trees,
 }
+import ./journey { travel }
 
 const plain = loop_of(plain_loop)
 const dodging = loop_of(tree_dodging_loop)
@@ -43,7 +44,8 @@ test "a best loop doesn't count on an unsound landscape, though it would cross" 
   shelf.note_crossing("mine", plain)
   flooded.paint(spot_at(2, 8), :water)
   shelf.change_to(flooded)
-  expect flooded.level("mine", none).is_crossed_by(plain) and shelf.mine().par() is none
+  expect travel(flooded.start(), plain, flooded.land()).ending == :arrived
+  expect not flooded.level("mine", none).is_crossed_by(plain) and shelf.mine().par() is none
 }
 
 test "a withdrawn condition leaves the loop for good, but isn't cut from the best loop" {
@@ -117,4 +119,5 @@ test "a loop that crosses is no proof of par if it's too long, or has a card tha
     Parcel { design: blank, cards: [] },
   )
   expect shelf.receive("a", parcel) fails Refusal.uncrossed
+  expect not parcel.design.level("a", none).is_crossed_by(parcel.cards)
 }
