@@ -26,7 +26,7 @@ Each landscape also keeps its **best loop**, conditions included. A loop that ar
 
 If another tab changes the loop, this one follows as soon as its engine is at the start, and forgets its undo steps. An edit that's made before then is refused with a notice, so that it can't erase the other tab's work. The browser itself can still lose a save, if two tabs make one within a few milliseconds, or if it's killed within a minute of one.
 
-If the logbook can't be read when the page opens, the game starts afresh, and says so until you dismiss that or make an edit. The next save sets the old text aside in the browser, as `logbook.unread`, and any text that was there before is kept as `logbook.earlier`. Opening another landscape is a save too, so the notice won't come back on a reload after that.
+If the logbook can't be read when the page opens, the game starts afresh, and says so until you dismiss that or make an edit. The next save sets the old text aside in the browser, under the first free key of `logbook.unread`, `logbook.unread.2` and so on. Opening another landscape is a save too, so the notice won't come back on a reload after that.
 
 ## The workshop
 

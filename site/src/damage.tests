@@ -123,10 +123,21 @@ test "each new damage to the shelf or the logbook is copied to the next key, and
   expect tab.texts(notice) == if name == "shelf" { [] } else { [fresh_start] }
   tab.click("Add Drive")
   copies = all_saved(tab).map((key, text) => "{key}: {text}")
-  expect copies
-      .filter(it => it.starts_with("{name}."))
-      .filter(it => not it.starts_with("logbook.earlier"))
+  expect copies.filter(it => it.starts_with("{name}."))
     == ["{name}.unread: first", "{name}.unread.2: second", "{name}.unread.3: third"]
+}
+
+test "however often the logbook is damaged under an open tab, no text is lost or copied twice" {
+  tab = open_tab("/")
+  tab.store(:local, "logbook.earlier", "what an earlier build set aside")
+  texts = List.filled_by(14, i => "damage {i}")
+  for i, text in texts {
+    tab.store(:local, "logbook", text, is_heard: i % 2 == 0)
+    tab.click(if i % 2 == 0 { "Add Drive" } else { "Undo" })
+  }
+
+  copies = all_saved(tab).filter((key, _) => key != "logbook").values()
+  expect copies.sorted() == texts.sorted() + ["what an earlier build set aside"]
 }
 
 // Each of these leaves the text around the landscape as it was.

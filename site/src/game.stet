@@ -1,5 +1,4 @@
 // The state of the puzzle that's on the screen.
-import storage
 import extra/sortable
 import extra/undo { History }
 import widgets/toasts
@@ -7,29 +6,25 @@ import ./atlas { levels }
 import ./cards { Action, Card, Condition }
 import ./design { Design }
 import ./link
-import ./logbook { Logbook }
 import ./motion
 import ./playback { Mode, Playback, Speed }
 import ./program { Program }
+import ./progress
 import ./shelf { Refusal }
 import ./storeroom
 import ./trail { Trail }
-import ./unread { set_aside }
-
-live saved = storage.slot("logbook", Logbook {})
-pub live book = @saved.value
 
 pub live landscapes = storeroom.kept.landscapes
 
 // Any save makes the logbook readable again, but the player is told until they dismiss it or edit.
-pub var has_started_afresh = @saved.is_unreadable
+pub var has_started_afresh = progress.is_unreadable
 
 // One of the twelve, or a landscape from the shelf as this tab last saw it.
 pub type Place = numbered(Int) | kept(id: Text, design: Design)
 
 // This is copied out of what's saved, so that another tab can't change the puzzle under a journey
 // that's on the screen.
-pub var place: Place = find_place(@book.open) else :numbered(0)
+pub var place: Place = find_place(progress.book.open) else :numbered(0)
 
 pub live level_index: Int? = if @place is :numbered(index) { index } else { none }
 
@@ -47,7 +42,12 @@ pub var written = Program(newest_loop())
 pub var history = History<Program>.new()
 pub live loop_cards = @written.cards()
 pub live trip = @level.journey(@loop_cards)
-pub live best_loop = if @own is some(kept) { kept.best_loop() } else { @book.best_loop(@level) }
+
+pub live best_loop = if @own is some(kept) {
+  kept.best_loop()
+} else {
+  progress.book.best_loop(@level)
+}
 
 // A version of the open landscape, with the loop that it had then.
 pub data Draft { design: Design, cards: List<Card> }
@@ -100,14 +100,14 @@ task note_arrival {
 
   (puzzle, crossing) = (@level, @loop_cards)
   if @place is :numbered(_) {
-    change_logbook(it => it.note_crossing(puzzle, crossing))
+    progress.change(it => it.note_crossing(puzzle, crossing))
   } else {
     storeroom.change(it => it.note_crossing(puzzle.id, crossing))
   }
 }
 
 live has_other_loop = match @place {
-  :numbered(_) => @book.has_other_loop(@level, @loop_cards)
+  :numbered(_) => progress.book.has_other_loop(@level, @loop_cards)
   :kept(_, _) => newest_loop() != @loop_cards
 }
 
@@ -143,7 +143,7 @@ pub fn open(id: Str) {
   if id == @level.id { return }
   show(find_place(id) else return)
   @is_building = false
-  save_place()
+  progress.note_open(@level.id)
 }
 
 fn show(take shown_place: Place) {
@@ -193,20 +193,9 @@ pub fn delete(id: Str) {
 
 // A save sets the unreadable text aside, so that the notice doesn't come back on a reload.
 pub fn accept_fresh_start() {
-  if @has_started_afresh { save_place() }
+  if @has_started_afresh { progress.note_open(@level.id) }
   @has_started_afresh = false
   storeroom.dismiss_losses()
-}
-
-// The slot puts any text that it can't read under one key, so what's there already is copied first.
-fn change_logbook<R: Owned>(make_change: pure fn(edit Logbook) -> R) -> R {
-  if Storage.get(:local, "logbook.unread") is some(text) { _ = set_aside("logbook.earlier", text) }
-  @saved.change(make_change)
-}
-
-fn save_place() {
-  level_id = @level.id
-  change_logbook(it => it.open = copy level_id)
 }
 
 pub fn set_building(is_on: Bool) { @is_building = is_on }
@@ -332,7 +321,7 @@ fn switch_to(take changed: Program) {
 fn save_loop(cards: [Card]) -> Bool {
   (puzzle, seen) = (@level, @loop_cards)
   match @place {
-    :numbered(_) => change_logbook(it => it.keep_loop(puzzle, cards, seen))
+    :numbered(_) => progress.change(it => it.keep_loop(puzzle, cards, seen))
     :kept(id, design) => storeroom.change(it => it.keep_loop(id, design, cards, seen))
   }
 }
@@ -349,5 +338,5 @@ fn load_loop() {
 }
 
 fn newest_loop() -> List<Card> {
-  if @own is some(kept) { kept.loop_cards() } else { @book.loop_for(@level) }
+  if @own is some(kept) { kept.loop_cards() } else { progress.book.loop_for(@level) }
 }

@@ -3,6 +3,7 @@ import widgets/tabs { Tabs }
 import ./atlas { levels }
 import ./game
 import ./post { CopyLink }
+import ./progress
 import ./shelf { Kept }
 import ./storeroom
 
@@ -16,7 +17,7 @@ pub view LevelPicker() {
       on.select={game.open_level(value)}
     >
       view label(index) {
-        stars = game.book.stars(levels[index])
+        stars = progress.book.stars(levels[index])
         <span class="halt" class.crossed={stars > 0} data-tip={levels[index].title}>
           "{index + 1}"
         </span>

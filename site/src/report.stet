@@ -4,6 +4,7 @@ import ./game
 import ./guide { Stars, is_long }
 import ./journey { Ending }
 import ./level { stars_for }
+import ./progress
 import ./stock { Rails }
 import ./track { Piece }
 import ./trail { explain }
@@ -81,7 +82,7 @@ view Welcome() {
 view Onward(from: Int) {
   live others = List.filled_by(levels.size - 1, i => (from + 1 + i) % levels.size)
 
-  if @others.first_where(index => game.book.stars(levels[index]) == 0) is some(index) {
+  if @others.first_where(index => progress.book.stars(levels[index]) == 0) is some(index) {
     <button class="onward" on.click={game.open_level(index)}>"Next landscape"</button>
   } else {
     <strong>"You’ve crossed them all!"</strong>
