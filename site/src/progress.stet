@@ -1,8 +1,9 @@
 // Keeps the logbook in the browser.
 import storage
 import ./logbook { Logbook }
+import ./storage_keys
 
-live saved = storage.slot("logbook", Logbook {})
+live saved = storage.slot(storage_keys.logbook, Logbook {})
 
 pub live book = @saved.value
 pub live is_unreadable = @saved.is_unreadable
