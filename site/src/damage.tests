@@ -4,9 +4,9 @@ import random
 import test_tabs { BrowserTab, css, open_tab, wait }
 import ./design { Design, blank }
 import ./helpers {
-  all_saved, card_names, copied_link, delete_listed, go_to_level, link_to, listed, loop_cards,
-  loop_of, make_blank, make_crossed, make_titled, open_listed, open_made, open_shelf, open_title,
-  open_with, par_and_stars, plain_loop, saved_meadow_loop, shown_loop, solution,
+  all_saved, bundled, card_names, copied_link, delete_listed, go_to_level, link_to, listed,
+  loop_cards, loop_of, make_blank, make_crossed, make_titled, open_listed, open_made, open_shelf,
+  open_title, open_with, par_and_stars, plain_loop, saved_meadow_loop, shown_loop, solution,
   stars_on_the_twelve, use_tool_at, wind_to_the_end, write_loop,
 }
 import ./level { par_label }
@@ -34,7 +34,7 @@ type Saver = earlier_build | this_build
 fn open_saved_by(saver: Saver, titles: [Text]) -> BrowserTab {
   if saver == :this_build { return open_shelf(shelf_of(titles)) }
   tab = open_tab("/")
-  tab.store(:local, "shelf", json.encode(shelf_of(titles)))
+  tab.store(:local, "shelf", bundled(shelf_of(titles)))
   tab.reload()
   tab
 }
@@ -65,7 +65,7 @@ test "a landscape that can't be read costs no other, and its text outlasts later
   set_time_limit(120s)
   tab = open_tab("/")
   if each(false, true) {
-    tab.store(:local, "shelf", json.encode(shelf_of(["One", "Two"])))
+    tab.store(:local, "shelf", bundled(shelf_of(["One", "Two"])))
   } else {
     for title in ["One", "Two"] { make_crossed(tab, title) }
   }
@@ -160,7 +160,7 @@ test "whatever is damaged or saved, what can be read is listed, and what can't i
   first = shelf_of(["A", "B", "C", "D", "E", "F"])
   var readable = first.landscapes.values(), unread = List<Text>()
   tab = open_tab("/")
-  tab.store(:local, "shelf", json.encode(first))
+  tab.store(:local, "shelf", bundled(first))
   tab.reload()
   for turn in 0..25 {
     deed = if readable.is_empty() { Deed.make } else { Deed.all[dice.below(Deed.all.size)] }

@@ -1,4 +1,4 @@
-import json
+import json { Json }
 import test_tabs { BrowserTab, css, open_tab, wait }
 import ./cards { Action, Card, Sign, conditions }
 import ./design { Design, Placing, Spot, blank }
@@ -158,8 +158,19 @@ pub fn saved_meadow_loop(tab: BrowserTab) -> List<Card> {
   labels.flat_map(label => loop_of(label))
 }
 
+// How earlier builds saved a shelf. It's kept apart from the type that the page reads that with.
+data OldShelf { landscapes: Map<Text, Kept> }
+
+OldShelf is Json
+
+pub fn bundled(shelf: Shelf) -> Text { json.encode(OldShelf { landscapes: shelf.landscapes }) }
+
+pub fn unbundled(text: Str) -> Shelf {
+  Shelf { landscapes: json.decode<OldShelf>(text).landscapes }
+}
+
 pub fn saved_shelf(tab: BrowserTab) -> Shelf {
-  var shelf = json.decode<Shelf>(tab.stored(:local, "shelf") else "\{}")
+  var shelf = unbundled(tab.stored(:local, "shelf") else bundled(Shelf {}))
   for name, text in all_saved(tab) {
     if name.strip_prefix("landscape/") is some(id) {
       shelf.landscapes[id] = json.decode<Kept>(text)

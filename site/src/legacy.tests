@@ -3,11 +3,10 @@
 import json
 import test_tabs { BrowserTab, css, open_tab }
 import ./design { blank }
-import ./shelf { Shelf }
 import ./helpers {
   all_saved, card_names, copied_link, go_to_level, link_to, listed, loop_cards, make_titled,
   open_listed, par_and_stars, plain_loop, roster, saved_shelf, stars_on_the_twelve, tray_cards,
-  wind_to_the_end,
+  unbundled, wind_to_the_end,
 }
 
 with test_tabs
@@ -82,7 +81,7 @@ test "every choice of cards that could be saved is still read as it was" {
       if (choice >> i) % 2 == 1 { chosen.push(name) }
     }
 
-    kept = json.decode<Shelf>(old_shelf(makers_entry.replace(old_actions, json.encode(chosen))))
+    kept = unbundled(old_shelf(makers_entry.replace(old_actions, json.encode(chosen))))
     expect kept.landscapes.get("old")?.design.actions.map(action => Text(action.name)) == chosen
   }
 }
@@ -125,7 +124,7 @@ test "an old logbook and shelf open as they were, and an old landscape that's de
   tab.click("Delete")
   tab.reload()
   expect listed(tab).size == 1 and tab.texts(card_names) == ["Swing left", "Unlay", "Lay"]
-  left = json.decode<Shelf>(tab.stored(:local, "shelf") else panic("it's gone")).landscapes
+  left = unbundled(tab.stored(:local, "shelf") else panic("it's gone")).landscapes
   expect left.keys() == ["got"] and left.values()[0].cards.size == 3
 }
 

@@ -1,11 +1,10 @@
 // Tabs that save at the same moment. A browser takes a few milliseconds to tell one tab of
 // another's save, so here each tab has a browser of its own, and their saves are merged afterward.
-import json
 import test_tabs { BrowserTab, css, open_tab }
 import ./design { Design, blank }
 import ./helpers {
-  all_saved, delete_listed, link_to, listed, make_titled, open_listed, open_title, par_and_stars,
-  plain_loop,
+  all_saved, bundled, delete_listed, link_to, listed, make_titled, open_listed, open_title,
+  par_and_stars, plain_loop,
 }
 import ./shelf { Shelf }
 
@@ -70,7 +69,7 @@ test "tabs that race for the last place, with one link, each keep theirs" {
   var nearly_full = Shelf {}
   for number in 1..=29 { nearly_full.add("{number}", blank) }
   tabs = open_apart(2)
-  for tab in tabs { tab.store(:local, "shelf", json.encode(nearly_full)) }
+  for tab in tabs { tab.store(:local, "shelf", bundled(nearly_full)) }
   at_once(tabs, () => for tab in tabs { receive(tab, "Last") })
   for tab in tabs {
     expect tab.texts(open_title) == ["Last"] and listed(tab)[29..] == ["Last, par 5", "Last, par 5"]
@@ -116,7 +115,7 @@ test "whatever two tabs do at once, the workshop is as if they had taken turns" 
   tabs = open_apart(2)
   var earlier = Shelf {}
   earlier.add("old", Design { ..blank, title: "Old" })
-  tabs[0].store(:local, "shelf", json.encode(earlier))
+  tabs[0].store(:local, "shelf", bundled(earlier))
   make_titled(tabs[0], "New")
   start = all_saved(tabs[0])
   first = deeds[each(0..deeds.size)]

@@ -72,8 +72,6 @@ pub fn Kept.parcel(self) -> Parcel? {
 
 pub data Shelf { landscapes: Map<Text, Kept> = Map() }
 
-pub Shelf is Json
-
 pub type Refusal = full | damaged | uncrossed
 
 pub fn Refusal.text(self) -> Text {

@@ -1,7 +1,8 @@
 import ./atlas { levels }
 import ./design { blank }
 import ./helpers {
-  lake_loop, loop_of, mine, padded_lake_loop, plain_loop, spot_at, tree_dodging_loop, with_trees,
+  bundled, lake_loop, loop_of, mine, padded_lake_loop, plain_loop, spot_at, tree_dodging_loop,
+  unbundled, with_trees,
 }
 import ./journey { travel }
 
@@ -77,7 +78,7 @@ test "thirty are kept, in the order that they came" {
   expect shelf.add("31", blank) fails Refusal.full
   shelf.remove("2")
   shelf.add("31", blank)
-  reopened = json.decode<Shelf>(json.encode(shelf))
+  reopened = unbundled(bundled(shelf))
   expect reopened == shelf and reopened.landscapes.keys()[..3] == ["1", "3", "4"]
 }
 
