@@ -12,6 +12,7 @@ import ./guide { Brief, FreshStart, LevelPicker, Standing }
 import ./keys
 import ./landscape { Landscape }
 import ./manual { Crib, Lamps, Manual }
+import ./puzzle
 import ./report { Report }
 import ./sound
 import ./workbench { Workbench }
@@ -35,7 +36,7 @@ view Page() {
       <div class="tools">
         <button
           class="ghost workshop"
-          class.current={game.own is not none}
+          class.current={puzzle.source is :shelf(_, _)}
           aria-label="Workshop"
           on.click={@shows_catalog = true}
         >
@@ -56,7 +57,11 @@ view Page() {
     <main>
       <tabs.Panel id="levels" class="puzzle">
         <FreshStart/>
-        if game.own is some(kept) { <Standing kept={kept}/> } else { <Brief key={game.level.id}/> }
+        if puzzle.source is :shelf(id, _) {
+          <Standing id={id}/>
+        } else {
+          <Brief key={puzzle.level.id}/>
+        }
         <div class="stage">
           <Landscape/>
           <Controls/>

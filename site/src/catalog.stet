@@ -5,10 +5,15 @@ import ./design { Design, blank }
 import ./game
 import ./guide { Stars }
 import ./level { par_label }
+import ./puzzle
 import ./shelf { Kept, max_kept }
+import ./storeroom
 
 pub view Catalog(on.close) {
-  live open_design = game.own?.design else Design.of(game.level)
+  live open_design = match puzzle.source {
+    :atlas(_) => Design.of(puzzle.level)
+    :shelf(_, design) => design
+  }
 
   fn start_from(design: Design) {
     if game.make(design) { on.close() }
@@ -17,7 +22,7 @@ pub view Catalog(on.close) {
   <Dialog class="catalog" aria-label="Workshop" on.close={on.close()}>
     <header>
       <h2>"Workshop"</h2>
-      <p class="muted">"{game.landscapes.size} of {max_kept} kept"</p>
+      <p class="muted">"{storeroom.landscapes.size} of {max_kept} kept"</p>
       <button class="ghost icon" aria-label="Close" on.click={on.close()}>
         <Icon name={icons.x}/>
       </button>
@@ -27,7 +32,7 @@ pub view Catalog(on.close) {
         <Icon name={icons.plus}/>"New blank landscape"
       </button>
       <button on.click={start_from(@open_design)}>
-        <Icon name={icons.copy_plus}/><span>"Copy “{game.level.title}”"</span>
+        <Icon name={icons.copy_plus}/><span>"Copy “{puzzle.level.title}”"</span>
       </button>
     </div>
     <p class="muted">"To copy another landscape, open it first."</p>
@@ -42,7 +47,7 @@ pub view Catalog(on.close) {
 }
 
 view Listings(heading: Str, advice: Str, are_received: Bool = false, on.open) {
-  live listed = game.landscapes.filter((_, kept) => kept.is_received() == are_received)
+  live listed = storeroom.landscapes.filter((_, kept) => kept.is_received() == are_received)
 
   <h3>{heading}</h3>
   if @listed.is_empty() { <p class="muted">{advice}</p> }
@@ -70,7 +75,7 @@ view Listing(id: Str, kept: Kept, on.open) {
   <li>
     <button
       class="plain listing"
-      aria-current={id == game.level.id}
+      aria-current={id == puzzle.level.id}
       on.click={
         game.open(id)
         on.open()

@@ -6,6 +6,7 @@ import ./controls { IconButton }
 import ./game
 import ./level { par_label }
 import ./program { Line, max_cards }
+import ./puzzle
 
 pub table icon_for(action: Action) -> icons.Drawing {
   :lift        => icons.arrow_up_from_line
@@ -39,7 +40,7 @@ pub view Editor() {
     <header>
       <h3>"Your loop"</h3>
       <p class="tally">
-        "{game.loop_cards.size.with_noun("card", "cards")} · {par_label(game.level.par)}"
+        "{puzzle.loop_cards.size.with_noun("card", "cards")} · {par_label(puzzle.level.par)}"
       </p>
       <IconButton
         label="Undo"
@@ -56,17 +57,17 @@ pub view Editor() {
       <IconButton
         label="Clear the loop"
         icon={icons.trash_2}
-        disabled={game.loop_cards.is_empty()}
+        disabled={puzzle.loop_cards.is_empty()}
         on.click={game.clear_cards()}
       />
     </header>
     <div class="rack" id="rack">
-      if game.loop_cards.is_empty() {
+      if puzzle.loop_cards.is_empty() {
         <p class="blank">"The loop is empty. Pick a card below to start it."</p>
       } else {
         <div class="loop">
           <Sortable
-            items={game.written.lines}
+            items={puzzle.written.lines}
             id={line => line.id}
             name={line => line.card.label()}
             label="Cards in the loop"
@@ -77,7 +78,7 @@ pub view Editor() {
         </div>
       }
     </div>
-    if game.best_loop is some(best) and best != game.loop_cards {
+    if puzzle.best_loop is some(best) and best != puzzle.loop_cards {
       <button class="ghost small recall" on.click={game.bring_back(best)}>
         <Icon name={icons.trophy}/>
         "Bring back your best loop ({best.size.with_noun("card", "cards")})"
@@ -88,7 +89,7 @@ pub view Editor() {
 }
 
 view CardInLoop(line: Line) {
-  live position = game.written.position_of(line.id)
+  live position = puzzle.written.position_of(line.id)
   live is_current = game.current_step?.card == @position
 
   number = (@position else return) + 1
@@ -103,7 +104,7 @@ view CardInLoop(line: Line) {
     <span class="position">"{number}"</span>
     <Icon name={icon_for(line.card.action)}/>
     <b>{line.card.action.label}</b>
-    if not game.level.signs.is_empty() {
+    if not puzzle.level.signs.is_empty() {
       <ConditionPicker
         label="When to play card {number}"
         chosen={line.card.condition}
@@ -121,7 +122,7 @@ view CardInLoop(line: Line) {
 }
 
 view ConditionPicker(label: Str, chosen: Condition, on.pick: Condition) {
-  live choices = conditions(game.level.signs)
+  live choices = conditions(puzzle.level.signs)
 
   <select
     aria-label={label}
@@ -147,19 +148,19 @@ view Tray() {
   }
 
   <p class="advice">
-    if game.written.is_full() {
+    if puzzle.written.is_full() {
       "A loop holds {max_cards} cards at most."
     } else {
       "Pick a card to add it, then drag it into place."
     }
   </p>
   <div class="tray">
-    for kind in game.level.actions {
+    for kind in puzzle.level.actions {
       <button
         class="plain does-{kind.name}"
         aria-label="Add {kind.label}"
         data-tip={kind.help}
-        disabled={game.written.is_full()}
+        disabled={puzzle.written.is_full()}
         on.click={add(kind)}
       >
         <Icon name={icon_for(kind)}/>

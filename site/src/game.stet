@@ -10,44 +10,16 @@ import ./motion
 import ./playback { Mode, Playback, Speed }
 import ./program { Program }
 import ./progress
+import ./puzzle { Source }
 import ./shelf { Refusal }
 import ./storeroom
 import ./trail { Trail }
 
-pub live landscapes = storeroom.kept.landscapes
-
 // Any save makes the logbook readable again, but the player is told until they dismiss it or edit.
 pub var has_started_afresh = progress.is_unreadable
 
-// One of the twelve, or a landscape from the shelf as this tab last saw it.
-pub type Place = numbered(Int) | kept(id: Text, design: Design)
-
-// This is copied out of what's saved, so that another tab can't change the puzzle under a journey
-// that's on the screen.
-pub var place: Place = find_place(progress.book.open) else :numbered(0)
-
-pub live level_index: Int? = if @place is :numbered(index) { index } else { none }
-
-// The open landscape as the shelf has it, unless it's one of the twelve.
-pub live own = if @place is :kept(id, _) { @landscapes.get(id) } else { none }
-live own_par = @own?.par()
-
-pub live level = match @place {
-  :numbered(index) => levels[index]
-  :kept(id, design) => design.level(id, @own_par)
-}
-
-// The loop is a copy too.
-pub var written = Program(newest_loop())
 pub var history = History<Program>.new()
-pub live loop_cards = @written.cards()
-pub live trip = @level.journey(@loop_cards)
-
-pub live best_loop = if @own is some(kept) {
-  kept.best_loop()
-} else {
-  progress.book.best_loop(@level)
-}
+pub live trip = puzzle.level.journey(puzzle.loop_cards)
 
 // A version of the open landscape, with the loop that it had then.
 pub data Draft { design: Design, cards: List<Card> }
@@ -69,7 +41,7 @@ pub live ending = @trip.ending_after(@steps_done)
 pub live has_arrived = @ending == :arrived
 pub live railway = @trip.railway_after(@steps_done)
 pub live scene = motion.scene_at(@trip, @shown.steps_done, @shown.fraction)
-pub live trail = Trail(@trip, @loop_cards, @steps_done)
+pub live trail = Trail(@trip, puzzle.loop_cards, @steps_done)
 
 // The trail of the loop that was tried before this one stays on the map, to be compared with.
 var previous_trail: Trail? = none
@@ -78,7 +50,11 @@ var previous_trail: Trail? = none
 pub live old_trail = if @is_waiting { last_attempt() } else { @previous_trail }
 
 fn last_attempt() -> Trail? {
-  if @shown.furthest > 0 { Trail(@trip, @loop_cards, @shown.furthest) } else { @previous_trail }
+  if @shown.furthest > 0 {
+    Trail(@trip, puzzle.loop_cards, @shown.furthest)
+  } else {
+    @previous_trail
+  }
 }
 
 task animate {
@@ -98,22 +74,12 @@ task animate {
 task note_arrival {
   run while @has_arrived
 
-  (puzzle, crossing) = (@level, @loop_cards)
-  if @place is :numbered(_) {
-    progress.change(it => it.note_crossing(puzzle, crossing))
-  } else {
-    storeroom.change(it => it.note_crossing(puzzle.id, crossing))
-  }
-}
-
-live has_other_loop = match @place {
-  :numbered(_) => progress.book.has_other_loop(@level, @loop_cards)
-  :kept(_, _) => newest_loop() != @loop_cards
+  puzzle.note_crossing()
 }
 
 // Another tab's changes to the loop come in whenever the engine is waiting at the start.
 task follow_other_tabs {
-  run while @is_waiting and @has_other_loop
+  run while @is_waiting and puzzle.has_other_loop
 
   abandon_trip()
   load_loop()
@@ -121,42 +87,37 @@ task follow_other_tabs {
 
 // Its changes to the landscape come in at once, since any such change ends the journey.
 task follow_other_makers {
-  run while @place is :kept(_, design) and @own?.design != design
+  run while puzzle.has_other_design
 
-  if find_place(@level.id) is some(newer) {
+  if puzzle.find(puzzle.level.id) is some(newer) {
     show(newer)
   } else {
-    toasts.show("Another tab has deleted “{@level.title}”.")
-    show(:numbered(0))
+    toasts.show("Another tab has deleted “{puzzle.level.title}”.")
+    show(:atlas(0))
     @is_building = false
   }
-}
-
-fn find_place(id: Str) -> Place? {
-  if @landscapes.get(id) is some(kept) { return :kept(id, kept.design) }
-  :numbered(try levels.find_where(it => it.id == id))
 }
 
 pub fn open_level(index: Int) { open(levels[index].id) }
 
 pub fn open(id: Str) {
-  if id == @level.id { return }
-  show(find_place(id) else return)
+  if id == puzzle.level.id { return }
+  show(puzzle.find(id) else return)
   @is_building = false
-  progress.note_open(@level.id)
+  progress.note_open(puzzle.level.id)
 }
 
-fn show(take shown_place: Place) {
-  set_place(shown_place)
+fn show(take source: Source) {
+  forget_trip()
+  puzzle.set_source(source)
   @drafts.clear()
   @last_gesture = none
   load_loop()
 }
 
-fn set_place(take new_place: Place) {
+fn forget_trip() {
   @shown = Playback {}
   @previous_trail = none
-  @place = new_place
 }
 
 // Puts a new landscape on the shelf, and opens it. Returns false if that's refused.
@@ -187,13 +148,13 @@ pub fn receive(text: Str) {
 }
 
 pub fn delete(id: Str) {
-  if id == @level.id { open_level(0) }
+  if id == puzzle.level.id { open_level(0) }
   storeroom.change(it => it.remove(id))
 }
 
 // A save sets the unreadable text aside, so that the notice doesn't come back on a reload.
 pub fn accept_fresh_start() {
-  if @has_started_afresh { progress.note_open(@level.id) }
+  if @has_started_afresh { progress.note_open(puzzle.level.id) }
   @has_started_afresh = false
   storeroom.dismiss_losses()
 }
@@ -202,9 +163,9 @@ pub fn set_building(is_on: Bool) { @is_building = is_on }
 
 // A change to the offer acts on the saved loop, which may be newer than the one on the screen.
 fn current_draft() -> Draft? {
-  :kept(_, design) = @place else return none
+  :shelf(_, design) = puzzle.source else return none
   storeroom.read_again()
-  Draft { design, cards: newest_loop() }
+  Draft { design, cards: puzzle.newest_loop() }
 }
 
 // Changes that follow each other in one gesture, such as a stroke of paint, are undone together.
@@ -232,24 +193,24 @@ fn return_to(draft: Draft) {
   seen = (current_draft() else return).design
   @last_gesture = none
   if not save_design(draft.design, seen) { return }
-  if @loop_cards != draft.cards and @loop_cards == draft.cards.filter(card => seen.offers(card)) {
+  if puzzle.loop_cards != draft.cards
+      and puzzle.loop_cards == draft.cards.filter(card => seen.offers(card)) {
     switch_to(Program(draft.cards))
   }
 }
 
 // If this is refused, follow_other_makers brings in what the other tab has saved.
 fn save_design(changed: Design, seen: Design) -> Bool {
-  id = copy @level.id
-  if not storeroom.change(it => it.redesign(id, changed, seen)) {
+  if not puzzle.save_design(changed, seen) {
     toasts.show("Another tab had changed this landscape, so your last edit wasn’t made.")
     return false
   }
 
-  set_place(:kept(id, changed))
+  forget_trip()
   @has_started_afresh = false
 
   // The loop's undo steps may hold a card that's no longer offered.
-  if changed.actions != seen.actions or changed.signs != seen.signs or @has_other_loop {
+  if changed.actions != seen.actions or changed.signs != seen.signs or puzzle.has_other_loop {
     load_loop()
   }
 
@@ -289,20 +250,20 @@ pub fn clear_cards() { rewrite(it => it.clear()) }
 pub fn bring_back(cards: [Card]) { rewrite(it => it = Program(cards)) }
 
 fn rewrite(change: fn(edit Program)) {
-  var changed = copy @written
+  var changed = copy puzzle.written
   change(edit changed)
-  if changed == @written { return }
-  @history.record(@written)
+  if changed == puzzle.written { return }
+  @history.record(puzzle.written)
   switch_to(changed)
 }
 
 pub fn undo_edit() {
-  var earlier = copy @written
+  var earlier = copy puzzle.written
   if @history.undo(edit earlier) { switch_to(earlier) }
 }
 
 pub fn redo_edit() {
-  var later = copy @written
+  var later = copy puzzle.written
   if @history.redo(edit later) { switch_to(later) }
 }
 
@@ -310,19 +271,9 @@ pub fn redo_edit() {
 fn switch_to(take changed: Program) {
   abandon_trip()
   @has_started_afresh = false
-  if save_loop(changed.cards()) {
-    @written = changed
-  } else {
+  if not puzzle.save_loop(changed) {
     load_loop()
     toasts.show("Another tab had changed this loop. Here it is, without your last edit.")
-  }
-}
-
-fn save_loop(cards: [Card]) -> Bool {
-  (puzzle, seen) = (@level, @loop_cards)
-  match @place {
-    :numbered(_) => progress.change(it => it.keep_loop(puzzle, cards, seen))
-    :kept(id, design) => storeroom.change(it => it.keep_loop(id, design, cards, seen))
   }
 }
 
@@ -334,9 +285,5 @@ fn abandon_trip() {
 
 fn load_loop() {
   @history.clear()
-  @written = Program(newest_loop())
-}
-
-fn newest_loop() -> List<Card> {
-  if @own is some(kept) { kept.loop_cards() } else { progress.book.loop_for(@level) }
+  puzzle.load_loop()
 }

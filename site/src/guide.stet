@@ -4,7 +4,7 @@ import ./atlas { levels }
 import ./game
 import ./post { CopyLink }
 import ./progress
-import ./shelf { Kept }
+import ./puzzle
 import ./storeroom
 
 pub view LevelPicker() {
@@ -13,7 +13,7 @@ pub view LevelPicker() {
       id="levels"
       aria-label="Landscapes"
       items={List.filled_by(levels.size, index => index)}
-      selected={game.level_index else -1}
+      selected={if puzzle.source is :atlas(index) { index } else { -1 }}
       on.select={game.open_level(value)}
     >
       view label(index) {
@@ -62,13 +62,13 @@ pub view Brief() {
 
   <section class="brief">
     <header>
-      <h2>{game.level.title}</h2>
+      <h2>{puzzle.level.title}</h2>
       <button class="plain" aria-expanded={@shows_hint} on.click={@shows_hint = not @shows_hint}>
         "Hint"
       </button>
     </header>
-    <p>{game.level.brief}</p>
-    if @shows_hint { <p class="clue">{game.level.hint}</p> }
+    <p>{puzzle.level.brief}</p>
+    if @shows_hint { <p class="clue">{puzzle.level.hint}</p> }
   </section>
 }
 
@@ -76,14 +76,18 @@ pub view Brief() {
 pub fn is_long(name: Str) -> Bool { name.char_count() > 17 }
 
 // A landscape from the shelf has no brief and no hint, so this says how it stands.
-pub view Standing(kept: Kept) {
+pub view Standing(id: Str) {
+  live found = storeroom.landscapes.get(id)
+
+  kept = @found else return
+
   <section class="brief">
     <header>
-      <h2 class.long={is_long(game.level.title)}>{game.level.title}</h2>
+      <h2 class.long={is_long(puzzle.level.title)}>{puzzle.level.title}</h2>
       <Stars count={kept.stars()}/>
     </header>
     <p>
-      if game.level.par is some(par) {
+      if puzzle.level.par is some(par) {
         if kept.is_received() {
           "Received from its maker, whose par is {par}."
         } else {

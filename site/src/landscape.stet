@@ -5,14 +5,15 @@ import ./easel { Easel, frame_id }
 import ./game
 import ./marks
 import ./plane { Point, map_corner, map_size, middle }
+import ./puzzle
 import ./scenery
 import ./signboard { Signboard }
 import ./stock
 
 pub view Landscape() {
   var zoom = Zoom.new()
-  live board = Signboard(game.level)
-  live trees = game.level.land.tiles_of(:tree)
+  live board = Signboard(puzzle.level)
+  live trees = puzzle.level.land.tiles_of(:tree)
 
   // Someone who has zoomed in wants to watch the engine, so the view goes along with it.
   task follow_engine {
@@ -24,18 +25,18 @@ pub view Landscape() {
   }
 
   <Zoomable id={frame_id} class="landscape" label="The landscape" zoom={edit @zoom} most={4.0}>
-    <svg viewBox={scenery.view_box} role="img" aria-label="A map of {game.level.title}">
-      <scenery.Terrain land={game.level.land} track={game.level.start.on_ground()}/>
-      if game.level.is_foggy { <scenery.Fog/> }
+    <svg viewBox={scenery.view_box} role="img" aria-label="A map of {puzzle.level.title}">
+      <scenery.Terrain land={puzzle.level.land} track={puzzle.level.start.on_ground()}/>
+      if puzzle.level.is_foggy { <scenery.Fog/> }
       if game.old_trail is some(trail) { <marks.DottedRoute trail={trail} is_old/> }
       <marks.DottedRoute trail={game.trail}/>
       <scenery.Trees tiles={@trees.filter(tile => @board.is_near(tile))}/>
-      <scenery.StationSign name={game.level.station_name} board={@board}/>
+      <scenery.StationSign name={puzzle.level.station_name} board={@board}/>
       if game.railway.next_laid() is some(next) {
         <stock.Footprint
           shape={next.piece.shape}
           pose={middle(next)}
-          is_bad={is_dead_end(game.railway, game.level.land)}
+          is_bad={is_dead_end(game.railway, puzzle.level.land)}
         />
       }
       <stock.Pieces scene={game.scene} place={:ground}/>

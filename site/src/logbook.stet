@@ -40,8 +40,8 @@ proof fn reads_back(cards: [Card], level: Level) {
   }
 }
 
-pub fn Logbook.loop_for(self, level: Level) -> List<Card> {
-  read_cards(@loops.get(level.id) else return level.first_cards(), level)
+pub fn Logbook.loop_for(self, level: Level) -> List<Card>? {
+  read_cards(try @loops.get(level.id), level)
 }
 
 // Saved text can be changed by hand, so the loop is tried before it's believed.
@@ -54,7 +54,7 @@ pub fn Logbook.best_loop(self, level: Level) -> List<Card>? {
 
 // Whether a loop is saved for this level, and would open as something other than these cards.
 pub fn Logbook.has_other_loop(self, level: Level, cards: [Card]) -> Bool {
-  @loops.has(level.id) and Program(@loop_for(level)).cards() != cards
+  @loop_for(level) is some(saved) and Program(saved).cards() != cards
 }
 
 // Saves the cards in place of the loop that the player saw. Returns false if another tab has saved

@@ -6,6 +6,7 @@ import ./cards { Action, Sign }
 import ./editor { icon_for }
 import ./game
 import ./keys
+import ./puzzle
 import ./shelf { max_kept }
 
 pub view Manual(on.close) {
@@ -87,18 +88,18 @@ view Actions(actions: [Action]) {
 // Fills whatever room the loop leaves.
 pub view Crib() {
   <aside class="crib" aria-label="Reminders">
-    <Actions actions={game.level.actions}/>
+    <Actions actions={puzzle.level.actions}/>
   </aside>
 }
 
 pub view Lamps() {
-  if game.level.signs.is_empty() { return }
+  if puzzle.level.signs.is_empty() { return }
 
   <section class="lookout">
     <h3>"What the crew sees now"</h3>
     <ul class="lamps">
-      for sign in game.level.signs {
-        is_seen = sign.is_seen(game.railway, game.level.land)
+      for sign in puzzle.level.signs {
+        is_seen = sign.is_seen(game.railway, puzzle.level.land)
         <li class.lit={is_seen} data-tip={sign.help}>
           <i role="img" aria-label={if is_seen { "Seen" } else { "Not seen" }}></i>
           {sign.label}

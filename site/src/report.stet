@@ -5,6 +5,7 @@ import ./guide { Stars, is_long }
 import ./journey { Ending }
 import ./level { stars_for }
 import ./progress
+import ./puzzle
 import ./stock { Rails }
 import ./track { Piece }
 import ./trail { explain }
@@ -23,7 +24,7 @@ pub view Report() {
         }
       </div>
       if game.ending is none { <div><Commentary/></div> }
-      if game.has_arrived and game.level_index is some(index) { <Onward from={index}/> }
+      if game.has_arrived and puzzle.source is :atlas(index) { <Onward from={index}/> }
     </div>
     <Roster/>
   </div>
@@ -32,14 +33,14 @@ pub view Report() {
 view Commentary() {
   if game.current_step is some(step) {
     if step.card is some(position) {
-      card = game.loop_cards[position]
+      card = puzzle.loop_cards[position]
       <h3>"Lap {step.lap}, card {position + 1}"</h3>
       <p>
         if step.is_skipped { "Skipped: {card.label()}" } else { {card.label()} }
       </p>
     } else {
       <h3>"The line is open"</h3>
-      <p>"Full steam for {game.level.station_name}!"</p>
+      <p>"Full steam for {puzzle.level.station_name}!"</p>
     }
   } else {
     <h3>"Ready to leave"</h3>
@@ -59,14 +60,14 @@ view Setback(ending: Ending) {
 }
 
 view Welcome() {
-  live count = game.loop_cards.size
+  live count = puzzle.loop_cards.size
 
-  <h3 class.long={is_long(game.level.station_name)}>
-    "Arrived at {game.level.station_name} " <Stars count={stars_for(@count, game.level.par)}/>
+  <h3 class.long={is_long(puzzle.level.station_name)}>
+    "Arrived at {puzzle.level.station_name} " <Stars count={stars_for(@count, puzzle.level.par)}/>
   </h3>
   <p>
     "{game.trail.route.size - 1} tiles on seven rails, with {@count} cards. "
-    if game.level.par is some(par) {
+    if puzzle.level.par is some(par) {
       if @count < par {
         "That beats par!"
       } else if @count == par {

@@ -12,7 +12,8 @@ import ./unread { may_replace, set_aside }
 // Each landscape's text, as it was last found in the browser.
 var texts = read_texts()
 
-pub var kept = first_shelf()
+var kept = first_shelf()
+pub live landscapes = @kept.landscapes
 
 // The ids of landscapes whose changes the browser has yet to take.
 var unsaved = Set<Text>()

@@ -7,11 +7,12 @@ import ./design { Design, Name, Placing }
 import ./easel { Tools, loosen_seventh }
 import ./game
 import ./grid { Heading }
+import ./puzzle
 import ./railway { Seventh, piece_count }
 import ./track { Shape }
 
 pub view Workbench() {
-  :kept(_, design) = game.place else return
+  :shelf(_, design) = puzzle.source else return
 
   <section class="workbench" aria-label="Workbench">
     <header>
