@@ -8,10 +8,11 @@ import ./catalog { Catalog }
 import ./controls { Controls, IconButton }
 import ./editor { Editor }
 import ./game
-import ./guide { Brief, FreshStart, LevelPicker, Standing }
+import ./guide { Brief, LevelPicker, Standing }
 import ./keys
 import ./landscape { Landscape }
 import ./manual { Crib, Lamps, Manual }
+import ./notice { UnreadNotice }
 import ./puzzle
 import ./report { Report }
 import ./sound
@@ -56,7 +57,7 @@ view Page() {
     </header>
     <main>
       <tabs.Panel id="levels" class="puzzle">
-        <FreshStart/>
+        <UnreadNotice/>
         if puzzle.source is :shelf(id, _) {
           <Standing id={id}/>
         } else {

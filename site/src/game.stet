@@ -7,6 +7,7 @@ import ./cards { Action, Card, Condition }
 import ./design { Design }
 import ./link
 import ./motion
+import ./notice
 import ./playback { Mode, Playback, Speed }
 import ./program { Program }
 import ./progress
@@ -14,9 +15,6 @@ import ./puzzle { Source }
 import ./shelf { Refusal }
 import ./storeroom
 import ./trail { Trail }
-
-// Any save makes the logbook readable again, but the player is told until they dismiss it or edit.
-pub var has_started_afresh = progress.is_unreadable
 
 pub var history = History<Program>.new()
 pub live trip = puzzle.level.journey(puzzle.loop_cards)
@@ -152,13 +150,6 @@ pub fn delete(id: Str) {
   storeroom.change(it => it.remove(id))
 }
 
-// A save sets the unreadable text aside, so that the notice doesn't come back on a reload.
-pub fn accept_fresh_start() {
-  if @has_started_afresh { progress.note_open(puzzle.level.id) }
-  @has_started_afresh = false
-  storeroom.dismiss_losses()
-}
-
 pub fn set_building(is_on: Bool) { @is_building = is_on }
 
 // A change to the offer acts on the saved loop, which may be newer than the one on the screen.
@@ -207,7 +198,7 @@ fn save_design(changed: Design, seen: Design) -> Bool {
   }
 
   forget_trip()
-  @has_started_afresh = false
+  notice.note_edit()
 
   // The loop's undo steps may hold a card that's no longer offered.
   if changed.actions != seen.actions or changed.signs != seen.signs or puzzle.has_other_loop {
@@ -270,7 +261,7 @@ pub fn redo_edit() {
 // An edit to a loop that's out of date isn't made, since it would erase another tab's work.
 fn switch_to(take changed: Program) {
   abandon_trip()
-  @has_started_afresh = false
+  notice.note_edit()
   if not puzzle.save_loop(changed) {
     load_loop()
     toasts.show("Another tab had changed this loop. Here it is, without your last edit.")

@@ -44,10 +44,6 @@
 .stars { color: #50695d; font-family: var(--font-sans); white-space: nowrap }
 .earned { color: var(--brass) }
 
-.alert { display: flex; grid-area: notice; align-items: center; gap: 10px; margin-bottom: 10px }
-.alert div { flex: 1 }
-.alert p { margin: 0 }
-
 .brief {
   grid-area: brief;
   margin-bottom: 10px;

@@ -34,29 +34,6 @@ pub view Stars(count: Int) {
   </span>
 }
 
-pub view FreshStart() {
-  live unread_count = storeroom.losses.count(loss => not loss.is_whole_shelf)
-
-  if game.has_started_afresh or not storeroom.losses.is_empty() {
-    <div class="alert warning" role="alert">
-      <div>
-        if game.has_started_afresh {
-          <p>"Your saved progress couldn’t be read, so the game has started afresh."</p>
-        }
-        if storeroom.losses.any(loss => loss.is_whole_shelf) {
-          <p>"Your workshop’s landscapes couldn’t be read."</p>
-        }
-        if @unread_count > 0 {
-          <p>
-            "In your workshop, {@unread_count.with_noun("landscape", "landscapes")} couldn’t be read."
-          </p>
-        }
-      </div>
-      <button class="small" on.click={game.accept_fresh_start()}>"Dismiss"</button>
-    </div>
-  }
-}
-
 pub view Brief() {
   var shows_hint = false
 

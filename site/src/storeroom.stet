@@ -7,7 +7,7 @@ import widgets/toasts
 import ./bundle
 import ./shelf { Kept, Shelf }
 import ./storage_keys { Folder }
-import ./unread { may_replace, set_aside }
+import ./unread { Unread, may_replace }
 
 // Each landscape's text, as it was last found in the browser.
 var texts = read_texts()
@@ -17,9 +17,6 @@ pub live landscapes = @kept.landscapes
 
 // The ids of landscapes whose changes the browser has yet to take.
 var unsaved = Set<Text>()
-
-// The texts that couldn't be read when the page opened, and haven't been dismissed.
-pub var losses = find_losses()
 
 live other_tabs = storage.watch("", on.outside_change: read_again())
 
@@ -52,6 +49,13 @@ pub fn read_again() {
   if newest == @texts { return }
   @kept.take_in(@texts, newest)
   @texts = newest
+}
+
+// The texts of the landscapes that are left off the shelf, since they can't be read.
+pub fn unreadable() -> List<Unread> {
+  @texts
+    .filter((id, _) => not @kept.landscapes.has(id))
+    .map((id, text) => Unread { text, aside: Folder.unread.key(id) })
 }
 
 // Edits the newest shelf, and saves the landscapes that this changes.
@@ -92,33 +96,4 @@ fn save(id: Str) -> Bool {
   if landscape is none { _ = Storage.set(:local, Folder.deleted.key(id), "") }
   read_again()
   is_saved
-}
-
-// `aside` is the key of the text's copy, unless there was no room for one.
-pub data Loss { is_whole_shelf: Bool, aside: Text? }
-
-// The text also stays where it is, for a build that can read it.
-fn find_losses() -> List<Loss> {
-  var found = List<Loss>()
-  if bundle.unreadable() is some(unread) {
-    found.push(Loss { is_whole_shelf: true, aside: set_aside(unread.aside, unread.text) })
-  }
-
-  for id, text in @texts {
-    if @kept.landscapes.has(id) { continue }
-    found.push(Loss { is_whole_shelf: false, aside: set_aside(Folder.unread.key(id), text) })
-  }
-
-  found.filter(loss => not (loss.aside is some(name) and is_dismissed(name)))
-}
-
-fn is_dismissed(aside: Str) -> Bool { Storage.get(:local, Folder.dismissed.key(aside)) is not none }
-
-// If a dismissal can't be saved, the notice just comes back on the next visit.
-pub fn dismiss_losses() {
-  for loss in @losses {
-    if loss.aside is some(name) { _ = Storage.set(:local, Folder.dismissed.key(name), "") }
-  }
-
-  @losses = []
 }
