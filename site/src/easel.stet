@@ -4,6 +4,7 @@ import page
 import ./design { Design, Paint, Placing, Spot }
 import ./game
 import ./plane { Area, Point, center, hexagon, map_corner, map_size, tile_at, tiles_between }
+import ./ride
 import ./scenery
 
 table Tool | label: Str | paint: Paint? | icon: icons.Drawing {
@@ -174,7 +175,7 @@ pub view Easel(on.reach: Point) {
     on.keydown={obey(event)}
     on.keyup={if event.key == "Shift" { @key_gesture = none }}
   >
-    if game.ending is some(:unsound(fault)) { <path class="fault" d={hexagon(fault.laid.tile())}/> }
+    if ride.ending is some(:unsound(fault)) { <path class="fault" d={hexagon(fault.laid.tile())}/> }
     <path class="cursor-edge" d={hexagon(@chosen.tile())}/>
     <path class="cursor" d={hexagon(@chosen.tile())}/>
   </svg>

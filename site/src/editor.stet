@@ -7,6 +7,7 @@ import ./game
 import ./level { par_label }
 import ./program { Line, max_cards }
 import ./puzzle
+import ./ride
 
 pub table icon_for(action: Action) -> icons.Drawing {
   :lift        => icons.arrow_up_from_line
@@ -25,10 +26,10 @@ const one_column = "(max-width: 940px)"
 pub view Editor() {
   // The list is left alone during a run, so that it can be read.
   task show_current_card {
-    run while game.mode != :running
-    restart on game.mode, game.steps_begun, game.steps_done
+    run while ride.mode != :running
+    restart on ride.mode, ride.steps_begun, ride.steps_done
 
-    position = game.current_step?.card else return
+    position = ride.current_step?.card else return
 
     // In one column the list has no scrollbar of its own, so the whole window would move.
     if Window.matches_media(one_column) { return }
@@ -90,15 +91,15 @@ pub view Editor() {
 
 view CardInLoop(line: Line) {
   live position = puzzle.written.position_of(line.id)
-  live is_current = game.current_step?.card == @position
+  live is_current = ride.current_step?.card == @position
 
   number = (@position else return) + 1
 
   <div
     id="card-{number}"
     class="ticket does-{line.card.action.name}"
-    class.skipped={@is_current and game.current_step?.is_skipped == true}
-    class.culprit={game.trail.stop?.position == @position}
+    class.skipped={@is_current and ride.current_step?.is_skipped == true}
+    class.culprit={ride.trail.stop?.position == @position}
     aria-current={if @is_current { "step" } else { "false" }}
   >
     <span class="position">"{number}"</span>

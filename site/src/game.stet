@@ -6,18 +6,15 @@ import ./atlas { levels }
 import ./cards { Action, Card, Condition }
 import ./design { Design }
 import ./link
-import ./motion
 import ./notice
-import ./playback { Mode, Playback, Speed }
 import ./program { Program }
 import ./progress
 import ./puzzle { Source }
+import ./ride
 import ./shelf { Refusal }
 import ./storeroom
-import ./trail { Trail }
 
 pub var history = History<Program>.new()
-pub live trip = puzzle.level.journey(puzzle.loop_cards)
 
 // A version of the open landscape, with the loop that it had then.
 pub data Draft { design: Design, cards: List<Card> }
@@ -26,60 +23,11 @@ pub var is_building = false
 pub var drafts = History<Draft>.new()
 var last_gesture: Text? = none
 
-var shown = Playback {}
-pub var speed = Speed.steady
-
-pub live mode = @shown.mode
-pub live steps_done = @shown.steps_done
-pub live steps_begun = @shown.steps_begun()
-pub live is_waiting = @mode == :paused and @steps_begun == 0
-pub live current_step = @trip.steps.get(@steps_begun - 1)
-pub live is_over = @steps_done > 0 and @steps_done == @trip.steps.size
-pub live ending = @trip.ending_after(@steps_done)
-pub live has_arrived = @ending == :arrived
-pub live railway = @trip.railway_after(@steps_done)
-pub live scene = motion.scene_at(@trip, @shown.steps_done, @shown.fraction)
-pub live trail = Trail(@trip, puzzle.loop_cards, @steps_done)
-
-// The trail of the loop that was tried before this one stays on the map, to be compared with.
-var previous_trail: Trail? = none
-
-// While the engine waits at the start, the map has the last attempt, which may be of this loop.
-pub live old_trail = if @is_waiting { last_attempt() } else { @previous_trail }
-
-fn last_attempt() -> Trail? {
-  if @shown.furthest > 0 {
-    Trail(@trip, puzzle.loop_cards, @shown.furthest)
-  } else {
-    @previous_trail
-  }
-}
-
-task animate {
-  run while @mode != :paused
-
-  var last_frame = await Window.next_frame()
-  loop {
-    now = await Window.next_frame()
-
-    // A hidden tab gets no frames, so a long gap counts as a short one.
-    seconds = min(now - last_frame, 100.0) / 1000.0
-    last_frame = now
-    @shown.advance(seconds * @speed.factor, @trip.steps)
-  }
-}
-
-task note_arrival {
-  run while @has_arrived
-
-  puzzle.note_crossing()
-}
-
 // Another tab's changes to the loop come in whenever the engine is waiting at the start.
 task follow_other_tabs {
-  run while @is_waiting and puzzle.has_other_loop
+  run while ride.is_waiting and puzzle.has_other_loop
 
-  abandon_trip()
+  ride.abandon()
   load_loop()
 }
 
@@ -106,16 +54,11 @@ pub fn open(id: Str) {
 }
 
 fn show(take source: Source) {
-  forget_trip()
+  ride.forget()
   puzzle.set_source(source)
   @drafts.clear()
   @last_gesture = none
   load_loop()
-}
-
-fn forget_trip() {
-  @shown = Playback {}
-  @previous_trail = none
 }
 
 // Puts a new landscape on the shelf, and opens it. Returns false if that's refused.
@@ -197,7 +140,7 @@ fn save_design(changed: Design, seen: Design) -> Bool {
     return false
   }
 
-  forget_trip()
+  ride.forget()
   notice.note_edit()
 
   // The loop's undo steps may hold a card that's no longer offered.
@@ -207,24 +150,6 @@ fn save_design(changed: Design, seen: Design) -> Bool {
 
   true
 }
-
-pub fn run_or_pause() {
-  if @trip.steps.is_empty() { return }
-  if @is_over { wind_to(0) }
-  @shown.mode = if @mode == :running { :paused } else { :running }
-}
-
-// A press that comes while a step is still playing finishes it at once, so that each press counts.
-pub fn step() {
-  if @mode == :stepping { wind_to(@steps_done + 1) }
-  if @steps_done < @trip.steps.size { @shown.mode = :stepping }
-}
-
-pub fn step_back() { wind_to(@steps_begun - 1) }
-
-pub fn wind_to(step_count: Int) { @shown.wind_to(step_count.clamp(0, @trip.steps.size)) }
-
-pub fn set_speed(chosen: Speed) { @speed = chosen }
 
 pub fn add_card(action: Action) { rewrite(it => it.add(Card { action })) }
 
@@ -260,18 +185,12 @@ pub fn redo_edit() {
 
 // An edit to a loop that's out of date isn't made, since it would erase another tab's work.
 fn switch_to(take changed: Program) {
-  abandon_trip()
+  ride.abandon()
   notice.note_edit()
   if not puzzle.save_loop(changed) {
     load_loop()
     toasts.show("Another tab had changed this loop. Here it is, without your last edit.")
   }
-}
-
-// A different loop makes a different journey, so the engine goes back to the start.
-fn abandon_trip() {
-  @previous_trail = last_attempt()
-  @shown = Playback {}
 }
 
 fn load_loop() {

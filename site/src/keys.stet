@@ -2,6 +2,7 @@
 import page
 import widgets/shortcuts { Command }
 import ./game
+import ./ride
 
 pub type Shortcut = run | step | step_back | rewind | undo | redo
 
@@ -31,10 +32,10 @@ fn is_on_closed_choice() -> Bool {
 // Run is a switch, so a held key's repeats would flick it on and off.
 pub fn obey(shortcut: Shortcut, is_repeat: Bool) {
   match shortcut {
-    :run => if not is_repeat { game.run_or_pause() }
-    :step => game.step()
-    :step_back => game.step_back()
-    :rewind => game.wind_to(0)
+    :run => if not is_repeat { ride.run_or_pause() }
+    :step => ride.step()
+    :step_back => ride.step_back()
+    :rewind => ride.wind_to(0)
     :undo => if game.is_building { game.undo_design() } else { game.undo_edit() }
     :redo => if game.is_building { game.redo_design() } else { game.redo_edit() }
   }

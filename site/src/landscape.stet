@@ -6,6 +6,7 @@ import ./game
 import ./marks
 import ./plane { Point, map_corner, map_size, middle }
 import ./puzzle
+import ./ride
 import ./scenery
 import ./signboard { Signboard }
 import ./stock
@@ -17,41 +18,41 @@ pub view Landscape() {
 
   // Someone who has zoomed in wants to watch the engine, so the view goes along with it.
   task follow_engine {
-    restart on game.scene.engine
+    restart on ride.scene.engine
 
     // A stroke of paint sends the engine to the start, and the map mustn't move under it.
-    if game.is_building and game.is_waiting { return }
-    @zoom = centered_on(game.scene.engine.at, @zoom.scale)
+    if game.is_building and ride.is_waiting { return }
+    @zoom = centered_on(ride.scene.engine.at, @zoom.scale)
   }
 
   <Zoomable id={frame_id} class="landscape" label="The landscape" zoom={edit @zoom} most={4.0}>
     <svg viewBox={scenery.view_box} role="img" aria-label="A map of {puzzle.level.title}">
       <scenery.Terrain land={puzzle.level.land} track={puzzle.level.start.on_ground()}/>
       if puzzle.level.is_foggy { <scenery.Fog/> }
-      if game.old_trail is some(trail) { <marks.DottedRoute trail={trail} is_old/> }
-      <marks.DottedRoute trail={game.trail}/>
+      if ride.old_trail is some(trail) { <marks.DottedRoute trail={trail} is_old/> }
+      <marks.DottedRoute trail={ride.trail}/>
       <scenery.Trees tiles={@trees.filter(tile => @board.is_near(tile))}/>
       <scenery.StationSign name={puzzle.level.station_name} board={@board}/>
-      if game.railway.next_laid() is some(next) {
+      if ride.railway.next_laid() is some(next) {
         <stock.Footprint
           shape={next.piece.shape}
           pose={middle(next)}
-          is_bad={is_dead_end(game.railway, puzzle.level.land)}
+          is_bad={is_dead_end(ride.railway, puzzle.level.land)}
         />
       }
-      <stock.Pieces scene={game.scene} place={:ground}/>
-      <stock.Engine pose={game.scene.engine}/>
-      <stock.Pieces scene={game.scene} place={:deck}/>
+      <stock.Pieces scene={ride.scene} place={:ground}/>
+      <stock.Engine pose={ride.scene.engine}/>
+      <stock.Pieces scene={ride.scene} place={:deck}/>
       // The crowns hang over the engine, apart from any that would hide the station's name.
       <scenery.Trees tiles={@trees.filter(tile => not @board.is_near(tile))}/>
-      <stock.Pieces scene={game.scene} place={:hook}/>
-      <stock.Crane scene={game.scene}/>
-      if game.mode == :running { <stock.Smoke pose={game.scene.engine}/> }
-      if game.is_waiting and game.old_trail is some(trail) {
+      <stock.Pieces scene={ride.scene} place={:hook}/>
+      <stock.Crane scene={ride.scene}/>
+      if ride.mode == :running { <stock.Smoke pose={ride.scene.engine}/> }
+      if ride.is_waiting and ride.old_trail is some(trail) {
         <marks.StopTag trail={trail} is_old/>
       }
-      <marks.StopTag trail={game.trail}/>
-      if game.has_arrived { <marks.Confetti at={game.scene.engine.at}/> }
+      <marks.StopTag trail={ride.trail}/>
+      if ride.has_arrived { <marks.Confetti at={ride.scene.engine.at}/> }
     </svg>
     if game.is_building {
       <Easel on.reach={@zoom = centered_on(value, @zoom.scale)}/>

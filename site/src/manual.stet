@@ -4,9 +4,9 @@ import widgets/dialog { Dialog }
 import widgets/shortcuts
 import ./cards { Action, Sign }
 import ./editor { icon_for }
-import ./game
 import ./keys
 import ./puzzle
+import ./ride
 import ./shelf { max_kept }
 
 pub view Manual(on.close) {
@@ -99,7 +99,7 @@ pub view Lamps() {
     <h3>"What the crew sees now"</h3>
     <ul class="lamps">
       for sign in puzzle.level.signs {
-        is_seen = sign.is_seen(game.railway, puzzle.level.land)
+        is_seen = sign.is_seen(ride.railway, puzzle.level.land)
         <li class.lit={is_seen} data-tip={sign.help}>
           <i role="img" aria-label={if is_seen { "Seen" } else { "Not seen" }}></i>
           {sign.label}

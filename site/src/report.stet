@@ -6,32 +6,33 @@ import ./journey { Ending }
 import ./level { stars_for }
 import ./progress
 import ./puzzle
+import ./ride
 import ./stock { Rails }
 import ./track { Piece }
 import ./trail { explain }
 
 pub view Report() {
-  live has_failed = game.ending is not none and not game.has_arrived
+  live has_failed = ride.ending is not none and not ride.has_arrived
 
   <div class="report">
-    <div class="news" class.failed={@has_failed} class.won={game.has_arrived}>
+    <div class="news" class.failed={@has_failed} class.won={ride.has_arrived}>
       // Only the ending is announced, since a screen reader couldn't keep up with each step.
       <div role="status">
-        if game.has_arrived {
+        if ride.has_arrived {
           <Welcome/>
-        } else if game.ending is some(ending) {
+        } else if ride.ending is some(ending) {
           <Setback ending={ending}/>
         }
       </div>
-      if game.ending is none { <div><Commentary/></div> }
-      if game.has_arrived and puzzle.source is :atlas(index) { <Onward from={index}/> }
+      if ride.ending is none { <div><Commentary/></div> }
+      if ride.has_arrived and puzzle.source is :atlas(index) { <Onward from={index}/> }
     </div>
     <Roster/>
   </div>
 }
 
 view Commentary() {
-  if game.current_step is some(step) {
+  if ride.current_step is some(step) {
     if step.card is some(position) {
       card = puzzle.loop_cards[position]
       <h3>"Lap {step.lap}, card {position + 1}"</h3>
@@ -51,7 +52,7 @@ view Commentary() {
 view Setback(ending: Ending) {
   if ending is :unsound(_) {
     <h3>"This landscape can’t be run"</h3>
-  } else if game.trail.stop is some(stop) {
+  } else if ride.trail.stop is some(stop) {
     <h3>"Stranded on lap {stop.lap}, card {stop.position + 1}"</h3>
   } else {
     <h3>"Getting nowhere"</h3>
@@ -66,7 +67,7 @@ view Welcome() {
     "Arrived at {puzzle.level.station_name} " <Stars count={stars_for(@count, puzzle.level.par)}/>
   </h3>
   <p>
-    "{game.trail.route.size - 1} tiles on seven rails, with {@count} cards. "
+    "{ride.trail.route.size - 1} tiles on seven rails, with {@count} cards. "
     if puzzle.level.par is some(par) {
       if @count < par {
         "That beats par!"
@@ -93,8 +94,8 @@ view Onward(from: Int) {
 // The line comes first, in the order in which its pieces will come free.
 view Roster() {
   <ol class="roster" aria-label="The seven pieces">
-    for position, laid in game.railway.line key laid.piece.number {
-      note = if position == game.railway.engine_at {
+    for position, laid in ride.railway.line key laid.piece.number {
+      note = if position == ride.railway.engine_at {
         "engine"
       } else if position == 0 {
         "next"
@@ -103,9 +104,9 @@ view Roster() {
       }
       <Entry piece={laid.piece} note={note}/>
     }
-    if game.railway.hook is some(piece) { <Entry piece={piece} note="hook" is_apart/> }
-    if game.railway.deck is some(piece) { <Entry piece={piece} note="aboard" is_apart/> }
-    if game.railway.loose is some(laid) { <Entry piece={laid.piece} note="loose" is_apart/> }
+    if ride.railway.hook is some(piece) { <Entry piece={piece} note="hook" is_apart/> }
+    if ride.railway.deck is some(piece) { <Entry piece={piece} note="aboard" is_apart/> }
+    if ride.railway.loose is some(laid) { <Entry piece={laid.piece} note="loose" is_apart/> }
   </ol>
 }
 

@@ -2,7 +2,7 @@
 // for.
 import browser
 import ./cards { Action }
-import ./game
+import ./ride
 
 // A tone that slides from one pitch to another as it dies away.
 data Note { from: F64, to: F64, seconds: F64, delay: F64 = 0.0 }
@@ -40,13 +40,13 @@ pub fn toggle() {
 
 task accompany {
   run while @is_on
-  restart on game.steps_done
+  restart on ride.steps_done
 
-  if game.has_arrived {
+  if ride.has_arrived {
     play(whistle)
-  } else if game.is_over {
+  } else if ride.is_over {
     play(groan)
-  } else if game.trip.steps.get(game.steps_done - 1) is some(step) and not step.is_skipped {
+  } else if ride.journey.steps.get(ride.steps_done - 1) is some(step) and not step.is_skipped {
     play([note_for(step.action)])
   }
 }
