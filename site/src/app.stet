@@ -4,10 +4,10 @@ import widgets/shortcuts
 import widgets/tabs
 import widgets/toasts { ToastList }
 import widgets/tooltips { Tooltips }
+import ./build_desk
 import ./catalog { Catalog }
 import ./controls { Controls, IconButton }
 import ./editor { Editor }
-import ./game
 import ./guide { Brief, LevelPicker, Standing }
 import ./keys
 import ./landscape { Landscape }
@@ -69,7 +69,7 @@ view Page() {
           <Report/>
         </div>
         <div class="desk">
-          if game.is_building { <Workbench/> } else { <Editor/><Lamps/><Crib/> }
+          if build_desk.is_open { <Workbench/> } else { <Editor/><Lamps/><Crib/> }
         </div>
       </tabs.Panel>
     </main>

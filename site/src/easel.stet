@@ -1,8 +1,8 @@
 // The workshop's tools, and the clear sheet over the map on which they're used.
 import icons { Icon }
 import page
+import ./build_desk
 import ./design { Design, Paint, Placing, Spot }
-import ./game
 import ./plane { Area, Point, center, hexagon, map_corner, map_size, tile_at, tiles_between }
 import ./ride
 import ./scenery
@@ -36,7 +36,7 @@ fn Tool.apply(self, edit design: Design, spot: Spot) {
 }
 
 fn use_tool(spots: [Spot], gesture: Text? = none) {
-  game.redesign(it => for spot in spots { @tool.apply(edit it, spot) }, gesture: gesture)
+  build_desk.redesign(it => for spot in spots { @tool.apply(edit it, spot) }, gesture: gesture)
 }
 
 // Puts piece 7 on the chosen tile, and takes up the tool that moves it.

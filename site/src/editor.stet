@@ -3,8 +3,8 @@ import icons { Icon }
 import extra/sortable { Sortable }
 import ./cards { Action, Condition, conditions }
 import ./controls { IconButton }
-import ./game
 import ./level { par_label }
+import ./loop_desk
 import ./program { Line, max_cards }
 import ./puzzle
 import ./ride
@@ -46,20 +46,20 @@ pub view Editor() {
       <IconButton
         label="Undo"
         icon={icons.undo_2}
-        disabled={not game.history.can_undo()}
-        on.click={game.undo_edit()}
+        disabled={not loop_desk.can_undo}
+        on.click={loop_desk.undo()}
       />
       <IconButton
         label="Redo"
         icon={icons.redo_2}
-        disabled={not game.history.can_redo()}
-        on.click={game.redo_edit()}
+        disabled={not loop_desk.can_redo}
+        on.click={loop_desk.redo()}
       />
       <IconButton
         label="Clear the loop"
         icon={icons.trash_2}
         disabled={puzzle.loop_cards.is_empty()}
-        on.click={game.clear_cards()}
+        on.click={loop_desk.clear_cards()}
       />
     </header>
     <div class="rack" id="rack">
@@ -72,7 +72,7 @@ pub view Editor() {
             id={line => line.id}
             name={line => line.card.label()}
             label="Cards in the loop"
-            on.move={game.move_card(value)}
+            on.move={loop_desk.move_card(value)}
           >
             view row(line) { <CardInLoop line={line}/> }
           </Sortable>
@@ -80,7 +80,7 @@ pub view Editor() {
       }
     </div>
     if puzzle.best_loop is some(best) and best != puzzle.loop_cards {
-      <button class="ghost small recall" on.click={game.bring_back(best)}>
+      <button class="ghost small recall" on.click={loop_desk.bring_back(best)}>
         <Icon name={icons.trophy}/>
         "Bring back your best loop ({best.size.with_noun("card", "cards")})"
       </button>
@@ -109,13 +109,13 @@ view CardInLoop(line: Line) {
       <ConditionPicker
         label="When to play card {number}"
         chosen={line.card.condition}
-        on.pick={game.set_condition(line.id, value)}
+        on.pick={loop_desk.set_condition(line.id, value)}
       />
     }
     <button
       class="plain discard"
       aria-label="Remove card {number}"
-      on.click={game.remove_card(line.id)}
+      on.click={loop_desk.remove_card(line.id)}
     >
       <Icon name={icons.x}/>
     </button>
@@ -141,7 +141,7 @@ view Tray() {
   action add(kind: Action) {
     overlap if running
 
-    game.add_card(kind)
+    loop_desk.add_card(kind)
 
     // The new card is at the bottom, which may be out of sight in a long loop.
     await next_draw()

@@ -1,6 +1,7 @@
 // The choice of landscapes, and what there is to say about the one that's open.
 import widgets/tabs { Tabs }
 import ./atlas { levels }
+import ./build_desk
 import ./game
 import ./post { CopyLink }
 import ./progress
@@ -86,8 +87,8 @@ view DeskSwitch() {
     for (label, builds) in [("Build", true), ("Loop", false)] key label {
       <button
         class="small"
-        aria-pressed={game.is_building == builds}
-        on.click={game.set_building(builds)}
+        aria-pressed={build_desk.is_open == builds}
+        on.click={build_desk.set_open(builds)}
       >
         {label}
       </button>

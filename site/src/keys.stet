@@ -1,7 +1,8 @@
 // The keyboard's shortcuts.
 import page
 import widgets/shortcuts { Command }
-import ./game
+import ./build_desk
+import ./loop_desk
 import ./ride
 
 pub type Shortcut = run | step | step_back | rewind | undo | redo
@@ -36,7 +37,7 @@ pub fn obey(shortcut: Shortcut, is_repeat: Bool) {
     :step => ride.step()
     :step_back => ride.step_back()
     :rewind => ride.wind_to(0)
-    :undo => if game.is_building { game.undo_design() } else { game.undo_edit() }
-    :redo => if game.is_building { game.redo_design() } else { game.redo_edit() }
+    :undo => if build_desk.is_open { build_desk.undo() } else { loop_desk.undo() }
+    :redo => if build_desk.is_open { build_desk.redo() } else { loop_desk.redo() }
   }
 }

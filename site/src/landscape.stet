@@ -1,8 +1,8 @@
 // The map, with everything on it, from the ground up.
 import extra/zoomable { Zoom, Zoomable }
+import ./build_desk
 import ./cards { is_dead_end }
 import ./easel { Easel, frame_id }
-import ./game
 import ./marks
 import ./plane { Point, map_corner, map_size, middle }
 import ./puzzle
@@ -21,7 +21,7 @@ pub view Landscape() {
     restart on ride.scene.engine
 
     // A stroke of paint sends the engine to the start, and the map mustn't move under it.
-    if game.is_building and ride.is_waiting { return }
+    if build_desk.is_open and ride.is_waiting { return }
     @zoom = centered_on(ride.scene.engine.at, @zoom.scale)
   }
 
@@ -54,7 +54,7 @@ pub view Landscape() {
       <marks.StopTag trail={ride.trail}/>
       if ride.has_arrived { <marks.Confetti at={ride.scene.engine.at}/> }
     </svg>
-    if game.is_building {
+    if build_desk.is_open {
       <Easel on.reach={@zoom = centered_on(value, @zoom.scale)}/>
     }
   </Zoomable>

@@ -1,11 +1,11 @@
 // The desk at which a landscape is built.
 import icons
 import page
+import ./build_desk
 import ./cards { Action, Sign }
 import ./controls { IconButton }
 import ./design { Design, Name, Placing }
 import ./easel { Tools, loosen_seventh }
-import ./game
 import ./grid { Heading }
 import ./puzzle
 import ./railway { Seventh, piece_count }
@@ -20,14 +20,14 @@ pub view Workbench() {
       <IconButton
         label="Undo"
         icon={icons.undo_2}
-        disabled={not game.drafts.can_undo()}
-        on.click={game.undo_design()}
+        disabled={not build_desk.can_undo}
+        on.click={build_desk.undo()}
       />
       <IconButton
         label="Redo"
         icon={icons.redo_2}
-        disabled={not game.drafts.can_redo()}
-        on.click={game.redo_design()}
+        disabled={not build_desk.can_redo}
+        on.click={build_desk.redo()}
       />
     </header>
     <Tools design={design}/>
@@ -50,7 +50,7 @@ view NameField(label: Str, name: Text, is_title: Bool = false) {
   fn rename(typed: Str) {
     @misfit = if Name.of(typed) is none { Text(typed) } else { none }
     fitting = Name.of(typed) else return
-    game.redesign(
+    build_desk.redesign(
       it => if is_title { it.title = copy fitting } else { it.station_name = copy fitting },
       gesture: @visit,
     )
@@ -87,8 +87,8 @@ table choice_for(seventh: Seventh<Placing>) -> SeventhChoice {
 
 fn start_seventh(choice: SeventhChoice) {
   match choice {
-    :in_line => game.redesign(it => it.seventh = :in_line)
-    :aboard => game.redesign(it => it.seventh = :aboard)
+    :in_line => build_desk.redesign(it => it.seventh = :in_line)
+    :aboard => build_desk.redesign(it => it.seventh = :aboard)
     :loose => loosen_seventh()
   }
 }
@@ -99,7 +99,7 @@ view Track(design: Design) {
     for i, shape in design.shapes key i {
       <label>
         "Piece {i + 1}’s shape"
-        <select value={shape} on.change={game.redesign(it => it.shapes[i] = value)}>
+        <select value={shape} on.change={build_desk.redesign(it => it.shapes[i] = value)}>
           for choice in Shape.all { <option value={choice.name}>{choice.label}</option> }
         </select>
       </label>
@@ -107,11 +107,14 @@ view Track(design: Design) {
     <HeadingField
       label="Piece 1 heads"
       heading={design.rear.heading}
-      on.pick={game.redesign(it => it.rear.heading = value)}
+      on.pick={build_desk.redesign(it => it.rear.heading = value)}
     />
     <label>
       "Engine on"
-      <select value={Int(design.engine_at)} on.change={game.redesign(it => it.engine_at = value)}>
+      <select
+        value={Int(design.engine_at)}
+        on.change={build_desk.redesign(it => it.engine_at = value)}
+      >
         for i in 0..piece_count - 1 { <option value="{i}">"piece {i + 1}"</option> }
       </select>
     </label>
@@ -125,7 +128,8 @@ view Track(design: Design) {
       <HeadingField
         label="Piece 7 heads"
         heading={placing.heading}
-        on.pick={game.redesign(it => it.seventh = :loose(Placing { ..placing, heading: value }))}
+        on.pick={build_desk.redesign(it => it.seventh =
+          :loose(Placing { ..placing, heading: value }))}
       />
     }
   </fieldset>
@@ -151,7 +155,7 @@ view Offers(design: Design) {
           type="checkbox"
           checked={design.actions.has(kind)}
           disabled={design.actions == [kind]}
-          on.change={game.redesign(it => it.offer_action(kind, checked))}
+          on.change={build_desk.redesign(it => it.offer_action(kind, checked))}
         />
         {kind.label}
       </label>
@@ -164,7 +168,7 @@ view Offers(design: Design) {
         <input
           type="checkbox"
           checked={design.signs.has(sign)}
-          on.change={game.redesign(it => it.offer_sign(sign, checked))}
+          on.change={build_desk.redesign(it => it.offer_sign(sign, checked))}
         />
         {sign.label}
       </label>
