@@ -2,7 +2,7 @@ import random
 import test_tabs { BoundingBox, BrowserTab, css, open_blank_tab, open_tab, wait }
 import ./design { blank }
 import ./helpers {
-  arrive_with, listed, loop_of, make_blank, mine, news, open_at_build_desk, open_made,
+  arrive_with, listed, loop_of, make_blank, mine, news, news_panel, open_at_build_desk, open_made,
   par_and_stars, plain_loop, point_to, run_to_the_end, saved_design, saved_shelf, sheet, spot_at,
   store_shelf, tree_dodging_loop, use_tool_at, wind_to_the_end, with_trees,
 }
@@ -87,7 +87,7 @@ test "water under a piece, or the station, makes it unsound until that's mended"
   use_tool_at(tab, label, column, 8)
   expect tab.attribute(css(".fault"), "d") == hexagon(spot_at(column, 8).tile())
   tab.reload()
-  expect tab.has_text(css(".news"), fault) and tab.is_disabled("Run")
+  expect tab.has_text(news_panel, fault) and tab.is_disabled("Run")
   tab.click("Build")
   use_tool_at(tab, "Bridge", column, 8)
   expect tab.is_enabled("Run") == (label == "Water")
@@ -103,12 +103,12 @@ test "piece 7 is put loose on any tile, and keeps its heading when it's moved" {
     == ["Stranded on lap 5, card 3", "The next piece points another way, so the ends don’t meet."]
   tab.type("Piece 7 heads", "west")
   wind_to_the_end(tab)
-  expect tab.has_text(css(".news"), "Arrived")
+  expect tab.has_text(news_panel, "Arrived")
   use_tool_at(tab, "Piece 7", 8, 8)
   expect saved_design(tab).seventh == :loose(Placing { spot: spot_at(8, 8), heading: 3 })
   expect tab.count(css(".roster .apart")) == 0
   wind_to_the_end(tab)
-  expect tab.has_text(css(".news"), "Arrived")
+  expect tab.has_text(news_panel, "Arrived")
 }
 
 test "the keys choose a tile, stop at the edge, and paint" {

@@ -15,6 +15,7 @@ pub const loop_cards = css(".ticket")
 pub const card_names = css(".ticket b")
 pub const tray_cards = css(".tray button")
 pub const best_loop_offer = css(".recall")
+pub const news_panel = css(".news")
 pub const news = css(".news h3, .news p")
 pub const news_heading = css(".news h3")
 pub const news_body = css(".news p")
@@ -56,7 +57,7 @@ pub const padded_lake_loop =
 pub const lake_loop = "Lift, Flip if left curve, Swing left, Lay, Swing left, Drive"
 pub const mirrored_lake_loop = "Lift, Flip if left curve, Swing right, Lay, Swing right, Drive"
 
-// Both of these cross a blank landscape, but only the second gets past those of `with_trees`.
+// Both of these cross a blank landscape, but only the second gets across `with_trees`.
 pub const plain_loop = solution("meadow")
 pub const tree_dodging_loop = solution("orchard")
 

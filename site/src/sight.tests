@@ -4,8 +4,8 @@ import ./atlas { levels }
 import ./design { Design, blank }
 import ./helpers {
   best_loop_offer, card_names, go_to_level, loop_cards, loop_of, make_blank, news_body,
-  news_heading, open_logbook, open_made, open_title, open_with, plain_loop, run_to_the_end, sheet,
-  solution, tray_cards, wind_to_the_end, write_loop,
+  news_heading, news_panel, open_logbook, open_made, open_title, open_with, plain_loop,
+  run_to_the_end, sheet, solution, tray_cards, wind_to_the_end, write_loop,
 }
 import ./logbook { Logbook }
 
@@ -156,7 +156,7 @@ test "the map fills its frame, and the workshop's sheet lies exactly over it" {
 }
 
 fn shows_news_and_tray(tab: BrowserTab) -> Bool {
-  panel = tab.bounding_box(css(".news"))
+  panel = tab.bounding_box(news_panel)
   [".landscape", ".controls", ".news", ".roster", ".desk", ".tray"].all(
     part => is_within(tab.bounding_box(css(part)), laptop)
   )
@@ -205,7 +205,7 @@ test "on a laptop, the news and the tray stay in view with the longest names" {
   arrive_over_par(tab)
   expect shows_news_and_tray(tab) and shows_lamps_and_map(tab, 7)
   tab.click("Step back")
-  expect tab.has_text(css(".news"), "Full steam") and shows_news_and_tray(tab)
+  expect tab.has_text(news_panel, "Full steam") and shows_news_and_tray(tab)
 }
 
 // A touch screen gets larger buttons and text.

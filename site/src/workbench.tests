@@ -5,9 +5,9 @@ import ./cards { Card }
 import ./design { Design, blank }
 import ./helpers {
   arrive_with, best_loop_offer, card_names, go_to_level, head_mending_loop, loop_cards, loop_of,
-  make_blank, mine, news_body, open_at_build_desk, open_made, open_with, padded_lake_loop,
-  par_and_stars, plain_loop, roster, saved_design, saved_shelf, shown_loop, spot_at, store_shelf,
-  unlaying_loop, use_tool_at, wind_to_the_end, with_trees, write_loop,
+  make_blank, mine, news_body, news_panel, open_at_build_desk, open_made, open_with,
+  padded_lake_loop, par_and_stars, plain_loop, roster, saved_design, saved_shelf, shown_loop,
+  spot_at, store_shelf, unlaying_loop, use_tool_at, wind_to_the_end, with_trees, write_loop,
 }
 
 with test_tabs
@@ -38,7 +38,7 @@ test "track that leaves the map or meets itself is saved, but can't be run" {
   }
 
   for _ in 0..2 {
-    expect tab.has_text(css(".news"), fault) and tab.is_disabled("Run")
+    expect tab.has_text(news_panel, fault) and tab.is_disabled("Run")
     tab.reload()
   }
 }
