@@ -1,12 +1,26 @@
 import test_tabs { css, open_tab, wait }
 import ./atlas { levels }
 import ./helpers {
-  card_names, go_to_level, news_body, news_heading, open_levels_stars, open_logbook, open_title,
-  open_with, roster, run_to_the_end, solution, wind_to_the_end,
+  card_names, go_to_level, loop_of, news_body, news_heading, open_levels_stars, open_logbook,
+  open_title, open_with, roster, run_to_the_end, shown_loop, solution, wind_to_the_end,
 }
 import ./logbook { Logbook }
 
 with test_tabs
+
+test "the example in README.md runs as it's shown" {
+  tab = open_tab("/")
+  expect tab.texts(open_title) == ["Open Meadow"]
+  expect shown_loop(tab) == loop_of("Lift, Swing left, Lay")
+  tab.click("Run")
+  wait(3s)
+  expect tab.texts(news_heading) == ["Stranded on lap 2, card 1"]
+  for press in ["Add Swing left", "Add Drive"] { tab.click(press) }
+  run_to_the_end(tab)
+  expect tab.has_text(news_heading, "Arrived at Little Sleeper")
+  expect tab.texts(news_body) == ["17 tiles on seven rails, with 5 cards. That’s par."]
+  expect open_levels_stars(tab) == "3 of 3 stars"
+}
 
 test "a newcomer finishes the first loop, crosses the meadow and goes on" {
   tab = open_tab("/")
@@ -129,7 +143,7 @@ test "the last landscape leads back to one that was passed over, if there is one
   skipped = each("marsh", "")
   var book = Logbook { open: "home" }
   for level in levels.filter(it => it.id != skipped) { book.best[level.id] = 14 }
-  expect book.keep_loop(levels[11], helpers.loop_of(solution("home")), [])
+  expect book.keep_loop(levels[11], loop_of(solution("home")), [])
   tab = open_logbook(book)
   run_to_the_end(tab)
   expect tab.is_visible("You’ve crossed them all!") == skipped.is_empty()
