@@ -1,5 +1,9 @@
 import test_tabs { css, open_tab, wait }
-import ./helpers { arrive_with, go_to_level, listed, loop_cards, make_blank, news, open_listed, open_made, open_shelf, open_title, open_with, par_and_stars, plain_loop, saved_shelf, spot_at, stars_on_the_twelve, store_shelf, tree_dodging_loop, wind_to_the_end, with_trees }
+import ./helpers {
+  arrive_with, go_to_level, listed, loop_cards, make_blank, news, open_listed, open_made,
+  open_shelf, open_title, open_with, par_and_stars, plain_loop, saved_shelf, spot_at,
+  stars_on_the_twelve, store_shelf, tree_dodging_loop, wind_to_the_end, with_trees,
+}
 import ./shelf { Shelf }
 
 with test_tabs

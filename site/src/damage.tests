@@ -3,7 +3,12 @@ import json
 import random
 import test_tabs { BrowserTab, css, open_tab, wait }
 import ./design { Design, blank }
-import ./helpers { all_saved, bundled, card_names, copied_link, delete_listed, go_to_level, link_to, listed, loop_cards, loop_of, make_blank, make_crossed, make_titled, open_listed, open_made, open_shelf, open_title, open_with, par_and_stars, plain_loop, saved_meadow_loop, shown_loop, solution, stars_on_the_twelve, use_tool_at, wind_to_the_end, write_loop }
+import ./helpers {
+  all_saved, bundled, card_names, copied_link, delete_listed, go_to_level, link_to, listed,
+  loop_cards, loop_of, make_blank, make_crossed, make_titled, open_listed, open_made, open_shelf,
+  open_title, open_with, par_and_stars, plain_loop, saved_meadow_loop, shown_loop, solution,
+  stars_on_the_twelve, use_tool_at, wind_to_the_end, write_loop,
+}
 import ./level { par_label }
 import ./shelf { Kept, Shelf }
 

@@ -1,7 +1,11 @@
 import random
 import test_tabs { BoundingBox, BrowserTab, css, open_blank_tab, open_tab, wait }
 import ./design { blank }
-import ./helpers { arrive_with, listed, loop_of, make_blank, mine, news, news_panel, open_at_build_desk, open_made, par_and_stars, plain_loop, point_to, run_to_the_end, saved_design, saved_shelf, sheet, spot_at, store_shelf, tree_dodging_loop, use_tool_at, wind_to_the_end, with_trees }
+import ./helpers {
+  arrive_with, listed, loop_of, make_blank, mine, news, news_panel, open_at_build_desk, open_made,
+  par_and_stars, plain_loop, point_to, run_to_the_end, saved_design, saved_shelf, sheet, spot_at,
+  store_shelf, tree_dodging_loop, use_tool_at, wind_to_the_end, with_trees,
+}
 import ./grid { Tile }
 import ./land { Ground }
 import ./plane { polar }

@@ -1,5 +1,9 @@
 import test_tabs { BrowserTab, css, open_tab, wait }
-import ./helpers { best_loop_offer, card_names, go_to_level, lake_loop, loop_of, mirrored_lake_loop, open_levels_stars, open_title, open_with, padded_lake_loop, run_to_the_end, shown_loop, wind_to_the_end, write_loop }
+import ./helpers {
+  best_loop_offer, card_names, go_to_level, lake_loop, loop_of, mirrored_lake_loop,
+  open_levels_stars, open_title, open_with, padded_lake_loop, run_to_the_end, shown_loop,
+  wind_to_the_end, write_loop,
+}
 
 with test_tabs
 

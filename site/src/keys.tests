@@ -1,6 +1,9 @@
 import test_tabs { BrowserTab, css, open_tab, wait }
 import ./design { blank }
-import ./helpers { all_saved, lake_loop, open_made, open_with, plain_loop, saved_design, solution, spot_at, wind_to_the_end, with_loose }
+import ./helpers {
+  all_saved, lake_loop, open_made, open_with, plain_loop, saved_design, solution, spot_at,
+  wind_to_the_end, with_loose,
+}
 
 with test_tabs
 

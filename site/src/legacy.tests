@@ -3,7 +3,11 @@
 import json
 import test_tabs { BrowserTab, css, open_tab }
 import ./design { blank }
-import ./helpers { all_saved, card_names, copied_link, go_to_level, link_to, listed, loop_cards, make_titled, open_listed, par_and_stars, plain_loop, roster, saved_shelf, stars_on_the_twelve, tray_cards, unbundled, wind_to_the_end }
+import ./helpers {
+  all_saved, card_names, copied_link, go_to_level, link_to, listed, loop_cards, make_titled,
+  open_listed, par_and_stars, plain_loop, roster, saved_shelf, stars_on_the_twelve, tray_cards,
+  unbundled, wind_to_the_end,
+}
 
 with test_tabs
 

@@ -1,6 +1,10 @@
-import test_tabs { BrowserTab, css, open_tab, wait }
+import test_tabs { css, open_tab, wait }
 import ./design { Design, blank }
-import ./helpers { all_saved, arrive_with, copied_link, go_to_level, link_to, listed, loop_cards, loop_of, make_blank, open_made, open_shelf, open_title, par_and_stars, plain_loop, saved_shelf, spot_at, store_shelf, tree_dodging_loop, with_trees }
+import ./helpers {
+  all_saved, arrive_with, copied_link, go_to_level, link_to, listed, loop_cards, loop_of,
+  make_blank, open_made, open_shelf, open_title, par_and_stars, plain_loop, saved_shelf, spot_at,
+  store_shelf, tree_dodging_loop, with_trees,
+}
 import ./shelf { Shelf }
 
 with test_tabs

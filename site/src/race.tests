@@ -2,7 +2,10 @@
 // another's save, so here each tab has a browser of its own, and their saves are merged afterward.
 import test_tabs { BrowserTab, css, open_tab }
 import ./design { Design, blank }
-import ./helpers { all_saved, bundled, delete_listed, link_to, listed, make_titled, open_listed, open_title, par_and_stars, plain_loop }
+import ./helpers {
+  all_saved, bundled, delete_listed, link_to, listed, make_titled, open_listed, open_title,
+  par_and_stars, plain_loop,
+}
 import ./shelf { Shelf }
 
 with test_tabs

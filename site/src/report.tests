@@ -1,6 +1,9 @@
 import test_tabs { css, open_tab, wait }
 import ./grid { Tile }
-import ./helpers { best_loop_offer, go_to_level, news, news_body, news_heading, open_at_build_desk, open_with, par_and_stars, roster, run_to_the_end, use_tool_at, wind_to_the_end }
+import ./helpers {
+  best_loop_offer, go_to_level, news, news_body, news_heading, open_at_build_desk, open_with,
+  par_and_stars, roster, run_to_the_end, use_tool_at, wind_to_the_end,
+}
 import ./plane { hexagon }
 
 with test_tabs

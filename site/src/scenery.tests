@@ -1,7 +1,9 @@
 import test_tabs { css, open_tab }
 import ./atlas { levels }
 import ./design { Design, blank }
-import ./helpers { go_to_level, open_made, open_with, plain_loop, solution, spot_at, wind_to_the_end, with_loose }
+import ./helpers {
+  go_to_level, open_made, open_with, plain_loop, solution, spot_at, wind_to_the_end, with_loose,
+}
 import ./land { Ground }
 
 test "the map shows the chart's trees, houses and station" with test_tabs {

@@ -1,6 +1,9 @@
 import ./atlas { levels }
 import ./design { blank }
-import ./helpers { bundled, lake_loop, loop_of, mine, padded_lake_loop, plain_loop, spot_at, tree_dodging_loop, unbundled, with_trees }
+import ./helpers {
+  bundled, lake_loop, loop_of, padded_lake_loop, plain_loop, spot_at, tree_dodging_loop, unbundled,
+  with_trees,
+}
 import ./journey { travel }
 
 const plain = loop_of(plain_loop)

@@ -2,7 +2,11 @@
 import test_tabs { BoundingBox, BrowserTab, css, open_blank_tab, wait }
 import ./atlas { levels }
 import ./design { Design, blank }
-import ./helpers { best_loop_offer, card_names, go_to_level, loop_cards, loop_of, make_blank, news_body, news_heading, news_panel, open_logbook, open_made, open_title, open_with, plain_loop, run_to_the_end, sheet, solution, tray_cards, wind_to_the_end, write_loop }
+import ./helpers {
+  best_loop_offer, card_names, go_to_level, loop_cards, loop_of, make_blank, news_body,
+  news_heading, news_panel, open_logbook, open_made, open_title, open_with, plain_loop,
+  run_to_the_end, sheet, solution, tray_cards, wind_to_the_end, write_loop,
+}
 import ./logbook { Logbook }
 
 with test_tabs

@@ -1,7 +1,11 @@
 // The Unlay card, as a maker and a friend meet it on the page.
 import test_tabs { BrowserTab, css, open_tab, wait }
 import ./design { blank }
-import ./helpers { arrive_with, copied_link, go_to_level, head_mending_loop, loop_cards, make_blank, news, open_made, open_with, par_and_stars, plain_loop, roster, solution, spot_at, tray_cards, unlaying_loop, wind_to_the_end, with_bent_head, with_loose }
+import ./helpers {
+  arrive_with, copied_link, go_to_level, head_mending_loop, loop_cards, make_blank, news, open_made,
+  open_with, par_and_stars, plain_loop, roster, solution, spot_at, tray_cards, unlaying_loop,
+  wind_to_the_end, with_bent_head, with_loose,
+}
 import ./plane { center }
 
 with test_tabs

@@ -1,9 +1,14 @@
 import random
-import test_tabs { BrowserTab, css, open_tab }
+import test_tabs { css, open_tab }
 import ./atlas { levels }
 import ./cards { Card }
 import ./design { Design, blank }
-import ./helpers { arrive_with, best_loop_offer, card_names, go_to_level, head_mending_loop, loop_cards, loop_of, make_blank, mine, news_body, news_panel, open_at_build_desk, open_made, open_with, padded_lake_loop, par_and_stars, plain_loop, roster, saved_design, saved_shelf, shown_loop, spot_at, store_shelf, unlaying_loop, use_tool_at, wind_to_the_end, with_trees, write_loop }
+import ./helpers {
+  arrive_with, best_loop_offer, card_names, go_to_level, head_mending_loop, loop_cards, loop_of,
+  make_blank, mine, news_body, news_panel, open_at_build_desk, open_made, open_with,
+  padded_lake_loop, par_and_stars, plain_loop, roster, saved_design, saved_shelf, shown_loop,
+  spot_at, store_shelf, unlaying_loop, use_tool_at, wind_to_the_end, with_trees, write_loop,
+}
 
 with test_tabs
 
